@@ -1,0 +1,32 @@
+# Notes
+
+## Open questions
+The brief leaves these open. Each says what the app does for now.
+
+- **Does credit go on after an event, if nobody restores the item?** No. It ends when the item is restored or the event ends, whichever is first. Otherwise a building could go to the back of the line by forgetting.
+- **Does the running event count toward whose turn it is?** No. The brief says "past events", so the order holds still until the event ends.
+- **What is a "promised" cut?** The kilowatts that a steward listed for an item, once that item has been asked for. An item is confirmed whole or not at all.
+- **Should an unanswered request hold back further proposals?** Yes. It doesn't reduce the shortfall, but the app only proposes enough for what nobody has been asked for yet. The operator can withdraw it, or ask further down the line.
+- **May an operator also be a steward?** Yes, if they're named as one, which an operator can do for themselves. Being an operator or an admin is never enough to answer, and each answer records who gave it.
+
+## Rules that must always hold
+Who may see and do what:
+
+| Person | Sees | Does |
+|-|-|-|
+| A visitor, or a member with no building | Nothing about the campus | Joins and signs in |
+| A steward | Events, and each building's stewards, totals and credit. Items, instructions and reasons only for their own buildings | Lists their building's items, marks them essential, and confirms, declines and restores them |
+| An operator | Everything | Adds buildings and names their stewards, declares and ends events, asks for cuts and withdraws requests, and invites or disables members |
+| An admin | Everything | What an operator does, and gives out roles |
+
+1. Only confirmed cuts count toward the target, and only until they're restored.
+2. Only confirmed cuts earn a building credit, and credit ends when the item is restored.
+3. An item that's marked essential today is never proposed, and can't be asked for by hand either.
+4. Only a building's own steward can confirm, decline or restore for it, or change its list.
+5. Proposals start with the buildings that have given up the fewest kilowatt-hours in past events.
+6. No item counts twice at the same time.
+7. Only one event runs at a time. Nothing is asked for or confirmed once it has ended.
+8. The record isn't rewritten. A request keeps the kilowatts that it was made for, an answer keeps its author and its time, and an event that has ended stays as it was.
+9. Only an operator runs events, asks for cuts, and says who a building's stewards are.
+
+## Other rules
