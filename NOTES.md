@@ -30,3 +30,6 @@ Who may see and do what:
 9. Only an operator runs events, asks for cuts, and says who a building's stewards are.
 
 ## Other rules
+- A building may have several stewards, and a person may look after several buildings.
+- No two buildings have the same name, whatever its capitals.
+- Disabling an account takes that person off their buildings. Enabling it doesn't put them back.

@@ -11,3 +11,5 @@
 .sign-in-again::backdrop { background: var(--background) }
 fieldset[name=code] { display: contents }
 .short-form { max-width: 30rem }
+.form-dialog { width: 30rem }
+.tight { --gap: 0.375rem }

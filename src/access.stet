@@ -32,3 +32,17 @@ pub fn viewer(db: State, user: User) -> Viewer {
 pub fn buildings(db: State, _viewer: Viewer) -> List<(Text, Building)> {
   db.buildings.all().to_list()
 }
+
+// Whether the viewer may see a building's items, and not just its totals.
+pub fn may_look_inside(db: State, viewer: Viewer, building_id: Str) -> Bool {
+  viewer.is_operator or db.is_steward(viewer.id, building_id)
+}
+
+pub fn building(db: State, viewer: Viewer, id: Str) -> Building {
+  found = db.buildings.get(id) else fail calls.not_found("There's no such building.")
+  if not may_look_inside(db, viewer, id) {
+    fail calls.forbidden("Only this building's stewards and the operator can open it.")
+  }
+
+  found
+}

@@ -11,14 +11,18 @@ pub type UserName = state.Name
 
 pub fn name_of(db: State, user_id: Str) -> Text { db.names.get(user_id) else "" }
 
+pub data OwnBuilding { key id: Text, name: Text }
+
 // Who is signed in, and what the page should offer them.
-pub data Me { name: Text, is_operator: Bool, takes_part: Bool }
+pub data Me { name: Text, is_operator: Bool, takes_part: Bool, buildings: List<OwnBuilding> }
 
 export query me(user: User, db: State) -> Me {
   Me {
     name: name_of(db, user.id),
     is_operator: access.is_operator(user),
     takes_part: access.takes_part(db, user),
+    buildings: access.own_buildings(db, user)
+      .map(((id, own)) => OwnBuilding { id, name: own.name }),
   }
 }
 

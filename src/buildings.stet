@@ -1,29 +1,94 @@
 // The campus's buildings and their stewards.
-import calls
+import calls { Edit, Seen }
 import fields
 import unicode
 import server/backend { Staff, Tx, User }
 import ./access
+import ./account
 import ./state { Building, Name, State }
 
-pub data ListedBuilding { key id: Text, name: Text }
+pub data BuildingDetails { name: Name, steward_ids: List<Text> }
+
+pub data ListedBuilding { key id: Text, name: Text, stewards: Text }
 pub ListedBuilding is fields.Fields
+
+pub data ShownBuilding { id: Text, details: BuildingDetails, stewards: Text, is_mine: Bool }
+
+pub fn steward_names(db: State, building: Building) -> Text {
+  building.steward_ids.map(id => account.name_of(db, id)).join(", ")
+}
+
+fn details_of(building: Building) -> BuildingDetails {
+  BuildingDetails { name: building.name, steward_ids: building.steward_ids }
+}
 
 export query list(user: User, db: State) -> List<ListedBuilding> {
   viewer = access.viewer(db, user)
-  access.buildings(db, viewer).map(((id, building)) => ListedBuilding { id, name: building.name })
+  access.buildings(db, viewer).map(((id, building)) => ListedBuilding {
+    id,
+    name: building.name,
+    stewards: steward_names(db, building),
+  })
 }
 
-export mutation add(_: Staff, edit db: State, edit tx: Tx, name: Name) -> Text {
+export query one(user: User, db: State, id: Text) -> ShownBuilding {
+  building = access.building(db, access.viewer(db, user), id)
+  ShownBuilding {
+    id,
+    details: details_of(building),
+    stewards: steward_names(db, building),
+    is_mine: db.is_steward(user.id, id),
+  }
+}
+
+export mutation add(_: Staff, edit db: State, edit tx: Tx, details: BuildingDetails) -> Text {
   id = tx.new_id()
-  check_name_is_free(db, id, name)
-  db.buildings.insert(id, Building { name, steward_ids: [] })
+  db.buildings.insert(id, checked_building(db, tx, id, details))
   id
 }
 
-fn check_name_is_free(db: State, id: Str, name: Str) {
-  (other_id, _) = db.buildings.find(it => it.name, unicode.name_key(name)) else return
-  if other_id != id {
+export mutation change(
+  _: Staff,
+  edit db: State,
+  edit tx: Tx,
+  id: Text,
+  details: Edit<BuildingDetails>,
+) -> BuildingDetails {
+  saved = db.buildings.get(id) else fail calls.not_found("That building has been removed.")
+  building = checked_building(db, tx, id, details.over(details_of(saved)))
+  db.buildings.put(id, building)
+  details_of(building)
+}
+
+// This is for a building that was added by mistake.
+export mutation remove(_: Staff, edit db: State, id: Text, seen: Seen<BuildingDetails>) {
+  saved = db.buildings.get(id) else return
+  seen.check_unchanged(details_of(saved))
+  db.buildings.remove(id)
+}
+
+fn checked_building(db: State, tx: Tx, id: Str, details: BuildingDetails) -> Building {
+  namesake = db.buildings.find(it => it.name, unicode.name_key(details.name))
+  if namesake is some((other_id, _)) and other_id != id {
     fail calls.invalid("Another building has that name.", field: "name")
+  }
+
+  var steward_ids = List<Text>()
+  for steward_id in details.steward_ids {
+    if tx.members.get(steward_id)?.disabled != false {
+      fail calls.invalid("One of those stewards no longer has an account.")
+    }
+
+    if not steward_ids.has(steward_id) { steward_ids.push(steward_id) }
+  }
+
+  Building { name: details.name, steward_ids }
+}
+
+// Someone who can't sign in can't answer, so their buildings shouldn't look as if they're covered.
+pub fn relieve_steward(edit db: State, user_id: Str) {
+  for id in db.buildings.all().keys() {
+    if not db.is_steward(user_id, id) { continue }
+    _ = db.buildings.update(id, building => building.steward_ids.retain(it => it != user_id))
   }
 }

@@ -28,6 +28,15 @@ pub type State {
 
 pub State is store.Tables
 
+pub fn State.is_steward(self, user_id: Str, building_id: Str) -> Bool {
+  // The rules and the code both call this, so only this claim would notice a mistake in it.
+  claim result
+    == (@buildings.get(building_id) is some(own) and any id in own.steward_ids { id == user_id })
+
+  building = @buildings.get(building_id) else return false
+  building.steward_ids.has(user_id)
+}
+
 pub const database = saved_state.Database<State>.new()
 
 // Users sign in with an email address that they've shown is theirs. Their session is in a cookie.

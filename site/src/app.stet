@@ -2,6 +2,8 @@
 // import that file here.
 import calls { CallError }
 import site
+import ./building_screen
+import ./home_screen
 import ./layout { Narrow }
 import ./account_screen
 import ./buildings_screen

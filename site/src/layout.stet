@@ -4,7 +4,7 @@ import icons { Icon }
 import router
 import widgets/dialog
 import widgets/toasts
-import ../../src/account
+import ../../src/account { Me }
 import ./sign_in { SignInAgain }
 
 // Goes around every screen.
@@ -33,14 +33,7 @@ pub view Shell(children: view()) in Layout {
   <div class="shell">
     <header>
       <a class="brand" href="/"><Icon name={icons.power}/>"Who Has Powered Down"</a>
-      <nav>
-        if @me.takes_part {
-          <a href="/" aria-current={current("")}><Icon name={icons.scale}/>"Buildings"</a>
-        }
-        if @me.is_operator {
-          <a href="/people" aria-current={current("people")}><Icon name={icons.users}/>"People"</a>
-        }
-      </nav>
+      <Navigation me={@me}/>
       <div class="row">
         <a href="/account" aria-label="Your account"><Avatar name={@me.name}/></a>
         <button class="ghost small" on.click={Server.sign_out("/")}>"Sign out"</button>
@@ -50,8 +43,52 @@ pub view Shell(children: view()) in Layout {
   </div>
 }
 
-fn current(section: Str) -> Literal? {
-  if (router.segments().first() else "") == section { "page" } else { none }
+view Navigation(me: Me) {
+  live path = router.segments()
+  live is_own_building = me.buildings.any(building => @path.get(1) == building.id)
+  live section: Text = if @is_own_building { "mine" } else { @path.first() else "" }
+
+  <nav>
+    <a href="/" aria-current={if @section == "" { "page" }}>
+      <Icon name={icons.zap}/>"Roll call"
+    </a>
+    if me.buildings.first() is some(own) {
+      <a href="/buildings/{own.id}" aria-current={if @section == "mine" { "page" }}>
+        <Icon name={icons.plug}/>"My building"
+      </a>
+    }
+    if me.takes_part {
+      <a href="/buildings" aria-current={if @section == "buildings" { "page" }}>
+        <Icon name={icons.building_2}/>"Buildings"
+      </a>
+    }
+    if me.is_operator {
+      <a href="/people" aria-current={if @section == "people" { "page" }}>
+        <Icon name={icons.users}/>"People"
+      </a>
+    }
+  </nav>
+}
+
+// A building's name, which is a link for those who may open it.
+pub view BuildingName(me: Me, id: Str, name: Str) {
+  is_mine = me.buildings.any(building => building.id == id)
+
+  if is_mine or me.is_operator { <a href="/buildings/{id}">{name}</a> } else { {name} }
+}
+
+pub view FormDialog(title: Str, on.close, children: view()) {
+  <dialog.Dialog class="form-dialog" aria-labelledby="dialog-title" on.close={on.close()}>
+    <h2 id="dialog-title">{title}</h2>
+    children()
+  </dialog.Dialog>
+}
+
+pub view FormButtons(submit: Str, on.cancel) {
+  <footer>
+    <button type="button" on.click={on.cancel()}>"Cancel"</button>
+    <button class="primary">{submit}</button>
+  </footer>
 }
 
 // An input and its label. If what's typed is refused, Stet puts the reason after the label, inside
