@@ -33,3 +33,5 @@ Who may see and do what:
 - A building may have several stewards, and a person may look after several buildings.
 - No two buildings have the same name, whatever its capitals.
 - Disabling an account takes that person off their buildings. Enabling it doesn't put them back.
+- A building can only be removed while it has no items and has never been asked for a cut.
+- Kilowatts are entered to a tenth, from 0.1 to 500,000.

@@ -13,3 +13,8 @@ fieldset[name=code] { display: contents }
 .short-form { max-width: 30rem }
 .form-dialog { width: 30rem }
 .tight { --gap: 0.375rem }
+
+.item-text { flex: 1 1 12rem; min-width: 0; overflow-wrap: anywhere }
+.item-text strong { font-weight: 550 }
+.item-text small:empty { display: none }
+.power { margin-inline-start: 0.25rem; color: var(--muted-foreground); font-variant-numeric: tabular-nums; white-space: nowrap }

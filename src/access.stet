@@ -2,8 +2,9 @@
 // test the user themselves.
 import calls
 import server/backend { User }
+import server/private_rows { Private }
 import ./roles { Role }
-import ./state { Building, State }
+import ./state { Building, Item, Note, State }
 
 pub fn is_operator(user: User) -> Bool { user.role >= Role.operator.rank() }
 
@@ -45,4 +46,37 @@ pub fn building(db: State, viewer: Viewer, id: Str) -> Building {
   }
 
   found
+}
+
+// A role is never enough for this, not even an admin's.
+pub fn check_steward(db: State, user: User, building_id: Str) {
+  claim succeeds == db.is_steward(user.id, building_id)
+
+  if not db.is_steward(user.id, building_id) {
+    fail calls.forbidden("Only this building's own steward can do that.")
+  }
+}
+
+// ## Items
+
+pub fn items(db: State, viewer: Viewer, building_id: Str) -> List<(Text, Item)> {
+  _ = building(db, viewer, building_id)
+  db.items.all_with_key(it => it.building, building_id).to_list()
+}
+
+pub fn own_item(db: State, user: User, id: Str) -> Item {
+  item = db.items.get(id) else fail calls.not_found("That item has been removed.")
+  check_steward(db, user, item.building_id)
+  item
+}
+
+// Returns a note's text, or "" if there's none that the viewer may read.
+pub fn note(db: State, viewer: Viewer, stored: Private<Note>?) -> Note {
+  claim if result != "" {
+    stored is some(row) and (viewer.is_operator or db.is_steward(viewer.id, row.owner))
+  }
+
+  found = stored else return ""
+  if not may_look_inside(db, viewer, found.owner) { return "" }
+  found.read(private_rows.read_as(found.owner)) else ""
 }

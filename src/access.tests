@@ -1,10 +1,12 @@
+import calls { Edit, Seen }
 import server/access_test { Customer }
 import server/scenarios { anonymous }
 import server/two_worlds
 import ./account { joined, signed_in }
+import ./items { ItemDetails }
 import ./main { play }
 import ./people { invited }
-import ./scenes { steward_of }
+import ./scenes { Steward, steward_of }
 
 // This fails if a user can see or change what's another's, or use what's only for staff. It finds
 // each export by itself. What the app is meant to share is listed here.
@@ -48,6 +50,7 @@ const only_for_operators = """
 // prints a line to add here, and a release waits for that.
 fn set_up_users(name: Str) -> Customer {
   steward = steward_of("{name} Hall", name)
+  use_items(steward, name)
   (signed_out, admin) = (joined("old-{name}"), signed_in("admin"))
   expect signed_out.post("/_calls/sign_out", "").status() == 204
   ((clerk, _), (leaver, leaver_id)) =
@@ -59,4 +62,12 @@ fn set_up_users(name: Str) -> Customer {
     refused: [(signed_out, "/_calls/account/me"), (clerk, only_for_admins)],
     leavers: [(leaver, admin.new_call(Server.people.set_disabled(leaver_id, true)))],
   }
+}
+
+fn use_items(steward: Steward, name: Str) {
+  details = ItemDetails { name: "{name} chiller", power: 40, instructions: "{name} panel" }
+  adding = Server.items.add(steward.building_id, details)
+  (kept, removed) = (steward.client.send(adding), steward.client.send(adding))
+  _ = steward.client.send(Server.items.change(kept, Edit.of(details, details)))
+  steward.client.send(Server.items.remove(removed, Seen.of(details)))
 }

@@ -1,7 +1,9 @@
 // The campus that the scenes are played on.
 import server/scenarios { TestClient }
+import ../share/units { Power }
 import ./account { signed_in }
 import ./buildings { BuildingDetails }
+import ./items { ItemDetails }
 import ./people { invited }
 
 pub data Steward { client: TestClient, id: Text, building_id: Text }
@@ -11,4 +13,9 @@ pub fn steward_of(building: Str, name: Str) -> Steward {
   (client, id) = invited(name)
   details = BuildingDetails { name: building, steward_ids: [id] }
   Steward { client, id, building_id: signed_in("admin").send(Server.buildings.add(details)) }
+}
+
+// Adds an item to their building, and returns its id.
+pub fn Steward.lists(self, name: Str, power: Power, instructions: Str = "") -> Text {
+  @client.send(Server.items.add(@building_id, ItemDetails { name, power, instructions }))
 }

@@ -2,13 +2,17 @@
 // synced to a log on disk before the reply is sent.
 import unicode
 import server/members
+import server/private_rows { Private }
 import server/saved_state
 import server/store
+import ../share/units { Power }
 import ./roles { Role }
 
 // A form shows the message that follows each `where`.
 pub type Name = Text
   where not it.is_blank() and it.char_count() <= 100, "Enter a name of up to 100 characters."
+
+pub type Note = Text where it.char_count() <= 300, "Keep this to 300 characters."
 
 pub data Building { name: Name, steward_ids: List<Text> }
 
@@ -20,10 +24,23 @@ pub BuildingIndexes is store.Indexes<Text, Building> {
   }
 }
 
+// Something that a building can switch off.
+pub data Item { building_id: Text, name: Name, power: Power }
+
+pub data ItemIndexes { building: store.Index<Text> }
+
+pub ItemIndexes is store.Indexes<Text, Item> {
+  fn add_keys(edit self, _id: Text, item: Item) { @building.add(item.building_id) }
+}
+
 pub type State {
   // By user id. Show these to others, and not email addresses.
   pub names: store.Table<Text, Name> = store.Table(),
   pub buildings: store.Table<Text, Building, store.InMemory, BuildingIndexes> = store.Table(),
+  pub items: store.Table<Text, Item, store.InMemory, ItemIndexes> = store.Table(),
+
+  // How to switch each item off, by its id. Each is private to its building.
+  pub instructions: store.Table<Text, Private<Note>> = store.Table(),
 }
 
 pub State is store.Tables
@@ -35,6 +52,11 @@ pub fn State.is_steward(self, user_id: Str, building_id: Str) -> Bool {
 
   building = @buildings.get(building_id) else return false
   building.steward_ids.has(user_id)
+}
+
+fn State.may_write(self, user_id: Str, note: Private<Note>?) -> Bool {
+  stored = note else return true
+  @is_steward(user_id, stored.owner)
 }
 
 pub const database = saved_state.Database<State>.new()
@@ -58,7 +80,7 @@ pub State is saved_state.Stored {
   // This runs after every change, whichever mutation, job or sign-up made it. If a rule is broken,
   // nothing is saved. Each `proved require` shows that no mutation can break its rule.
   fn rules(before: State, after: State, edit tx: saved_state.Tx) {
-    State { names, buildings } = after
+    State { names, buildings, items, instructions } = after
     is_operator = tx.role >= Role.operator.rank()
 
     only_own_name = names.all_changes(before.names, (member_id, _, _) => member_id == tx.user_id)
@@ -67,5 +89,23 @@ pub State is saved_state.Stored {
     same_campus = buildings.all_changes(before.buildings, (_, _, _) => false)
     kept_campus = tx.keeps_rule("only an operator sets up the campus", is_operator or same_campus)
     proved require kept_campus
+
+    own_items = items.all_changes(before.items, (_, old_item, new_item) => {
+      if old_item is some(item) and not before.is_steward(tx.user_id, item.building_id) {
+        return false
+      }
+
+      saved = new_item else return true
+      before.is_steward(tx.user_id, saved.building_id)
+    })
+
+    kept_items = tx.keeps_rule("only its steward changes a building's list", own_items)
+    proved require kept_items
+
+    own_notes = instructions.all_changes(before.instructions, (_, old_note, new_note) => {
+      before.may_write(tx.user_id, old_note) and before.may_write(tx.user_id, new_note)
+    })
+
+    tx.guard_rule("only its steward writes a building's notes", own_notes)
   }
 }

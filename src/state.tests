@@ -8,8 +8,11 @@ fn campus() -> State {
   var db = State {}
   db.buildings.insert("library", Building { name: "Library", steward_ids: ["ann"] })
   db.buildings.insert("gym", Building { name: "Gym", steward_ids: ["bo"] })
+  db.items.insert("chiller", chiller())
   db
 }
+
+fn chiller() -> Item { Item { building_id: "library", name: "Chiller", power: 40 } }
 
 // Returns whether the rules let someone make this edit at noon. Olu is the operator.
 fn allows(before: State, user_id: Str, make_edit: fn(edit State)) -> Bool {
@@ -32,4 +35,14 @@ test "only an operator can set someone else's name" {
 test "only an operator says who a building's stewards are" {
   taken_over = Building { name: "Library", steward_ids: ["bo"] }
   expect who_may(campus(), db => db.buildings.put("library", taken_over)) == ["olu"]
+}
+
+test "only its steward changes a building's list or its notes" {
+  expect who_may(campus(), db => db.items.put("another", chiller())) == ["ann"]
+  expect who_may(campus(), db => db.items.put("chiller", Item { ..chiller(), power: 9 })) == ["ann"]
+  expect who_may(campus(), db => db.items.remove("chiller")) == ["ann"]
+  expect who_may(campus(), db => db.instructions.put("chiller", Private("library", ""))) == ["ann"]
+
+  moved = Item { ..chiller(), building_id: "gym" }
+  expect who_may(campus(), db => db.items.put("chiller", moved)).is_empty()
 }

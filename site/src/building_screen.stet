@@ -4,12 +4,15 @@ import router
 import widgets/dialog
 import ../../src/account
 import ../../src/buildings { ShownBuilding }
+import ../../src/items
 import ./building_forms { EditBuildingDialog }
+import ./item_list { ItemList }
 import ./layout { Shell }
 
 view BuildingScreen(id: Text) at "/buildings/{id}" in Shell {
   live me = await Server.account.me()
   live building = await Server.buildings.one(id)
+  live listed = await Server.items.list(id)
 
   <title>{@building.details.name}</title>
   if @building.is_mine and @me.buildings.size > 1 {
@@ -36,6 +39,7 @@ view BuildingScreen(id: Text) at "/buildings/{id}" in Shell {
     </hgroup>
     if @me.is_operator { <OperatorButtons building={@building}/> }
   </header>
+  <ItemList building_id={id} listed={@listed} is_mine={@building.is_mine}/>
 }
 
 view OperatorButtons(building: ShownBuilding) {

@@ -4,6 +4,7 @@ import icons { Icon }
 import router
 import widgets/dialog
 import widgets/toasts
+import ../../share/units { Kilowatts, kw }
 import ../../src/account { Me }
 import ./sign_in { SignInAgain }
 
@@ -75,6 +76,14 @@ pub view BuildingName(me: Me, id: Str, name: Str) {
   is_mine = me.buildings.any(building => building.id == id)
 
   if is_mine or me.is_operator { <a href="/buildings/{id}">{name}</a> } else { {name} }
+}
+
+// The start of a row: an item and its size, with small print under them.
+pub view ItemText(name: Str, power: Kilowatts, children: view()) {
+  <div class="item-text">
+    <p><strong>{name}</strong>" "<span class="power">{kw(power)}</span></p>
+    <small>children()</small>
+  </div>
 }
 
 pub view FormDialog(title: Str, on.close, children: view()) {

@@ -1,0 +1,15 @@
+// Power and energy, which are exact to a tenth.
+
+pub type Kilowatts = Decimal(1)
+
+// The size of one item's cut, or of a target.
+pub type Power = Kilowatts where 0 < it <= 500_000, "Enter from 0.1 to 500,000 kW."
+
+pub fn kw(power: Kilowatts) -> Text { "{from_tenths(power.units)} kW" }
+
+fn from_tenths(tenths: Int) -> Text {
+  whole = (tenths / 10).with_commas()
+  if tenths % 10 == 0 { whole } else { "{whole}.{tenths % 10}" }
+}
+
+expect kw(0) == "0 kW" and kw(0.5) == "0.5 kW" and kw(1200) == "1,200 kW"

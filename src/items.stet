@@ -1,0 +1,55 @@
+// The things that each building can switch off.
+import calls { Edit, Seen }
+import server/backend { Tx, User }
+import server/private_rows { Private }
+import ../share/units { Power }
+import ./access { Viewer }
+import ./state { Item, Name, Note, State }
+
+pub data ItemDetails { name: Name, power: Power, instructions: Note }
+pub data ListedItem { key id: Text, details: ItemDetails }
+
+fn details_of(db: State, viewer: Viewer, id: Str, item: Item) -> ItemDetails {
+  instructions = access.note(db, viewer, db.instructions.get(id))
+  ItemDetails { name: item.name, power: item.power, instructions }
+}
+
+export query list(user: User, db: State, building_id: Text) -> List<ListedItem> {
+  viewer = access.viewer(db, user)
+  access.items(db, viewer, building_id)
+    .map(((id, item)) => ListedItem { id, details: details_of(db, viewer, id, item) })
+}
+
+export mutation add(
+  user: User,
+  edit db: State,
+  edit tx: Tx,
+  building_id: Text,
+  details: ItemDetails,
+) -> Text {
+  access.check_steward(db, user, building_id)
+  id = tx.new_id()
+  db.items.insert(id, Item { building_id, name: details.name, power: details.power })
+  db.instructions.insert(id, Private(building_id, details.instructions))
+  id
+}
+
+export mutation change(
+  user: User,
+  edit db: State,
+  id: Text,
+  details: Edit<ItemDetails>,
+) -> ItemDetails {
+  item = access.own_item(db, user, id)
+  edited = details.over(details_of(db, access.viewer(db, user), id, item))
+  db.items.put(id, Item { ..item, name: edited.name, power: edited.power })
+  db.instructions.put(id, Private(item.building_id, edited.instructions))
+  edited
+}
+
+export mutation remove(user: User, edit db: State, id: Text, seen: Seen<ItemDetails>) {
+  item = access.own_item(db, user, id)
+  seen.check_unchanged(details_of(db, access.viewer(db, user), id, item))
+  db.items.remove(id)
+  db.instructions.remove(id)
+}
