@@ -35,3 +35,4 @@ Who may see and do what:
 - Disabling an account takes that person off their buildings. Enabling it doesn't put them back.
 - A building can only be removed while it has no items and has never been asked for a cut.
 - Kilowatts are entered to a tenth, from 0.1 to 500,000.
+- "Essential today" lasts until midnight in the campus's time zone, or for 24 hours if no zone has been chosen. Changing the zone doesn't move marks that have been made.

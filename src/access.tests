@@ -3,6 +3,7 @@ import server/access_test { Customer }
 import server/scenarios { anonymous }
 import server/two_worlds
 import ./account { joined, signed_in }
+import ./campus
 import ./items { ItemDetails }
 import ./main { play }
 import ./people { invited }
@@ -42,7 +43,7 @@ const only_for_admins = """
   """
 
 const only_for_operators = """
-  /_calls/people/* /_calls/buildings/*
+  /_calls/people/* /_calls/buildings/* /_calls/campus/*
   except /_calls/buildings/list /_calls/buildings/one
   """
 
@@ -55,6 +56,7 @@ fn set_up_users(name: Str) -> Customer {
   expect signed_out.post("/_calls/sign_out", "").status() == 204
   ((clerk, _), (leaver, leaver_id)) =
     (invited("clerk-{name}", :operator), invited("left-{name}", :operator))
+  admin.send(Server.campus.set_time_zone("UTC"))
   Customer {
     people: [steward.client],
     staff: [copy admin, copy clerk],  // They may see every user's data.

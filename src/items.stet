@@ -1,23 +1,27 @@
 // The things that each building can switch off.
 import calls { Edit, Seen }
-import server/backend { Tx, User }
+import server/backend { Now, Tx, User }
 import server/private_rows { Private }
 import ../share/units { Power }
 import ./access { Viewer }
+import ./campus
 import ./state { Item, Name, Note, State }
 
 pub data ItemDetails { name: Name, power: Power, instructions: Note }
-pub data ListedItem { key id: Text, details: ItemDetails }
+pub data ListedItem { key id: Text, details: ItemDetails, is_essential: Bool }
 
 fn details_of(db: State, viewer: Viewer, id: Str, item: Item) -> ItemDetails {
   instructions = access.note(db, viewer, db.instructions.get(id))
   ItemDetails { name: item.name, power: item.power, instructions }
 }
 
-export query list(user: User, db: State, building_id: Text) -> List<ListedItem> {
+export query list(user: User, db: State, now: Now, building_id: Text) -> List<ListedItem> {
   viewer = access.viewer(db, user)
-  access.items(db, viewer, building_id)
-    .map(((id, item)) => ListedItem { id, details: details_of(db, viewer, id, item) })
+  access.items(db, viewer, building_id).map(((id, item)) => ListedItem {
+    id,
+    details: details_of(db, viewer, id, item),
+    is_essential: item.is_essential(now),
+  })
 }
 
 export mutation add(
@@ -45,6 +49,12 @@ export mutation change(
   db.items.put(id, Item { ..item, name: edited.name, power: edited.power })
   db.instructions.put(id, Private(item.building_id, edited.instructions))
   edited
+}
+
+export mutation set_essential(user: User, edit db: State, now: Now, id: Text, is_essential: Bool) {
+  var item = access.own_item(db, user, id)
+  item.essential_until = if is_essential { campus.end_of_today(db.time_zone, now) } else { none }
+  db.items.put(id, item)
 }
 
 export mutation remove(user: User, edit db: State, id: Text, seen: Seen<ItemDetails>) {

@@ -25,7 +25,11 @@ pub BuildingIndexes is store.Indexes<Text, Building> {
 }
 
 // Something that a building can switch off.
-pub data Item { building_id: Text, name: Name, power: Power }
+pub data Item { building_id: Text, name: Name, power: Power, essential_until: Moment? = none }
+
+pub fn Item.is_essential(self, now: Moment) -> Bool {
+  @essential_until is some(until) and now < until
+}
 
 pub data ItemIndexes { building: store.Index<Text> }
 
@@ -34,6 +38,8 @@ pub ItemIndexes is store.Indexes<Text, Item> {
 }
 
 pub type State {
+  pub time_zone: Text = "",  // It's "" until an operator chooses one.
+
   // By user id. Show these to others, and not email addresses.
   pub names: store.Table<Text, Name> = store.Table(),
   pub buildings: store.Table<Text, Building, store.InMemory, BuildingIndexes> = store.Table(),
@@ -80,13 +86,14 @@ pub State is saved_state.Stored {
   // This runs after every change, whichever mutation, job or sign-up made it. If a rule is broken,
   // nothing is saved. Each `proved require` shows that no mutation can break its rule.
   fn rules(before: State, after: State, edit tx: saved_state.Tx) {
-    State { names, buildings, items, instructions } = after
+    State { time_zone, names, buildings, items, instructions } = after
     is_operator = tx.role >= Role.operator.rank()
 
     only_own_name = names.all_changes(before.names, (member_id, _, _) => member_id == tx.user_id)
     tx.guard_rule("only an operator can set someone else's name", only_own_name or is_operator)
 
-    same_campus = buildings.all_changes(before.buildings, (_, _, _) => false)
+    same_campus =
+      time_zone == before.time_zone and buildings.all_changes(before.buildings, (_, _, _) => false)
     kept_campus = tx.keeps_rule("only an operator sets up the campus", is_operator or same_campus)
     proved require kept_campus
 

@@ -37,6 +37,10 @@ test "only an operator says who a building's stewards are" {
   expect who_may(campus(), db => db.buildings.put("library", taken_over)) == ["olu"]
 }
 
+test "only an operator sets the time zone" {
+  expect who_may(campus(), db => { db.time_zone = "UTC" }) == ["olu"]
+}
+
 test "only its steward changes a building's list or its notes" {
   expect who_may(campus(), db => db.items.put("another", chiller())) == ["ann"]
   expect who_may(campus(), db => db.items.put("chiller", Item { ..chiller(), power: 9 })) == ["ann"]

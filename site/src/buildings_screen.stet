@@ -4,6 +4,7 @@ import ../../src/account
 import ../../src/buildings
 import ./building_forms { NewBuildingDialog }
 import ./layout { BuildingName, Shell }
+import ./time_zone_form { TimeZoneForm }
 
 view BuildingsScreen() at "/buildings" in Shell {
   live me = await Server.account.me()
@@ -31,4 +32,5 @@ view BuildingsScreen() at "/buildings" in Shell {
       }
     }
   </data_table.Table>
+  if @me.is_operator { <TimeZoneForm/> }
 }

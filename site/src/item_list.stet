@@ -40,8 +40,28 @@ view ItemRow(item: ListedItem, is_mine: Bool) {
     <ItemText name={item.details.name} power={item.details.power}>
       {item.details.instructions}
     </ItemText>
-    if is_mine { <ItemButtons item={item}/> }
+    if is_mine {
+      <EssentialSwitch item={item}/>
+      <ItemButtons item={item}/>
+    } else if item.is_essential {
+      <span class="badge">"Essential today"</span>
+    }
   </li>
+}
+
+view EssentialSwitch(item: ListedItem) {
+  live is_on = Server.items.set_essential.pending_for(item.id)?.is_essential else item.is_essential
+
+  <label>
+    <input
+      type="checkbox"
+      role="switch"
+      aria-label="{item.details.name} is essential today"
+      checked={@is_on}
+      on.change={Server.items.set_essential(item.id, checked)}
+    />
+    "Essential today"
+  </label>
 }
 
 view ItemButtons(item: ListedItem) {

@@ -1,0 +1,49 @@
+import test_tabs { css }
+import time
+import server/scenarios { wait }
+import ./account { signed_in }
+import ./items
+import ./main { play }
+import ./scenes { steward_of }
+
+fn at(text: Str) -> Moment { time.parse(text) else panic("that's a time") }
+
+test "today ends at the campus's midnight, even on a day when the clocks change" {
+  expect end_of_today("America/Chicago", at("2027-03-02T03:00:00Z")) == at("2027-03-02T06:00:00Z")
+  expect end_of_today("America/Chicago", at("2027-03-02T06:00:00Z")) == at("2027-03-03T06:00:00Z")
+  expect end_of_today("America/Chicago", at("2027-11-07T05:00:00Z")) == at("2027-11-08T06:00:00Z")
+  expect end_of_today("", at("2027-03-02T03:00:00Z")) == at("2027-03-03T03:00:00Z")
+}
+
+test "an item stays essential until midnight on the campus" with scenarios {
+  play(() => {
+    ann = steward_of("Library", "ann")
+    expect ann.client.send(Server.campus.set_time_zone("UTC")) fails e and e.kind is :forbidden
+    expect signed_in("admin").send(Server.campus.set_time_zone("Mars")) fails e
+      and e.kind is :invalid
+
+    // A scene starts just after 23:00 in this zone.
+    signed_in("admin").send(Server.campus.set_time_zone("Pacific/Honolulu"))
+    ann.client.send(Server.items.set_essential(ann.lists("Chiller", 40), true))
+    wait(55m)
+    expect ann.client.send(Server.items.list(ann.building_id))[0].is_essential
+    wait(5m)
+    expect not ann.client.send(Server.items.list(ann.building_id))[0].is_essential
+  })
+}
+
+test "an operator chooses the time zone, and sees what a steward marks" with scenarios, test_tabs {
+  play(() => {
+    ann = steward_of("Library", "ann")
+    _ = ann.lists("Chiller", 40)
+    office = signed_in("admin").open_tab("/buildings")
+    office.type("Campus time zone", "chicago")
+    office.click("America/Chicago")
+    office.click("Save time zone")
+    expect office.has_text(css("main"), "until midnight in America/Chicago")
+
+    ann.client.open_tab("/buildings/{ann.building_id}").click("Chiller is essential today")
+    office.visit("/buildings/{ann.building_id}")
+    expect office.texts(css("li .badge")) == ["Essential today"]
+  })
+}
