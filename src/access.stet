@@ -4,7 +4,7 @@ import calls
 import server/backend { User }
 import server/private_rows { Private }
 import ./roles { Role }
-import ./state { Building, Item, Note, State }
+import ./state { Building, Event, Item, Note, State }
 
 pub fn is_operator(user: User) -> Bool { user.role >= Role.operator.rank() }
 
@@ -80,3 +80,7 @@ pub fn note(db: State, viewer: Viewer, stored: Private<Note>?) -> Note {
   if not may_look_inside(db, viewer, found.owner) { return "" }
   found.read(private_rows.read_as(found.owner)) else ""
 }
+
+// ## Events
+
+pub fn running_event(db: State, _viewer: Viewer) -> (Text, Event)? { db.running_event() }

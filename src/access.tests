@@ -1,22 +1,24 @@
 import calls { Edit, Seen }
 import server/access_test { Customer }
-import server/scenarios { anonymous }
+import server/scenarios { TestClient, anonymous }
 import server/two_worlds
 import ./account { joined, signed_in }
 import ./campus
+import ./events
 import ./items { ItemDetails }
 import ./main { play }
 import ./people { invited }
-import ./scenes { Steward, steward_of }
+import ./scenes { Steward, declared, steward_of }
 
 // This fails if a user can see or change what's another's, or use what's only for staff. It finds
 // each export by itself. What the app is meant to share is listed here.
 test "each route keeps users apart" with scenarios {
   set_time_limit(5m)
-  access_test.run(play, set_up_users, [
+  access_test.run(play_during_an_event, set_up_users, [
     :shared("/_calls/account/join"),
     :shared("/_calls/reset/*"),
     :shared("/_calls/buildings/list"),
+    :shared("/_calls/events/current"),
   ])
 }
 
@@ -43,8 +45,8 @@ const only_for_admins = """
   """
 
 const only_for_operators = """
-  /_calls/people/* /_calls/buildings/* /_calls/campus/*
-  except /_calls/buildings/list /_calls/buildings/one
+  /_calls/people/* /_calls/buildings/* /_calls/campus/* /_calls/events/*
+  except /_calls/buildings/list /_calls/buildings/one /_calls/events/current
   """
 
 // This is called for each of two users, on one server. If the test can't make an export work, it
@@ -57,6 +59,7 @@ fn set_up_users(name: Str) -> Customer {
   ((clerk, _), (leaver, leaver_id)) =
     (invited("clerk-{name}", :operator), invited("left-{name}", :operator))
   admin.send(Server.campus.set_time_zone("UTC"))
+  _ = next_event(admin)
   Customer {
     people: [steward.client],
     staff: [copy admin, copy clerk],  // They may see every user's data.
@@ -72,4 +75,20 @@ fn use_items(steward: Steward, name: Str) {
   (kept, removed) = (steward.client.send(adding), steward.client.send(adding))
   _ = steward.client.send(Server.items.change(kept, Edit.of(details, details)))
   steward.client.send(Server.items.remove(removed, Seen.of(details)))
+}
+
+fn play_during_an_event(scene: fn()) {
+  play(() => {
+    _ = declared(100)
+    scene()
+  })
+}
+
+// Ends the running event and declares another, whose id it returns.
+fn next_event(operator: TestClient) -> Text {
+  running = operator.send(Server.events.current()) else panic("one is always running")
+  operator.send(Server.events.end(running.id))
+  id = operator.send(Server.events.declare(running.details))
+  _ = operator.send(Server.events.change(id, Edit.of(running.details, running.details)))
+  id
 }

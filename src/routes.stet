@@ -5,6 +5,7 @@ import ./account
 import ./account_mail
 import ./buildings
 import ./campus
+import ./events
 import ./items
 import ./people
 import ./reset
@@ -23,6 +24,7 @@ pub fn add(edit router: backend.Router) {
   buildings.add_routes(edit router)
   items.add_routes(edit router)
   campus.add_routes(edit router)
+  events.add_routes(edit router)
   people.add_routes(edit router)
   reset.add_routes(edit router)
   backend.add_sign_out(edit router, database)

@@ -3,6 +3,7 @@ import server/scenarios { TestClient }
 import ../share/units { Power }
 import ./account { signed_in }
 import ./buildings { BuildingDetails }
+import ./events { EventDetails }
 import ./items { ItemDetails }
 import ./people { invited }
 
@@ -19,3 +20,13 @@ pub fn steward_of(building: Str, name: Str) -> Steward {
 pub fn Steward.lists(self, name: Str, power: Power, instructions: Str = "") -> Text {
   @client.send(Server.items.add(@building_id, ItemDetails { name, power, instructions }))
 }
+
+pub data Outage { operator: TestClient, id: Text }
+
+pub fn declared(target: Power) -> Outage {
+  operator = signed_in("admin")
+  id = operator.send(Server.events.declare(EventDetails { reason: "Storm", target }))
+  Outage { operator, id }
+}
+
+pub fn Outage.end(self) { @operator.send(Server.events.end(@id)) }

@@ -37,6 +37,20 @@ pub ItemIndexes is store.Indexes<Text, Item> {
   fn add_keys(edit self, _id: Text, item: Item) { @building.add(item.building_id) }
 }
 
+// A spell on the generators.
+pub data Event { reason: Name, target: Power, started: Moment, ended: Moment? = none }
+
+// An event that hasn't ended has the key `running`.
+pub data EventIndexes { phase: store.Index<Int> }
+
+const running = 0
+
+pub EventIndexes is store.Indexes<Text, Event> {
+  fn add_keys(edit self, _id: Text, event: Event) {
+    if event.ended is none { @phase.add(running) }
+  }
+}
+
 pub type State {
   pub time_zone: Text = "",  // It's "" until an operator chooses one.
 
@@ -44,6 +58,7 @@ pub type State {
   pub names: store.Table<Text, Name> = store.Table(),
   pub buildings: store.Table<Text, Building, store.InMemory, BuildingIndexes> = store.Table(),
   pub items: store.Table<Text, Item, store.InMemory, ItemIndexes> = store.Table(),
+  pub events: store.Table<Text, Event, store.InMemory, EventIndexes> = store.Table(),
 
   // How to switch each item off, by its id. Each is private to its building.
   pub instructions: store.Table<Text, Private<Note>> = store.Table(),
@@ -63,6 +78,12 @@ pub fn State.is_steward(self, user_id: Str, building_id: Str) -> Bool {
 fn State.may_write(self, user_id: Str, note: Private<Note>?) -> Bool {
   stored = note else return true
   @is_steward(user_id, stored.owner)
+}
+
+pub fn State.running_count(self) -> Int { @events.count_by(it => it.phase, running) }
+
+pub fn State.running_event(self) -> (Text, Event)? {
+  @events.all_with_key(it => it.phase, running).to_list().first()
 }
 
 pub const database = saved_state.Database<State>.new()
@@ -86,7 +107,7 @@ pub State is saved_state.Stored {
   // This runs after every change, whichever mutation, job or sign-up made it. If a rule is broken,
   // nothing is saved. Each `proved require` shows that no mutation can break its rule.
   fn rules(before: State, after: State, edit tx: saved_state.Tx) {
-    State { time_zone, names, buildings, items, instructions } = after
+    State { time_zone, names, buildings, items, events, instructions } = after
     is_operator = tx.role >= Role.operator.rank()
 
     only_own_name = names.all_changes(before.names, (member_id, _, _) => member_id == tx.user_id)
@@ -114,5 +135,17 @@ pub State is saved_state.Stored {
     })
 
     tx.guard_rule("only its steward writes a building's notes", own_notes)
+
+    same_events = events.all_changes(before.events, (_, _, _) => false)
+    kept_events = tx.keeps_rule("only an operator runs events", is_operator or same_events)
+    proved require kept_events
+
+    only_one = after.running_count() <= max(1, before.running_count())
+    kept_only_one = tx.keeps_rule("only one event runs at a time", only_one)
+    proved require kept_only_one
+
+    was_running = events.all_old_rows(before.events, event => event.ended is none)
+    kept_ended = tx.keeps_rule("an event that has ended stays as it was", was_running)
+    proved require kept_ended
   }
 }

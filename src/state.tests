@@ -9,8 +9,11 @@ fn campus() -> State {
   db.buildings.insert("library", Building { name: "Library", steward_ids: ["ann"] })
   db.buildings.insert("gym", Building { name: "Gym", steward_ids: ["bo"] })
   db.items.insert("chiller", chiller())
+  db.events.insert("storm", storm())
   db
 }
+
+fn storm() -> Event { Event { reason: "Storm", target: 100, started: noon - 2h } }
 
 fn chiller() -> Item { Item { building_id: "library", name: "Chiller", power: 40 } }
 
@@ -49,4 +52,21 @@ test "only its steward changes a building's list or its notes" {
 
   moved = Item { ..chiller(), building_id: "gym" }
   expect who_may(campus(), db => db.items.put("chiller", moved)).is_empty()
+}
+
+fn after_the_storm(take db: State) -> State {
+  db.events.put("storm", Event { ..storm(), ended: noon - 1m })
+  db
+}
+
+test "only an operator runs events, and only one at a time" {
+  expect who_may(campus(), db => db.events.put("storm", Event { ..storm(), ended: noon }))
+    == ["olu"]
+  expect who_may(after_the_storm(campus()), db => db.events.put("next", storm())) == ["olu"]
+  expect who_may(campus(), db => db.events.put("next", storm())).is_empty()
+}
+
+test "an event that has ended stays as it was" {
+  expect who_may(after_the_storm(campus()), db => db.events.put("storm", storm())).is_empty()
+  expect who_may(after_the_storm(campus()), db => db.events.remove("storm")).is_empty()
 }

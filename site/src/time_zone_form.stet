@@ -30,7 +30,6 @@ pub view TimeZoneForm() {
           placeholder="Search by city"
           required
           options={@matches}
-          initial={if zone.is_empty() { none } else { option(zone) }}
           on.search={@search = value}
         />
       </div>

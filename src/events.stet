@@ -1,0 +1,53 @@
+// An event is one spell on the generators. The operator declares it, adjusts it and ends it.
+import calls { Edit }
+import server/backend { Staff, Tx, User }
+import ../share/units { Power }
+import ./access
+import ./state { Event, Name, State }
+
+pub data EventDetails { reason: Name, target: Power }
+pub data ShownEvent { id: Text, details: EventDetails, started: Moment, ended: Moment? }
+
+pub fn shown(id: Str, event: Event) -> ShownEvent {
+  details = EventDetails { reason: event.reason, target: event.target }
+  ShownEvent { id, details, started: event.started, ended: event.ended }
+}
+
+export query current(user: User, db: State) -> ShownEvent? {
+  (id, event) = try access.running_event(db, access.viewer(db, user))
+  shown(id, event)
+}
+
+export mutation declare(_: Staff, edit db: State, edit tx: Tx, details: EventDetails) -> Text {
+  if db.running_count() > 0 {
+    fail calls.invalid("An event is already running. You can change its target instead.")
+  }
+
+  id = tx.new_id()
+  db.events.insert(id, Event { reason: details.reason, target: details.target, started: tx.now })
+  id
+}
+
+export mutation change(
+  _: Staff,
+  edit db: State,
+  id: Text,
+  details: Edit<EventDetails>,
+) -> EventDetails {
+  event = still_running(db, id)
+  edited = details.over(shown(id, event).details)
+  db.events.put(id, Event { ..event, reason: edited.reason, target: edited.target })
+  edited
+}
+
+export mutation end(_: Staff, edit db: State, edit tx: Tx, id: Text) {
+  event = still_running(db, id)
+  db.events.put(id, Event { ..event, ended: tx.now })
+}
+
+// Calls name their event, so that one from an old screen can't land on the next event.
+pub fn still_running(db: State, id: Str) -> Event {
+  event = db.events.get(id) else fail calls.not_found("There's no such event.")
+  if event.ended is not none { fail calls.invalid("That event has ended.") }
+  event
+}
