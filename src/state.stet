@@ -6,6 +6,7 @@ import server/private_rows { Private }
 import server/saved_state
 import server/store
 import ../share/units { Power }
+import ./request { Request, Stamp, who_may_step }
 import ./roles { Role }
 
 // A form shows the message that follows each `where`.
@@ -51,6 +52,24 @@ pub EventIndexes is store.Indexes<Text, Event> {
   }
 }
 
+pub data RequestIndexes {
+  event: store.Index<Text>,
+  building: store.Index<Text>,
+  open: store.Index<(Text, Text)>,  // by event and item
+}
+
+pub RequestIndexes is store.Indexes<Text, Request> {
+  fn add_keys(edit self, _id: Text, request: Request) {
+    @event.add(request.event_id)
+    @building.add(request.building_id)
+
+    // The store refuses a second row with this key, so no item counts twice.
+    if request.is_open() { @open.add_unique((request.event_id, request.item_id)) }
+  }
+}
+
+pub type Notes = store.Table<Text, Private<Note>>
+
 pub type State {
   pub time_zone: Text = "",  // It's "" until an operator chooses one.
 
@@ -59,9 +78,12 @@ pub type State {
   pub buildings: store.Table<Text, Building, store.InMemory, BuildingIndexes> = store.Table(),
   pub items: store.Table<Text, Item, store.InMemory, ItemIndexes> = store.Table(),
   pub events: store.Table<Text, Event, store.InMemory, EventIndexes> = store.Table(),
+  pub requests: store.Table<Text, Request, store.InMemory, RequestIndexes> = store.Table(),
 
-  // How to switch each item off, by its id. Each is private to its building.
-  pub instructions: store.Table<Text, Private<Note>> = store.Table(),
+  // These can say where a building's switchgear is and what it can't do without, so each is
+  // private to its building. Instructions are by item id, and reasons for declining by request id.
+  pub instructions: Notes = store.Table(),
+  pub reasons: Notes = store.Table(),
 }
 
 pub State is store.Tables
@@ -75,9 +97,8 @@ pub fn State.is_steward(self, user_id: Str, building_id: Str) -> Bool {
   building.steward_ids.has(user_id)
 }
 
-fn State.may_write(self, user_id: Str, note: Private<Note>?) -> Bool {
-  stored = note else return true
-  @is_steward(user_id, stored.owner)
+pub fn State.is_running(self, event_id: Str) -> Bool {
+  @events.get(event_id) is some(event) and event.ended is none
 }
 
 pub fn State.running_count(self) -> Int { @events.count_by(it => it.phase, running) }
@@ -107,7 +128,7 @@ pub State is saved_state.Stored {
   // This runs after every change, whichever mutation, job or sign-up made it. If a rule is broken,
   // nothing is saved. Each `proved require` shows that no mutation can break its rule.
   fn rules(before: State, after: State, edit tx: saved_state.Tx) {
-    State { time_zone, names, buildings, items, events, instructions } = after
+    State { time_zone, names, buildings, items, events, requests, instructions, reasons } = after
     is_operator = tx.role >= Role.operator.rank()
 
     only_own_name = names.all_changes(before.names, (member_id, _, _) => member_id == tx.user_id)
@@ -130,10 +151,8 @@ pub State is saved_state.Stored {
     kept_items = tx.keeps_rule("only its steward changes a building's list", own_items)
     proved require kept_items
 
-    own_notes = instructions.all_changes(before.instructions, (_, old_note, new_note) => {
-      before.may_write(tx.user_id, old_note) and before.may_write(tx.user_id, new_note)
-    })
-
+    own_notes = before.only_own_notes(tx.user_id, before.instructions, instructions)
+      and before.only_own_notes(tx.user_id, before.reasons, reasons)
     tx.guard_rule("only its steward writes a building's notes", own_notes)
 
     same_events = events.all_changes(before.events, (_, _, _) => false)
@@ -147,5 +166,56 @@ pub State is saved_state.Stored {
     was_running = events.all_old_rows(before.events, event => event.ended is none)
     kept_ended = tx.keeps_rule("an event that has ended stays as it was", was_running)
     proved require kept_ended
+
+    fairly_asked = requests.all_changes(before.requests, (_, old_request, new_request) => {
+      (none, some(request)) = (old_request, new_request) else return true
+      is_operator and before.may_be_asked(request, tx.now)
+    })
+
+    kept_asking =
+      tx.keeps_rule("only an operator asks, and never for what's essential", fairly_asked)
+    proved require kept_asking
+
+    own_answers = requests.all_changes(before.requests, (_, old_request, new_request) => {
+      (some(was), some(request)) = (old_request, new_request) else return true
+      match who_may_step(was.status, request.status, Stamp { user_id: tx.user_id, at: tx.now }) {
+        some(:steward) => before.is_steward(tx.user_id, was.building_id)
+        some(:operator) => is_operator
+        none => false
+      }
+    })
+
+    kept_answers = tx.keeps_rule("only a building's own steward answers for it", own_answers)
+    proved require kept_answers
+
+    in_time = requests.all_changes(before.requests, (_, _, new_request) => {
+      request = new_request else return true
+      request.status is :restored(_, _) or before.is_running(request.event_id)
+    })
+
+    kept_in_time = tx.keeps_rule("after an event, items can only be restored", in_time)
+    proved require kept_in_time
+
+    same_terms = requests.all_changes(before.requests, (_, old_request, new_request) => {
+      was = old_request else return true
+      new_request is some(request) and request == Request { ..was, status: request.status }
+    })
+
+    kept_terms = tx.keeps_rule("a request is never removed or rewritten", same_terms)
+    proved require kept_terms
   }
+}
+
+// A new request is unanswered, and is for an item as it's listed, which isn't essential today.
+fn State.may_be_asked(self, request: Request, now: Moment) -> Bool {
+  item = @items.get(request.item_id) else return false
+  request.status is :asked
+    and request.building_id == item.building_id
+    and request.power == item.power
+    and not item.is_essential(now)
+}
+
+fn State.only_own_notes(self, user_id: Str, before: Notes, after: Notes) -> Bool {
+  after.all_old_rows(before, note => @is_steward(user_id, note.owner))
+    and after.all_new_values(before, note => note.owner, owner => @is_steward(user_id, owner))
 }

@@ -1,6 +1,8 @@
 // These tests break each rule in `State.rules` on purpose. The mutations never do, so nothing else
 // would notice if a rule were weakened or removed.
 
+import ./request { Status }
+
 const noon = Moment.epoch() + 12h
 
 // Ann is the library's steward, and Bo is the gym's.
@@ -49,6 +51,7 @@ test "only its steward changes a building's list or its notes" {
   expect who_may(campus(), db => db.items.put("chiller", Item { ..chiller(), power: 9 })) == ["ann"]
   expect who_may(campus(), db => db.items.remove("chiller")) == ["ann"]
   expect who_may(campus(), db => db.instructions.put("chiller", Private("library", ""))) == ["ann"]
+  expect who_may(campus(), db => db.reasons.put("1", Private("library", ""))) == ["ann"]
 
   moved = Item { ..chiller(), building_id: "gym" }
   expect who_may(campus(), db => db.items.put("chiller", moved)).is_empty()
@@ -69,4 +72,88 @@ test "only an operator runs events, and only one at a time" {
 test "an event that has ended stays as it was" {
   expect who_may(after_the_storm(campus()), db => db.events.put("storm", storm())).is_empty()
   expect who_may(after_the_storm(campus()), db => db.events.remove("storm")).is_empty()
+}
+
+// ## Requests
+
+fn chiller_request(status: Status) -> Request {
+  Request {
+    event_id: "storm",
+    building_id: "library",
+    item_id: "chiller",
+    item_name: "Chiller",
+    power: 40,
+    asked_at: noon - 1h,
+    status,
+  }
+}
+
+fn campus_with(status: Status) -> State {
+  var db = campus()
+  db.requests.insert("1", chiller_request(status))
+  db
+}
+
+fn stamp_of(user_id: Str) -> Stamp { Stamp { user_id, at: noon } }
+
+fn who_may_set(before: State, status: Status) -> List<Text> {
+  who_may(before, db => db.requests.put("1", chiller_request(status)))
+}
+
+test "only an operator asks, for an item as it's listed, and it starts unanswered" {
+  expect who_may_set(campus(), :asked) == ["olu"]
+  expect who_may_set(campus(), :confirmed(stamp_of(each("olu", "ann")))).is_empty()
+
+  asked = chiller_request(:asked)
+  altered = each(Request { ..asked, power: 400 }, Request { ..asked, building_id: "gym" })
+  expect who_may(campus(), db => db.requests.put("1", altered)).is_empty()
+}
+
+test "an item can't be asked for until its mark has run out" {
+  var db = campus()
+  db.items.put("chiller", Item { ..chiller(), essential_until: noon + 1ms })
+  expect who_may_set(db, :asked).is_empty()
+  db.items.put("chiller", Item { ..chiller(), essential_until: noon })
+  expect who_may_set(db, :asked) == ["olu"]
+}
+
+test "only a building's own steward confirms, declines or restores" {
+  (user_id, off) = (each("ann", "bo", "olu", ""), stamp_of("ann"))
+  stamp = stamp_of(user_id)
+  allowed: List<Text> = if user_id == "ann" { ["ann"] } else { [] }
+  expect who_may_set(campus_with(:asked), :confirmed(stamp)) == allowed
+  expect who_may_set(campus_with(:asked), :declined(stamp)) == allowed
+  expect who_may_set(campus_with(:confirmed(off)), :restored(off, stamp)) == allowed
+}
+
+test "only an operator withdraws, and only what's unanswered" {
+  expect who_may_set(campus_with(:asked), :withdrawn(stamp_of("olu"))) == ["olu"]
+  expect who_may_set(campus_with(:asked), :withdrawn(stamp_of("ann"))).is_empty()
+  expect who_may_set(campus_with(:confirmed(stamp_of("ann"))), :withdrawn(stamp_of("olu")))
+    .is_empty()
+}
+
+test "nobody earns more by backdating, enlarging or reviving a cut" {
+  (now, earlier) = (stamp_of("ann"), Stamp { user_id: "ann", at: noon - 1h })
+  expect who_may_set(campus_with(:asked), :confirmed(earlier)).is_empty()
+  expect who_may_set(campus_with(:confirmed(now)), :restored(earlier, now)).is_empty()
+  expect who_may_set(campus_with(:restored(earlier, now)), :confirmed(now)).is_empty()
+
+  enlarged = Request { ..chiller_request(:confirmed(now)), power: 400 }
+  expect who_may(campus_with(:asked), db => db.requests.put("1", enlarged)).is_empty()
+  expect who_may(campus_with(:asked), db => db.requests.remove("1")).is_empty()
+}
+
+test "after an event, items can only be restored" {
+  stamp = stamp_of("ann")
+  expect who_may_set(after_the_storm(campus()), :asked).is_empty()
+  expect who_may_set(after_the_storm(campus_with(:asked)), :confirmed(stamp)).is_empty()
+  expect who_may_set(after_the_storm(campus_with(:confirmed(stamp))), :restored(stamp, stamp))
+    == ["ann"]
+}
+
+test "an item has only one open request in an event" {
+  (stamp, again) = (stamp_of("ann"), chiller_request(:asked))
+  expect campus_with(each(:asked, :confirmed(stamp))).requests.has_conflict("2", again)
+  expect not campus_with(:restored(stamp, stamp)).requests.has_conflict("2", again)
 }

@@ -1,0 +1,42 @@
+// A request to switch one item off during one event, and the steps that it can take.
+import ../share/units { Power }
+
+// Who took a step, and when.
+pub data Stamp { user_id: Text, at: Moment }
+
+pub type Status =
+  | asked
+  | withdrawn(Stamp)
+  | declined(Stamp)
+  | confirmed(Stamp)
+  | restored(off: Stamp, on: Stamp)
+
+// It has its own copy of the item's name and size, so editing the item can't rewrite the past.
+pub data Request {
+  event_id: Text,
+  building_id: Text,
+  item_id: Text,
+  item_name: Text,
+  power: Power,
+  asked_at: Moment,
+  status: Status = :asked,
+}
+
+// Whether it's still waiting for its steward to answer it or to restore the item.
+pub fn Request.is_open(self) -> Bool { @status is :asked | :confirmed(_) }
+
+pub type Party = operator | steward
+
+// Returns who may take this step, or none if nobody may. The step has to carry `stamp`.
+pub fn who_may_step(from: Status, to: Status, stamp: Stamp) -> Party? {
+  // An answer is never the operator's to give, and a cut that's over never starts counting again.
+  claim if to is :confirmed(_) | :declined(_) | :restored(_, _) { result != some(:operator) }
+  claim if from is :declined(_) | :withdrawn(_) | :restored(_, _) { result is none }
+
+  match from {
+    :asked if to == :withdrawn(stamp) => :operator
+    :asked if to == :confirmed(stamp) or to == :declined(stamp) => :steward
+    :confirmed(off) if to == :restored(off, stamp) => :steward
+    else => none
+  }
+}
