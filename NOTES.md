@@ -36,3 +36,7 @@ Who may see and do what:
 - A building can only be removed while it has no items and has never been asked for a cut.
 - Kilowatts are entered to a tenth, from 0.1 to 500,000.
 - "Essential today" lasts until midnight in the campus's time zone, or for 24 hours if no zone has been chosen. Changing the zone doesn't move marks that have been made.
+- Declining a request marks its item essential today, and marking an item essential declines a request that's waiting for it. The steward can take the mark off again.
+- An item can't be resized or removed while it's asked for or off in the running event.
+- If one item in a batch can no longer be asked for, none of the batch is sent. A building with no steward can't be asked.
+- When an event ends, its unanswered requests lapse. An item that was never restored can be asked for in the next event, and has to be confirmed afresh.

@@ -3,6 +3,7 @@
 import calls
 import server/backend { User }
 import server/private_rows { Private }
+import ./request { Request }
 import ./roles { Role }
 import ./state { Building, Event, Item, Note, State }
 
@@ -84,3 +85,19 @@ pub fn note(db: State, viewer: Viewer, stored: Private<Note>?) -> Note {
 // ## Events
 
 pub fn running_event(db: State, _viewer: Viewer) -> (Text, Event)? { db.running_event() }
+
+// ## Requests
+
+// Each building's are oldest first.
+pub fn own_requests(db: State, user: User) -> List<(Text, Request)> {
+  own_buildings(db, user)
+    .flat_map(((id, _)) => db.requests.all_with_key(it => it.building, id).to_list())
+}
+
+pub fn own_request(db: State, user: User, id: Str) -> Request {
+  claim succeeds == (db.requests.get(id) is some(row) and db.is_steward(user.id, row.building_id))
+
+  found = db.requests.get(id) else fail calls.not_found("There's no such request.")
+  check_steward(db, user, found.building_id)
+  found
+}

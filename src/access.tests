@@ -3,12 +3,13 @@ import server/access_test { Customer }
 import server/scenarios { TestClient, anonymous }
 import server/two_worlds
 import ./account { joined, signed_in }
+import ./asking
 import ./campus
 import ./events
 import ./items { ItemDetails }
 import ./main { play }
 import ./people { invited }
-import ./scenes { Steward, declared, steward_of }
+import ./scenes { Outage, Steward, declared, steward_of }
 
 // This fails if a user can see or change what's another's, or use what's only for staff. It finds
 // each export by itself. What the app is meant to share is listed here.
@@ -45,7 +46,7 @@ const only_for_admins = """
   """
 
 const only_for_operators = """
-  /_calls/people/* /_calls/buildings/* /_calls/campus/* /_calls/events/*
+  /_calls/people/* /_calls/buildings/* /_calls/campus/* /_calls/events/* /_calls/asking/*
   except /_calls/buildings/list /_calls/buildings/one /_calls/events/current
   """
 
@@ -59,7 +60,7 @@ fn set_up_users(name: Str) -> Customer {
   ((clerk, _), (leaver, leaver_id)) =
     (invited("clerk-{name}", :operator), invited("left-{name}", :operator))
   admin.send(Server.campus.set_time_zone("UTC"))
-  _ = next_event(admin)
+  use_requests(steward, Outage { id: next_event(admin), operator: admin }, name)
   Customer {
     people: [steward.client],
     staff: [copy admin, copy clerk],  // They may see every user's data.
@@ -91,4 +92,13 @@ fn next_event(operator: TestClient) -> Text {
   id = operator.send(Server.events.declare(running.details))
   _ = operator.send(Server.events.change(id, Edit.of(running.details, running.details)))
   id
+}
+
+fn use_requests(steward: Steward, event: Outage, name: Str) {
+  event.ask(["pump", "fan", "oven", "sign", "lift"].map(item => steward.lists("{name} {item}", 5)))
+  steward.confirms("{name} pump")
+  steward.restores("{name} pump")
+  steward.confirms("{name} fan")
+  steward.declines("{name} oven", "{name} is baking")
+  event.operator.send(Server.asking.withdraw(steward.request_for("{name} sign")))
 }

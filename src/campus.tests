@@ -2,6 +2,7 @@ import test_tabs { css }
 import time
 import server/scenarios { wait }
 import ./account { signed_in }
+import ./answering
 import ./items
 import ./main { play }
 import ./scenes { steward_of }
@@ -24,7 +25,7 @@ test "an item stays essential until midnight on the campus" with scenarios {
 
     // A scene starts just after 23:00 in this zone.
     signed_in("admin").send(Server.campus.set_time_zone("Pacific/Honolulu"))
-    ann.client.send(Server.items.set_essential(ann.lists("Chiller", 40), true))
+    ann.client.send(Server.answering.set_essential(ann.lists("Chiller", 40), true))
     wait(55m)
     expect ann.client.send(Server.items.list(ann.building_id))[0].is_essential
     wait(5m)

@@ -4,7 +4,6 @@ import server/backend { Now, Tx, User }
 import server/private_rows { Private }
 import ../share/units { Power }
 import ./access { Viewer }
-import ./campus
 import ./state { Item, Name, Note, State }
 
 pub data ItemDetails { name: Name, power: Power, instructions: Note }
@@ -46,20 +45,23 @@ export mutation change(
 ) -> ItemDetails {
   item = access.own_item(db, user, id)
   edited = details.over(details_of(db, access.viewer(db, user), id, item))
+  if edited.power != item.power { check_not_in_use(db, id, item) }
   db.items.put(id, Item { ..item, name: edited.name, power: edited.power })
   db.instructions.put(id, Private(item.building_id, edited.instructions))
   edited
 }
 
-export mutation set_essential(user: User, edit db: State, now: Now, id: Text, is_essential: Bool) {
-  var item = access.own_item(db, user, id)
-  item.essential_until = if is_essential { campus.end_of_today(db.time_zone, now) } else { none }
-  db.items.put(id, item)
-}
-
 export mutation remove(user: User, edit db: State, id: Text, seen: Seen<ItemDetails>) {
   item = access.own_item(db, user, id)
   seen.check_unchanged(details_of(db, access.viewer(db, user), id, item))
+  check_not_in_use(db, id, item)
   db.items.remove(id)
   db.instructions.remove(id)
+}
+
+// The operator is counting on the kilowatts that were asked for.
+fn check_not_in_use(db: State, id: Str, item: Item) {
+  if db.open_request_for(id) is not none {
+    fail calls.invalid("{item.name} is part of the running event. Decline or restore it first.")
+  }
 }

@@ -1,6 +1,7 @@
 import test_tabs { BrowserTab, css }
 import server/scenarios
 import ./account { signed_in }
+import ./answering
 import ./buildings
 import ./main { play }
 import ./scenes { steward_of }
@@ -44,7 +45,8 @@ test "neither another steward nor an operator can change a building's list" with
     for other in [copy bo.client, signed_in("admin")] {
       expect other.send(Server.items.add(ann.building_id, saved)) fails e and e.kind is :forbidden
       expect other.send(Server.items.change(chiller, bigger)) fails e and e.kind is :forbidden
-      expect other.send(Server.items.set_essential(chiller, false)) fails e and e.kind is :forbidden
+      expect other.send(Server.answering.set_essential(chiller, false)) fails e
+        and e.kind is :forbidden
       expect other.send(Server.items.remove(chiller, Seen.of(saved))) fails e
         and e.kind is :forbidden
     }

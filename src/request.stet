@@ -25,6 +25,8 @@ pub data Request {
 // Whether it's still waiting for its steward to answer it or to restore the item.
 pub fn Request.is_open(self) -> Bool { @status is :asked | :confirmed(_) }
 
+pub fn Request.was_confirmed(self) -> Bool { @status is :confirmed(_) | :restored(_, _) }
+
 pub type Party = operator | steward
 
 // Returns who may take this step, or none if nobody may. The step has to carry `stamp`.

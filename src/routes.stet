@@ -3,6 +3,8 @@ import server/backend
 import server/http
 import ./account
 import ./account_mail
+import ./answering
+import ./asking
 import ./buildings
 import ./campus
 import ./events
@@ -25,6 +27,8 @@ pub fn add(edit router: backend.Router) {
   items.add_routes(edit router)
   campus.add_routes(edit router)
   events.add_routes(edit router)
+  answering.add_routes(edit router)
+  asking.add_routes(edit router)
   people.add_routes(edit router)
   reset.add_routes(edit router)
   backend.add_sign_out(edit router, database)

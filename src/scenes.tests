@@ -2,6 +2,8 @@
 import server/scenarios { TestClient }
 import ../share/units { Power }
 import ./account { signed_in }
+import ./answering
+import ./asking
 import ./buildings { BuildingDetails }
 import ./events { EventDetails }
 import ./items { ItemDetails }
@@ -30,3 +32,23 @@ pub fn declared(target: Power) -> Outage {
 }
 
 pub fn Outage.end(self) { @operator.send(Server.events.end(@id)) }
+
+pub fn Outage.ask(self, item_ids: List<Text>) { @operator.send(Server.asking.ask(@id, item_ids)) }
+
+// The id of the request that their screen shows for this item.
+pub fn Steward.request_for(self, item: Str) -> Text {
+  duties = @client.send(Server.answering.mine())
+  duties.first_where(duty => duty.item == item)?.id else panic("they haven't been asked for that")
+}
+
+pub fn Steward.confirms(self, item: Str) {
+  @client.send(Server.answering.confirm(@request_for(item)))
+}
+
+pub fn Steward.restores(self, item: Str) {
+  @client.send(Server.answering.restore(@request_for(item)))
+}
+
+pub fn Steward.declines(self, item: Str, reason: Str) {
+  @client.send(Server.answering.decline(@request_for(item), reason))
+}

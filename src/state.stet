@@ -107,6 +107,17 @@ pub fn State.running_event(self) -> (Text, Event)? {
   @events.all_with_key(it => it.phase, running).to_list().first()
 }
 
+pub fn State.has_open_request(self, event_id: Str, item_id: Str) -> Bool {
+  @requests.count_by(it => it.open, (event_id, item_id)) > 0
+}
+
+// The id of the item's open request in the running event.
+pub fn State.open_request_for(self, item_id: Str) -> Text? {
+  (event_id, _) = try @running_event()
+  (id, _) = try @requests.find(it => it.open, (event_id, item_id))
+  id
+}
+
 pub const database = saved_state.Database<State>.new()
 
 // Users sign in with an email address that they've shown is theirs. Their session is in a cookie.

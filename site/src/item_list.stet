@@ -3,6 +3,7 @@ import calls
 import icons { Icon }
 import widgets/dialog
 import ../../share/units { Kilowatts, kw }
+import ../../src/answering
 import ../../src/items { ListedItem }
 import ./item_forms { EditItemDialog, NewItemDialog }
 import ./layout { ItemText }
@@ -50,7 +51,8 @@ view ItemRow(item: ListedItem, is_mine: Bool) {
 }
 
 view EssentialSwitch(item: ListedItem) {
-  live is_on = Server.items.set_essential.pending_for(item.id)?.is_essential else item.is_essential
+  live is_on =
+    Server.answering.set_essential.pending_for(item.id)?.is_essential else item.is_essential
 
   <label>
     <input
@@ -58,7 +60,7 @@ view EssentialSwitch(item: ListedItem) {
       role="switch"
       aria-label="{item.details.name} is essential today"
       checked={@is_on}
-      on.change={Server.items.set_essential(item.id, checked)}
+      on.change={Server.answering.set_essential(item.id, checked)}
     />
     "Essential today"
   </label>

@@ -1,0 +1,80 @@
+// The steward's side of a request.
+import calls
+import server/backend { Tx, User }
+import server/private_rows { Private }
+import ./access
+import ./asking { check_unanswered }
+import ./campus
+import ./request { Request, Stamp }
+import ./shown_request { ShownRequest, show_request }
+import ./state { Note, State }
+
+// During an event, this is the latest request for each of the steward's items. Between events,
+// it's what they have yet to switch back on.
+export query mine(user: User, db: State) -> List<ShownRequest> {
+  viewer = access.viewer(db, user)
+  own = access.own_requests(db, user)
+  duties = match access.running_event(db, viewer) {
+    some((event_id, _)) => latest_by_item(own.filter(row => row.1.event_id == event_id))
+    none => latest_by_item(own.filter(row => row.1.was_confirmed())).filter(row => row.1.is_open())
+  }
+
+  duties.map(((id, saved)) => show_request(db, viewer, id, saved))
+}
+
+fn latest_by_item(oldest_first: [(Text, Request)]) -> List<(Text, Request)> {
+  var latest = Map<Text, (Text, Request)>()
+  for row in oldest_first { latest[row.1.item_id] = row }
+  latest.values()
+}
+
+export mutation confirm(user: User, edit db: State, edit tx: Tx, id: Text) {
+  saved = access.own_request(db, user, id)
+  check_unanswered(db, saved)
+  db.requests.put(id, Request { ..saved, status: :confirmed(stamp(tx)) })
+}
+
+// Saying that an item can't be spared today is the same as marking it essential.
+export mutation decline(user: User, edit db: State, edit tx: Tx, id: Text, reason: Note) {
+  saved = access.own_request(db, user, id)
+  check_unanswered(db, saved)
+  mark_essential(user, edit db, tx, saved.item_id)
+  db.requests.put(id, Request { ..saved, status: :declined(stamp(tx)) })
+  db.reasons.insert(id, Private(saved.building_id, reason))
+}
+
+export mutation restore(user: User, edit db: State, edit tx: Tx, id: Text) {
+  saved = access.own_request(db, user, id)
+  :confirmed(off) = saved.status else fail calls.invalid("{saved.item_name} isn't switched off.")
+  db.requests.put(id, Request { ..saved, status: :restored(off, stamp(tx)) })
+}
+
+export mutation set_essential(
+  user: User,
+  edit db: State,
+  edit tx: Tx,
+  id: Text,
+  is_essential: Bool,
+) {
+  item = access.own_item(db, user, id)
+  if not is_essential {
+    return db.items.put(id, state.Item { ..item, essential_until: none })
+  }
+
+  mark_essential(user, edit db, tx, id)
+
+  // Otherwise the operator would go on waiting for an answer.
+  request_id = db.open_request_for(id) else return
+  saved = access.own_request(db, user, request_id)
+  if saved.status is :asked and db.is_running(saved.event_id) {
+    db.requests.put(request_id, Request { ..saved, status: :declined(stamp(tx)) })
+  }
+}
+
+fn mark_essential(user: User, edit db: State, tx: Tx, item_id: Str) {
+  var item = access.own_item(db, user, item_id)
+  item.essential_until = campus.end_of_today(db.time_zone, tx.now)
+  db.items.put(item_id, item)
+}
+
+fn stamp(tx: Tx) -> Stamp { Stamp { user_id: tx.user_id, at: tx.now } }

@@ -1,0 +1,166 @@
+import calls { Edit, Seen }
+import tasks
+import server/scenarios { anonymous, kill, start }
+import ./account { joined }
+import ./buildings { BuildingDetails }
+import ./items { ItemDetails }
+import ./main { play }
+import ./scenes { Outage, Steward, declared, steward_of }
+import ./shown_request { Stage }
+
+// Ann has been asked to switch off the library's chiller.
+data Scene { ann: Steward, event: Outage, chiller: Text, request_id: Text }
+
+fn asked_for_chiller() -> Scene {
+  (ann, event) = (steward_of("Library", "ann"), declared(100))
+  chiller = ann.lists("Chiller", 40, instructions: "Panel 3")
+  event.ask([chiller])
+  request_id = ann.request_for("Chiller")
+  Scene { ann, event, chiller, request_id }
+}
+
+fn stages(steward: Steward) -> List<Stage> {
+  steward.client.send(Server.answering.mine()).map(it => it.stage)
+}
+
+test "nobody but its steward can answer for a building, not even an admin" with scenarios {
+  play(() => {
+    Scene { ann, event, chiller, request_id } = asked_for_chiller()
+    answers = [
+      Server.answering.confirm(request_id),
+      Server.answering.decline(request_id, ""),
+      Server.answering.restore(request_id),
+      Server.answering.set_essential(chiller, true),
+    ]
+    for other in [steward_of("Gym", "bo").client, joined("mal"), copy event.operator] {
+      for answer in answers {
+        expect other.send(answer) fails e
+          and e.message == "Only this building's own steward can do that."
+        expect anonymous().send(answer) fails e and e.kind is :signed_out
+      }
+    }
+
+    expect stages(ann) == [:asked]
+  })
+}
+
+test "a steward can't ask for their own item, or withdraw a request" with scenarios {
+  play(() => {
+    Scene { ann, event, request_id, .. } = asked_for_chiller()
+    asking_self = Server.asking.ask(event.id, [ann.lists("Lights", 5)])
+    expect ann.client.send(asking_self) fails e and e.kind is :forbidden
+    expect ann.client.send(Server.asking.withdraw(request_id)) fails e and e.kind is :forbidden
+  })
+}
+
+test "when a building changes hands, its requests go with it" with scenarios {
+  play(() => {
+    Scene { ann, event, request_id, .. } = asked_for_chiller()
+    bo = steward_of("Gym", "bo")
+    library = BuildingDetails { name: "Library", steward_ids: [ann.id] }
+    handover = Edit.of(library, BuildingDetails { ..library, steward_ids: [bo.id] })
+    _ = event.operator.send(Server.buildings.change(ann.building_id, handover))
+    expect ann.client.send(Server.answering.confirm(request_id)) fails e and e.kind is :forbidden
+    bo.confirms("Chiller")
+  })
+}
+
+test "declining makes an item essential, and marking it essential declines" with scenarios {
+  play(() => {
+    Scene { ann, event, chiller, request_id } = asked_for_chiller()
+    ann.client.send(
+      each(
+        Server.answering.decline(request_id, "Exams"),
+        Server.answering.set_essential(chiller, true),
+      )
+    )
+    expect stages(ann) == [:declined]
+    expect ann.confirms("Chiller") fails e and e.message == "Chiller has already been declined."
+    expect event.ask([chiller]) fails e
+      and e.message == "Chiller is essential today, so nothing was sent."
+
+    ann.client.send(Server.answering.set_essential(chiller, false))
+    event.ask([chiller])
+    expect stages(ann) == [:asked]
+  })
+}
+
+test "an item isn't asked for twice, and a batch is sent whole or not at all" with scenarios {
+  play(() => {
+    Scene { ann, event, chiller, .. } = asked_for_chiller()
+    lights = ann.lists("Lights", 5)
+    expect event.ask([lights, chiller]) fails e
+      and e.message.contains("Chiller has already been asked for")
+    expect event.ask([lights, lights]) fails e
+      and e.message.contains("Lights has already been asked for")
+    expect stages(ann) == [:asked]
+  })
+}
+
+test "an item can't be resized or removed while it's asked for or off" with scenarios {
+  play(() => {
+    Scene { ann, chiller, .. } = asked_for_chiller()
+    if each(true, false) { ann.confirms("Chiller") }
+    saved = ItemDetails { name: "Chiller", power: 40, instructions: "Panel 3" }
+    resizing = Server.items.change(chiller, Edit.of(saved, ItemDetails { ..saved, power: 4 }))
+    expect ann.client.send(resizing) fails e and e.message.contains("Decline or restore it first.")
+    expect ann.client.send(Server.items.remove(chiller, Seen.of(saved))) fails e
+      and e.message.contains("Decline or restore it first.")
+  })
+}
+
+test "after the event, a request lapses and a cut waits to be restored" with scenarios {
+  play(() => {
+    Scene { ann, event, request_id, .. } = asked_for_chiller()
+    event.ask([ann.lists("Lights", 5)])
+    ann.confirms("Lights")
+    event.end()
+    expect ann.client.send(Server.answering.confirm(request_id)) fails e
+      and e.message == "That event has ended."
+    expect stages(ann) == [:confirmed]
+    ann.restores("Lights")
+    expect stages(ann).is_empty()
+  })
+}
+
+test "an item that was left off is asked for afresh, and restored once" with scenarios {
+  play(() => {
+    Scene { ann, event, chiller, .. } = asked_for_chiller()
+    ann.confirms("Chiller")
+    event.end()
+    next = declared(100)
+    expect stages(ann).is_empty()
+    next.ask([chiller])
+    ann.confirms("Chiller")
+    next.end()
+    ann.restores("Chiller")
+    expect stages(ann).is_empty()
+  })
+}
+
+test "of a confirmation, a refusal and a withdrawal that race, just one is saved" with scenarios {
+  play(() => {
+    Scene { ann, event, request_id, .. } = asked_for_chiller()
+    replies = simulate(only: [], () => tasks.map_index(3, i => match i {
+      0 => ann.client.post_call(Server.answering.confirm(request_id))
+      1 => ann.client.post_call(Server.answering.decline(request_id, ""))
+      else => event.operator.post_call(Server.asking.withdraw(request_id))
+    }))
+
+    expect replies.count(reply => reply.status() == 200) == 1
+    winner = replies.find_where(reply => reply.status() == 200) else never
+    expect stages(ann) == [[Stage.confirmed, Stage.declined, Stage.withdrawn][winner]]
+  })
+}
+
+test "a confirmation is saved once, even if the server crashes or its disk fails" with scenarios {
+  play(() => {
+    Scene { ann, request_id, .. } = asked_for_chiller()
+    same_call = ann.client.with_header("idempotency-key", "confirming")
+    _ = simulate(() => same_call.post_call(Server.answering.confirm(request_id)))
+    same_call.send(Server.answering.confirm(request_id))
+    kill()
+    start([])
+    expect stages(ann) == [:confirmed]
+  })
+}

@@ -1,0 +1,58 @@
+// The operator's side of a request.
+import calls
+import server/backend { Staff, Tx }
+import ./events
+import ./request { Request, Stamp }
+import ./state { Item, State }
+
+// The page sends the items that the operator saw. If one of them can no longer be asked for, none
+// is, since the operator chose them together.
+export mutation ask(_: Staff, edit db: State, edit tx: Tx, event_id: Text, item_ids: List<Text>) {
+  _ = events.still_running(db, event_id)
+  for item_id in item_ids {
+    item = db.items.get(item_id) else fail calls.not_found("One of those items has been removed.")
+    if why_not_ask(db, event_id, item_id, item, tx.now) is some(reason) {
+      fail calls.invalid("{item.name} {reason}, so nothing was sent.")
+    }
+
+    db.requests.insert(tx.new_id(), Request {
+      event_id,
+      building_id: item.building_id,
+      item_id,
+      item_name: item.name,
+      power: item.power,
+      asked_at: tx.now,
+    })
+  }
+}
+
+fn why_not_ask(db: State, event_id: Str, item_id: Str, item: Item, now: Moment) -> Literal? {
+  if item.is_essential(now) { return "is essential today" }
+  if db.has_open_request(event_id, item_id) { return "has already been asked for" }
+  if db.buildings.get(item.building_id)?.steward_ids.is_empty() != false {
+    return "has no steward to answer for it"
+  }
+
+  none
+}
+
+export mutation withdraw(_: Staff, edit db: State, edit tx: Tx, id: Text) {
+  saved = db.requests.get(id) else fail calls.not_found("There's no such request.")
+  check_unanswered(db, saved)
+  stamp = Stamp { user_id: tx.user_id, at: tx.now }
+  db.requests.put(id, Request { ..saved, status: :withdrawn(stamp) })
+}
+
+pub fn check_unanswered(db: State, saved: Request) {
+  claim succeeds == (db.is_running(saved.event_id) and saved.status is :asked)
+
+  _ = events.still_running(db, saved.event_id)
+  match saved.status {
+    :asked => {}
+    :withdrawn(_) =>
+      fail calls.invalid("The request for {saved.item_name} was withdrawn, so it can stay on.")
+    :declined(_) => fail calls.invalid("{saved.item_name} has already been declined.")
+    :confirmed(_) | :restored(_, _) =>
+      fail calls.invalid("{saved.item_name} has already been confirmed.")
+  }
+}
