@@ -40,3 +40,4 @@ Who may see and do what:
 - An item can't be resized or removed while it's asked for or off in the running event.
 - If one item in a batch can no longer be asked for, none of the batch is sent. A building with no steward can't be asked.
 - When an event ends, its unanswered requests lapse. An item that was never restored can be asked for in the next event, and has to be confirmed afresh.
+- Credit is an item's kilowatts times the whole seconds that it was off. Buildings with exactly the same credit take turns by name, and a new building starts with none.

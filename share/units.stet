@@ -1,11 +1,13 @@
 // Power and energy, which are exact to a tenth.
 
 pub type Kilowatts = Decimal(1)
+pub type KilowattHours = Decimal(1)
 
 // The size of one item's cut, or of a target.
 pub type Power = Kilowatts where 0 < it <= 500_000, "Enter from 0.1 to 500,000 kW."
 
 pub fn kw(power: Kilowatts) -> Text { "{from_tenths(power.units)} kW" }
+pub fn kwh(energy: KilowattHours) -> Text { "{from_tenths(energy.units)} kWh" }
 
 fn from_tenths(tenths: Int) -> Text {
   whole = (tenths / 10).with_commas()

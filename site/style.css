@@ -18,3 +18,8 @@ fieldset[name=code] { display: contents }
 .item-text strong { font-weight: 550 }
 .item-text small:empty { display: none }
 .power { margin-inline-start: 0.25rem; color: var(--muted-foreground); font-variant-numeric: tabular-nums; white-space: nowrap }
+
+.bar { display: flex; height: 0.5rem; overflow: hidden; border-radius: 0.25rem; background: var(--muted) }
+.with-bar { display: inline-flex; align-items: center; gap: 0.75rem }
+.with-bar .bar { width: 7rem }
+.bar .confirmed { background: var(--primary) }

@@ -3,6 +3,7 @@
 import calls
 import server/backend { User }
 import server/private_rows { Private }
+import ../share/units { Kilowatts }
 import ./request { Request }
 import ./roles { Role }
 import ./state { Building, Event, Item, Note, State }
@@ -65,6 +66,10 @@ pub fn items(db: State, viewer: Viewer, building_id: Str) -> List<(Text, Item)> 
   db.items.all_with_key(it => it.building, building_id).to_list()
 }
 
+pub fn listed_power(db: State, _viewer: Viewer, building_id: Str) -> Kilowatts {
+  db.items.all_with_key(it => it.building, building_id).values().sum(item => item.power)
+}
+
 pub fn own_item(db: State, user: User, id: Str) -> Item {
   item = db.items.get(id) else fail calls.not_found("That item has been removed.")
   check_steward(db, user, item.building_id)
@@ -92,6 +97,11 @@ pub fn running_event(db: State, _viewer: Viewer) -> (Text, Event)? { db.running_
 pub fn own_requests(db: State, user: User) -> List<(Text, Request)> {
   own_buildings(db, user)
     .flat_map(((id, _)) => db.requests.all_with_key(it => it.building, id).to_list())
+}
+
+// Any viewer may be told what these add up to, but not what they're for.
+pub fn building_history(db: State, _viewer: Viewer, building_id: Str) -> List<Request> {
+  db.requests.all_with_key(it => it.building, building_id).values()
 }
 
 pub fn own_request(db: State, user: User, id: Str) -> Request {

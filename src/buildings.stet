@@ -3,13 +3,24 @@ import calls { Edit, Seen }
 import fields
 import unicode
 import server/backend { Staff, Tx, User }
+import ../share/units { KilowattHours, Kilowatts }
 import ./access
 import ./account
+import ./credit
 import ./state { Building, Name, State }
+import ./turns
 
 pub data BuildingDetails { name: Name, steward_ids: List<Text> }
 
-pub data ListedBuilding { key id: Text, name: Text, stewards: Text }
+pub data ListedBuilding {
+  key id: Text,
+  name: Text,
+  turn: Int,
+  stewards: Text,
+  listed: Kilowatts,
+  credit: KilowattHours,
+}
+
 pub ListedBuilding is fields.Fields
 
 pub data ShownBuilding { id: Text, details: BuildingDetails, stewards: Text, is_mine: Bool }
@@ -24,11 +35,19 @@ fn details_of(building: Building) -> BuildingDetails {
 
 export query list(user: User, db: State) -> List<ListedBuilding> {
   viewer = access.viewer(db, user)
-  access.buildings(db, viewer).map(((id, building)) => ListedBuilding {
-    id,
-    name: building.name,
-    stewards: steward_names(db, building),
-  })
+  var listed = List<ListedBuilding>()
+  for position, standing in turns.standings(db, viewer) {
+    listed.push(ListedBuilding {
+      id: standing.id,
+      name: standing.building.name,
+      turn: position + 1,
+      stewards: steward_names(db, standing.building),
+      listed: access.listed_power(db, viewer, standing.id),
+      credit: credit.kilowatt_hours(standing.credit),
+    })
+  }
+
+  listed
 }
 
 export query one(user: User, db: State, id: Text) -> ShownBuilding {

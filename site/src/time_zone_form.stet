@@ -22,6 +22,7 @@ pub view TimeZoneForm() {
         <p>"An item that's marked essential stays so until midnight in {option(zone).label}."</p>
       }
     </hgroup>
+    // allow(unchecked-edit): the field starts blank, and the saved zone is shown above it.
     <form class="row short-form" on.submit={await Server.campus.set_time_zone(form)}>
       <div>
         <combobox.SearchableSelect

@@ -1,0 +1,64 @@
+import calls { Edit, Seen }
+import test_tabs { css }
+import server/scenarios { wait }
+import ./buildings
+import ./items { ItemDetails }
+import ./main { play }
+import ./scenes { declared, steward_of }
+
+test "buildings line up by the energy that they gave up in past events" with scenarios, test_tabs {
+  play(() => {
+    (ann, bo, cy) =
+      (steward_of("Annex", "ann"), steward_of("Baths", "bo"), steward_of("Chapel", "cy"))
+    (chiller, event) = (ann.lists("Chiller", 40), declared(100))
+    event.ask([chiller, bo.lists("Pump", 7.5), cy.lists("Organ", 90), cy.lists("Heater", 9)])
+    wait(10m)
+    ann.confirms("Chiller")
+    bo.confirms("Pump")
+    cy.declines("Organ", "Wedding")
+    wait(30m)
+    ann.restores("Chiller")
+    wait(90m)
+    expect cy.client.send(Server.buildings.list()).all(building => building.credit == 0)
+
+    // Bo is an hour late in restoring, which earns him nothing.
+    event.end()
+    wait(1h)
+    bo.restores("Pump")
+
+    next = declared(10)
+    next.ask([chiller])
+    ann.confirms("Chiller")
+    wait(15m)
+    next.end()
+
+    tab = cy.client.open_tab("/buildings")
+    expect tab.texts(css("tbody tr"))
+      == ["Chapel 1 cy 99 kW 0 kWh", "Baths 2 bo 7.5 kW 15 kWh", "Annex 3 ann 40 kW 30 kWh"]
+  })
+}
+
+test "resizing or removing an item doesn't change what it earned" with scenarios {
+  play(() => {
+    (ann, event) = (steward_of("Annex", "ann"), declared(100))
+    chiller = ann.lists("Chiller", 40)
+    event.ask([chiller])
+    ann.confirms("Chiller")
+    wait(1h)
+    event.end()
+
+    saved = ItemDetails { name: "Chiller", power: 40, instructions: "" }
+    bigger = ann.client.send(Server.items.change(chiller, Edit.of(saved, ItemDetails {
+      ..saved,
+      power: 400,
+    })))
+
+    expect ann.client.send(Server.buildings.list())[0].credit == 40
+    ann.client.send(Server.items.remove(chiller, Seen.of(bigger)))
+    expect ann.client.send(Server.buildings.list())[0].credit == 40
+
+    seen = Seen.of(ann.client.send(Server.buildings.one(ann.building_id)).details)
+    expect event.operator.send(Server.buildings.remove(ann.building_id, seen)) fails e
+      and e.message.contains("a history")
+  })
+}
