@@ -3,6 +3,8 @@
 /* The build works out the page's colors from this one. `stet doc PAGE-PARTS.look` has the other settings, and the classes. */
 @palette { color: #0f766e }
 
+:root { --amber: #e9a21b }
+
 .sign-in { width: 100%; max-width: 24rem; margin-inline: auto }
 .signed-out { visibility: hidden }
 .sign-in-again { width: 26rem; border: 0; background: none; box-shadow: none }
@@ -22,4 +24,13 @@ fieldset[name=code] { display: contents }
 .bar { display: flex; height: 0.5rem; overflow: hidden; border-radius: 0.25rem; background: var(--muted) }
 .with-bar { display: inline-flex; align-items: center; gap: 0.75rem }
 .with-bar .bar { width: 7rem }
-.bar .confirmed { background: var(--primary) }
+.confirmed { background: var(--primary) }
+.unanswered { background: repeating-linear-gradient(135deg, var(--amber) 0 4px, color-mix(in srgb, var(--amber) 40%, transparent) 4px 8px) }
+.swatch { display: inline-block; width: 0.7em; height: 0.7em; margin-inline-end: 0.5em; border-radius: 2px }
+
+.gauge .bar { height: 1.75rem; border-radius: 0.375rem }
+.gauge .target { padding: 0.25rem 0.5rem 0 0; border-inline-end: 2px solid var(--foreground); font-size: 0.8rem; text-align: end }
+@media (prefers-reduced-motion: no-preference) { .gauge span, .gauge .target { transition: width 0.5s } }
+
+.declare { display: flex; flex-flow: row wrap; align-items: end; gap: 1rem }
+.declare > div { flex: 1 1 12rem }

@@ -104,6 +104,11 @@ pub fn building_history(db: State, _viewer: Viewer, building_id: Str) -> List<Re
   db.requests.all_with_key(it => it.building, building_id).values()
 }
 
+// The same goes for these, which are oldest first.
+pub fn event_history(db: State, _viewer: Viewer, event_id: Str) -> List<Request> {
+  db.requests.all_with_key(it => it.event, event_id).values()
+}
+
 pub fn own_request(db: State, user: User, id: Str) -> Request {
   claim succeeds == (db.requests.get(id) is some(row) and db.is_steward(user.id, row.building_id))
 

@@ -9,6 +9,7 @@ import ./events
 import ./items { ItemDetails }
 import ./main { play }
 import ./people { invited }
+import ./roll_call
 import ./scenes { Outage, Steward, declared, steward_of }
 
 // This fails if a user can see or change what's another's, or use what's only for staff. It finds
@@ -19,7 +20,7 @@ test "each route keeps users apart" with scenarios {
     :shared("/_calls/account/join"),
     :shared("/_calls/reset/*"),
     :shared("/_calls/buildings/list"),
-    :shared("/_calls/events/current"),
+    :shared("/_calls/roll_call/current"),
   ])
 }
 
@@ -47,7 +48,7 @@ const only_for_admins = """
 
 const only_for_operators = """
   /_calls/people/* /_calls/buildings/* /_calls/campus/* /_calls/events/* /_calls/asking/*
-  except /_calls/buildings/list /_calls/buildings/one /_calls/events/current
+  except /_calls/buildings/list /_calls/buildings/one
   """
 
 // This is called for each of two users, on one server. If the test can't make an export work, it
@@ -87,7 +88,9 @@ fn play_during_an_event(scene: fn()) {
 
 // Ends the running event and declares another, whose id it returns.
 fn next_event(operator: TestClient) -> Text {
-  running = operator.send(Server.events.current()) else panic("one is always running")
+  :on_generators(roll) =
+    operator.send(Server.roll_call.current()) else panic("one is always running")
+  running = roll.event
   operator.send(Server.events.end(running.id))
   id = operator.send(Server.events.declare(running.details))
   _ = operator.send(Server.events.change(id, Edit.of(running.details, running.details)))

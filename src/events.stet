@@ -1,8 +1,7 @@
 // An event is one spell on the generators. The operator declares it, adjusts it and ends it.
 import calls { Edit }
-import server/backend { Staff, Tx, User }
+import server/backend { Staff, Tx }
 import ../share/units { Power }
-import ./access
 import ./state { Event, Name, State }
 
 pub data EventDetails { reason: Name, target: Power }
@@ -11,11 +10,6 @@ pub data ShownEvent { id: Text, details: EventDetails, started: Moment, ended: M
 pub fn shown(id: Str, event: Event) -> ShownEvent {
   details = EventDetails { reason: event.reason, target: event.target }
   ShownEvent { id, details, started: event.started, ended: event.ended }
-}
-
-export query current(user: User, db: State) -> ShownEvent? {
-  (id, event) = try access.running_event(db, access.viewer(db, user))
-  shown(id, event)
 }
 
 export mutation declare(_: Staff, edit db: State, edit tx: Tx, details: EventDetails) -> Text {

@@ -11,6 +11,7 @@ import ./events
 import ./items
 import ./people
 import ./reset
+import ./roll_call
 import ./state { database }
 
 // To keep one user from filling the server, add `calls_per_tenant` (`stet doc OVERLOAD`).
@@ -29,6 +30,7 @@ pub fn add(edit router: backend.Router) {
   events.add_routes(edit router)
   answering.add_routes(edit router)
   asking.add_routes(edit router)
+  roll_call.add_routes(edit router)
   people.add_routes(edit router)
   reset.add_routes(edit router)
   backend.add_sign_out(edit router, database)

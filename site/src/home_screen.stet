@@ -1,27 +1,35 @@
-// The first screen.
+// The first screen, which is the roll call while an event is running.
 import icons { Icon }
 import ../../src/account { Me }
-import ../../src/events
+import ../../src/roll_call { RollCall }
 import ./event_controls { DeclareForm, EventHeader }
 import ./layout { Shell }
+import ./progress { Progress }
+import ./roll_table { RollTable }
 
 view HomeScreen() at "/" in Shell {
   live me = await Server.account.me()
+  live situation = await Server.roll_call.current()
 
-  if @me.takes_part { <Campus me={@me}/> } else { <Newcomer name={@me.name}/> }
+  match @situation {
+    :not_taking_part => <Newcomer name={@me.name}/>
+    :on_grid => <OnGrid me={@me}/>
+    :on_generators(roll) => <OnGenerators key={roll.event.id} me={@me} roll={roll}/>
+  }
 }
 
-view Campus(me: Me) {
-  live current = Server.events.current()
+view OnGenerators(me: Me, roll: RollCall) {
+  <EventHeader shown={roll.event} is_operator={me.is_operator}/>
+  <Progress roll={roll}/>
+  <RollTable me={me} roll={roll}/>
+}
 
-  running = @current else return
-
-  if running is some(shown) {
-    <EventHeader key={shown.id} shown={shown} is_operator={me.is_operator}/>
-  } else {
+view OnGrid(me: Me) {
+  <hgroup>
     <h1>"The campus is on grid power"</h1>
-    if me.is_operator { <DeclareForm/> }
-  }
+    <p><span class="status success">"No cuts are needed"</span></p>
+  </hgroup>
+  if me.is_operator { <DeclareForm/> }
 }
 
 view Newcomer(name: Str) {

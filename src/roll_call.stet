@@ -1,0 +1,86 @@
+// An event's totals, and what each building promised and delivered. Every steward sees this, so it
+// names no items.
+import fields
+import server/backend { Now, User }
+import ../share/units { KilowattHours, Kilowatts }
+import ./access { Viewer }
+import ./credit { earned, kilowatt_hours }
+import ./events { ShownEvent }
+import ./request { Request }
+import ./state { Event, State }
+import ./tally { Tally }
+
+// `promised` is the sum of the four figures after it.
+pub data BuildingRow {
+  key id: Text,
+  name: Text,
+  promised: Kilowatts,
+  confirmed: Kilowatts,
+  restored: Kilowatts,
+  unanswered: Kilowatts,
+  declined: Kilowatts,
+  energy: KilowattHours,
+}
+
+pub BuildingRow is fields.Fields
+
+pub data RollCall {
+  event: ShownEvent,
+  tally: Tally,
+  energy: KilowattHours,
+  buildings: List<BuildingRow>,
+}
+
+pub type Situation = not_taking_part | on_grid | on_generators(RollCall)
+
+export query current(user: User, db: State, now: Now) -> Situation {
+  if not access.takes_part(db, user) { return :not_taking_part }
+  viewer = access.viewer(db, user)
+  (id, event) = access.running_event(db, viewer) else return :on_grid
+  :on_generators(take_roll(db, viewer, id, event, now))
+}
+
+pub fn take_roll(db: State, viewer: Viewer, id: Str, event: Event, now: Moment) -> RollCall {
+  requests = access.event_history(db, viewer, id)
+  end = event.ended else now
+  rows = access.buildings(db, viewer).map(((building_id, building)) => {
+    building_row(
+      building_id,
+      building.name,
+      requests.filter(it => it.building_id == building_id),
+      end,
+    )
+  })
+
+  RollCall {
+    event: events.shown(id, event),
+    tally: tally.of(event.target, requests),
+    energy: kilowatt_hours(requests.sum(it => earned(it, end))),
+    buildings: rows.filter(row => row.promised > 0),
+  }
+}
+
+fn building_row(id: Str, name: Str, requests: [Request], end: Moment) -> BuildingRow {
+  standing = one_for_each_item(requests)
+  BuildingRow {
+    id,
+    name,
+    promised: standing.sum(it => it.power),
+    confirmed: standing.filter(it => it.status is :confirmed(_)).sum(it => it.power),
+    restored: standing.filter(it => it.status is :restored(_, _)).sum(it => it.power),
+    unanswered: standing.filter(it => it.status is :asked).sum(it => it.power),
+    declined: standing.filter(it => it.status is :declined(_)).sum(it => it.power),
+    energy: kilowatt_hours(requests.sum(it => earned(it, end))),
+  }
+}
+
+// An item that's asked for twice was only promised once, so this keeps its latest request that
+// wasn't withdrawn.
+fn one_for_each_item(oldest_first: [Request]) -> List<Request> {
+  var latest = Map<Text, Request>()
+  for request in oldest_first {
+    if request.status is not :withdrawn(_) { latest[request.item_id] = request }
+  }
+
+  latest.values()
+}

@@ -1,0 +1,68 @@
+import test_tabs { BrowserTab, css }
+import server/scenarios { becomes_true, kill, start, wait }
+import ./account { joined }
+import ./asking
+import ./main { play }
+import ./scenes { declared, steward_of }
+
+fn figures(tab: BrowserTab) -> List<Text> { tab.texts(css(".stats dt + dd")) }
+
+test "only what's confirmed and still off counts toward the target" with scenarios, test_tabs {
+  play(() => {
+    (ann, bo, event) = (steward_of("Library", "ann"), steward_of("Gym", "bo"), declared(200))
+    _ = steward_of("Chapel", "cy").lists("Organ", 3)
+    event.ask([ann.lists("Chiller", 40), ann.lists("Lights", 2.5), ann.lists("Lift", 16)])
+    event.ask([bo.lists("Pump", 10), bo.lists("Sauna", 20), bo.lists("Rink", 80)])
+    ann.confirms("Chiller")
+    ann.confirms("Lights")
+    ann.declines("Lift", "")
+    bo.confirms("Pump")
+    event.operator.send(Server.asking.withdraw(bo.request_for("Rink")))
+    wait(24m)
+    ann.restores("Lights")
+    kill()
+    start([])
+    wait(6m)
+
+    tab = bo.client.open_tab("/")
+    expect figures(tab) == ["50 kW", "20 kW", "150 kW", "26 kWh"]
+    expect tab.is_visible("130 kW of it not yet asked for")
+    expect tab.texts(css("tbody tr")) == [
+      "Gym Waiting 30 kW 10 kW 20 kW – – 5 kWh",
+      "Library Partly down 58.5 kW 40 kW – 16 kW 2.5 kW 21 kWh",
+    ]
+    expect tab.attribute(css(".gauge .confirmed"), "style") == "width: 25%;"
+    expect tab.attribute(css(".gauge .unanswered"), "style") == "width: 10%;"
+  })
+}
+
+test "a target that's passed leaves no shortfall, until something is restored"
+    with scenarios, test_tabs {
+  play(() => {
+    (ann, event) = (steward_of("Library", "ann"), declared(30))
+    tab = event.operator.open_tab("/")
+    expect figures(tab)[..3] == ["0 kW", "0 kW", "30 kW"]
+    chiller = ann.lists("Chiller", 40)
+    event.ask([chiller])
+    expect becomes_true(5s, () => figures(tab)[..3] == ["0 kW", "40 kW", "30 kW"])
+    ann.confirms("Chiller")
+    expect becomes_true(5s, () => figures(tab)[..3] == ["40 kW", "0 kW", "0 kW"])
+    expect tab.is_visible("Target met, with 10 kW to spare") and tab.is_visible("Powered down")
+    ann.restores("Chiller")
+    expect becomes_true(5s, () => figures(tab)[..3] == ["0 kW", "0 kW", "30 kW"])
+
+    event.ask([chiller])
+    expect becomes_true(5s, () => figures(tab)[..3] == ["0 kW", "40 kW", "30 kW"])
+    expect tab.texts(css("tbody tr")) == ["Library Waiting 40 kW – 40 kW – – 0 kWh"]
+  })
+}
+
+test "someone with no building is told what to do, and not that there's an event"
+    with scenarios, test_tabs {
+  play(() => {
+    _ = declared(30)
+    stranger = joined("mal")
+    expect stranger.send(Server.roll_call.current()) is :not_taking_part
+    expect stranger.open_tab("/").texts(css("h1")) == ["Welcome, mal"]
+  })
+}

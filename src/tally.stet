@@ -1,0 +1,27 @@
+// How an event's requests measure up to its target.
+import ../share/units { Kilowatts }
+import ./request { Request }
+
+// `unasked` is the part of the shortfall that would be left if every unanswered request came good.
+pub data Tally {
+  confirmed: Kilowatts,
+  unanswered: Kilowatts,
+  shortfall: Kilowatts,
+  unasked: Kilowatts,
+}
+
+pub fn of(target: Kilowatts, requests: [Request]) -> Tally {
+  claim result.confirmed
+    == requests.sum(it => if it.status is :confirmed(_) { it.power } else { 0 })
+  claim result.unanswered == requests.sum(it => if it.status is :asked { it.power } else { 0 })
+  claim result.shortfall == max(0, target - result.confirmed)
+  claim result.unasked == max(0, result.shortfall - result.unanswered)
+
+  // The operator is never told that the generators are safe on the strength of a promise.
+  claim if result.shortfall == 0 { result.confirmed >= target }
+
+  confirmed = requests.filter(it => it.status is :confirmed(_)).sum(it => it.power)
+  unanswered = requests.filter(it => it.status is :asked).sum(it => it.power)
+  shortfall = max(0, target - confirmed)
+  Tally { confirmed, unanswered, shortfall, unasked: max(0, shortfall - unanswered) }
+}
