@@ -41,3 +41,5 @@ Who may see and do what:
 - If one item in a batch can no longer be asked for, none of the batch is sent. A building with no steward can't be asked.
 - When an event ends, its unanswered requests lapse. An item that was never restored can be asked for in the next event, and has to be confirmed afresh.
 - Credit is an item's kilowatts times the whole seconds that it was off. Buildings with exactly the same credit take turns by name, and a new building starts with none.
+- A proposal uses up one building before it goes on to the next, largest item first. Its last item is the smallest in that building that closes the gap. The operator may also ask for any item out of turn, unless it's essential.
+- An item that was withdrawn or restored stays out of that event's proposals for an hour, though it can be asked for by hand.

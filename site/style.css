@@ -34,3 +34,12 @@ fieldset[name=code] { display: contents }
 
 .declare { display: flex; flex-flow: row wrap; align-items: end; gap: 1rem }
 .declare > div { flex: 1 1 12rem }
+
+.desk { --column-width: 24rem }
+.proposed:empty { display: none }
+.turn-heading {
+  display: flex; flex-wrap: wrap; align-items: baseline; justify-content: space-between; gap: 0 1rem;
+  padding: 0.4rem 0.75rem; border-radius: var(--radius); background: var(--muted); font-size: 0.95rem;
+}
+.turn-heading small { color: var(--muted-foreground); font-weight: 400 }
+.turn-heading + .list { padding-inline: 0.75rem }

@@ -109,6 +109,12 @@ pub fn event_history(db: State, _viewer: Viewer, event_id: Str) -> List<Request>
   db.requests.all_with_key(it => it.event, event_id).values()
 }
 
+// The requests in an event that the viewer may see in full.
+pub fn event_requests(db: State, viewer: Viewer, event_id: Str) -> List<(Text, Request)> {
+  everyones = db.requests.all_with_key(it => it.event, event_id).to_list()
+  everyones.filter(row => may_look_inside(db, viewer, row.1.building_id))
+}
+
 pub fn own_request(db: State, user: User, id: Str) -> Request {
   claim succeeds == (db.requests.get(id) is some(row) and db.is_steward(user.id, row.building_id))
 

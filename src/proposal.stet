@@ -22,16 +22,16 @@ pub spec fn is_in_turn(line: [Candidate]) -> Bool {
 // Takes items from the front of the line until they cover `gap`.
 pub fn choose(line: [Candidate], gap: Kilowatts) -> List<Candidate> {
   proved require is_in_turn(line)
-  claim every chosen in result { line.has(chosen) }
+  claim every asked in result { line.has(asked) }
 
   // It asks for enough, or else for everything. Without its last item it wouldn't be enough.
   claim total(result) >= gap or result == line
   claim result.is_empty() or total(result[..result.size - 1]) < gap
 
   // No building is asked while one that has given up less still has something to give.
-  claim every chosen in result {
+  claim every asked in result {
     every other in line {
-      if other.credit < chosen.credit { result.has(other) }
+      if other.credit < asked.credit { result.has(other) }
     }
   }
 
@@ -41,7 +41,11 @@ pub fn choose(line: [Candidate], gap: Kilowatts) -> List<Candidate> {
 
   // The last building needn't stop its chiller if its lights would do.
   smallest = line[last..].last_where(it => is_same_turn(it, line[last]) and it.power >= left)
-  line[..last] + [smallest else line[last]]
+  closing = smallest else line[last]
+  prove closing.power >= left
+  var chosen: List<Candidate> = line[..last]
+  chosen.push(closing)
+  chosen
 }
 
 fn is_same_turn(a: Candidate, b: Candidate) -> Bool {

@@ -10,6 +10,7 @@ import ./campus
 import ./events
 import ./items
 import ./people
+import ./plan
 import ./reset
 import ./roll_call
 import ./state { database }
@@ -31,6 +32,7 @@ pub fn add(edit router: backend.Router) {
   answering.add_routes(edit router)
   asking.add_routes(edit router)
   roll_call.add_routes(edit router)
+  plan.add_routes(edit router)
   people.add_routes(edit router)
   reset.add_routes(edit router)
   backend.add_sign_out(edit router, database)

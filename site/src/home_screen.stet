@@ -4,6 +4,7 @@ import ../../src/account { Me }
 import ../../src/roll_call { RollCall }
 import ./event_controls { DeclareForm, EventHeader }
 import ./layout { Shell }
+import ./operator_desk { OperatorDesk }
 import ./progress { Progress }
 import ./roll_table { RollTable }
 
@@ -21,6 +22,7 @@ view HomeScreen() at "/" in Shell {
 view OnGenerators(me: Me, roll: RollCall) {
   <EventHeader shown={roll.event} is_operator={me.is_operator}/>
   <Progress roll={roll}/>
+  if me.is_operator { <OperatorDesk roll={roll}/> }
   <RollTable me={me} roll={roll}/>
 }
 

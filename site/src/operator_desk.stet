@@ -1,0 +1,111 @@
+// The operator's part of the roll call: whom to ask next, and who hasn't answered.
+import widgets/relative_time { RelativeTime }
+import ../../share/units { Kilowatts, kw, kwh }
+import ../../src/asking
+import ../../src/plan { Plan, Turn, Unanswered }
+import ../../src/roll_call { RollCall }
+import ./layout { ItemText }
+
+pub view OperatorDesk(roll: RollCall) {
+  live fetched = Server.plan.next()
+
+  some(next) = @fetched else return
+  current = next else return
+
+  <div class="columns desk">
+    <Proposal roll={roll} next={current}/>
+    <Waiting unanswered={current.unanswered}/>
+  </div>
+}
+
+view Proposal(roll: RollCall, next: Plan) {
+  live item_ids = next.proposed.flat_map(turn => turn.items.map(item => item.id))
+
+  <section>
+    <header>
+      <hgroup><h2>"Ask next"</h2><p>"Whoever has given up the least goes first."</p></hgroup>
+      if not @item_ids.is_empty() {
+        <button class="primary" on.click={await Server.asking.ask(roll.event.id, @item_ids)}>
+          "Ask for {@item_ids.size.with_noun("item", "items")}, {kw(total(next.proposed))}"
+        </button>
+      }
+    </header>
+    if next.lacking > 0 {
+      <p class="alert danger">
+        "If everything in line were confirmed, the campus would still be {kw(next.lacking)} short."
+      </p>
+    } else if roll.tally.shortfall == 0 {
+      <p class="empty">"The target is met, so nobody else needs to be asked."</p>
+    } else if @item_ids.is_empty() {
+      <p class="empty">
+        "The unanswered requests would cover the shortfall. If one is taking too long, withdraw it."
+      </p>
+    }
+    <div class="stack proposed"><Turns event_id={roll.event.id} turns={next.proposed}/></div>
+    <Reserve title="Next in line" event_id={roll.event.id} turns={next.later}/>
+    <Reserve
+      title="Withdrawn or restored in the last hour"
+      event_id={roll.event.id}
+      turns={next.resting}
+    />
+  </section>
+}
+
+fn total(turns: [Turn]) -> Kilowatts { turns.sum(turn => turn.items.sum(item => item.power)) }
+
+view Reserve(title: Str, event_id: Str, turns: List<Turn>) {
+  if turns.is_empty() { return }
+  <details>
+    <summary>"{title} ({kw(total(turns))})"</summary>
+    <div class="stack"><Turns event_id={event_id} turns={turns}/></div>
+  </details>
+}
+
+view Turns(event_id: Str, turns: List<Turn>) {
+  for turn in turns {
+    <div>
+      <h3 class="turn-heading">
+        "{turn.building} "<small>"{kwh(turn.credit)} given up so far"</small>
+      </h3>
+      <ul class="list">
+        for item in turn.items {
+          <li>
+            <ItemText name={item.name} power={item.power}/>
+            <button
+              class="small"
+              aria-label="Ask {turn.building} for {item.name}"
+              on.click={await Server.asking.ask(event_id, [item.id])}
+            >
+              "Ask"
+            </button>
+          </li>
+        }
+      </ul>
+    </div>
+  }
+}
+
+view Waiting(unanswered: List<Unanswered>) {
+  <section class="waiting">
+    <hgroup><h2>"Unanswered"</h2><p>"The longest wait is at the top."</p></hgroup>
+    if unanswered.is_empty() { <p class="empty">"Nobody owes an answer."</p> }
+    <ul class="list">
+      for waiting in unanswered key waiting.request.id {
+        request = waiting.request
+        <li>
+          <ItemText name={request.item} power={request.power}>
+            "{request.building} · {waiting.stewards} · asked "
+            <RelativeTime at={request.since} is_past={true}/>
+          </ItemText>
+          <button
+            class="small"
+            aria-label="Withdraw {request.item} in {request.building}"
+            on.click={await Server.asking.withdraw(request.id)}
+          >
+            "Withdraw"
+          </button>
+        </li>
+      }
+    </ul>
+  </section>
+}

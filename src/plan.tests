@@ -1,0 +1,126 @@
+import tasks
+import test_tabs { BrowserTab, css }
+import server/scenarios { becomes_true, wait }
+import ./answering
+import ./asking
+import ./main { play }
+import ./people
+import ./scenes { Outage, declared, steward_of }
+
+fn proposed(event: Outage) -> List<Text> {
+  plan = event.operator.send(Server.plan.next()) else panic("the event is running")
+  plan.proposed.flat_map(turn => turn.items.map(item => item.name))
+}
+
+fn shown_proposal(tab: BrowserTab) -> List<Text> { tab.texts(css(".proposed .item-text")) }
+
+test "the operator asks whoever's turn it is, and moves on when one declines"
+    with scenarios, test_tabs {
+  play(() => {
+    (ann, bo) = (steward_of("Annex", "ann"), steward_of("Baths", "bo"))
+    (chiller, pump, _) = (ann.lists("Chiller", 40), bo.lists("Pump", 10), bo.lists("Sauna", 20))
+    past = declared(50)
+    past.ask([chiller, pump])
+    ann.confirms("Chiller")
+    bo.confirms("Pump")
+    wait(1h)
+    past.end()
+
+    tab = declared(25).operator.open_tab("/")
+    expect tab.texts(css(".proposed .turn-heading")) == ["Baths 10 kWh given up so far"]
+    expect shown_proposal(tab) == ["Sauna 20 kW", "Pump 10 kW"]
+    tab.click("Ask for 2 items, 30 kW")
+    expect shown_proposal(tab).is_empty()
+    expect tab.texts(css(".waiting .item-text p")) == ["Sauna 20 kW", "Pump 10 kW"]
+
+    bo.declines("Sauna", "Booked")
+    expect becomes_true(5s, () => shown_proposal(tab) == ["Chiller 40 kW"])
+    wait(1s)
+    tab.click("Withdraw Pump in Baths")
+    expect tab.is_visible("Nobody owes an answer.")
+  })
+}
+
+test "the operator can ask out of turn, and is warned if the campus can't cover it"
+    with scenarios, test_tabs {
+  play(() => {
+    (ann, bo) = (steward_of("Annex", "ann"), steward_of("Baths", "bo"))
+    (chiller, _) = (ann.lists("Chiller", 40), bo.lists("Pump", 10))
+    tab = declared(35).operator.open_tab("/")
+    tab.click("Next in line (10 kW)")
+    tab.click("Ask Baths for Pump")
+    expect tab.texts(css(".waiting .item-text p")) == ["Pump 10 kW"]
+
+    _ = bo.lists("Sauna", 20)
+    ann.client.send(Server.answering.set_essential(chiller, true))
+    expect becomes_true(5s, () => tab.has_text(css("main"), "would still be 5 kW short"))
+  })
+}
+
+test "an item that's essential today isn't proposed until tomorrow" with scenarios {
+  play(() => {
+    (ann, event) = (steward_of("Annex", "ann"), declared(999))
+    (freezer, chiller, _) =
+      (ann.lists("Freezer", 9), ann.lists("Chiller", 40), ann.lists("Lights", 2))
+    ann.client.send(Server.answering.set_essential(freezer, true))
+    event.ask([chiller])
+    ann.declines("Chiller", "")
+    wait(23h)
+    expect proposed(event) == ["Lights"]
+    wait(1h)
+    expect proposed(event) == ["Chiller", "Freezer", "Lights"]
+  })
+}
+
+test "an item that was withdrawn or restored rests for an hour" with scenarios {
+  play(() => {
+    (ann, event) = (steward_of("Annex", "ann"), declared(999))
+    event.ask([ann.lists("Chiller", 40), ann.lists("Lights", 2), ann.lists("Lift", 9)])
+    ann.confirms("Lift")
+    ann.confirms("Lights")
+    wait(2h)
+    event.operator.send(Server.asking.withdraw(ann.request_for("Chiller")))
+    ann.restores("Lights")
+    wait(59m)
+    expect proposed(event).is_empty()
+    wait(1m)
+    expect proposed(event) == ["Chiller", "Lights"]
+  })
+}
+
+test "a building with no steward is neither proposed nor asked" with scenarios {
+  play(() => {
+    (ann, event) = (steward_of("Annex", "ann"), declared(10))
+    chiller = ann.lists("Chiller", 40)
+    expect ann.client.send(Server.plan.next()) fails e and e.kind is :forbidden
+    event.operator.send(Server.people.set_disabled(ann.id, true))
+    expect proposed(event).is_empty()
+    expect event.ask([chiller]) fails e and e.message.contains("has no steward")
+  })
+}
+
+test "of operators who send the same proposal at once, one gets through" with scenarios {
+  play(() => {
+    (ann, event) = (steward_of("Annex", "ann"), declared(10))
+    sending = Server.asking.ask(event.id, [ann.lists("Chiller", 40)])
+    replies = simulate(only: [], () => tasks.map_index(3, _ => event.operator.post_call(sending)))
+    expect replies.count(reply => reply.status() == 200) == 1
+    expect event.operator.send(Server.plan.next())?.unanswered.size == 1
+  })
+}
+
+test "a proposal that's overtaken by an essential mark is refused" with scenarios, test_tabs {
+  play(() => {
+    ann = steward_of("Annex", "ann")
+    chiller = ann.lists("Chiller", 40)
+    tab = declared(10).operator.open_tab("/")
+    tab.set_network(:late_request(2s))
+    tab.click("Ask for 1 item, 40 kW")
+    ann.client.send(Server.answering.set_essential(chiller, true))
+    expect becomes_true(
+      10s,
+      () => tab.has_text(css("body"), "Chiller is essential today, so nothing was sent."),
+    )
+    expect ann.client.send(Server.answering.mine()).is_empty()
+  })
+}
