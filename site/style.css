@@ -43,3 +43,12 @@ fieldset[name=code] { display: contents }
 }
 .turn-heading small { color: var(--muted-foreground); font-weight: 400 }
 .turn-heading + .list { padding-inline: 0.75rem }
+
+.duties.urgent { border-color: var(--amber); background: color-mix(in srgb, var(--amber) 7%, var(--card)) }
+.instructions { display: block; margin-top: 0.25rem; color: var(--foreground); white-space: pre-line }
+.answers { flex: none }
+@media (max-width: 40rem) {
+  .duties li { flex-wrap: wrap }
+  .answers:has(.primary) { flex: 1 0 100% }
+  .answers button { flex: 1; min-height: 2.75rem }
+}

@@ -12,6 +12,7 @@ import ./state { Note, State }
 // During an event, this is the latest request for each of the steward's items. Between events,
 // it's what they have yet to switch back on.
 export query mine(user: User, db: State) -> List<ShownRequest> {
+  if not access.takes_part(db, user) { return [] }
   viewer = access.viewer(db, user)
   own = access.own_requests(db, user)
   duties = match access.running_event(db, viewer) {

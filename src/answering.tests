@@ -1,6 +1,7 @@
 import calls { Edit, Seen }
 import tasks
-import server/scenarios { anonymous, kill, start }
+import test_tabs { css }
+import server/scenarios { anonymous, becomes_true, kill, start, wait }
 import ./account { joined }
 import ./buildings { BuildingDetails }
 import ./items { ItemDetails }
@@ -162,5 +163,56 @@ test "a confirmation is saved once, even if the server crashes or its disk fails
     kill()
     start([])
     expect stages(ann) == [:confirmed]
+  })
+}
+
+// ## Through the page
+
+test "a steward confirms one item, declines another, and restores after the event"
+    with scenarios, test_tabs {
+  play(() => {
+    Scene { ann, event, .. } = asked_for_chiller()
+    event.ask([ann.lists("Lift", 9), steward_of("Gym", "bo").lists("Pump", 5)])
+    tab = ann.client.open_tab("/")
+    expect tab.is_visible("Please switch off 2 items") and tab.is_visible("Panel 3")
+    expect tab.texts(css(".duties .item-text p")) == ["Chiller 40 kW", "Lift 9 kW"]
+
+    tab.click("It's off: Chiller in Library")
+    tab.click("Can't spare it: Lift in Library")
+    tab.type("Tell the operator why (optional)", "Wheelchair access")
+    tab.click("Keep it on today")
+    expect tab.texts(css(".duties .badge")) == ["Off", "Declined"]
+    expect ann.client.send(Server.answering.mine())[1].reason == "Wheelchair access"
+
+    event.end()
+    wait(5s)
+    expect tab.is_visible("You can switch these back on")
+    tab.click("Restore Chiller in Library")
+    tab.click("It's back on")
+    expect tab.count(css(".duties")) == 0
+  })
+}
+
+test "a confirmation gets through once, whatever the network does" with scenarios, test_tabs {
+  play(() => {
+    Scene { ann, .. } = asked_for_chiller()
+    tab = ann.client.open_tab("/")
+    tab.set_network(each(:lost_request(1), :lost_reply(1), :repeat(5s)))
+    tab.click("It's off: Chiller in Library")
+    wait(45s)
+    expect stages(ann) == [:confirmed] and tab.texts(css(".duties .badge")) == ["Off"]
+    expect not tab.has_text(css("body"), "already been confirmed")
+  })
+}
+
+test "a steward whose answer is overtaken by a withdrawal is told so" with scenarios, test_tabs {
+  play(() => {
+    Scene { ann, event, request_id, .. } = asked_for_chiller()
+    tab = ann.client.open_tab("/")
+    tab.set_network(:late_request(2s))
+    tab.click("It's off: Chiller in Library")
+    event.operator.send(Server.asking.withdraw(request_id))
+    expect becomes_true(10s, () => tab.has_text(css("body"), "was withdrawn, so it can stay on."))
+    expect tab.texts(css(".duties .badge")) == ["No longer needed"]
   })
 }

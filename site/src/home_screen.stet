@@ -1,7 +1,10 @@
 // The first screen, which is the roll call while an event is running.
 import icons { Icon }
 import ../../src/account { Me }
+import ../../src/answering
 import ../../src/roll_call { RollCall }
+import ../../src/shown_request { ShownRequest }
+import ./duties { Duties }
 import ./event_controls { DeclareForm, EventHeader }
 import ./layout { Shell }
 import ./operator_desk { OperatorDesk }
@@ -11,26 +14,29 @@ import ./roll_table { RollTable }
 view HomeScreen() at "/" in Shell {
   live me = await Server.account.me()
   live situation = await Server.roll_call.current()
+  live mine = await Server.answering.mine()
 
   match @situation {
     :not_taking_part => <Newcomer name={@me.name}/>
-    :on_grid => <OnGrid me={@me}/>
-    :on_generators(roll) => <OnGenerators key={roll.event.id} me={@me} roll={roll}/>
+    :on_grid => <OnGrid me={@me} mine={@mine}/>
+    :on_generators(roll) => <OnGenerators key={roll.event.id} me={@me} mine={@mine} roll={roll}/>
   }
 }
 
-view OnGenerators(me: Me, roll: RollCall) {
+view OnGenerators(me: Me, mine: List<ShownRequest>, roll: RollCall) {
   <EventHeader shown={roll.event} is_operator={me.is_operator}/>
+  <Duties requests={mine} is_running={true}/>
   <Progress roll={roll}/>
   if me.is_operator { <OperatorDesk roll={roll}/> }
   <RollTable me={me} roll={roll}/>
 }
 
-view OnGrid(me: Me) {
+view OnGrid(me: Me, mine: List<ShownRequest>) {
   <hgroup>
     <h1>"The campus is on grid power"</h1>
     <p><span class="status success">"No cuts are needed"</span></p>
   </hgroup>
+  <Duties requests={mine} is_running={false}/>
   if me.is_operator { <DeclareForm/> }
 }
 

@@ -1,0 +1,97 @@
+// A steward's part of the roll call: what to switch off, and what to switch back on.
+import icons { Icon }
+import widgets/dialog
+import widgets/relative_time { RelativeTime }
+import ../../src/answering
+import ../../src/shown_request { ShownRequest }
+import ./layout { Field, FormButtons, FormDialog, ItemText }
+
+pub view Duties(requests: List<ShownRequest>, is_running: Bool) {
+  live waiting = requests.count(request => request.stage is :asked)
+
+  if requests.is_empty() { return }
+  if @waiting > 0 { <title>"({@waiting}) Please power down"</title> }
+  <div class="card stack duties" class.urgent={@waiting > 0}>
+    <h2>
+      if not is_running {
+        "You can switch these back on"
+      } else if @waiting > 0 {
+        "Please switch off {@waiting.with_noun("item", "items")}"
+      } else {
+        "You've answered everything. Thank you."
+      }
+    </h2>
+    <ul class="list">
+      for request in requests { <Duty request={request}/> }
+    </ul>
+  </div>
+}
+
+view Duty(request: ShownRequest) {
+  live label = "{request.item} in {request.building}"
+
+  <li tabindex="-1">
+    <ItemText name={request.item} power={request.power}>
+      <Story request={request}/>
+      if request.stage is :asked | :confirmed and not request.instructions.is_empty() {
+        <span class="instructions">{request.instructions}</span>
+      }
+    </ItemText>
+    match request.stage {
+      :asked => <Answers request={request} label={@label}/>
+      :confirmed => <RestoreButton request={request} label={@label}/>
+      :declined => <span class="badge">"Declined"</span>
+      :restored => <span class="badge">"Back on"</span>
+      :withdrawn => <span class="badge">"No longer needed"</span>
+    }
+  </li>
+}
+
+view Story(request: ShownRequest) {
+  "{request.building} · {request.stage.name} "
+  if request.stage is not :asked { "by {request.person} " }
+  <RelativeTime at={request.since} is_past={true}/>
+}
+
+view Answers(request: ShownRequest, label: Str) {
+  var is_declining = false
+
+  <div class="row answers">
+    <button
+      class="primary"
+      aria-label="It's off: {label}"
+      on.click={await Server.answering.confirm(request.id)}
+    >
+      <Icon name={icons.power}/>"It's off"
+    </button>
+    <button aria-label="Can't spare it: {label}" on.click={@is_declining = true}>
+      "Can't spare it"
+    </button>
+  </div>
+  if @is_declining {
+    <FormDialog title="Keep {request.item} on" on.close={@is_declining = false}>
+      <form on.submit={await Server.answering.decline(request.id, form)}>
+        <p class="muted">"It will be marked essential, and won't be asked for again today."</p>
+        <Field label="Tell the operator why (optional)" name="reason" autofocus/>
+        <FormButtons submit="Keep it on today" on.cancel={@is_declining = false}/>
+      </form>
+    </FormDialog>
+  }
+}
+
+// This asks first, since a steward can't take it back, and it appears where they have just pressed.
+view RestoreButton(request: ShownRequest, label: Str) {
+  <div class="row answers">
+    <span class="badge success">"Off"</span>
+    <button
+      aria-label="Restore {label}"
+      on.click={
+        if await dialog.confirm("Is {request.item} back on?", accept: "It's back on") {
+          await Server.answering.restore(request.id)
+        }
+      }
+    >
+      "Restore"
+    </button>
+  </div>
+}
