@@ -1,7 +1,7 @@
 @import "stet/look";
 
 /* The build works out the page's colors from this one. `stet doc PAGE-PARTS.look` has the other settings, and the classes. */
-@palette { color: #0f766e }
+@palette { color: #157347 }
 
 :root { --amber: #e9a21b }
 
@@ -13,11 +13,15 @@
 .sign-in-again::backdrop { background: var(--background) }
 fieldset[name=code] { display: contents }
 .short-form { max-width: 30rem }
+.short-form input { width: 100% }
 .form-dialog { width: 30rem }
 .tight { --gap: 0.375rem }
 
 .item-text { flex: 1 1 12rem; min-width: 0; overflow-wrap: anywhere }
 .item-text strong { font-weight: 550 }
+.item-text small { overflow: visible; white-space: normal }
+.list > li:has(.item-text) { flex-wrap: wrap }
+.item-text ~ label { flex: none; margin-inline-end: auto }
 .item-text small:empty { display: none }
 .power { margin-inline-start: 0.25rem; color: var(--muted-foreground); font-variant-numeric: tabular-nums; white-space: nowrap }
 
@@ -28,6 +32,7 @@ fieldset[name=code] { display: contents }
 .unanswered { background: repeating-linear-gradient(135deg, var(--amber) 0 4px, color-mix(in srgb, var(--amber) 40%, transparent) 4px 8px) }
 .swatch { display: inline-block; width: 0.7em; height: 0.7em; margin-inline-end: 0.5em; border-radius: 2px }
 
+.progress .stats > div { padding-top: 0; border-top: 0 }
 .gauge .bar { height: 1.75rem; border-radius: 0.375rem }
 .gauge .target { padding: 0.25rem 0.5rem 0 0; border-inline-end: 2px solid var(--foreground); font-size: 0.8rem; text-align: end }
 @media (prefers-reduced-motion: no-preference) { .gauge span, .gauge .target { transition: width 0.5s } }
@@ -48,7 +53,7 @@ fieldset[name=code] { display: contents }
 .instructions { display: block; margin-top: 0.25rem; color: var(--foreground); white-space: pre-line }
 .answers { flex: none }
 @media (max-width: 40rem) {
-  .duties li { flex-wrap: wrap }
+  .item-text:has(~ label) { flex-basis: 100% }
   .answers:has(.primary) { flex: 1 0 100% }
   .answers button { flex: 1; min-height: 2.75rem }
 }

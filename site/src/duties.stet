@@ -11,7 +11,7 @@ pub view Duties(requests: List<ShownRequest>, is_running: Bool) {
 
   if requests.is_empty() { return }
   if @waiting > 0 { <title>"({@waiting}) Please power down"</title> }
-  <div class="card stack duties" class.urgent={@waiting > 0}>
+  <div class="card stack tight duties" class.urgent={@waiting > 0}>
     <h2>
       if not is_running {
         "You can switch these back on"

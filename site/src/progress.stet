@@ -6,7 +6,7 @@ import ./layout { percent }
 pub view Progress(roll: RollCall) {
   (tally, target) = (roll.tally, roll.event.details.target)
 
-  <div class="card stack progress">
+  <div class="card stack dark progress">
     <dl class="stats">
       <div>
         <dt><span class="swatch confirmed"></span>"Confirmed off"</dt>
