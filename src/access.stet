@@ -89,6 +89,14 @@ pub fn note(db: State, viewer: Viewer, stored: Private<Note>?) -> Note {
 
 // ## Events
 
+pub fn events(db: State, _viewer: Viewer) -> List<(Text, Event)> {
+  db.events.all().reversed().to_list()
+}
+
+pub fn event(db: State, _viewer: Viewer, id: Str) -> Event {
+  db.events.get(id) else fail calls.not_found("There's no such event.")
+}
+
 pub fn running_event(db: State, _viewer: Viewer) -> (Text, Event)? { db.running_event() }
 
 // ## Requests

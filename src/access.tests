@@ -21,6 +21,9 @@ test "each route keeps users apart" with scenarios {
     :shared("/_calls/reset/*"),
     :shared("/_calls/buildings/list"),
     :shared("/_calls/roll_call/current"),
+    :shared("/_calls/history/past_events"),
+    :shared("/_calls/history/report"),
+    :shared_input("/_calls/history/log", "event_id"),
   ])
 }
 

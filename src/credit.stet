@@ -23,14 +23,20 @@ pub fn earned(request: Request, end: Moment) -> Energy {
     result == request.power.units * (on.at - off.at).seconds()
   }
 
+  (from, to) = time_off(request, end) else return 0
+  request.power.units * (to - from).seconds()
+}
+
+// When the item was off, up to `end`.
+pub fn time_off(request: Request, end: Moment) -> (Moment, Moment)? {
   (from, to) = match request.status {
     :confirmed(off) => (off.at, end)
     :restored(off, on) => (off.at, min(on.at, end))
-    else => return 0
+    else => return none
   }
 
   // The clock may have been set back in between.
-  if to <= from { 0 } else { request.power.units * (to - from).seconds() }
+  if from < to { (from, to) } else { none }
 }
 
 // Dawdling over switching an item back on earns nothing once the event has ended.

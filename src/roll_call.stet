@@ -10,7 +10,8 @@ import ./request { Request }
 import ./state { Event, State }
 import ./tally { Tally }
 
-// `promised` is the sum of the four figures after it.
+// `promised` is the sum of the four figures after it. `delivered` is all that has been confirmed at
+// some point, whatever has happened to it since.
 pub data BuildingRow {
   key id: Text,
   name: Text,
@@ -19,6 +20,7 @@ pub data BuildingRow {
   restored: Kilowatts,
   unanswered: Kilowatts,
   declined: Kilowatts,
+  delivered: Kilowatts,
   energy: KilowattHours,
 }
 
@@ -70,6 +72,7 @@ fn building_row(id: Str, name: Str, requests: [Request], end: Moment) -> Buildin
     restored: standing.filter(it => it.status is :restored(_, _)).sum(it => it.power),
     unanswered: standing.filter(it => it.status is :asked).sum(it => it.power),
     declined: standing.filter(it => it.status is :declined(_)).sum(it => it.power),
+    delivered: one_for_each_item(requests.filter(it => it.was_confirmed())).sum(it => it.power),
     energy: kilowatt_hours(requests.sum(it => earned(it, end))),
   }
 }

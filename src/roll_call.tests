@@ -27,7 +27,7 @@ test "only what's confirmed and still off counts toward the target" with scenari
     tab = bo.client.open_tab("/")
     expect figures(tab) == ["50 kW", "20 kW", "150 kW", "26 kWh"]
     expect tab.is_visible("130 kW of it not yet asked for")
-    expect tab.texts(css("tbody tr")) == [
+    expect tab.texts(css(".roll tbody tr")) == [
       "Gym Waiting 30 kW 10 kW 20 kW – – 5 kWh",
       "Library Partly down 58.5 kW 40 kW – 16 kW 2.5 kW 21 kWh",
     ]
@@ -53,7 +53,7 @@ test "a target that's passed leaves no shortfall, until something is restored"
 
     event.ask([chiller])
     expect becomes_true(5s, () => figures(tab)[..3] == ["0 kW", "40 kW", "30 kW"])
-    expect tab.texts(css("tbody tr")) == ["Library Waiting 40 kW – 40 kW – – 0 kWh"]
+    expect tab.texts(css(".roll tbody tr")) == ["Library Waiting 40 kW – 40 kW – – 0 kWh"]
   })
 }
 

@@ -8,6 +8,7 @@ import ./asking
 import ./buildings
 import ./campus
 import ./events
+import ./history
 import ./items
 import ./people
 import ./plan
@@ -33,6 +34,7 @@ pub fn add(edit router: backend.Router) {
   asking.add_routes(edit router)
   roll_call.add_routes(edit router)
   plan.add_routes(edit router)
+  history.add_routes(edit router)
   people.add_routes(edit router)
   reset.add_routes(edit router)
   backend.add_sign_out(edit router, database)

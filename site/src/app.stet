@@ -3,6 +3,7 @@
 import calls { CallError }
 import site
 import ./building_screen
+import ./history_screens
 import ./home_screen
 import ./layout { Narrow }
 import ./account_screen

@@ -9,6 +9,7 @@ import ./event_controls { DeclareForm, EventHeader }
 import ./layout { Shell }
 import ./operator_desk { OperatorDesk }
 import ./progress { Progress }
+import ./request_log { RequestLog }
 import ./roll_table { RollTable }
 
 view HomeScreen() at "/" in Shell {
@@ -29,6 +30,9 @@ view OnGenerators(me: Me, mine: List<ShownRequest>, roll: RollCall) {
   <Progress roll={roll}/>
   if me.is_operator { <OperatorDesk roll={roll}/> }
   <RollTable me={me} roll={roll}/>
+  if me.is_operator {
+    <RequestLog event_id={roll.event.id} is_operator={true}/>
+  }
 }
 
 view OnGrid(me: Me, mine: List<ShownRequest>) {

@@ -62,6 +62,9 @@ view Navigation(me: Me) {
       <a href="/buildings" aria-current={if @section == "buildings" { "page" }}>
         <Icon name={icons.building_2}/>"Buildings"
       </a>
+      <a href="/events" aria-current={if @section == "events" { "page" }}>
+        <Icon name={icons.calendar}/>"History"
+      </a>
     }
     if me.is_operator {
       <a href="/people" aria-current={if @section == "people" { "page" }}>

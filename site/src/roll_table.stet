@@ -6,20 +6,28 @@ import ../../src/roll_call { BuildingRow, RollCall }
 import ./layout { BuildingName }
 
 pub view RollTable(me: Me, roll: RollCall) {
+  // Once an event is over, what matters is whether a cut was made, and not whether it's still off.
+  live left_out: List<Text> = if roll.event.ended is none {
+    ["delivered"]
+  } else {
+    ["verdict", "confirmed", "restored"]
+  }
+
   live columns = [
     column("name", "Building"),
     column("verdict", "Status", cell_class: "card-top", has_data: false),
     column("promised", "Promised"),
     column("confirmed", "Confirmed"),
+    column("delivered", "Confirmed"),
     column("unanswered", "Unanswered"),
     column("declined", "Declined"),
     column("restored", "Restored"),
     column("energy", "Saved"),
-  ]
+  ].filter(it => not @left_out.has(it.field))
   live table =
     data_table.table(roll.buildings, row => row.id, @columns, default_sort: "name", is_paged: false)
 
-  <section>
+  <section class="roll">
     <hgroup>
       <h2>"Who has powered down"</h2>
       <p>"A building's promise is what it listed for the items that it was asked for."</p>
@@ -31,6 +39,7 @@ pub view RollTable(me: Me, roll: RollCall) {
           "verdict" => <Verdict row={row}/>
           "promised" => "{kw(row.promised)}"
           "confirmed" => <strong>{kw_or_dash(row.confirmed)}</strong>
+          "delivered" => <strong>{kw_or_dash(row.delivered)}</strong>
           "unanswered" => "{kw_or_dash(row.unanswered)}"
           "declined" => "{kw_or_dash(row.declined)}"
           "restored" => "{kw_or_dash(row.restored)}"

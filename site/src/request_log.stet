@@ -1,0 +1,51 @@
+// Each request in an event, with its answer.
+import locale
+import extra/data_table { FilterOption, column }
+import ../../share/units { kw }
+import ../../src/history
+import ../../src/shown_request { Stage }
+
+table label_of(stage: Stage) -> Literal {
+  :asked     => "Unanswered"
+  :withdrawn => "Withdrawn"
+  :declined  => "Declined"
+  :confirmed => "Confirmed"
+  :restored  => "Restored"
+}
+
+pub view RequestLog(event_id: Str, is_operator: Bool) {
+  live requests = Server.history.log(event_id)
+  live stages = Stage.all.map(stage => FilterOption { value: stage.name, label: label_of(stage) })
+  live columns = [
+    column("item", "Item"),
+    column("building", "Building", filter: true),
+    column("power", "Size"),
+    column("stage", "Status", options: @stages, cell_class: "card-top"),
+    column("since", "Since"),
+    column("person", "By"),
+    column("reason", "Reason", cell_class: "wrap"),
+  ]
+  live table = data_table.table(@requests, request => request.id, @columns, default_sort: "-since")
+
+  <section class="log">
+    <h2>
+      if is_operator { "Every request" } else { "Requests to you" }
+    </h2>
+    <data_table.DataTable table={@table} label="Requests" empty="There have been none.">
+      view cell(request, field) {
+        match field {
+          "power" => "{kw(request.power)}"
+          "stage" => <StageBadge stage={request.stage}/>
+          "since" => "{locale.date_time(request.since, :month_and_day)}"
+          else => "{@table.cell_text(request, field)}"
+        }
+      }
+    </data_table.DataTable>
+  </section>
+}
+
+view StageBadge(stage: Stage) {
+  <span class="badge" class.warning={stage is :asked} class.success={stage is :confirmed}>
+    {label_of(stage)}
+  </span>
+}

@@ -1,0 +1,65 @@
+// The record of each event.
+import fields
+import time
+import server/backend { Now, User }
+import ../share/units { KilowattHours, Kilowatts }
+import ./access
+import ./credit { earned, kilowatt_hours }
+import ./request { Request }
+import ./roll_call { RollCall, take_roll }
+import ./shown_request { ShownRequest, show_request }
+import ./state { Event, State }
+import ./timeline { Step }
+
+// `peak` is the most that was off at one time.
+pub data Summary {
+  key id: Text,
+  reason: Text,
+  started: Moment,
+  length: time.Milliseconds,
+  target: Kilowatts,
+  peak: Kilowatts,
+  energy: KilowattHours,
+}
+
+pub Summary is fields.Fields
+
+pub data Report { summary: Summary, roll: RollCall, steps: List<Step> }
+
+// Gives the newest first.
+export query past_events(user: User, db: State) -> List<Summary> {
+  viewer = access.viewer(db, user)
+  access.events(db, viewer).filter_map(((id, event)) => {
+    event.ended.map(end => summarize(id, event, access.event_history(db, viewer, id), end))
+  })
+}
+
+export query report(user: User, db: State, now: Now, id: Text) -> Report {
+  viewer = access.viewer(db, user)
+  event = access.event(db, viewer, id)
+  (requests, end) = (access.event_history(db, viewer, id), event.ended else now)
+  Report {
+    summary: summarize(id, event, requests, end),
+    roll: take_roll(db, viewer, id, event, now),
+    steps: timeline.steps(requests, end),
+  }
+}
+
+// A steward gets only their own buildings' requests.
+export query log(user: User, db: State, event_id: Text) -> List<ShownRequest> {
+  viewer = access.viewer(db, user)
+  access.event_requests(db, viewer, event_id)
+    .map(((id, saved)) => show_request(db, viewer, id, saved))
+}
+
+fn summarize(id: Str, event: Event, requests: [Request], end: Moment) -> Summary {
+  Summary {
+    id,
+    reason: event.reason,
+    started: event.started,
+    length: max(0s, end - event.started),
+    target: event.target,
+    peak: timeline.steps(requests, end).map(step => step.power).max() else 0,
+    energy: kilowatt_hours(requests.sum(it => earned(it, end))),
+  }
+}
