@@ -44,3 +44,4 @@ Who may see and do what:
 - A proposal uses up one building before it goes on to the next, largest item first. Its last item is the smallest in that building that closes the gap. The operator may also ask for any item out of turn, unless it's essential.
 - An item that was withdrawn or restored stays out of that event's proposals for an hour, though it can be asked for by hand.
 - An event's report measures it against the target that it had when it ended.
+- Each time a building is asked, its stewards are mailed all that they have yet to answer. When an event ends, those who were asked in it are mailed what they still have off.

@@ -10,13 +10,13 @@ import ./state { Building, Event, Item, Note, State }
 
 pub fn is_operator(user: User) -> Bool { user.role >= Role.operator.rank() }
 
-pub fn own_buildings(db: State, user: User) -> List<(Text, Building)> {
-  db.buildings.all().to_list().filter(((_, building)) => building.steward_ids.has(user.id))
+pub fn own_buildings(db: State, user_id: Str) -> List<(Text, Building)> {
+  db.buildings.all().to_list().filter(((_, building)) => building.steward_ids.has(user_id))
 }
 
 // Anyone can make an account, so having one isn't enough to see the campus.
 pub fn takes_part(db: State, user: User) -> Bool {
-  is_operator(user) or not own_buildings(db, user).is_empty()
+  is_operator(user) or not own_buildings(db, user.id).is_empty()
 }
 
 // An operator or a steward. Only this module can make one, so a query can't skip the check.
@@ -102,8 +102,8 @@ pub fn running_event(db: State, _viewer: Viewer) -> (Text, Event)? { db.running_
 // ## Requests
 
 // Each building's are oldest first.
-pub fn own_requests(db: State, user: User) -> List<(Text, Request)> {
-  own_buildings(db, user)
+pub fn own_requests(db: State, user_id: Str) -> List<(Text, Request)> {
+  own_buildings(db, user_id)
     .flat_map(((id, _)) => db.requests.all_with_key(it => it.building, id).to_list())
 }
 

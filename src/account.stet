@@ -21,7 +21,7 @@ export query me(user: User, db: State) -> Me {
     name: name_of(db, user.id),
     is_operator: access.is_operator(user),
     takes_part: access.takes_part(db, user),
-    buildings: access.own_buildings(db, user)
+    buildings: access.own_buildings(db, user.id)
       .map(((id, own)) => OwnBuilding { id, name: own.name }),
   }
 }

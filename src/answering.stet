@@ -5,28 +5,15 @@ import server/private_rows { Private }
 import ./access
 import ./asking { check_unanswered }
 import ./campus
+import ./duties
 import ./request { Request, Stamp }
 import ./shown_request { ShownRequest, show_request }
 import ./state { Note, State }
 
-// During an event, this is the latest request for each of the steward's items. Between events,
-// it's what they have yet to switch back on.
 export query mine(user: User, db: State) -> List<ShownRequest> {
   if not access.takes_part(db, user) { return [] }
   viewer = access.viewer(db, user)
-  own = access.own_requests(db, user)
-  duties = match access.running_event(db, viewer) {
-    some((event_id, _)) => latest_by_item(own.filter(row => row.1.event_id == event_id))
-    none => latest_by_item(own.filter(row => row.1.was_confirmed())).filter(row => row.1.is_open())
-  }
-
-  duties.map(((id, saved)) => show_request(db, viewer, id, saved))
-}
-
-fn latest_by_item(oldest_first: [(Text, Request)]) -> List<(Text, Request)> {
-  var latest = Map<Text, (Text, Request)>()
-  for row in oldest_first { latest[row.1.item_id] = row }
-  latest.values()
+  duties.of(db, user.id).map(((id, saved)) => show_request(db, viewer, id, saved))
 }
 
 export mutation confirm(user: User, edit db: State, edit tx: Tx, id: Text) {

@@ -4,6 +4,7 @@ import server/backend { Staff, Tx }
 import ./events
 import ./request { Request, Stamp }
 import ./state { Item, State }
+import ./steward_mail
 
 // The page sends the items that the operator saw. If one of them can no longer be asked for, none
 // is, since the operator chose them together.
@@ -24,6 +25,8 @@ export mutation ask(_: Staff, edit db: State, edit tx: Tx, event_id: Text, item_
       asked_at: tx.now,
     })
   }
+
+  steward_mail.queue_for(db, edit tx, item_ids.filter_map(id => db.items.get(id)?.building_id))
 }
 
 fn why_not_ask(db: State, event_id: Str, item_id: Str, item: Item, now: Moment) -> Literal? {

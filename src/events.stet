@@ -3,6 +3,7 @@ import calls { Edit }
 import server/backend { Staff, Tx }
 import ../share/units { Power }
 import ./state { Event, Name, State }
+import ./steward_mail
 
 pub data EventDetails { reason: Name, target: Power }
 pub data ShownEvent { id: Text, details: EventDetails, started: Moment, ended: Moment? }
@@ -37,6 +38,8 @@ export mutation change(
 export mutation end(_: Staff, edit db: State, edit tx: Tx, id: Text) {
   event = still_running(db, id)
   db.events.put(id, Event { ..event, ended: tx.now })
+  requests = db.requests.all_with_key(it => it.event, id).values()
+  steward_mail.queue_for(db, edit tx, requests.map(request => request.building_id))
 }
 
 // Calls name their event, so that one from an old screen can't land on the next event.

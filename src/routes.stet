@@ -15,6 +15,7 @@ import ./plan
 import ./reset
 import ./roll_call
 import ./state { database }
+import ./steward_mail
 
 // To keep one user from filling the server, add `calls_per_tenant` (`stet doc OVERLOAD`).
 pub fn config() -> http.Config {
@@ -40,6 +41,7 @@ pub fn add(edit router: backend.Router) {
   backend.add_sign_out(edit router, database)
   router.background(() => account_mail.send_codes(database))
   router.background(() => account_mail.send_links(database))
+  router.background(() => steward_mail.send_queued())
 }
 
 // Says who sent each request.
