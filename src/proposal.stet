@@ -25,8 +25,8 @@ pub fn choose(line: [Candidate], gap: Kilowatts) -> List<Candidate> {
   claim every asked in result { line.has(asked) }
 
   // It asks for enough, or else for everything. Without its last item it wouldn't be enough.
-  claim total(result) >= gap or result == line
-  claim result.is_empty() or total(result[..result.size - 1]) < gap
+  claim result.sum(it => it.power) >= gap or result == line
+  claim result.is_empty() or result[..result.size - 1].sum(it => it.power) < gap
 
   // No building is asked while one that has given up less still has something to give.
   claim every asked in result {
@@ -37,15 +37,15 @@ pub fn choose(line: [Candidate], gap: Kilowatts) -> List<Candidate> {
 
   if gap <= 0 { return [] }
   last = first_to_cover(line, gap) else return line
-  left = gap - total(line[..last])
+  line[..last] + [smallest_that_covers(line[last..], gap - total(line[..last]))]
+}
 
-  // The last building needn't stop its chiller if its lights would do.
-  smallest = line[last..].last_where(it => is_same_turn(it, line[last]) and it.power >= left)
-  closing = smallest else line[last]
-  prove closing.power >= left
-  var chosen: List<Candidate> = line[..last]
-  chosen.push(closing)
-  chosen
+// The last building needn't stop its chiller if its lights would do.
+fn smallest_that_covers(rest: [Candidate], gap: Kilowatts) -> Candidate {
+  require rest.size > 0 and rest[0].power >= gap
+  claim result.power >= gap and result.credit == rest[0].credit and rest.has(result)
+
+  rest.last_where(it => is_same_turn(it, rest[0]) and it.power >= gap) else rest[0]
 }
 
 fn is_same_turn(a: Candidate, b: Candidate) -> Bool {
