@@ -1,6 +1,6 @@
 import calls { Edit, Seen }
 import server/access_test { Customer }
-import server/scenarios { TestClient, anonymous }
+import server/scenarios { Reply, TestClient, anonymous }
 import server/two_worlds
 import ./account { joined, signed_in }
 import ./asking
@@ -9,8 +9,10 @@ import ./events
 import ./items { ItemDetails }
 import ./main { play }
 import ./people { invited }
+import ./reset
 import ./roll_call
 import ./scenes { Outage, Steward, declared, steward_of }
+import ./answering
 
 // This fails if a user can see or change what's another's, or use what's only for staff. It finds
 // each export by itself. What the app is meant to share is listed here.
@@ -41,6 +43,45 @@ test "only staff can tell what a member's email address is" with scenarios {
       () => admin.post_call(Server.people.invite("Ann", "amy@example.com", :member)),
     )
   })
+}
+
+test "another building's steward can't tell what an item is, or why it stayed on" with scenarios {
+  set_time_limit(5m)
+  two_worlds.run(play, worlds => {
+    (ann, bo, event) = (steward_of("Lab", "ann"), steward_of("Gym", "bo"), declared(100))
+    _ = worlds.secretly_either(
+      owner: ann.client,
+      outsiders: [bo.client, anonymous()],
+      () => list_and_decline(ann, event, "Freezer"),
+      () => list_and_decline(ann, event, "Reactor"),
+    )
+  })
+}
+
+fn list_and_decline(steward: Steward, event: Outage, item: Str) -> Reply {
+  event.ask([steward.lists(item, 40, instructions: "{item} room")])
+  steward.client.post_call(Server.answering.decline(steward.request_for(item), "{item} is busy"))
+}
+
+// Signing in is left out, since the test would try it with the operator's own password.
+test "someone with no building can't tell that the campus is on its generators" with scenarios {
+  set_time_limit(5m)
+  two_worlds.run(
+    play,
+    worlds => {
+      (operator, stranger) = (signed_in("admin"), joined("mal"))
+      declaring = Server.events.declare(events.EventDetails { reason: "Storm", target: 100 })
+      _ = worlds.secretly(
+        owner: operator,
+        outsiders: [stranger, anonymous()],
+        () => operator.post_call(declaring),
+      )
+      for outsider in [copy stranger, anonymous()] {
+        expect outsider.send(Server.reset.set_password("a-guess", "a-password")) fails _
+      }
+    },
+    except: ["POST /_calls/account/sign_in"],
+  )
 }
 
 // List what a lower role may use after `except`, so that a route that's added later is refused too.
