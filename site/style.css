@@ -6,6 +6,7 @@
 :root { --amber: #e9a21b }
 
 .sign-in { width: 100%; max-width: 24rem; margin-inline: auto }
+.sign-in .emblem { width: 2.5rem; height: 2.5rem; color: var(--primary-text) }
 .signed-out { visibility: hidden }
 .sign-in-again { width: 26rem; border: 0; background: none; box-shadow: none }
 .sign-in-again[open] { display: grid; gap: 1rem }

@@ -62,3 +62,19 @@ test "resizing or removing an item doesn't change what it earned" with scenarios
       and e.message.contains("a history")
   })
 }
+
+test "between events, the first screen says who would be asked first" with scenarios, test_tabs {
+  play(() => {
+    (ann, bo, _) = (steward_of("Annex", "ann"), steward_of("Gym", "bo"), steward_of("Chapel", "cy"))
+    (_, event) = (bo.lists("Pump", 7.5), declared(10))
+    event.ask([ann.lists("Chiller", 40)])
+    ann.confirms("Chiller")
+    wait(30m)
+    event.end()
+
+    // The chapel is ahead of the gym, but has listed nothing.
+    tab = ann.client.open_tab("/")
+    expect tab.texts(css(".stats dt + dd")) == ["47.5 kW", "2 of 3", "Gym"]
+    expect tab.is_visible("Annex is number 3 of 3 in line, having given up 20 kWh.")
+  })
+}

@@ -9,6 +9,7 @@ import ./event_controls { DeclareForm, EventHeader }
 import ./layout { Shell }
 import ./operator_desk { OperatorDesk }
 import ./progress { Progress }
+import ./readiness { Readiness }
 import ./request_log { RequestLog }
 import ./roll_table { RollTable }
 
@@ -42,6 +43,7 @@ view OnGrid(me: Me, mine: List<ShownRequest>) {
   </hgroup>
   <Duties requests={mine} is_running={false}/>
   if me.is_operator { <DeclareForm/> }
+  <Readiness me={me}/>
 }
 
 view Newcomer(name: Str) {
