@@ -1,0 +1,86 @@
+// The rules that every change to the State has to follow.
+part of state
+
+pub State is saved_state.Stored {
+  keeps_members = true
+  keeps_jobs = true
+  staff_role = Role.operator.rank()  // The lowest rank for an export that takes `Staff`.
+
+  // This runs after every change, whichever mutation, job or sign-up made it. If a rule is broken,
+  // nothing is saved. Each `proved require` shows that no mutation can break its rules.
+  fn rules(before: State, after: State, edit tx: Tx) {
+    State { time_zone, names, buildings, items, events, requests, instructions, reasons } = after
+    is_operator = tx.role >= Role.operator.rank()
+
+    only_own_name = names.all_changes(before.names, (member_id, _, _) => member_id == tx.user_id)
+    tx.guard_rule("only an operator can set someone else's name", only_own_name or is_operator)
+
+    same_campus = time_zone == before.time_zone
+      and buildings.all_changes(before.buildings, (_, _, _) => false)
+      and events.all_changes(before.events, (_, _, _) => false)
+    kept_campus = tx.keeps_rule("only an operator runs the campus", is_operator or same_campus)
+    proved require kept_campus
+
+    own_items = items.all_changes(before.items, (_, old_item, new_item) => {
+      before.is_own_item(tx.user_id, old_item) and before.is_own_item(tx.user_id, new_item)
+    })
+
+    kept_items = tx.keeps_rule("only its steward changes a building's list", own_items)
+    proved require kept_items
+
+    own_notes = before.only_own_notes(tx.user_id, before.instructions, instructions)
+      and before.only_own_notes(tx.user_id, before.reasons, reasons)
+    tx.guard_rule("only its steward writes a building's notes", own_notes)
+
+    only_one = after.running_count() <= max(1, before.running_count())
+    kept_only_one = tx.keeps_rule("only one event runs at a time", only_one)
+    proved require kept_only_one
+
+    was_running = events.all_old_rows(before.events, event => event.ended is none)
+    kept_ended = tx.keeps_rule("an event that has ended stays as it was", was_running)
+    proved require kept_ended
+
+    in_order = requests.all_changes(before.requests, (_, was, now) => match (was, now) {
+      (none, some(added)) => is_operator and before.may_be_asked(added, tx.now)
+      (some(saved), some(changed)) => before.may_step(saved, changed, tx)
+      (_, none) => false
+    })
+
+    kept_requests =
+      tx.keeps_rule("an operator asks, and only the building's steward answers", in_order)
+    proved require kept_requests
+  }
+}
+
+// A new request is unanswered, and is for an item as it's listed, which isn't essential today.
+fn State.may_be_asked(self, added: Request, now: Moment) -> Bool {
+  item = @items.get(added.item_id) else return false
+  @is_running(added.event_id)
+    and added.status is :asked
+    and added.building_id == item.building_id
+    and added.power == item.power
+    and not item.is_essential(now)
+}
+
+// Only a request's status ever changes. Once its event has ended, it can only be restored.
+fn State.may_step(self, saved: Request, changed: Request, tx: Tx) -> Bool {
+  if changed != (Request { ..saved, status: changed.status }) { return false }
+  if not @is_running(saved.event_id) and changed.status is not :restored(_, _) { return false }
+
+  match who_may_step(saved.status, changed.status, Stamp { user_id: tx.user_id, at: tx.now }) {
+    some(:steward) => @is_steward(tx.user_id, saved.building_id)
+    some(:operator) => tx.role >= Role.operator.rank()
+    none => false
+  }
+}
+
+// `row` is none before an item is added, and after it's removed.
+fn State.is_own_item(self, user_id: Str, row: Item?) -> Bool {
+  item = row else return true
+  @is_steward(user_id, item.building_id)
+}
+
+fn State.only_own_notes(self, user_id: Str, before: Notes, after: Notes) -> Bool {
+  after.all_old_rows(before, note => @is_steward(user_id, note.owner))
+    and after.all_new_values(before, note => note.owner, owner => @is_steward(user_id, owner))
+}
