@@ -5,6 +5,7 @@
 
 :root { --amber: #e9a21b }
 
+.error-page { max-width: 36rem; margin-inline: auto; padding: 10vh 1rem 2rem }
 .sign-in { width: 100%; max-width: 24rem; margin-inline: auto }
 .sign-in .emblem { width: 2.5rem; height: 2.5rem; color: var(--primary-text) }
 .signed-out { visibility: hidden }
@@ -29,7 +30,7 @@ fieldset[name=code] { display: contents }
 .bar { display: flex; height: 0.5rem; overflow: hidden; border-radius: 0.25rem; background: var(--muted) }
 .with-bar { display: inline-flex; align-items: center; gap: 0.75rem }
 .with-bar .bar { width: 7rem }
-.confirmed { background: var(--primary) }
+.confirmed { background: var(--primary-text) }
 .unanswered { background: repeating-linear-gradient(135deg, var(--amber) 0 4px, color-mix(in srgb, var(--amber) 40%, transparent) 4px 8px) }
 .swatch { display: inline-block; width: 0.7em; height: 0.7em; margin-inline-end: 0.5em; border-radius: 2px }
 
@@ -38,7 +39,7 @@ fieldset[name=code] { display: contents }
 .gauge .target { padding: 0.25rem 0.5rem 0 0; border-inline-end: 2px solid var(--foreground); font-size: 0.8rem; text-align: end }
 @media (prefers-reduced-motion: no-preference) { .gauge span, .gauge .target { transition: width 0.5s } }
 
-.declare { display: flex; flex-flow: row wrap; align-items: end; gap: 1rem }
+.declare { max-width: none; display: flex; flex-flow: row wrap; align-items: end; gap: 1rem }
 .declare > div { flex: 1 1 12rem }
 
 .desk { --column-width: 24rem }
@@ -54,7 +55,7 @@ fieldset[name=code] { display: contents }
 .instructions { display: block; margin-top: 0.25rem; color: var(--foreground); white-space: pre-line }
 .answers { flex: none }
 @media (max-width: 40rem) {
-  .item-text:has(~ label) { flex-basis: 100% }
+  .item-text:has(~ label), .person { flex-basis: 100% }
   .answers:has(.primary) { flex: 1 0 100% }
   .answers button { flex: 1; min-height: 2.75rem }
 }

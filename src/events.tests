@@ -16,6 +16,7 @@ test "a steward watches as an event is declared, changed and ended" with scenari
     office.click("Declare an event")
     expect becomes_true(5s, () => phone.texts(css("h1")) == ["Ice storm: cut 1,200 kW"])
     expect not phone.is_visible("End event")
+    expect phone.has_text(css("main"), "You haven't been asked for anything.")
 
     office.click("Change target")
     office.type("Kilowatts to cut", "900")

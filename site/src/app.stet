@@ -5,7 +5,7 @@ import site
 import ./building_screen
 import ./history_screens
 import ./home_screen
-import ./layout { Narrow }
+import ./layout { Layout }
 import ./account_screen
 import ./buildings_screen
 import ./people_screen
@@ -17,12 +17,14 @@ const config = site.Config {}
 
 // This takes a screen's place if there's no such address, or if a query that the screen awaits is
 // refused.
-view ErrorPage(error: CallError) at else in Narrow {
-  // If a session has just ended, the layout is already offering a sign-in.
-  if error.kind is :signed_out and not Server.session_ended {
-    <SignInForm/>
-  } else {
-    <h1>{error.message}</h1>
-    <a href="/">"Go to the roll call"</a>
-  }
+view ErrorPage(error: CallError) at else in Layout {
+  <div class="error-page stack">
+    // If a session has just ended, the layout is already offering a sign-in.
+    if error.kind is :signed_out and not Server.session_ended {
+      <SignInForm/>
+    } else {
+      <h1>{error.message}</h1>
+      <a href="/">"Go to the roll call"</a>
+    }
+  </div>
 }

@@ -23,9 +23,9 @@ pub view CutsChart(summary: Summary, steps: List<Step>) {
       </div>
     </div>
     <figcaption>
-      <span>{locale.moment_time(summary.started)}</span>
-      <span>"Confirmed off over time"</span>
-      <span>{locale.moment_time(summary.started + summary.length)}</span>
+      <span>{locale.date_time(summary.started, :month_and_day)}</span>
+      <span class="wide-only">"Confirmed off over time"</span>
+      <span>{locale.date_time(summary.started + summary.length, :month_and_day)}</span>
     </figcaption>
   </figure>
 }

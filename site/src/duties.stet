@@ -18,7 +18,7 @@ pub view Duties(requests: List<ShownRequest>, is_running: Bool) {
       } else if @waiting > 0 {
         "Please switch off {@waiting.with_noun("item", "items")}"
       } else {
-        "You've answered everything. Thank you."
+        "Nothing is waiting on you. Thank you."
       }
     </h2>
     <ul class="list">

@@ -28,6 +28,9 @@ view HomeScreen() at "/" in Shell {
 view OnGenerators(me: Me, mine: List<ShownRequest>, roll: RollCall) {
   <EventHeader shown={roll.event} is_operator={me.is_operator}/>
   <Duties requests={mine} is_running={true}/>
+  if mine.is_empty() and not me.buildings.is_empty() {
+    <p class="alert">"You haven't been asked for anything. We'll email you if you are."</p>
+  }
   <Progress roll={roll}/>
   if me.is_operator { <OperatorDesk roll={roll}/> }
   <RollTable me={me} roll={roll}/>

@@ -10,7 +10,7 @@ view PeopleScreen() at "/people" in Shell {
   live is_admin = await Server.account.is_admin()
 
   <title>"People"</title>
-  <h1>"People"</h1>
+  <hgroup><h1>"People"</h1><p>"To make someone a steward, add them to a building."</p></hgroup>
   <ul class="list">
     for person in @everyone { <PersonRow person={person} is_admin={@is_admin}/> }
   </ul>
@@ -41,10 +41,10 @@ view PeopleScreen() at "/people" in Shell {
 
 view PersonRow(person: Person, is_admin: Bool) {
   <li tabindex="-1">
-    <div>
-      "{person.name} ({person.email})"
+    <div class="item-text person">
+      <p><strong>{person.name}</strong></p>
       <small>
-        {person.role.name}
+        "{person.email} · {person.role.name}"
         if person.is_invited { ", invited" }
       </small>
     </div>
