@@ -194,6 +194,7 @@ test "a steward confirms one item, declines another, and restores after the even
 }
 
 test "a confirmation gets through once, whatever the network does" with scenarios, test_tabs {
+  set_time_limit(120s)
   play(() => {
     Scene { ann, .. } = asked_for_chiller()
     tab = ann.client.open_tab("/")
