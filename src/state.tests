@@ -65,8 +65,31 @@ fn after_the_storm(take db: State) -> State {
 test "only an operator runs events, and only one at a time" {
   expect who_may(campus(), db => db.events.put("storm", Event { ..storm(), ended: noon }))
     == ["olu"]
-  expect who_may(after_the_storm(campus()), db => db.events.put("next", storm())) == ["olu"]
-  expect who_may(campus(), db => db.events.put("next", storm())).is_empty()
+
+  next = Event { ..storm(), started: noon }
+  expect who_may(after_the_storm(campus()), db => db.events.put("next", next)) == ["olu"]
+  expect who_may(campus(), db => db.events.put("next", next)).is_empty()
+}
+
+test "an event starts when it's declared, and isn't born ended" {
+  forged = each(
+    Event { ..storm(), started: noon - 1ms },
+    Event { ..storm(), started: noon + 1ms },
+    Event { ..storm(), started: noon, ended: noon },
+  )
+  expect who_may(after_the_storm(campus()), db => db.events.put("next", forged)).is_empty()
+}
+
+test "a running event can be given a new target, but not other times, and isn't removed" {
+  adjusted = Event { ..storm(), reason: "Flood", target: 7 }
+  expect who_may(campus(), db => db.events.put("storm", adjusted)) == ["olu"]
+
+  other_time = noon + each(-1ms, 1ms)
+  for moved in [Event { ..storm(), started: other_time }, Event { ..storm(), ended: other_time }] {
+    expect who_may(campus(), db => db.events.put("storm", moved)).is_empty()
+  }
+
+  expect who_may(campus(), db => db.events.remove("storm")).is_empty()
 }
 
 test "an event that has ended stays as it was" {

@@ -40,6 +40,17 @@ pub State is saved_state.Stored {
     kept_ended = tx.keeps_rule("an event that has ended stays as it was", was_running)
     proved require kept_ended
 
+    // Credit stops at an event's end, so whoever could choose that time could choose the credit.
+    on_the_clock = events.all_changes(before.events, (_, was, now) => match (was, now) {
+      (none, some(added)) => added.started == tx.now and added.ended is none
+      (some(saved), some(changed)) =>
+        changed.started == saved.started and (changed.ended else tx.now) == tx.now
+      (_, none) => false
+    })
+
+    kept_times = tx.keeps_rule("an event starts and ends by the clock, and stays", on_the_clock)
+    proved require kept_times
+
     in_order = requests.all_changes(before.requests, (_, was, now) => match (was, now) {
       (none, some(added)) => is_operator and before.may_be_asked(added, tx.now)
       (some(saved), some(changed)) => before.may_step(saved, changed, tx)
