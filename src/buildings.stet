@@ -83,8 +83,7 @@ export mutation change(
 export mutation remove(_: Staff, edit db: State, id: Text, seen: Seen<BuildingDetails>) {
   saved = db.buildings.get(id) else return
   seen.check_unchanged(details_of(saved))
-  if db.items.count_by(it => it.building, id) > 0
-      or db.requests.count_by(it => it.building, id) > 0 {
+  if db.has_items_or_history(id) {
     fail calls.invalid(
       "This building has items or a history. To stop asking it, take its stewards off."
     )

@@ -102,6 +102,15 @@ pub fn State.is_steward(self, user_id: Str, building_id: Str) -> Bool {
   building.steward_ids.has(user_id)
 }
 
+pub fn State.has_items_or_history(self, building_id: Str) -> Bool {
+  claim result == any id: Text {
+    @items.row(id)?.building_id == building_id or @requests.row(id)?.building_id == building_id
+  }
+
+  @items.count_by(it => it.building, building_id) > 0
+    or @requests.count_by(it => it.building, building_id) > 0
+}
+
 pub fn State.is_running(self, event_id: Str) -> Bool {
   claim result == (@events.has(event_id) and @events.get(event_id)?.ended is none)
 

@@ -180,3 +180,20 @@ test "an item has only one open request in an event" {
   expect campus_with(each(:asked, :confirmed(stamp))).requests.has_conflict("2", again)
   expect not campus_with(:restored(stamp, stamp)).requests.has_conflict("2", again)
 }
+
+// ## What other rows rely on
+
+test "a building can be removed only while it has no items and no history" {
+  expect who_may(campus(), db => db.buildings.remove("gym")) == ["olu"]
+  expect who_may(campus(), db => db.buildings.remove("library")).is_empty()
+
+  var emptied = campus_with(:withdrawn(stamp_of("olu")))
+  emptied.items.remove("chiller")
+  expect who_may(emptied, db => db.buildings.remove("library")).is_empty()
+}
+
+test "an item whose building is missing isn't asked for" {
+  var db = campus()
+  db.buildings.remove("library")
+  expect who_may_set(db, :asked).is_empty()
+}

@@ -61,6 +61,25 @@ pub State is saved_state.Stored {
       tx.keeps_rule("an operator asks, and only the building's steward answers", in_order)
     proved require kept_requests
   }
+
+  // These are also tested on all the saved rows when a new release starts.
+  fn invariants(before: State, after: State, edit checks: saved_state.Checks) {
+    State { buildings, items, events, requests, .. } = after
+
+    // The mail and the log look up a request's building, and its credit comes from its event.
+    all_there = items.all_new_values(before.items, it => it.building_id, id => buildings.has(id))
+      and requests.all_new_values(before.requests, it => it.building_id, id => buildings.has(id))
+      and requests.all_new_values(before.requests, it => it.event_id, id => events.has(id))
+    kept_there = checks.keeps_rule("a row's building and event exist", all_there)
+    proved require kept_there
+
+    none_stranded = buildings.all_changes(before.buildings, (id, _, now) => {
+      now is not none or not after.has_items_or_history(id)
+    })
+
+    kept_buildings = checks.keeps_rule("a building with items or a history stays", none_stranded)
+    proved require kept_buildings
+  }
 }
 
 // A new request is unanswered, and is for an item as it's listed, which isn't essential today.
