@@ -61,7 +61,7 @@ export mutation remove(user: User, edit db: State, id: Text, seen: Seen<ItemDeta
 
 // The operator is counting on the kilowatts that were asked for.
 fn check_not_in_use(db: State, id: Str, item: Item) {
-  if db.open_request_for(id) is not none {
+  if db.is_in_use(id) {
     fail calls.invalid("{item.name} is part of the running event. Decline or restore it first.")
   }
 }

@@ -124,7 +124,24 @@ pub fn State.running_event(self) -> (Text, Event)? {
 }
 
 pub fn State.has_open_request(self, event_id: Str, item_id: Str) -> Bool {
+  claim result == @is_asked_or_off(event_id, item_id)
+
   @requests.count_by(it => it.open, (event_id, item_id)) > 0
+}
+
+pub spec fn State.is_asked_or_off(self, event_id: Str, item_id: Str) -> Bool {
+  any id: Text {
+    @requests.row(id) is some(request)
+      and request.event_id == event_id
+      and request.item_id == item_id
+      and request.status is :asked | :confirmed(_)
+  }
+}
+
+pub fn State.is_in_use(self, item_id: Str) -> Bool {
+  claim result == any id: Text { @is_running(id) and @is_asked_or_off(id, item_id) }
+
+  @events.all_with_key(it => it.phase, running).keys().any(id => @has_open_request(id, item_id))
 }
 
 // The id of the item's open request in the running event.

@@ -197,3 +197,29 @@ test "an item whose building is missing isn't asked for" {
   db.buildings.remove("library")
   expect who_may_set(db, :asked).is_empty()
 }
+
+test "an item that's asked for or off can be renamed, but not resized or removed" {
+  in_use = campus_with(each(:asked, :confirmed(stamp_of("ann"))))
+  expect who_may(in_use, db => db.items.put("chiller", Item { ..chiller(), name: "AC" })) == ["ann"]
+  expect who_may(in_use, db => db.items.put("chiller", Item { ..chiller(), power: 9 })).is_empty()
+  expect who_may(in_use, db => db.items.remove("chiller")).is_empty()
+}
+
+test "an item is free again once its request or its event is over" {
+  stamp = stamp_of("ann")
+  freed = each(
+    campus_with(:withdrawn(stamp)),
+    campus_with(:declined(stamp)),
+    campus_with(:restored(stamp, stamp)),
+    after_the_storm(campus_with(:confirmed(stamp))),
+  )
+  expect who_may(freed, db => db.items.put("chiller", Item { ..chiller(), power: 9 })) == ["ann"]
+  expect who_may(freed, db => db.items.remove("chiller")) == ["ann"]
+}
+
+test "an item isn't moved, even by the steward of both buildings" {
+  var both = campus()
+  both.buildings.put("gym", Building { name: "Gym", steward_ids: ["ann"] })
+  moved = Item { ..chiller(), building_id: "gym" }
+  expect who_may(both, db => db.items.put("chiller", moved)).is_empty()
+}

@@ -28,6 +28,17 @@ pub State is saved_state.Stored {
     kept_items = tx.keeps_rule("only its steward changes a building's list", own_items)
     proved require kept_items
 
+    // The operator is counting on the kilowatts that were asked for.
+    held_still = items.all_changes(before.items, (id, was, now) => match (was, now) {
+      (none, _) => true
+      (some(saved), some(changed)) => changed.building_id == saved.building_id
+        and (changed.power == saved.power or not after.is_in_use(id))
+      (some(_), none) => not after.is_in_use(id)
+    })
+
+    kept_still = tx.keeps_rule("an item never moves, and one in use keeps its size", held_still)
+    proved require kept_still
+
     own_notes = before.only_own_notes(tx.user_id, before.instructions, instructions)
       and before.only_own_notes(tx.user_id, before.reasons, reasons)
     tx.guard_rule("only its steward writes a building's notes", own_notes)
