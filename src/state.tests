@@ -106,7 +106,7 @@ fn chiller_request(status: Status) -> Request {
     item_id: "chiller",
     item_name: "Chiller",
     power: 40,
-    asked_at: noon - 1h,
+    asked_at: noon,
     status,
   }
 }
@@ -128,8 +128,19 @@ test "only an operator asks, for an item as it's listed, and it starts unanswere
   expect who_may_set(campus(), :confirmed(stamp_of(each("olu", "ann")))).is_empty()
 
   asked = chiller_request(:asked)
-  altered = each(Request { ..asked, power: 400 }, Request { ..asked, building_id: "gym" })
+  altered = each(
+    Request { ..asked, power: 400 },
+    Request { ..asked, building_id: "gym" },
+    Request { ..asked, item_name: "Freezer" },
+    Request { ..asked, asked_at: noon - 1ms },
+  )
   expect who_may(campus(), db => db.requests.put("1", altered)).is_empty()
+}
+
+test "a building with no steward isn't asked" {
+  var db = campus()
+  db.buildings.put("library", Building { name: "Library", steward_ids: [] })
+  expect who_may_set(db, :asked).is_empty()
 }
 
 test "an item can't be asked for until its mark has run out" {
@@ -179,6 +190,13 @@ test "an item has only one open request in an event" {
   (stamp, again) = (stamp_of("ann"), chiller_request(:asked))
   expect campus_with(each(:asked, :confirmed(stamp))).requests.has_conflict("2", again)
   expect not campus_with(:restored(stamp, stamp)).requests.has_conflict("2", again)
+}
+
+test "an item is only asked for again once its last request is over" {
+  (stamp, again) = (stamp_of("ann"), chiller_request(:asked))
+  open = campus_with(each(:asked, :confirmed(stamp)))
+  expect who_may(open, db => db.requests.put("2", again)).is_empty()
+  expect who_may(campus_with(:restored(stamp, stamp)), db => db.requests.put("2", again)) == ["olu"]
 }
 
 // ## What other rows rely on

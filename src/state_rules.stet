@@ -71,6 +71,15 @@ pub State is saved_state.Stored {
     kept_requests =
       tx.keeps_rule("an operator asks, and only the building's steward answers", in_order)
     proved require kept_requests
+
+    counted_once = requests.all_new_values(
+      before.requests,
+      it => (it.event_id, it.item_id),
+      key => requests.count_by(it => it.open, key) <= 1,
+    )
+
+    kept_once = tx.keeps_rule("an item isn't asked for while it's asked for or off", counted_once)
+    proved require kept_once
   }
 
   // These are also tested on all the saved rows when a new release starts.
@@ -93,14 +102,18 @@ pub State is saved_state.Stored {
   }
 }
 
-// A new request is unanswered, and is for an item as it's listed, which isn't essential today.
+// A new request is unanswered, and is for an item as it's listed, which isn't essential today and
+// has a steward to answer for it.
 fn State.may_be_asked(self, added: Request, now: Moment) -> Bool {
   item = @items.get(added.item_id) else return false
   @is_running(added.event_id)
     and added.status is :asked
     and added.building_id == item.building_id
+    and added.item_name == item.name
     and added.power == item.power
+    and added.asked_at == now
     and not item.is_essential(now)
+    and @buildings.get(item.building_id)?.steward_ids.is_empty() == false
 }
 
 // Only a request's status ever changes. Once its event has ended, it can only be restored.
