@@ -109,12 +109,47 @@ pub fn own_requests(db: State, user_id: Str) -> List<(Text, Request)> {
 
 // Any viewer may be told what these add up to, but not what they're for.
 pub fn building_history(db: State, _viewer: Viewer, building_id: Str) -> List<Request> {
-  db.requests.all_with_key(it => it.building, building_id).values()
+  claim identical(result, db.all_requests().filter(it => it.building_id == building_id))
+
+  rows = db.requests.all_with_key(it => it.building, building_id).to_list()
+  proof walk_is_a_filter(db, rows, it => it.building_id == building_id)
+  without_ids(rows)
 }
 
 // The same goes for these, which are oldest first.
 pub fn event_history(db: State, _viewer: Viewer, event_id: Str) -> List<Request> {
-  db.requests.all_with_key(it => it.event, event_id).values()
+  claim identical(result, db.all_requests().filter(it => it.event_id == event_id))
+
+  rows = db.requests.all_with_key(it => it.event, event_id).to_list()
+  proof walk_is_a_filter(db, rows, it => it.event_id == event_id)
+  without_ids(rows)
+}
+
+// A walk's `values` would do, but a proof needs the ids to know that no row comes twice.
+fn without_ids(take rows: List<(Text, Request)>) -> List<Request> {
+  claim identical(result, (old rows).map(row => row.1))
+
+  var requests = List<Request>()
+  for (_, request) in take rows { requests.push(request) }
+  requests
+}
+
+proof fn walk_is_a_filter(db: State, rows: [(Text, Request)], is_wanted: fn(Request) -> Bool) {
+  require rows.strictly_sorted((a, b) => a.0 < b.0)
+  require every row in rows {
+    identical(db.requests.row(row.0), some(row.1)) and is_wanted(row.1)
+  }
+
+  require every id: Text {
+    if db.requests.row(id) is some(saved) and is_wanted(saved) { rows.map(row => row.0).has(id) }
+  }
+
+  claim identical(rows.map(row => row.1), db.all_requests().filter(is_wanted))
+
+  wanted = db.requests.entries().filter(row => is_wanted(row.1))
+  prove every row in rows { wanted.has(row) }
+  prove every row in wanted { rows.has(row) }
+  same_members_sorted(rows, wanted, (a, b) => a.0 < b.0)
 }
 
 // The requests in an event that the viewer may see in full.

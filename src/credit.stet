@@ -8,11 +8,14 @@ pub type Energy = Int
 
 // Rounded to the nearest tenth, for showing.
 pub fn kilowatt_hours(energy: Energy) -> KilowattHours {
+  claim if energy >= 0 { -1800 < result.units * 3600 - energy <= 1800 }
+
   KilowattHours.units((energy + 1800) / 3600)
 }
 
 // What one request has earned by `end`, which is when its event ended, or else the present.
 pub fn earned(request: Request, end: Moment) -> Energy {
+  claim result == energy_saved(request, end)
   claim result >= 0
   claim if request.status is :asked | :declined(_) | :withdrawn(_) { result == 0 }
   claim if request.status is :confirmed(off) and off.at <= end {
@@ -25,6 +28,17 @@ pub fn earned(request: Request, end: Moment) -> Energy {
 
   (from, to) = time_off(request, end) else return 0
   request.power.units * (to - from).seconds()
+}
+
+// Kilowatts times whole seconds off. The claims about totals add this up, since it can't overflow.
+pub spec fn energy_saved(request: Request, end: Moment) -> Int {
+  seconds = match request.status {
+    :confirmed(off) => (end - off.at).seconds()
+    :restored(off, on) => min(on.at - off.at, end - off.at).seconds()
+    else => 0
+  }
+
+  request.power.units * max(0, seconds)
 }
 
 // When the item was off, up to `end`.

@@ -102,6 +102,9 @@ pub fn State.is_steward(self, user_id: Str, building_id: Str) -> Bool {
   building.steward_ids.has(user_id)
 }
 
+// Oldest first, since a later id sorts after an earlier one.
+pub spec fn State.all_requests(self) -> [Request] { @requests.entries().map(row => row.1) }
+
 pub fn State.has_items_or_history(self, building_id: Str) -> Bool {
   claim result == any id: Text {
     @items.row(id)?.building_id == building_id or @requests.row(id)?.building_id == building_id
