@@ -62,6 +62,22 @@ pub fn check_steward(db: State, user: User, building_id: Str) {
 // ## Items
 
 pub fn items(db: State, viewer: Viewer, building_id: Str) -> List<(Text, Item)> {
+  claim succeeds
+    == (db.buildings.has(building_id)
+      and (viewer.is_operator or db.is_steward(viewer.id, building_id)))
+  claim if succeeds { result.all_distinct(row => row.0) }
+  claim if succeeds {
+    every row in result {
+      db.items.row(row.0) == row.1 and row.1.building_id == building_id
+    }
+  }
+
+  claim if succeeds {
+    every id: Text {
+      if db.items.row(id)?.building_id == building_id { result.any(row => row.0 == id) }
+    }
+  }
+
   _ = building(db, viewer, building_id)
   db.items.all_with_key(it => it.building, building_id).to_list()
 }
@@ -118,7 +134,7 @@ pub fn building_history(db: State, _viewer: Viewer, building_id: Str) -> List<Re
 
 // The same goes for these, which are oldest first.
 pub fn event_history(db: State, _viewer: Viewer, event_id: Str) -> List<Request> {
-  claim identical(result, db.all_requests().filter(it => it.event_id == event_id))
+  claim identical(result, db.requests_in(event_id))
 
   rows = db.requests.all_with_key(it => it.event, event_id).to_list()
   proof walk_is_a_filter(db, rows, it => it.event_id == event_id)
@@ -154,6 +170,18 @@ proof fn walk_is_a_filter(db: State, rows: [(Text, Request)], is_wanted: fn(Requ
 
 // The requests in an event that the viewer may see in full.
 pub fn event_requests(db: State, viewer: Viewer, event_id: Str) -> List<(Text, Request)> {
+  claim every row in result {
+    db.requests.row(row.0) == row.1
+      and row.1.event_id == event_id
+      and (viewer.is_operator or db.is_steward(viewer.id, row.1.building_id))
+  }
+
+  claim every id: Text {
+    if viewer.is_operator and db.requests.row(id) is some(saved) and saved.event_id == event_id {
+      result.has((id, saved))
+    }
+  }
+
   everyones = db.requests.all_with_key(it => it.event, event_id).to_list()
   everyones.filter(row => may_look_inside(db, viewer, row.1.building_id))
 }

@@ -5,6 +5,61 @@ import ./credit { Energy }
 // An item that could be asked for, with its building's name and credit.
 pub data Candidate { item_id: Text, item: Text, power: Power, building: Text, credit: Energy }
 
+pub data Division { chosen: List<Candidate>, later: List<Candidate>, resting: List<Candidate> }
+
+// Puts each candidate in one of three lists. Those that are resting are never chosen.
+pub fn divide(candidates: [Candidate], resting_ids: Set<Text>, gap: Kilowatts) -> Division {
+  proved require has_no_repeats(candidates)
+  claim has_no_repeats(result.chosen)
+    and has_no_repeats(result.later)
+    and has_no_repeats(result.resting)
+  claim every it in result.chosen { candidates.has(it) }
+  claim every it in result.later { candidates.has(it) }
+  claim every it in result.resting { candidates.has(it) }
+  claim every id: Text {
+    has_item(result.resting, id) == (has_item(candidates, id) and resting_ids.has(id))
+  }
+
+  claim every id: Text {
+    (has_item(result.chosen, id) or has_item(result.later, id))
+      == (has_item(candidates, id) and not resting_ids.has(id))
+  }
+
+  claim every id: Text {
+    not (has_item(result.chosen, id) and has_item(result.later, id))
+  }
+
+  claim is_in_turn(result.chosen + result.later)
+  claim result.chosen.sum(it => it.power) >= gap or result.later.is_empty()
+  claim result.chosen.is_empty()
+    or result.chosen[..result.chosen.size - 1].sum(it => it.power) < gap
+
+  line = line_up(candidates.filter(it => not resting_ids.has(it.item_id)))
+  chosen = choose(line, gap)
+  chosen_ids = Set.of(chosen.map(it => it.item_id))
+  Division {
+    chosen,
+    later: line.filter(it => not chosen_ids.has(it.item_id)),
+    resting: candidates.filter(it => resting_ids.has(it.item_id)),
+  }
+}
+
+pub spec fn has_item(candidates: [Candidate], id: Str) -> Bool {
+  any it in candidates { it.item_id == id }
+}
+
+pub proof fn joining(a: [Candidate], b: [Candidate]) {
+  require has_no_repeats(a) and has_no_repeats(b)
+  require every id: Text { not (has_item(a, id) and has_item(b, id)) }
+  claim has_no_repeats(a + b)
+  claim every id: Text { has_item(a + b, id) == (has_item(a, id) or has_item(b, id)) }
+
+  prove every it in a { has_item(a, it.item_id) and not has_item(b, it.item_id) }
+  prove every x in a {
+    every y in b { x.item_id != y.item_id }
+  }
+}
+
 // Within a building the largest items come first, so that its steward has few switches to walk to.
 pub fn line_up(candidates: [Candidate]) -> List<Candidate> {
   claim is_permutation(result, candidates)
@@ -19,10 +74,16 @@ pub spec fn is_in_turn(line: [Candidate]) -> Bool {
   }
 }
 
+pub spec fn has_no_repeats(candidates: [Candidate]) -> Bool {
+  candidates.all_distinct(it => it.item_id)
+}
+
 // Takes items from the front of the line until they cover `gap`.
 pub fn choose(line: [Candidate], gap: Kilowatts) -> List<Candidate> {
   proved require is_in_turn(line)
   claim every asked in result { line.has(asked) }
+  claim if has_no_repeats(line) { has_no_repeats(result) }
+  claim is_in_turn(result)
 
   // It asks for enough, or else for everything. Without its last item it wouldn't be enough.
   claim result.sum(it => it.power) >= gap or result == line

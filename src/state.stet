@@ -105,6 +105,17 @@ pub fn State.is_steward(self, user_id: Str, building_id: Str) -> Bool {
 // Oldest first, since a later id sorts after an earlier one.
 pub spec fn State.all_requests(self) -> [Request] { @requests.entries().map(row => row.1) }
 
+pub spec fn State.requests_in(self, event_id: Str) -> [Request] {
+  @all_requests().filter(it => it.event_id == event_id)
+}
+
+// `State.invariants` proves that this is true of whatever is saved.
+pub spec fn State.has_each_requests_building(self) -> Bool {
+  every id: Text {
+    if @requests.row(id) is some(request) { @buildings.has(request.building_id) }
+  }
+}
+
 pub fn State.has_items_or_history(self, building_id: Str) -> Bool {
   claim result == any id: Text {
     @items.row(id)?.building_id == building_id or @requests.row(id)?.building_id == building_id
@@ -123,6 +134,9 @@ pub fn State.is_running(self, event_id: Str) -> Bool {
 pub fn State.running_count(self) -> Int { @events.count_by(it => it.phase, running) }
 
 pub fn State.running_event(self) -> (Text, Event)? {
+  claim (result is none) == every id: Text { not @is_running(id) }
+  claim if result is some((id, event)) { @events.row(id) == event and event.ended is none }
+
   @events.all_with_key(it => it.phase, running).to_list().first()
 }
 

@@ -94,13 +94,22 @@ pub State is saved_state.Stored {
     proved require kept_there
 
     none_stranded = buildings.all_changes(before.buildings, (id, _, now) => {
-      now is not none or not after.has_items_or_history(id)
+      now is not none
+        or (items.count_by(it => it.building, id) == 0
+          and requests.count_by(it => it.building, id) == 0)
     })
 
     kept_buildings = checks.keeps_rule("a building with items or a history stays", none_stranded)
     proved require kept_buildings
+
+    // So a query's claim may take it that a request's building is there.
+    proved require if before.has_each_requests_building() and checks.have_passed() {
+      after.has_each_requests_building()
+    }
   }
 }
+
+pub proof fn a_new_campus_lacks_no_building() { claim State {}.has_each_requests_building() }
 
 // A new request is unanswered, and is for an item as it's listed, which isn't essential today and
 // has a steward to answer for it.

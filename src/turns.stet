@@ -9,6 +9,14 @@ pub data Standing { id: Text, building: Building, credit: Energy }
 // Every building, starting with the one that has given up the least. A tie goes by name.
 pub fn standings(db: State, viewer: Viewer) -> List<Standing> {
   claim is_permutation(result.map(it => (it.id, it.building)), db.buildings.entries())
+  claim result.all_distinct(it => it.id)
+  claim every standing in result { db.buildings.row(standing.id) == standing.building }
+  claim every id: Text {
+    if db.buildings.has(id) {
+      any standing in result { standing.id == id }
+    }
+  }
+
   claim every standing in result { standing.credit == given_up(db, standing.id) }
   claim every i in 0..result.size {
     every j in i..result.size { may_go_before(result[i], result[j]) }
