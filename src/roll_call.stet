@@ -1,10 +1,12 @@
 // An event's totals, and what each building promised and delivered. Every steward sees this, so it
 // names no items.
+part roll_call_rules
+
 import fields
 import server/backend { Now, User }
 import ../share/units { KilowattHours, Kilowatts }
 import ./access { Viewer }
-import ./credit { earned, kilowatt_hours }
+import ./credit { earned, energy_saved, kilowatt_hours }
 import ./events { ShownEvent }
 import ./request { Request }
 import ./state { Event, State }
@@ -36,6 +38,17 @@ pub data RollCall {
 pub type Situation = not_taking_part | on_grid | on_generators(RollCall)
 
 export query current(user: User, db: State, now: Now) -> Situation {
+  claim succeeds
+  claim if succeeds and result is :on_grid {
+    every id: Text { not db.is_running(id) }
+  }
+
+  claim if succeeds and result is :on_generators(roll) {
+    db.is_running(roll.event.id)
+      and db.events.row(roll.event.id) is some(event)
+      and is_roll_of(roll, db, roll.event.id, event, now)
+  }
+
   if not access.takes_part(db, user) { return :not_taking_part }
   viewer = access.viewer(db, user)
   (id, event) = access.running_event(db, viewer) else return :on_grid
@@ -43,6 +56,8 @@ export query current(user: User, db: State, now: Now) -> Situation {
 }
 
 pub fn take_roll(db: State, viewer: Viewer, id: Str, event: Event, now: Moment) -> RollCall {
+  claim is_roll_of(result, db, id, event, now)
+
   requests = access.event_history(db, viewer, id)
   end = event.ended else now
   rows = access.buildings(db, viewer).map(((building_id, building)) => {
@@ -54,6 +69,9 @@ pub fn take_roll(db: State, viewer: Viewer, id: Str, event: Event, now: Moment) 
     )
   })
 
+  prove every row in rows { is_row_of(row, db, requests, end) }
+  prove every row in rows { (row.promised > 0) == was_asked(requests, row.id) }
+  proof keeps_those_asked(rows, db, requests, end)
   RollCall {
     event: events.shown(id, event),
     tally: tally.of(event.target, requests),
@@ -63,6 +81,19 @@ pub fn take_roll(db: State, viewer: Viewer, id: Str, event: Event, now: Moment) 
 }
 
 fn building_row(id: Str, name: Str, requests: [Request], end: Moment) -> BuildingRow {
+  claim result.id == id and result.name == name and adds_up(result, requests, end)
+  claim result.promised == result.confirmed + result.restored + result.unanswered + result.declined
+  claim (result.promised > 0) == any it in requests { it.status is not :withdrawn(_) }
+
+  // A building never looks as if it has more off than it has, or as if it made a cut that it
+  // didn't.
+  claim result.confirmed <= requests.filter(it => it.status is :confirmed(_)).sum(it => it.power)
+  claim (result.delivered > 0)
+    == any it in requests { it.status is :confirmed(_) | :restored(_, _) }
+
+  proof latest_adds_nothing(requests)
+  proof latest_keeps_something(requests)
+  proof latest_keeps_something(requests.filter(it => it.was_confirmed()))
   standing = one_for_each_item(requests)
   BuildingRow {
     id,
@@ -80,10 +111,18 @@ fn building_row(id: Str, name: Str, requests: [Request], end: Moment) -> Buildin
 // An item that's asked for twice was only promised once, so this keeps its latest request that
 // wasn't withdrawn.
 fn one_for_each_item(oldest_first: [Request]) -> List<Request> {
-  var latest = Map<Text, Request>()
-  for request in oldest_first {
-    if request.status is not :withdrawn(_) { latest[request.item_id] = request }
+  claim identical(result, latest_of_each(oldest_first))
+
+  var seen = Set<Text>(), latest = List<Request>()
+  for at, request in reverse oldest_first {
+    invariant identical(latest.reversed(), latest_of_each(oldest_first[at..]))
+    invariant every id: Text { seen.has(id) == asks_for(oldest_first[at..], id) }
+
+    if request.status is :withdrawn(_) or seen.has(request.item_id) { continue }
+    seen.add(request.item_id)
+    latest.push(request)
   }
 
-  latest.values()
+  latest.reverse()
+  latest
 }

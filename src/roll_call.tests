@@ -1,8 +1,10 @@
 import test_tabs { BrowserTab, css }
 import server/scenarios { becomes_true, kill, start, wait }
+import ../share/units { Power }
 import ./account { joined }
 import ./asking
 import ./main { play }
+import ./request { Stamp, Status }
 import ./scenes { declared, steward_of }
 
 fn figures(tab: BrowserTab) -> List<Text> { tab.texts(css(".stats dt + dd")) }
@@ -65,4 +67,29 @@ test "someone with no building is told what to do, and not that there's an event
     expect stranger.send(Server.roll_call.current()) is :not_taking_part
     expect stranger.open_tab("/").texts(css("h1")) == ["Welcome, mal"]
   })
+}
+
+// The gym's promised, confirmed and delivered kilowatts after these requests for its pump.
+fn pump_figures(oldest_first: [(Power, Status)]) -> (Kilowatts, Kilowatts, Kilowatts) {
+  requests = oldest_first.map(((power, status)) => Request {
+    event_id: "storm",
+    building_id: "gym",
+    item_id: "pump",
+    item_name: "Pump",
+    power,
+    asked_at: Moment.epoch(),
+    status,
+  })
+
+  row = building_row("gym", "Gym", requests, Moment.epoch())
+  (row.promised, row.confirmed, row.delivered)
+}
+
+test "an item that's asked for again counts once, at the size of its latest request" {
+  stamp = Stamp { user_id: "bo", at: Moment.epoch() }
+  first: (Power, Status) = (40, :restored(stamp, stamp))
+  expect pump_figures([]) == (0, 0, 0)
+  expect pump_figures([first, (10, :withdrawn(stamp))]) == (40, 0, 40)
+  expect pump_figures([first, (10, :confirmed(stamp))]) == (10, 10, 10)
+  expect pump_figures([first, (10, :declined(stamp))]) == (10, 0, 40)
 }

@@ -1,0 +1,108 @@
+// What a roll call has to be, in terms of the saved rows.
+part of roll_call
+
+pub spec fn is_roll_of(roll: RollCall, db: State, id: Str, event: Event, now: Moment) -> Bool {
+  (requests, end) = (db.requests_in(id), event.ended else now)
+  roll.event.id == id
+    and roll.event.details.target == event.target
+    and roll.tally.confirmed
+      == requests.filter(it => it.status is :confirmed(_)).sum(it => it.power)
+    and roll.tally.unanswered == requests.filter(it => it.status is :asked).sum(it => it.power)
+    and roll.tally.shortfall == max(0, event.target - roll.tally.confirmed)
+    and is_energy_of(roll.energy, requests, end)
+    and are_rows_of(roll.buildings, db, requests, end)
+}
+
+// Each building with a request that wasn't withdrawn has one row, which adds up its own requests.
+spec fn are_rows_of(rows: [BuildingRow], db: State, requests: [Request], end: Moment) -> Bool {
+  rows.all_distinct(row => row.id)
+    and rows.all(row => is_row_of(row, db, requests, end))
+    and every id: Text {
+      rows.any(row => row.id == id) == (db.buildings.has(id) and was_asked(requests, id))
+    }
+}
+
+spec fn was_asked(requests: [Request], building_id: Str) -> Bool {
+  any it in requests {
+    it.building_id == building_id and it.status is not :withdrawn(_)
+  }
+}
+
+spec fn is_row_of(row: BuildingRow, db: State, requests: [Request], end: Moment) -> Bool {
+  opaque
+  db.buildings.row(row.id)?.name == row.name
+    and adds_up(row, requests.filter(it => it.building_id == row.id), end)
+}
+
+spec fn adds_up(row: BuildingRow, requests: [Request], end: Moment) -> Bool {
+  latest = latest_of_each(requests)
+  cuts = latest_of_each(requests.filter(it => it.status is :confirmed(_) | :restored(_, _)))
+  row.promised == latest.sum(it => it.power)
+    and row.confirmed == latest.filter(it => it.status is :confirmed(_)).sum(it => it.power)
+    and row.restored == latest.filter(it => it.status is :restored(_, _)).sum(it => it.power)
+    and row.unanswered == latest.filter(it => it.status is :asked).sum(it => it.power)
+    and row.declined == latest.filter(it => it.status is :declined(_)).sum(it => it.power)
+    and row.delivered == cuts.sum(it => it.power)
+    and is_energy_of(row.energy, requests, end)
+}
+
+pub spec fn is_energy_of(shown: KilowattHours, requests: [Request], end: Moment) -> Bool {
+  shown.units == (requests.sum(it => energy_saved(it, end)) + 1800) / 3600
+}
+
+// The requests that weren't withdrawn, and whose item wasn't asked for again.
+spec fn latest_of_each(oldest_first: [Request]) -> [Request] {
+  // No item is counted twice, and none is left out.
+  claim result.all_distinct(it => it.item_id)
+  claim every id: Text { asks_for(result, id) == asks_for(oldest_first, id) }
+  claim every it in result { it.status is not :withdrawn(_) }
+
+  first = oldest_first.first() else return []
+  later = oldest_first[1..]
+  if first.status is :withdrawn(_) or asks_for(later, first.item_id) {
+    latest_of_each(later)
+  } else {
+    [first] + latest_of_each(later)
+  }
+}
+
+spec fn asks_for(requests: [Request], item_id: Str) -> Bool {
+  any it in requests { it.item_id == item_id and it.status is not :withdrawn(_) }
+}
+
+// ## Lemmas
+
+proof fn latest_adds_nothing(requests: [Request]) {
+  claim latest_of_each(requests).filter(it => it.status is :confirmed(_)).sum(it => it.power)
+    <= requests.filter(it => it.status is :confirmed(_)).sum(it => it.power)
+
+  if requests.size > 0 { latest_adds_nothing(requests[1..]) }
+}
+
+proof fn latest_keeps_something(requests: [Request]) {
+  claim (latest_of_each(requests).sum(it => it.power) > 0)
+    == any it in requests { it.status is not :withdrawn(_) }
+
+  latest = latest_of_each(requests)
+  prove (latest.sum(it => it.power) > 0) == (latest.size > 0)
+  if latest.size > 0 { prove asks_for(latest, latest[0].item_id) }
+  if requests.first_where(it => it.status is not :withdrawn(_)) is some(asked) {
+    prove asks_for(requests, asked.item_id)
+  }
+}
+
+proof fn keeps_those_asked(rows: [BuildingRow], db: State, requests: [Request], end: Moment) {
+  require identical(rows.map(row => row.id), db.buildings.entries().map(entry => entry.0))
+  require every row in rows {
+    is_row_of(row, db, requests, end) and (row.promised > 0) == was_asked(requests, row.id)
+  }
+
+  claim are_rows_of(rows.filter(row => row.promised > 0), db, requests, end)
+
+  prove rows.all_distinct(row => row.id)
+  prove every id: Text {
+    if db.buildings.has(id) {
+      any row in rows { row.id == id }
+    }
+  }
+}
