@@ -42,7 +42,7 @@ pub spec fn energy_saved(request: Request, end: Moment) -> Int {
 }
 
 // When the item was off, up to `end`.
-pub fn time_off(request: Request, end: Moment) -> (Moment, Moment)? {
+fn time_off(request: Request, end: Moment) -> (Moment, Moment)? {
   (from, to) = match request.status {
     :confirmed(off) => (off.at, end)
     :restored(off, on) => (off.at, min(on.at, end))

@@ -59,7 +59,7 @@ fn summarize(id: Str, event: Event, requests: [Request], end: Moment) -> Summary
     started: event.started,
     length: max(0s, end - event.started),
     target: event.target,
-    peak: timeline.steps(requests, end).map(step => step.power).max() else 0,
+    peak: timeline.peak(requests, end),
     energy: kilowatt_hours(requests.sum(it => earned(it, end))),
   }
 }

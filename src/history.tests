@@ -1,5 +1,5 @@
 import test_tabs { css }
-import server/scenarios { wait }
+import server/scenarios { move_clock, wait }
 import ./account { joined, signed_in }
 import ./main { play }
 import ./scenes { Outage, Steward, declared, steward_of }
@@ -61,5 +61,27 @@ test "there's no history until an event has ended, and none for a stranger"
     expect stranger.send(Server.history.past_events()) fails e and e.kind is :forbidden
     expect stranger.send(Server.history.report(event.id)) fails e and e.kind is :forbidden
     expect stranger.send(Server.history.log(event.id)) fails e and e.kind is :forbidden
+  })
+}
+
+test "an item that's cut twice isn't counted twice at once, if the clock is set back in between"
+    with scenarios {
+  play(() => {
+    (ann, event) = (steward_of("Library", "ann"), declared(80))
+    chiller = ann.lists("Chiller", 40)
+    event.ask([chiller])
+    ann.confirms("Chiller")
+    wait(30m)
+    ann.restores("Chiller")
+    move_clock(-20m)
+    event.ask([chiller])
+    ann.confirms("Chiller")
+    wait(1h)
+    event.end()
+    report = ann.client.send(Server.history.report(event.id))
+    expect report.summary.peak == 40 and report.steps.all(step => step.power == 40)
+
+    // It really was off for an hour and a half.
+    expect report.summary.energy == 60
   })
 }
