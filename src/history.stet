@@ -28,6 +28,15 @@ pub data Report { summary: Summary, roll: RollCall, steps: List<Step> }
 
 // Gives the newest first.
 export query past_events(user: User, db: State) -> List<Summary> {
+  claim succeeds == access.takes_part(db, user)
+  claim if succeeds {
+    every summary in result {
+      db.events.row(summary.id) is some(event)
+        and event.ended is some(end)
+        and is_summary_of(summary, event, db.requests_in(summary.id), end)
+    }
+  }
+
   viewer = access.viewer(db, user)
   access.events(db, viewer).filter_map(((id, event)) => {
     event.ended.map(end => summarize(id, event, access.event_history(db, viewer, id), end))
@@ -35,6 +44,13 @@ export query past_events(user: User, db: State) -> List<Summary> {
 }
 
 export query report(user: User, db: State, now: Now, id: Text) -> Report {
+  claim succeeds == (access.takes_part(db, user) and db.events.has(id))
+  claim if succeeds and db.events.row(id) is some(event) {
+    is_summary_of(result.summary, event, db.requests_in(id), event.ended else now)
+      and roll_call.is_roll_of(result.roll, db, id, event, now)
+      and timeline.are_steps_of(result.steps, db.requests_in(id), event.ended else now)
+  }
+
   viewer = access.viewer(db, user)
   event = access.event(db, viewer, id)
   (requests, end) = (access.event_history(db, viewer, id), event.ended else now)
@@ -53,6 +69,8 @@ export query log(user: User, db: State, event_id: Text) -> List<ShownRequest> {
 }
 
 fn summarize(id: Str, event: Event, requests: [Request], end: Moment) -> Summary {
+  claim result.id == id and is_summary_of(result, event, requests, end)
+
   Summary {
     id,
     reason: event.reason,
@@ -62,4 +80,10 @@ fn summarize(id: Str, event: Event, requests: [Request], end: Moment) -> Summary
     peak: timeline.peak(requests, end),
     energy: kilowatt_hours(requests.sum(it => earned(it, end))),
   }
+}
+
+spec fn is_summary_of(summary: Summary, event: Event, requests: [Request], end: Moment) -> Bool {
+  summary.target == event.target
+    and timeline.is_peak_of(summary.peak, requests, end)
+    and roll_call.is_energy_of(summary.energy, requests, end)
 }

@@ -1,4 +1,6 @@
 // How much was confirmed off at each moment of an event.
+part timeline_rules
+
 import ../share/units { Kilowatts }
 import ./request { Request }
 
@@ -9,18 +11,42 @@ data Spell { from: Moment, to: Moment, power: Kilowatts }
 data Change { at: Moment, rise: Kilowatts }
 
 pub fn steps(oldest_first: [Request], end: Moment) -> List<Step> {
+  claim are_steps_of(result, oldest_first, end)
+
   running_totals(changes_in(spells_off(oldest_first, end), end))
 }
 
 pub fn peak(oldest_first: [Request], end: Moment) -> Kilowatts {
-  steps(oldest_first, end).map(step => step.power).max() else 0
+  claim is_peak_of(result, oldest_first, end)
+
+  drawn = steps(oldest_first, end)
+  proof steps_are_true(drawn, oldest_first, end)
+  drawn.map(step => step.power).max() else 0
 }
 
 // If the clock was set back, an item's second cut may seem to begin before its first was over. It
 // then counts from the end of the first, so that the item isn't counted twice at once.
 fn spells_off(oldest_first: [Request], end: Moment) -> List<Spell> {
+  claim every spell in result { spell.from < spell.to <= end }
+  claim every time: Moment {
+    if time < end { covered_at(result, time) == off_at(oldest_first, time) }
+  }
+
   var spells = List<Spell>(), counted_until = Map<Str, Moment>()
-  for request in oldest_first {
+  for at, request in oldest_first {
+    invariant every time: Moment {
+      if time < end { covered_at(spells, time) == off_at(oldest_first[..at], time) }
+    }
+
+    invariant every id: Text {
+      every time: Moment {
+        if time < end {
+          (counted_until.get(id) is some(until) and time < until)
+            == is_unrestored(oldest_first[..at], id, time)
+        }
+      }
+    }
+
     (confirmed_at, to) = match request.status {
       :confirmed(off) => (off.at, end)
       :restored(off, on) => (off.at, min(on.at, end))
@@ -37,8 +63,22 @@ fn spells_off(oldest_first: [Request], end: Moment) -> List<Spell> {
 }
 
 fn changes_in(spells: [Spell], end: Moment) -> List<Change> {
+  proved require every spell in spells { spell.from < spell.to <= end }
+  claim result.strictly_sorted((a, b) => a.at < b.at) and result.all(change => change.at < end)
+  claim every time: Moment {
+    if time < end { risen_by(result, time) == covered_at(spells, time) }
+  }
+
   var rises = Map<Moment, Kilowatts>()
-  for spell in spells {
+  for done, spell in spells {
+    invariant every at, _ in rises { at < end }
+    invariant every time: Moment {
+      if time < end {
+        rises.entry_list().sum(it => if it.key <= time { it.value } else { 0 })
+          == covered_at(spells[..done], time)
+      }
+    }
+
     rises.get_or_insert(spell.from, 0) += spell.power
     if spell.to < end { rises.get_or_insert(spell.to, 0) -= spell.power }
   }
@@ -47,8 +87,19 @@ fn changes_in(spells: [Spell], end: Moment) -> List<Change> {
 }
 
 fn running_totals(changes: [Change]) -> List<Step> {
+  proved require changes.strictly_sorted((a, b) => a.at < b.at)
+  claim result.size == changes.size and every i in 0..changes.size { result[i].at == changes[i].at }
+  claim every time: Moment { drawn_at(result, time) == risen_by(changes, time) }
+
   var found = List<Step>(), power: Kilowatts = 0
-  for change in changes {
+  for done, change in changes {
+    invariant power == changes[..done].sum(it => it.rise)
+    invariant every time: Moment { drawn_at(found, time) == risen_by(changes[..done], time) }
+
+    prove every time: Moment {
+      if change.at <= time { risen_by(changes[..done], time) == power }
+    }
+
     power += change.rise
     found.push(Step { at: change.at, power })
   }
