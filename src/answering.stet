@@ -17,6 +17,10 @@ export query mine(user: User, db: State) -> List<ShownRequest> {
 }
 
 export mutation confirm(user: User, edit db: State, edit tx: Tx, id: Text) {
+  claim succeeds == may_answer(old db, user, id)
+  claim if succeeds { db.requests.row(id)?.status is some(:confirmed(_)) }
+  claim db.requests.differs_only_at(old db.requests, id)
+
   saved = access.own_request(db, user, id)
   check_unanswered(db, saved)
   db.requests.put(id, Request { ..saved, status: :confirmed(stamp(tx)) })
@@ -24,6 +28,15 @@ export mutation confirm(user: User, edit db: State, edit tx: Tx, id: Text) {
 
 // Saying that an item can't be spared today is the same as marking it essential.
 export mutation decline(user: User, edit db: State, edit tx: Tx, id: Text, reason: Note) {
+  claim succeeds == (may_answer(old db, user, id) and has_own_item(old db, user, id))
+  claim db.requests.differs_only_at(old db.requests, id)
+  claim if succeeds {
+    db.requests.row(id) is some(answered)
+      and answered.status is :declined(_)
+      and db.items.row(answered.item_id)?.essential_until
+        == campus.end_of_today(db.time_zone, tx.now)
+  }
+
   saved = access.own_request(db, user, id)
   check_unanswered(db, saved)
   mark_essential(user, edit db, tx, saved.item_id)
@@ -32,6 +45,10 @@ export mutation decline(user: User, edit db: State, edit tx: Tx, id: Text, reaso
 }
 
 export mutation restore(user: User, edit db: State, edit tx: Tx, id: Text) {
+  claim succeeds == may_restore(old db, user, id)
+  claim if succeeds { db.requests.row(id)?.status is some(:restored(_, _)) }
+  claim db.requests.differs_only_at(old db.requests, id)
+
   saved = access.own_request(db, user, id)
   :confirmed(off) = saved.status else fail calls.invalid("{saved.item_name} isn't switched off.")
   db.requests.put(id, Request { ..saved, status: :restored(off, stamp(tx)) })
@@ -66,3 +83,23 @@ fn mark_essential(user: User, edit db: State, tx: Tx, item_id: Str) {
 }
 
 fn stamp(tx: Tx) -> Stamp { Stamp { user_id: tx.user_id, at: tx.now } }
+
+// A server that refused every answer would keep the store's rules, so these say which it accepts.
+spec fn may_answer(db: State, user: User, id: Str) -> Bool {
+  db.requests.row(id) is some(saved)
+    and db.is_steward(user.id, saved.building_id)
+    and db.is_running(saved.event_id)
+    and saved.status is :asked
+}
+
+spec fn may_restore(db: State, user: User, id: Str) -> Bool {
+  db.requests.row(id) is some(saved)
+    and db.is_steward(user.id, saved.building_id)
+    and saved.status is :confirmed(_)
+}
+
+spec fn has_own_item(db: State, user: User, request_id: Str) -> Bool {
+  db.requests.row(request_id) is some(saved)
+    and db.items.row(saved.item_id) is some(item)
+    and db.is_steward(user.id, item.building_id)
+}

@@ -9,8 +9,27 @@ import ./steward_mail
 // The page sends the items that the operator saw. If one of them can no longer be asked for, none
 // is, since the operator chose them together.
 export mutation ask(_: Staff, edit db: State, edit tx: Tx, event_id: Text, item_ids: List<Text>) {
+  // So whatever a plan offers is accepted, unless something has changed since.
+  claim succeeds
+    == ((old db).is_running(event_id)
+      and item_ids.all_distinct(id => id)
+      and every id in item_ids { (old db).can_ask_for(event_id, id, old tx.now) })
+  claim if succeeds {
+    every id: Text {
+      db.is_asked_or_off(event_id, id)
+        == ((old db).is_asked_or_off(event_id, id) or item_ids.has(id))
+    }
+  }
+
   _ = events.still_running(db, event_id)
-  for item_id in item_ids {
+  for done, item_id in item_ids {
+    invariant item_ids[..done].all_distinct(id => id)
+    invariant every id in item_ids[..done] { (old db).can_ask_for(event_id, id, old tx.now) }
+    invariant every id: Text {
+      db.is_asked_or_off(event_id, id)
+        == ((old db).is_asked_or_off(event_id, id) or item_ids[..done].has(id))
+    }
+
     item = db.items.get(item_id) else fail calls.not_found("One of those items has been removed.")
     if why_not_ask(db, event_id, item_id, item, tx.now) is some(reason) {
       fail calls.invalid("{item.name} {reason}, so nothing was sent.")

@@ -91,7 +91,7 @@ fn listed_items(db: State, viewer: Viewer) -> List<Candidate> {
   claim if viewer.is_operator { succeeds }
   claim if succeeds { has_no_repeats(result) and are_as_listed(db, result) }
   claim if succeeds {
-    every id: Text { has_item(result, id) == has_steward(db, id) }
+    every id: Text { has_item(result, id) == db.has_steward_for(id) }
   }
 
   standings = turns.standings(db, viewer)
@@ -100,7 +100,7 @@ fn listed_items(db: State, viewer: Viewer) -> List<Candidate> {
     invariant has_no_repeats(listed) and are_as_listed(db, listed)
     invariant every id: Text {
       has_item(listed, id)
-        == (has_steward(db, id) and any i in 0..at { is_in(db, id, standings[i].id) })
+        == (db.has_steward_for(id) and any i in 0..at { is_in(db, id, standings[i].id) })
     }
 
     if standing.building.steward_ids.is_empty() { continue }
@@ -140,7 +140,7 @@ fn askable_among(
     if db.items.get(candidate.item_id)?.essential_until is some(until) { until <= now }
   }
 
-  claim identical(result, candidates.filter(it => is_free(db, event_id, it.item_id, now)))
+  claim identical(result, candidates.filter(it => db.is_free(event_id, it.item_id, now)))
 
   candidates.filter(it => {
     db.items.get(it.item_id) is some(item)

@@ -8,7 +8,7 @@ spec fn offers_just_what_can_be_asked(plan: Plan, db: State, event_id: Str, now:
     and later.all_distinct(it => it.id)
     and resting.all_distinct(it => it.id)
     and every id: Text {
-      can_be_asked = has_steward(db, id) and is_free(db, event_id, id, now)
+      can_be_asked = db.can_ask_for(event_id, id, now)
       is_at_rest = was_lately_let_off(db, event_id, id, now)
       names(resting, id) == (can_be_asked and is_at_rest)
         and (names(proposed, id) or names(later, id)) == (can_be_asked and not is_at_rest)
@@ -97,18 +97,6 @@ spec fn offers(listed: [Turn]) -> [Offer] { listed.flat_map(turn => turn.items) 
 
 spec fn is_in(db: State, item_id: Str, building_id: Str) -> Bool {
   db.items.row(item_id)?.building_id == building_id
-}
-
-spec fn has_steward(db: State, item_id: Str) -> Bool {
-  db.items.row(item_id) is some(item)
-    and db.buildings.row(item.building_id) is some(building)
-    and building.steward_ids.size > 0
-}
-
-spec fn is_free(db: State, event_id: Str, item_id: Str, now: Moment) -> Bool {
-  db.items.row(item_id) is some(item)
-    and (item.essential_until else now) <= now
-    and not db.is_asked_or_off(event_id, item_id)
 }
 
 spec fn are_as_listed(db: State, candidates: [Candidate]) -> Bool {

@@ -155,6 +155,22 @@ pub spec fn State.is_asked_or_off(self, event_id: Str, item_id: Str) -> Bool {
   }
 }
 
+pub spec fn State.has_steward_for(self, item_id: Str) -> Bool {
+  @items.row(item_id) is some(item)
+    and @buildings.row(item.building_id) is some(building)
+    and building.steward_ids.size > 0
+}
+
+pub spec fn State.is_free(self, event_id: Str, item_id: Str, now: Moment) -> Bool {
+  @items.row(item_id) is some(item)
+    and (item.essential_until else now) <= now
+    and not @is_asked_or_off(event_id, item_id)
+}
+
+pub spec fn State.can_ask_for(self, event_id: Str, item_id: Str, now: Moment) -> Bool {
+  @has_steward_for(item_id) and @is_free(event_id, item_id, now)
+}
+
 pub fn State.is_in_use(self, item_id: Str) -> Bool {
   claim result == any id: Text { @is_running(id) and @is_asked_or_off(id, item_id) }
 
