@@ -16,6 +16,8 @@ pub fn own_buildings(db: State, user_id: Str) -> List<(Text, Building)> {
 
 // Anyone can make an account, so having one isn't enough to see the campus.
 pub fn takes_part(db: State, user: User) -> Bool {
+  claim result == (user.role >= Role.operator.rank() or any id: Text { db.is_steward(user.id, id) })
+
   is_operator(user) or not own_buildings(db, user.id).is_empty()
 }
 
@@ -23,6 +25,11 @@ pub fn takes_part(db: State, user: User) -> Bool {
 pub check Viewer { pub readonly id: Text, pub readonly is_operator: Bool }
 
 pub fn viewer(db: State, user: User) -> Viewer {
+  claim succeeds == takes_part(db, user)
+  claim if succeeds {
+    result.id == user.id and result.is_operator == (user.role >= Role.operator.rank())
+  }
+
   if not takes_part(db, user) {
     fail calls.forbidden("Ask the energy operator to make you a building's steward.")
   }

@@ -63,6 +63,14 @@ export query report(user: User, db: State, now: Now, id: Text) -> Report {
 
 // A steward gets only their own buildings' requests.
 export query log(user: User, db: State, event_id: Text) -> List<ShownRequest> {
+  claim if db.has_each_requests_building() { succeeds == access.takes_part(db, user) }
+  claim if succeeds {
+    every shown in result {
+      db.requests.row(shown.id) is some(saved)
+        and (access.is_operator(user) or db.is_steward(user.id, saved.building_id))
+    }
+  }
+
   viewer = access.viewer(db, user)
   access.event_requests(db, viewer, event_id)
     .map(((id, saved)) => show_request(db, viewer, id, saved))

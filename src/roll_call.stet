@@ -38,7 +38,7 @@ pub data RollCall {
 pub type Situation = not_taking_part | on_grid | on_generators(RollCall)
 
 export query current(user: User, db: State, now: Now) -> Situation {
-  claim succeeds
+  claim succeeds and (result is not :not_taking_part) == access.takes_part(db, user)
   claim if succeeds and result is :on_grid {
     every id: Text { not db.is_running(id) }
   }

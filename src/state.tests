@@ -51,7 +51,7 @@ test "only its steward changes a building's list or its notes" {
   expect who_may(campus(), db => db.items.put("chiller", Item { ..chiller(), power: 9 })) == ["ann"]
   expect who_may(campus(), db => db.items.remove("chiller")) == ["ann"]
   expect who_may(campus(), db => db.instructions.put("chiller", Private("library", ""))) == ["ann"]
-  expect who_may(campus(), db => db.reasons.put("1", Private("library", ""))) == ["ann"]
+  expect who_may(campus_with(:asked), db => db.reasons.put("1", Private("library", ""))) == ["ann"]
 
   moved = Item { ..chiller(), building_id: "gym" }
   expect who_may(campus(), db => db.items.put("chiller", moved)).is_empty()
@@ -240,4 +240,10 @@ test "an item isn't moved, even by the steward of both buildings" {
   both.buildings.put("gym", Building { name: "Gym", steward_ids: ["ann"] })
   moved = Item { ..chiller(), building_id: "gym" }
   expect who_may(both, db => db.items.put("chiller", moved)).is_empty()
+}
+
+test "a note isn't filed under another building, whose steward could then read it" {
+  (db, misfiled) = (campus_with(:asked), Private<Note>("gym", "Panel 3"))
+  expect who_may(db, after => after.instructions.put("chiller", misfiled)).is_empty()
+  expect who_may(db, after => after.reasons.put("1", misfiled)).is_empty()
 }

@@ -43,6 +43,17 @@ pub State is saved_state.Stored {
       and before.only_own_notes(tx.user_id, before.reasons, reasons)
     tx.guard_rule("only its steward writes a building's notes", own_notes)
 
+    // A note is shown to its owner's stewards, so one with the wrong owner would leak.
+    rightly_owned = instructions.all_changes(before.instructions, (id, _, now) => {
+      now is none or now?.owner == items.get(id)?.building_id
+    })
+      and reasons.all_changes(before.reasons, (id, _, now) => {
+        now is none or now?.owner == requests.get(id)?.building_id
+      })
+
+    kept_owners = tx.keeps_rule("a note is private to the building that it's about", rightly_owned)
+    proved require kept_owners
+
     only_one = after.running_count() <= max(1, before.running_count())
     kept_only_one = tx.keeps_rule("only one event runs at a time", only_one)
     proved require kept_only_one
