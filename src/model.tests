@@ -1,0 +1,210 @@
+// Plays generated events on the real server and on a plain model. It covers what the claims leave
+// out: that the latest request is the last one made, even after a crash or a change of the clock,
+// and a plan's order within and between buildings that are tied.
+import server/scenarios { kill, move_clock, start }
+import ../share/units { Kilowatts, Power }
+import ./answering
+import ./asking
+import ./buildings
+import ./main { play }
+import ./plan { Turn }
+import ./roll_call
+import ./scenes { Outage, Steward, declared, steward_of }
+
+// A building's largest item is first.
+table Load | building: Str | power: Power {
+  chiller  | "Annex"       | 40
+  lights   | "Annex"       | 5
+  sauna    | "Baths"       | 20
+  pump     | "Baths"       | 10
+}
+
+// `advance` asks, confirms or restores. `refuse` declines, or else turns the essential mark over.
+type Action =
+  | advance(Load)
+  | refuse(Load)
+  | withdraw(Load)
+  | ask_as_proposed
+  | clock_on
+  | clock_back
+  | next_event
+  | crash
+
+type Actions = List<Action> where it.size <= 24
+
+type Stage = idle | asked | off | back_on | declined
+
+// `before` is the stage that a withdrawal goes back to.
+data Switch {
+  id: Text,
+  stage: Stage = :idle,
+  before: Stage = :idle,
+  is_essential: Bool = false,
+  let_off_at: Duration? = none,
+}
+
+// The clock moves too little for a mark to run out, and never stops near the end of a rest.
+const clock_step = 45m
+const target: Power = 50
+
+data Campus {
+  ann: Steward,
+  bo: Steward,
+  event: Outage,
+  switches: List<Switch> = [],
+  clock: Duration = 0s,
+}
+
+fn Campus.steward(self, load: Load) -> Steward {
+  if load.building == "Annex" { @ann } else { @bo }
+}
+
+fn Campus.ask(edit self, loads: [Load]) {
+  @event.ask(loads.map(load => @switches[Int(load)].id))
+  for load in loads {
+    edit switch = @switches[Int(load)]
+    switch.before = switch.stage
+    switch.stage = :asked
+  }
+}
+
+fn Campus.advance(edit self, load: Load) {
+  (steward, at) = (@steward(load), Int(load))
+  if @switches[at].stage is :asked {
+    steward.confirms(load.name)
+    @switches[at].stage = :off
+  } else if @switches[at].stage is :off {
+    steward.restores(load.name)
+    @switches[at].stage = :back_on
+    @switches[at].let_off_at = @clock
+  } else if @switches[at].is_essential {
+    expect @event.ask([@switches[at].id]) fails e and e.message.contains("is essential today")
+  } else {
+    @ask([load])
+  }
+}
+
+fn Campus.refuse(edit self, load: Load) {
+  steward = @steward(load)
+  edit switch = @switches[Int(load)]
+  switch.is_essential = not switch.is_essential
+  steward.client.send(Server.answering.set_essential(switch.id, switch.is_essential))
+  if switch.stage is :asked { switch.stage = :declined }
+}
+
+fn Campus.withdraw(edit self, load: Load) {
+  if @switches[Int(load)].stage is not :asked { return }
+  @event.operator.send(Server.asking.withdraw(@steward(load).request_for(load.name)))
+  edit switch = @switches[Int(load)]
+  switch.stage = switch.before
+  switch.let_off_at = @clock
+}
+
+fn Campus.act(edit self, action: Action) {
+  match action {
+    :advance(load) => @advance(load)
+    :refuse(load) => @refuse(load)
+    :withdraw(load) => @withdraw(load)
+    :ask_as_proposed => @ask(@proposal())
+    :clock_on | :clock_back => {
+      step = if action is :clock_on { clock_step } else { -clock_step }
+      move_clock(step)
+      @clock += step
+    }
+    :next_event => {
+      @event.end()
+      @event = declared(target)
+      @switches = @switches.map(it => Switch { id: it.id, is_essential: it.is_essential })
+    }
+    :crash => {
+      kill()
+      start([])
+    }
+  }
+}
+
+fn Campus.power_of(self, loads: [Load], stages: [Stage]) -> Kilowatts {
+  loads.filter(load => stages.has(@switches[Int(load)].stage)).sum(load => load.power)
+}
+
+// The buildings' order is the server's own, which `turns.standings` proves.
+fn Campus.askable(self, is_resting: Bool) -> List<Load> {
+  in_turn = @event.operator.send(Server.buildings.list())
+  in_turn.flat_map(it => Load.all.filter(load => load.building == it.name)).filter(load => {
+    switch = @switches[Int(load)]
+    switch.stage is not :asked | :off
+      and not switch.is_essential
+      and is_resting == (switch.let_off_at is some(then) and @clock - then < 1h)
+  })
+}
+
+fn Campus.proposal(self) -> List<Load> {
+  line = @askable(is_resting: false)
+  var gap = target - @power_of(Load.all, [:asked, :off]), chosen = List<Load>()
+  for at, load in line {
+    if gap <= 0 { break }
+    closers = line[at..].filter(it => it.building == load.building and it.power >= gap)
+    pick = closers.min_by(it => it.power) else load
+    chosen.push(pick)
+    gap -= pick.power
+  }
+
+  chosen
+}
+
+fn loads_in(listed: [Turn]) -> List<Load> {
+  expect Set.of(listed.map(turn => turn.building)).size == listed.size
+  listed.flat_map(
+    turn => turn.items.map(item => Load.from_name(item.name) else panic("no such load"))
+  )
+}
+
+fn Campus.check_plan(self) {
+  next = @event.operator.send(Server.plan.next()) else panic("an event is always running")
+  proposed = @proposal()
+  expect loads_in(next.proposed) == proposed
+  expect loads_in(next.later) == @askable(is_resting: false).filter(it => not proposed.has(it))
+  expect Set.of(loads_in(next.resting)) == Set.of(@askable(is_resting: true))
+}
+
+fn Campus.check_roll(self) {
+  :on_generators(roll) =
+    @bo.client.send(Server.roll_call.current()) else panic("an event is always running")
+  expect roll.tally.confirmed == @power_of(Load.all, [:off])
+  expect roll.tally.confirmed == roll.buildings.sum(row => row.confirmed)
+  expect roll.tally.unanswered == roll.buildings.sum(row => row.unanswered)
+  for row in roll.buildings {
+    own = Load.all.filter(load => load.building == row.name)
+    expect [row.unanswered, row.confirmed, row.restored, row.declined].list()
+      == [Stage.asked, :off, :back_on, :declined].map(stage => @power_of(own, [stage]))
+  }
+}
+
+fn compare(actions: [Action]) {
+  play(() => {
+    // Everything is added backward, so that an order by id would be the wrong one.
+    (bo, ann) = (steward_of("Baths", "bo"), steward_of("Annex", "ann"))
+    var campus = Campus { ann, bo, event: declared(target) }
+    for load in reverse Load.all {
+      id = campus.steward(load).lists(load.name, load.power)
+      campus.switches.insert(0, Switch { id })
+    }
+
+    for action in actions {
+      campus.act(action)
+      campus.check_plan()
+      campus.check_roll()
+    }
+  })
+}
+
+test "the plan and the roll call agree with a plain model" (actions: Actions) with scenarios {
+  set_time_limit(5m)
+  compare(actions)
+}
+
+test "a second request is the latest, even after a crash and with the clock set back"
+    with scenarios {
+  cut: List<Action> = [:advance(:chiller), :advance(:chiller), :advance(:chiller)]
+  compare(cut + [:clock_back, :crash] + cut)
+}
