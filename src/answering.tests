@@ -154,6 +154,23 @@ test "of a confirmation, a refusal and a withdrawal that race, just one is saved
   })
 }
 
+test "an item is either asked for or removed, when the two race" with scenarios {
+  play(() => {
+    (ann, event) = (steward_of("Library", "ann"), declared(100))
+    chiller = ann.lists("Chiller", 40)
+    seen = Seen.of(ItemDetails { name: "Chiller", power: 40, instructions: "" })
+    replies = simulate(only: [], () => tasks.map_index(2, i => match i {
+      0 => event.operator.post_call(Server.asking.ask(event.id, [chiller]))
+      else => ann.client.post_call(Server.items.remove(chiller, seen))
+    }))
+
+    expect replies.count(reply => reply.status() == 200) == 1
+    left = if replies[0].status() == 200 { 1 } else { 0 }
+    expect stages(ann).size == left
+      and ann.client.send(Server.items.list(ann.building_id)).size == left
+  })
+}
+
 test "a confirmation is saved once, even if the server crashes or its disk fails" with scenarios {
   play(() => {
     Scene { ann, request_id, .. } = asked_for_chiller()

@@ -16,6 +16,15 @@ test "today ends at the campus's midnight, even on a day when the clocks change"
   expect end_of_today("", at("2027-03-02T03:00:00Z")) == at("2027-03-03T03:00:00Z")
 }
 
+test "in every zone, a mark lasts for the rest of the day and no longer" (hours: u16) {
+  now = at("2027-01-01T00:00:00Z") + 1h * Int(hours)
+  for name in tzdata.names() {
+    (zone, end) = (tzdata.load(name) else panic("it's listed"), end_of_today(name, now))
+    expect now < end and zone.to_local(end - 1ms).date == zone.to_local(now).date
+    expect zone.to_local(end).date > zone.to_local(now).date
+  }
+}
+
 test "an item stays essential until midnight on the campus" with scenarios {
   play(() => {
     ann = steward_of("Library", "ann")
