@@ -97,7 +97,6 @@ fn listed_items(db: State, viewer: Viewer) -> List<Candidate> {
   standings = turns.standings(db, viewer)
   var listed = List<Candidate>()
   for at, standing in standings {
-    invariant has_no_repeats(listed) and are_as_listed(db, listed)
     invariant every id: Text {
       has_item(listed, id)
         == (db.has_steward_for(id) and any i in 0..at { is_in(db, id, standings[i].id) })
@@ -178,15 +177,8 @@ fn unanswered(db: State, viewer: Viewer, event_id: Str) -> List<Unanswered> {
   claim if viewer.is_operator and succeeds { are_the_unanswered(result, db, event_id) }
 
   waiting = access.event_requests(db, viewer, event_id).filter(row => row.1.status is :asked)
-  listed = waiting.map(((id, saved)) => Unanswered {
+  waiting.map(((id, saved)) => Unanswered {
     request: show_request(db, viewer, id, saved),
     stewards: buildings.steward_names(db, access.building(db, viewer, saved.building_id)),
   })
-
-  prove every i in 0..waiting.size { listed[i].request.id == waiting[i].0 }
-  prove every row in waiting {
-    any it in listed { it.request.id == row.0 }
-  }
-
-  listed
 }

@@ -132,6 +132,4 @@ proof fn keeps_turns(db: State, candidates: [Candidate], line: [Offer]) {
   require are_as_listed(db, candidates) and proposal.is_in_turn(candidates)
   require identical(line, candidates.map(offer_of))
   claim is_in_turn(db, line)
-
-  prove every i in 0..line.size { credit_behind(db, line[i].id) == candidates[i].credit }
 }

@@ -55,9 +55,6 @@ pub proof fn joining(a: [Candidate], b: [Candidate]) {
   claim every id: Text { has_item(a + b, id) == (has_item(a, id) or has_item(b, id)) }
 
   prove every it in a { has_item(a, it.item_id) and not has_item(b, it.item_id) }
-  prove every x in a {
-    every y in b { x.item_id != y.item_id }
-  }
 }
 
 // Within a building the largest items come first, so that its steward has few switches to walk to.

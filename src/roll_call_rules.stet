@@ -82,13 +82,6 @@ proof fn latest_adds_nothing(requests: [Request]) {
 proof fn latest_keeps_something(requests: [Request]) {
   claim (latest_of_each(requests).sum(it => it.power) > 0)
     == any it in requests { it.status is not :withdrawn(_) }
-
-  latest = latest_of_each(requests)
-  prove (latest.sum(it => it.power) > 0) == (latest.size > 0)
-  if latest.size > 0 { prove asks_for(latest, latest[0].item_id) }
-  if requests.first_where(it => it.status is not :withdrawn(_)) is some(asked) {
-    prove asks_for(requests, asked.item_id)
-  }
 }
 
 proof fn keeps_those_asked(rows: [BuildingRow], db: State, requests: [Request], end: Moment) {

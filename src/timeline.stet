@@ -34,6 +34,7 @@ fn spells_off(oldest_first: [Request], end: Moment) -> List<Spell> {
 
   var spells = List<Spell>(), counted_until = Map<Str, Moment>()
   for at, request in oldest_first {
+    // The spells so far cover just what the requests so far had off.
     invariant every time: Moment {
       if time < end { covered_at(spells, time) == off_at(oldest_first[..at], time) }
     }
@@ -93,12 +94,9 @@ fn running_totals(changes: [Change]) -> List<Step> {
 
   var found = List<Step>(), power: Kilowatts = 0
   for done, change in changes {
-    invariant power == changes[..done].sum(it => it.rise)
+    // Each change is later than those before it, so its step leaves the earlier ones as they are.
     invariant every time: Moment { drawn_at(found, time) == risen_by(changes[..done], time) }
-
-    prove every time: Moment {
-      if change.at <= time { risen_by(changes[..done], time) == power }
-    }
+    invariant power == changes[..done].sum(it => it.rise)
 
     power += change.rise
     found.push(Step { at: change.at, power })

@@ -93,15 +93,6 @@ proof fn steps_are_true(drawn: [Step], oldest_first: [Request], end: Moment) {
   claim every step in drawn {
     step.at < end and step.power == off_at(oldest_first, step.at)
   }
-
-  each_step_is_drawn(drawn)
-}
-
-proof fn each_step_is_drawn(drawn: [Step]) {
-  require drawn.strictly_sorted((a, b) => a.at < b.at)
-  claim every step in drawn { drawn_at(drawn, step.at) == step.power }
-
-  if drawn.size > 0 { each_step_is_drawn(drawn[..drawn.size - 1]) }
 }
 
 spec fn share_of(item: (Text, units.Power), requests: [Request], time: Moment) -> Int {
