@@ -134,27 +134,58 @@ pub fn own_requests(db: State, user_id: Str) -> List<(Text, Request)> {
 pub fn building_history(db: State, _viewer: Viewer, building_id: Str) -> List<Request> {
   claim identical(result, db.all_requests().filter(it => it.building_id == building_id))
 
-  rows = db.requests.all_with_key(it => it.building, building_id).to_list()
-  proof walk_is_a_filter(db, rows, it => it.building_id == building_id)
-  without_ids(rows)
+  requests_under(db, :building, building_id)
 }
 
 // The same goes for these, which are oldest first.
 pub fn event_history(db: State, _viewer: Viewer, event_id: Str) -> List<Request> {
   claim identical(result, db.requests_in(event_id))
 
-  rows = db.requests.all_with_key(it => it.event, event_id).to_list()
-  proof walk_is_a_filter(db, rows, it => it.event_id == event_id)
-  without_ids(rows)
+  requests_under(db, :event, event_id)
 }
 
-// A walk's `values` would do, but a proof needs the ids to know that no row comes twice.
-fn without_ids(take rows: List<(Text, Request)>) -> List<Request> {
-  claim identical(result, (old rows).map(row => row.1))
+type Heading = building | event
 
-  var requests = List<Request>()
-  for (_, request) in take rows { requests.push(request) }
-  requests
+spec fn is_under(request: Request, heading: Heading, key: Str) -> Bool {
+  key == if heading is :building { request.building_id } else { request.event_id }
+}
+
+// This is the walk's `values`, but a proof needs their ids to know that no row comes twice.
+fn requests_under(db: State, heading: Heading, key: Str) -> List<Request> {
+  claim identical(result, db.all_requests().filter(it => is_under(it, heading, key)))
+
+  walk = match heading {
+    :building => db.requests.all_with_key(it => it.building, key)
+    :event => db.requests.all_with_key(it => it.event, key)
+  }
+
+  var found = List<Request>()
+  spec var rows: [(Text, Request)] = []
+  for row in walk {
+    invariant identical(found, rows.map(it => it.1))
+    invariant every it in rows {
+      identical(db.requests.row(it.0), some(it.1)) and is_under(it.1, heading, key)
+    }
+
+    invariant every id: Text {
+      (db.requests.row(id) is some(saved) and is_under(saved, heading, key))
+        == (_rest.rows_left().has(id) or rows.map(it => it.0).has(id))
+    }
+
+    invariant every it in rows {
+      every id: Text {
+        if _rest.rows_left().has(id) { it.0 < id }
+      }
+    }
+
+    invariant rows.strictly_sorted((a, b) => a.0 < b.0)
+
+    spec rows = rows + [(row.key(), row.value())]
+    found.push(row.value())
+  }
+
+  proof walk_is_a_filter(db, rows, it => is_under(it, heading, key))
+  found
 }
 
 proof fn walk_is_a_filter(db: State, rows: [(Text, Request)], is_wanted: fn(Request) -> Bool) {
