@@ -6,6 +6,7 @@ The brief leaves these open. Each says what the app does for now.
 - **Does credit go on after an event, if nobody restores the item?** No. It ends when the item is restored or the event ends, whichever is first. Otherwise a building could go to the back of the line by forgetting.
 - **Does the running event count toward whose turn it is?** No. The brief says "past events", so the order holds still until the event ends.
 - **What is a "promised" cut?** The kilowatts that a steward listed for an item, once that item has been asked for. An item is confirmed whole or not at all.
+- **Which size counts if an item is restored, resized and asked for again in one event?** The latest request's for "Promised", and the latest confirmed one's for a report's "Confirmed". So if a 40 kW item that was cut becomes 10 kW, a report can show more confirmed than promised, or a peak above what it calls confirmed. The peak and the credit use each cut's own size.
 - **Should an unanswered request hold back further proposals?** Yes. It doesn't reduce the shortfall, but the app only proposes enough for what nobody has been asked for yet. The operator can withdraw it, or ask further down the line.
 - **May an operator also be a steward?** Yes, if they're named as one, which an operator can do for themselves. Being an operator or an admin is never enough to answer, and each answer records who gave it.
 
@@ -28,16 +29,17 @@ Who may see and do what:
 7. Only one event runs at a time. Nothing is asked for or confirmed once it has ended.
 8. The record isn't rewritten. A request keeps the kilowatts that it was made for, an answer keeps its author and its time, and an event that has ended stays as it was.
 9. Only an operator runs events, asks for cuts, and says who a building's stewards are.
+10. An event starts and ends at the time that it's declared and ended, and is never removed.
+11. An item stays in its building, and can't be resized or removed while it's asked for or off in the running event.
+12. A building can only be removed while it has no items and has never been asked for a cut.
 
 ## Other rules
 - A building may have several stewards, and a person may look after several buildings.
 - No two buildings have the same name, whatever its capitals.
 - Disabling an account takes that person off their buildings. Enabling it doesn't put them back.
-- A building can only be removed while it has no items and has never been asked for a cut.
 - Kilowatts are entered to a tenth, from 0.1 to 500,000.
 - "Essential today" lasts until midnight in the campus's time zone, or for 24 hours if no zone has been chosen. Changing the zone doesn't move marks that have been made.
 - Declining a request marks its item essential today, and marking an item essential declines a request that's waiting for it. The steward can take the mark off again.
-- An item can't be resized or removed while it's asked for or off in the running event.
 - If one item in a batch can no longer be asked for, none of the batch is sent. A building with no steward can't be asked.
 - When an event ends, its unanswered requests lapse. An item that was never restored can be asked for in the next event, and has to be confirmed afresh.
 - Credit is an item's kilowatts times the whole seconds that it was off. Buildings with exactly the same credit take turns by name, and a new building starts with none.
