@@ -1,4 +1,5 @@
 // The campus that the scenes are played on.
+import calls { Edit }
 import server/scenarios { TestClient }
 import ../share/units { Power }
 import ./account { signed_in }
@@ -51,4 +52,12 @@ pub fn Steward.restores(self, item: Str) {
 
 pub fn Steward.declines(self, item: Str, reason: Str) {
   @client.send(Server.answering.decline(@request_for(item), reason))
+}
+
+// Makes these people the only stewards of a building.
+pub fn hand_over(building_id: Str, steward_ids: List<Text>) {
+  operator = signed_in("admin")
+  saved = operator.send(Server.buildings.one(building_id)).details
+  handover = Edit.of(saved, BuildingDetails { ..saved, steward_ids })
+  _ = operator.send(Server.buildings.change(building_id, handover))
 }
