@@ -1,6 +1,8 @@
 import server/scenarios { Checkpoint, checkpoint, last_as_reply, set_peer, wait }
+import ./account
+import ./answering
 import ./main { play }
-import ./scenes { declared, hand_over, steward_of }
+import ./scenes { Outage, Steward, declared, hand_over, steward_of }
 
 // The items in the one mail that they've had since then, if they've had any.
 fn mailed_items(name: Str, since: Checkpoint) -> List<Text> {
@@ -64,5 +66,80 @@ test "a steward is told to switch back on, even if that mail was held up into th
     wait(1h)
     second.end()
     expect mailed_items("ann", since) == ["- Chiller in Library, 40 kW"]
+  })
+}
+
+// ## Whatever happens
+
+type Who = ann | bo
+type Action = ask_for_more(Who) | confirm_all(Who) | hand_to(Who, also_owner: Bool) | end_or_declare
+data Step { action: Action, is_relay_up: Bool }
+type Steps = List<Step> where it.size <= 12
+
+// What a steward's page tells them to do, in the words of the mail that says so.
+data Task { who: Who, request_id: Text, words: Text, item: Text }
+
+// Each begins as the steward of one building. `untold` has the tasks that no mail has named yet.
+data Campus { stewards: List<Steward>, event: Outage?, listed: Int = 0, untold: List<Task> = [] }
+
+fn Campus.tasks(self) -> List<Task> {
+  words = if @event is none { "You can switch on" } else { "Please switch off" }
+  Who.all.flat_map(who => {
+    @stewards[Int(who)].client.send(Server.answering.mine())
+      .filter(it => @event is none or it.stage is :asked)
+      .map(it => Task { who, request_id: it.id, words, item: it.item })
+  })
+}
+
+fn Campus.act(edit self, action: Action) {
+  match action {
+    :ask_for_more(who) => {
+      event = @event else return
+      steward = @stewards[Int(who)]
+      own = steward.client.send(Server.account.me()).buildings.first() else return
+      @listed += 1
+      event.ask([Steward { ..steward, building_id: own.id }.lists("Fan {@listed}", 5)])
+    }
+    :confirm_all(who) => {
+      for task in @tasks().filter(it => it.who == who and @event is not none) {
+        @stewards[Int(who)].confirms(task.item)
+      }
+    }
+    :hand_to(who, also_owner) => {
+      (heir, owner) = (@stewards[Int(who)], @stewards[1 - Int(who)])
+      hand_over(owner.building_id, if also_owner { [heir.id, owner.id] } else { [heir.id] })
+    }
+    :end_or_declare => match @event.take() {
+      some(event) => event.end()
+      none => @event = declared(80)
+    }
+  }
+}
+
+fn Campus.take_step(edit self, step: Step) {
+  set_peer("smtp", if step.is_relay_up { :ok } else { :down }, optional: true)
+  (before, since) = (@tasks(), checkpoint())
+  @act(step.action)
+  wait(15m)  // The longest wait between tries is ten minutes.
+  @untold = @tasks().filter(task => {
+    mails = since.outgoing_calls("MAIL {task.who.name}@example.com")
+    (@untold.has(task) or not before.has(task))
+      and not mails.any(it => it.body.contains(task.words) and it.body.contains("- {task.item} in"))
+  })
+
+  if step.is_relay_up { expect @untold == [] }
+}
+
+test "whatever a steward's page tells them to do, a mail tells them too" (steps: Steps)
+    with scenarios {
+  set_time_limit(5m)
+  play(() => {
+    stewards: List<Steward> = [steward_of("Library", "ann"), steward_of("Gym", "bo")]
+    var campus = Campus { stewards, event: declared(80) }
+    for action in [Action.ask_for_more(:ann), :confirm_all(:ann), :ask_for_more(:bo)] {
+      campus.take_step(Step { action, is_relay_up: true })
+    }
+
+    for step in steps { campus.take_step(step) }
   })
 }
