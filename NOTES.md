@@ -47,6 +47,6 @@ Who may see and do what:
 - An item that was withdrawn or restored stays out of that event's proposals for an hour, though it can be asked for by hand.
 - An event's report measures it against the target that it had when it ended.
 - If the server's clock is set back between two cuts of one item, the report's chart and peak count the second from the end of the first. Each still earns its own credit.
-- Each time a building is asked, its stewards are mailed all that they have yet to answer. When an event ends, those who were asked in it are mailed what they still have off.
+- Each time a building is asked, its stewards are mailed all that they have yet to answer. When an event ends, every steward is mailed what they still have off, from that event or an earlier one. Someone who is added to a building's stewards is mailed whichever of those lists applies. An empty list isn't sent.
 - Marking an item essential while it's off doesn't restore it. It counts until its steward does.
 - The roll call counts each item once, by its latest request that wasn't withdrawn. A past event's "Confirmed" has every item that was confirmed at some point.

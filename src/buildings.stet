@@ -8,6 +8,7 @@ import ./access
 import ./account
 import ./credit
 import ./state { Building, Name, State }
+import ./steward_mail
 import ./turns
 
 pub data BuildingDetails { name: Name, steward_ids: List<Text> }
@@ -76,6 +77,9 @@ export mutation change(
   saved = db.buildings.get(id) else fail calls.not_found("That building has been removed.")
   building = checked_building(db, tx, id, details.over(details_of(saved)))
   db.buildings.put(id, building)
+
+  // A new steward has missed the mail about whatever the building has yet to do.
+  steward_mail.queue(edit tx, building.steward_ids.filter(it => not saved.steward_ids.has(it)))
   details_of(building)
 }
 

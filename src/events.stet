@@ -38,8 +38,9 @@ export mutation change(
 export mutation end(_: Staff, edit db: State, edit tx: Tx, id: Text) {
   event = still_running(db, id)
   db.events.put(id, Event { ..event, ended: tx.now })
-  requests = db.requests.all_with_key(it => it.event, id).values()
-  steward_mail.queue_for(db, edit tx, requests.map(request => request.building_id))
+
+  // A building that wasn't asked this time may still have something off from an earlier event.
+  steward_mail.queue_for(db, edit tx, db.buildings.all().keys())
 }
 
 // Calls name their event, so that one from an old screen can't land on the next event.

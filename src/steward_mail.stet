@@ -17,7 +17,11 @@ Outbox is jobs.Queue { name = "steward_mail" }
 
 // Each steward gets one mail, however many of these buildings are theirs.
 pub fn queue_for(db: State, edit tx: Tx, building_ids: [Text]) {
-  steward_ids = building_ids.flat_map(id => db.buildings.get(id)?.steward_ids else [])
+  queue(edit tx, building_ids.flat_map(id => db.buildings.get(id)?.steward_ids else []))
+}
+
+// Anyone who turns out to have nothing to do isn't mailed.
+pub fn queue(edit tx: Tx, steward_ids: [Text]) {
   for steward_id in Set.of(steward_ids) { Outbox {}.add(edit tx, steward_id, steward_id) }
 }
 
