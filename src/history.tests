@@ -1,6 +1,8 @@
+import calls { Edit }
 import test_tabs { css }
 import server/scenarios { move_clock, wait }
 import ./account { joined, signed_in }
+import ./items { ItemDetails }
 import ./main { play }
 import ./scenes { Outage, Steward, declared, steward_of }
 
@@ -83,5 +85,27 @@ test "an item that's cut twice isn't counted twice at once, if the clock is set 
 
     // It really was off for an hour and a half.
     expect report.summary.energy == 60
+  })
+}
+
+test "a cut stays in the report at its own size, though its item is then made smaller"
+    with scenarios, test_tabs {
+  play(() => {
+    (ann, event) = (steward_of("Library", "ann"), declared(30))
+    chiller = ann.lists("Chiller", 40)
+    event.ask([chiller])
+    ann.confirms("Chiller")
+    wait(1h)
+    ann.restores("Chiller")
+    saved = ItemDetails { name: "Chiller", power: 40, instructions: "" }
+    smaller = Edit.of(saved, ItemDetails { ..saved, power: 10 })
+    _ = ann.client.send(Server.items.change(chiller, smaller))
+    event.ask([chiller])
+    if each(true, false) { ann.confirms("Chiller") } else { ann.declines("Chiller", "") }
+    event.end()
+
+    tab = ann.client.open_tab("/events/{event.id}")
+    expect tab.texts(css(".stats dt + dd")) == ["40 kW", "40 kW", "40 kW", "40 kWh"]
+    expect tab.texts(css(".roll tbody td"))[1..3] == ["40 kW", "40 kW"]
   })
 }
