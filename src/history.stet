@@ -51,6 +51,15 @@ export query report(user: User, db: State, now: Now, id: Text) -> Report {
       and timeline.are_steps_of(result.steps, db.requests_in(id), event.ended else now)
   }
 
+  // No building confirms more than it promised, and no more was off at once than was confirmed.
+  claim if succeeds {
+    every row in result.roll.buildings { row.delivered <= row.promised }
+  }
+
+  claim if succeeds and db.has_each_requests_building() {
+    result.summary.peak <= result.roll.buildings.sum(row => row.delivered)
+  }
+
   viewer = access.viewer(db, user)
   event = access.event(db, viewer, id)
   (requests, end) = (access.event_history(db, viewer, id), event.ended else now)
