@@ -6,7 +6,6 @@ The brief leaves these open. Each says what the app does for now.
 - **Does credit go on after an event, if nobody restores the item?** No. It ends when the item is restored or the event ends, whichever is first. Otherwise a building could go to the back of the line by forgetting.
 - **Does the running event count toward whose turn it is?** No. The brief says "past events", so the order holds still until the event ends.
 - **What is a "promised" cut?** The kilowatts that a steward listed for an item, once that item has been asked for. An item is confirmed whole or not at all.
-- **Which size counts if an item is restored, resized and asked for again in one event?** The latest request's for "Promised", and the latest confirmed one's for a report's "Confirmed". So if a 40 kW item that was cut becomes 10 kW, a report can show more confirmed than promised, or a peak above what it calls confirmed. The peak and the credit use each cut's own size.
 - **Should an unanswered request hold back further proposals?** Yes. It doesn't reduce the shortfall, but the app only proposes enough for what nobody has been asked for yet. The operator can withdraw it, or ask further down the line.
 - **May an operator also be a steward?** Yes, if they're named as one, which an operator can do for themselves. Being an operator or an admin is never enough to answer, and each answer records who gave it.
 
@@ -49,4 +48,4 @@ Who may see and do what:
 - If the server's clock is set back between two cuts of one item, the report's chart and peak count the second from the end of the first. Each still earns its own credit.
 - Each time a building is asked, its stewards are mailed all that they have yet to answer. When an event ends, every steward is mailed what they still have off, from that event or an earlier one. Someone who is added to a building's stewards is mailed whichever of those lists applies. An empty list isn't sent.
 - Marking an item essential while it's off doesn't restore it. It counts until its steward does.
-- The roll call counts each item once, by its latest request that wasn't withdrawn. A past event's "Confirmed" has every item that was confirmed at some point.
+- The roll call counts each item once, by its latest request that wasn't withdrawn. A report's "Confirmed" has every item that was confirmed at some point. If an item was resized in between, that's its largest cut, and the report's "Promised" counts it at no less.

@@ -53,7 +53,7 @@ export query report(user: User, db: State, now: Now, id: Text) -> Report {
 
   // No building confirms more than it promised, and no more was off at once than was confirmed.
   claim if succeeds {
-    every row in result.roll.buildings { row.delivered <= row.promised }
+    every row in result.roll.buildings { row.delivered <= row.ever_promised }
   }
 
   claim if succeeds and db.has_each_requests_building() {
@@ -63,11 +63,13 @@ export query report(user: User, db: State, now: Now, id: Text) -> Report {
   viewer = access.viewer(db, user)
   event = access.event(db, viewer, id)
   (requests, end) = (access.event_history(db, viewer, id), event.ended else now)
-  Report {
-    summary: summarize(id, event, requests, end),
-    roll: take_roll(db, viewer, id, event, now),
-    steps: timeline.steps(requests, end),
+  (summary, roll) = (summarize(id, event, requests, end), take_roll(db, viewer, id, event, now))
+  proof roll_call.promises_cover_cuts(roll.buildings, db, requests, end)
+  proof if db.has_each_requests_building() {
+    roll_call.cuts_cover_the_peak(roll.buildings, db, requests, end, summary.peak)
   }
+
+  Report { summary, roll, steps: timeline.steps(requests, end) }
 }
 
 // A steward gets only their own buildings' requests.

@@ -11,9 +11,11 @@ import ./events { ShownEvent }
 import ./request { Request }
 import ./state { Event, State }
 import ./tally { Tally }
+import ./timeline
 
-// `promised` is the sum of the four figures after it. `delivered` is all that has been confirmed at
-// some point, whatever has happened to it since.
+// `promised` is the sum of the four figures after it, which say how things stand. A report looks
+// back instead: `delivered` has each item's largest cut, whatever has happened to it since, and
+// `ever_promised` counts no item at less than that.
 pub data BuildingRow {
   key id: Text,
   name: Text,
@@ -22,6 +24,7 @@ pub data BuildingRow {
   restored: Kilowatts,
   unanswered: Kilowatts,
   declined: Kilowatts,
+  ever_promised: Kilowatts,
   delivered: Kilowatts,
   energy: KilowattHours,
 }
@@ -93,8 +96,8 @@ fn building_row(id: Str, name: Str, requests: [Request], end: Moment) -> Buildin
 
   proof latest_adds_nothing(requests)
   proof latest_keeps_something(requests)
-  proof latest_keeps_something(requests.filter(it => it.was_confirmed()))
-  standing = one_for_each_item(requests)
+  proof delivers_something(requests)
+  (standing, cuts) = (one_for_each_item(requests), largest_cuts(requests))
   BuildingRow {
     id,
     name,
@@ -103,9 +106,25 @@ fn building_row(id: Str, name: Str, requests: [Request], end: Moment) -> Buildin
     restored: standing.filter(it => it.status is :restored(_, _)).sum(it => it.power),
     unanswered: standing.filter(it => it.status is :asked).sum(it => it.power),
     declined: standing.filter(it => it.status is :declined(_)).sum(it => it.power),
-    delivered: one_for_each_item(requests.filter(it => it.was_confirmed())).sum(it => it.power),
+    ever_promised: standing.sum(it => max(it.power, cuts.get(it.item_id) else 0)),
+    delivered: standing.sum(it => cuts.get(it.item_id) else 0),
     energy: kilowatt_hours(requests.sum(it => earned(it, end))),
   }
+}
+
+// By item. One item's cuts can differ, since it may be resized once it has been restored.
+fn largest_cuts(requests: [Request]) -> Map<Text, Kilowatts> {
+  claim every id: Text { (result.get(id) else 0) == largest_cut(requests, id) }
+
+  var largest = Map<Text, Kilowatts>()
+  for at, request in requests {
+    invariant every id: Text { (largest.get(id) else 0) == largest_cut(requests[..at], id) }
+
+    if not request.was_confirmed() { continue }
+    largest[request.item_id] = max(request.power, largest.get(request.item_id) else 0)
+  }
+
+  largest
 }
 
 // An item that's asked for twice was only promised once, so this keeps its latest request that

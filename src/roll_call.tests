@@ -69,8 +69,9 @@ test "someone with no building is told what to do, and not that there's an event
   })
 }
 
-// The gym's promised, confirmed and delivered kilowatts after these requests for its pump.
-fn pump_figures(oldest_first: [(Power, Status)]) -> (Kilowatts, Kilowatts, Kilowatts) {
+// The gym's promised and confirmed kilowatts after these requests for its pump, as the roll call
+// shows them and then as a report does.
+fn pump_figures(oldest_first: [(Power, Status)]) -> List<Kilowatts> {
   requests = oldest_first.map(((power, status)) => Request {
     event_id: "storm",
     building_id: "gym",
@@ -82,14 +83,18 @@ fn pump_figures(oldest_first: [(Power, Status)]) -> (Kilowatts, Kilowatts, Kilow
   })
 
   row = building_row("gym", "Gym", requests, Moment.epoch())
-  (row.promised, row.confirmed, row.delivered)
+  [row.promised, row.confirmed, row.ever_promised, row.delivered]
 }
 
-test "an item that's asked for again counts once, at the size of its latest request" {
+test "an item that's asked for again counts once, and in a report at no less than its largest cut" {
   stamp = Stamp { user_id: "bo", at: Moment.epoch() }
   first: (Power, Status) = (40, :restored(stamp, stamp))
-  expect pump_figures([]) == (0, 0, 0)
-  expect pump_figures([first, (10, :withdrawn(stamp))]) == (40, 0, 40)
-  expect pump_figures([first, (10, :confirmed(stamp))]) == (10, 10, 10)
-  expect pump_figures([first, (10, :declined(stamp))]) == (10, 0, 40)
+  expect pump_figures([]) == [0, 0, 0, 0]
+  expect pump_figures([first, (10, :withdrawn(stamp))]) == [40, 0, 40, 40]
+  expect pump_figures([first, (10, :confirmed(stamp))]) == [10, 10, 40, 40]
+  expect pump_figures([first, (10, :declined(stamp))]) == [10, 0, 40, 40]
+  expect pump_figures([first, (90, :declined(stamp))]) == [90, 0, 90, 40]
+
+  // A size that was put right before anything was cut leaves no trace.
+  expect pump_figures([(400, :declined(stamp)), (40, :confirmed(stamp))]) == [40, 40, 40, 40]
 }

@@ -36,13 +36,13 @@ spec fn is_row_of(row: BuildingRow, db: State, requests: [Request], end: Moment)
 
 spec fn adds_up(row: BuildingRow, requests: [Request], end: Moment) -> Bool {
   latest = latest_of_each(requests)
-  cuts = latest_of_each(requests.filter(it => it.status is :confirmed(_) | :restored(_, _)))
   row.promised == latest.sum(it => it.power)
     and row.confirmed == latest.filter(it => it.status is :confirmed(_)).sum(it => it.power)
     and row.restored == latest.filter(it => it.status is :restored(_, _)).sum(it => it.power)
     and row.unanswered == latest.filter(it => it.status is :asked).sum(it => it.power)
     and row.declined == latest.filter(it => it.status is :declined(_)).sum(it => it.power)
-    and row.delivered == cuts.sum(it => it.power)
+    and row.ever_promised == latest.sum(it => max(it.power, largest_cut(requests, it.item_id)))
+    and row.delivered == latest.sum(it => largest_cut(requests, it.item_id))
     and is_energy_of(row.energy, requests, end)
 }
 
@@ -70,7 +70,94 @@ spec fn asks_for(requests: [Request], item_id: Str) -> Bool {
   any it in requests { it.item_id == item_id and it.status is not :withdrawn(_) }
 }
 
+// The most that an item was confirmed off for, or 0 if it never was.
+spec fn largest_cut(requests: [Request], item_id: Str) -> Kilowatts {
+  claim every it in requests {
+    if is_cut_of(it, item_id) { it.power <= result }
+  }
+
+  claim result == 0 or any it in requests { is_cut_of(it, item_id) and it.power == result }
+
+  last = requests.last() else return 0
+  earlier = largest_cut(requests[..requests.size - 1], item_id)
+  if is_cut_of(last, item_id) { max(last.power, earlier) } else { earlier }
+}
+
+spec fn is_cut_of(request: Request, item_id: Str) -> Bool {
+  request.item_id == item_id and request.status is :confirmed(_) | :restored(_, _)
+}
+
 // ## Lemmas
+
+pub proof fn promises_cover_cuts(rows: [BuildingRow], db: State, requests: [Request], end: Moment) {
+  require are_rows_of(rows, db, requests, end)
+  claim every row in rows { row.delivered <= row.ever_promised }
+}
+
+pub proof fn cuts_cover_the_peak(
+  rows: [BuildingRow],
+  db: State,
+  requests: [Request],
+  end: Moment,
+  peak: Kilowatts,
+) {
+  require are_rows_of(rows, db, requests, end) and timeline.is_peak_of(peak, requests, end)
+  require every it in requests { db.buildings.has(it.building_id) }
+  claim peak <= rows.sum(row => row.delivered)
+
+  items = rows.flat_map(row => cut_sizes(requests, row.id))
+  prove every it in requests {
+    if it.status is :confirmed(_) | :restored(_, _) {
+      any item in items { item.0 == it.item_id and item.1 >= it.power }
+    }
+  } by {
+    if it.status is :confirmed(_) | :restored(_, _) {
+      prove was_asked(requests, it.building_id)
+      prove any row in rows { row.id == it.building_id }
+      has_its_size(requests, it)
+    }
+  }
+
+  prove every row in rows {
+    row.delivered == cut_sizes(requests, row.id).sum(item => item.1)
+  }
+
+  sizes_add_up(rows, requests)
+  timeline.a_peak_counts_no_item_twice(peak, requests, end, items)
+}
+
+// Each item that a building was asked for, with its largest cut.
+spec fn cut_sizes(requests: [Request], building_id: Str) -> [(Text, Kilowatts)] {
+  own = requests.filter(it => it.building_id == building_id)
+  latest_of_each(own).map(it => (it.item_id, largest_cut(own, it.item_id)))
+}
+
+proof fn sizes_add_up(rows: [BuildingRow], requests: [Request]) {
+  require every row in rows {
+    row.delivered == cut_sizes(requests, row.id).sum(item => item.1)
+  }
+
+  claim rows.flat_map(row => cut_sizes(requests, row.id)).sum(item => item.1)
+    == rows.sum(row => row.delivered)
+
+  if rows.size > 0 { sizes_add_up(rows[1..], requests) }
+}
+
+proof fn has_its_size(requests: [Request], cut: Request) {
+  require requests.has(cut) and cut.status is :confirmed(_) | :restored(_, _)
+  claim any item in cut_sizes(requests, cut.building_id) {
+    item.0 == cut.item_id and item.1 >= cut.power
+  }
+
+  own = requests.filter(it => it.building_id == cut.building_id)
+  prove own.has(cut) and asks_for(own, cut.item_id)
+  prove asks_for(latest_of_each(own), cut.item_id)
+}
+
+proof fn delivers_something(requests: [Request]) {
+  claim (latest_of_each(requests).sum(it => largest_cut(requests, it.item_id)) > 0)
+    == any it in requests { it.status is :confirmed(_) | :restored(_, _) }
+}
 
 proof fn latest_adds_nothing(requests: [Request]) {
   claim latest_of_each(requests).filter(it => it.status is :confirmed(_)).sum(it => it.power)

@@ -60,7 +60,7 @@ pub proof fn a_peak_counts_no_item_twice(
   most: Kilowatts,
   requests: [Request],
   end: Moment,
-  items: [(Text, units.Power)],
+  items: [(Text, Kilowatts)],
 ) {
   require is_peak_of(most, requests, end) and has_each_cut(items, requests)
   claim most <= items.sum(item => item.1)
@@ -70,8 +70,8 @@ pub proof fn a_peak_counts_no_item_twice(
   }
 }
 
-spec fn has_each_cut(items: [(Text, units.Power)], requests: [Request]) -> Bool {
-  every it in requests {
+spec fn has_each_cut(items: [(Text, Kilowatts)], requests: [Request]) -> Bool {
+  items.all(item => item.1 >= 0) and every it in requests {
     if it.status is :confirmed(_) | :restored(_, _) {
       any item in items { item.0 == it.item_id and item.1 >= it.power }
     }
@@ -95,14 +95,14 @@ proof fn steps_are_true(drawn: [Step], oldest_first: [Request], end: Moment) {
   }
 }
 
-spec fn share_of(item: (Text, units.Power), requests: [Request], time: Moment) -> Int {
+spec fn share_of(item: (Text, Kilowatts), requests: [Request], time: Moment) -> Int {
   if is_unrestored(requests, item.0, time) { item.1.units } else { 0 }
 }
 
 proof fn only_unrestored_items_count(
   requests: [Request],
   time: Moment,
-  items: [(Text, units.Power)],
+  items: [(Text, Kilowatts)],
 ) {
   require has_each_cut(items, requests)
   claim off_at(requests, time).units <= items.sum(item => share_of(item, requests, time))

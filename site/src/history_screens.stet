@@ -58,7 +58,7 @@ view Outcome(report: Report) {
   <dl class="stats">
     <div>
       <dt>"Promised"</dt>
-      <dd>{kw(rows.sum(row => row.promised))}</dd>
+      <dd>{kw(rows.sum(row => row.ever_promised))}</dd>
       <dd>"by {rows.size.with_noun("building", "buildings")}"</dd>
     </div>
     <div>

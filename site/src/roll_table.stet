@@ -8,15 +8,16 @@ import ./layout { BuildingName }
 pub view RollTable(me: Me, roll: RollCall) {
   // Once an event is over, what matters is whether a cut was made, and not whether it's still off.
   live left_out: List<Text> = if roll.event.ended is none {
-    ["delivered"]
+    ["ever_promised", "delivered"]
   } else {
-    ["verdict", "confirmed", "restored"]
+    ["verdict", "promised", "confirmed", "restored"]
   }
 
   live columns = [
     column("name", "Building"),
     column("verdict", "Status", cell_class: "card-top", has_data: false),
     column("promised", "Promised"),
+    column("ever_promised", "Promised"),
     column("confirmed", "Confirmed"),
     column("delivered", "Confirmed"),
     column("unanswered", "Unanswered"),
@@ -38,6 +39,7 @@ pub view RollTable(me: Me, roll: RollCall) {
           "name" => <BuildingName me={me} id={row.id} name={row.name}/>
           "verdict" => <Verdict row={row}/>
           "promised" => "{kw(row.promised)}"
+          "ever_promised" => "{kw(row.ever_promised)}"
           "confirmed" => <strong>{kw_or_dash(row.confirmed)}</strong>
           "delivered" => <strong>{kw_or_dash(row.delivered)}</strong>
           "unanswered" => "{kw_or_dash(row.unanswered)}"
