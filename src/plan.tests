@@ -1,8 +1,10 @@
+import calls { Edit }
 import tasks
 import test_tabs { BrowserTab, css }
 import server/scenarios { becomes_true, wait }
 import ./answering
 import ./asking
+import ./items { ItemDetails }
 import ./main { play }
 import ./people
 import ./scenes { Outage, declared, steward_of }
@@ -122,5 +124,24 @@ test "a proposal that's overtaken by an essential mark is refused" with scenario
       () => tab.has_text(css("body"), "Chiller is essential today, so nothing was sent."),
     )
     expect ann.client.send(Server.answering.mine()).is_empty()
+  })
+}
+
+test "a proposal that's overtaken by an edit to its item is refused" with scenarios, test_tabs {
+  play(() => {
+    ann = steward_of("Annex", "ann")
+    lights = ann.lists("Lights", 40)
+    tab = declared(10).operator.open_tab("/")
+    tab.set_network(:late_request(2s))
+    tab.click(each("Ask for 1 item, 40 kW", "Ask Annex for Lights"))
+    saved = ItemDetails { name: "Lights", power: 40, instructions: "" }
+    edited = each(ItemDetails { ..saved, power: 4000 }, ItemDetails { ..saved, name: "Freezer" })
+    _ = ann.client.send(Server.items.change(lights, Edit.of(saved, edited)))
+    wait(3s)
+    expect ann.client.send(Server.answering.mine()).is_empty()
+    expect becomes_true(
+      10s,
+      () => tab.has_text(css("body"), "Lights has just been edited, so nothing was sent."),
+    )
   })
 }
