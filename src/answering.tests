@@ -48,7 +48,7 @@ test "nobody but its steward can answer for a building, not even an admin" with 
 test "a steward can't ask for their own item, or withdraw a request" with scenarios {
   play(() => {
     Scene { ann, event, request_id, .. } = asked_for_chiller()
-    asking_self = Server.asking.ask(event.id, [ann.lists("Lights", 5)])
+    asking_self = Server.asking.ask(event.id, event.offers([ann.lists("Lights", 5)]))
     expect ann.client.send(asking_self) fails e and e.kind is :forbidden
     expect ann.client.send(Server.asking.withdraw(request_id)) fails e and e.kind is :forbidden
   })
@@ -159,8 +159,9 @@ test "an item is either asked for or removed, when the two race" with scenarios 
     (ann, event) = (steward_of("Library", "ann"), declared(100))
     chiller = ann.lists("Chiller", 40)
     seen = Seen.of(ItemDetails { name: "Chiller", power: 40, instructions: "" })
+    offers = event.offers([chiller])
     replies = simulate(only: [], () => tasks.map_index(2, i => match i {
-      0 => event.operator.post_call(Server.asking.ask(event.id, [chiller]))
+      0 => event.operator.post_call(Server.asking.ask(event.id, offers))
       else => ann.client.post_call(Server.items.remove(chiller, seen))
     }))
 

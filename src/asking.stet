@@ -2,50 +2,68 @@
 import calls
 import server/backend { Staff, Tx }
 import ./events
+import ./plan { Offer }
 import ./request { Request, Stamp }
 import ./state { Item, State }
 import ./steward_mail
 
 // The page sends the items that the operator saw. If one of them can no longer be asked for, none
 // is, since the operator chose them together.
-export mutation ask(_: Staff, edit db: State, edit tx: Tx, event_id: Text, item_ids: List<Text>) {
+export mutation ask(_: Staff, edit db: State, edit tx: Tx, event_id: Text, offers: List<Offer>) {
+  // The operator never asks for anything but what they were shown.
+  claim every id: Text {
+    if succeeds and db.requests.row(id) is some(made) and not (old db).requests.has(id) {
+      was_offered(made, offers)
+    }
+  }
+
   // So whatever a plan offers is accepted, unless something has changed since.
   claim succeeds
     == ((old db).is_running(event_id)
-      and item_ids.all_distinct(id => id)
-      and every id in item_ids { (old db).can_ask_for(event_id, id, old tx.now) })
+      and offers.all_distinct(it => it.id)
+      and every it in offers { (old db).can_ask_for(event_id, it.id, old tx.now) })
   claim if succeeds {
     every id: Text {
       db.is_asked_or_off(event_id, id)
-        == ((old db).is_asked_or_off(event_id, id) or item_ids.has(id))
+        == ((old db).is_asked_or_off(event_id, id) or offers.any(it => it.id == id))
     }
   }
 
   _ = events.still_running(db, event_id)
-  for done, item_id in item_ids {
-    invariant item_ids[..done].all_distinct(id => id)
-    invariant every id in item_ids[..done] { (old db).can_ask_for(event_id, id, old tx.now) }
+  for done, offer in offers {
+    invariant offers[..done].all_distinct(it => it.id)
+    invariant every it in offers[..done] { (old db).can_ask_for(event_id, it.id, old tx.now) }
     invariant every id: Text {
       db.is_asked_or_off(event_id, id)
-        == ((old db).is_asked_or_off(event_id, id) or item_ids[..done].has(id))
+        == ((old db).is_asked_or_off(event_id, id) or offers[..done].any(it => it.id == id))
     }
 
-    item = db.items.get(item_id) else fail calls.not_found("One of those items has been removed.")
-    if why_not_ask(db, event_id, item_id, item, tx.now) is some(reason) {
+    invariant every id: Text {
+      if db.requests.row(id) is some(made) and not (old db).requests.has(id) {
+        was_offered(made, offers)
+      }
+    }
+
+    item = db.items.get(offer.id) else fail calls.not_found("One of those items has been removed.")
+    if why_not_ask(db, event_id, offer.id, item, tx.now) is some(reason) {
       fail calls.invalid("{item.name} {reason}, so nothing was sent.")
     }
 
     db.requests.insert(tx.new_id(), Request {
       event_id,
       building_id: item.building_id,
-      item_id,
+      item_id: offer.id,
       item_name: item.name,
       power: item.power,
       asked_at: tx.now,
     })
   }
 
-  steward_mail.queue_for(db, edit tx, item_ids.filter_map(id => db.items.get(id)?.building_id))
+  steward_mail.queue_for(db, edit tx, offers.filter_map(it => db.items.get(it.id)?.building_id))
+}
+
+spec fn was_offered(made: Request, offers: [Offer]) -> Bool {
+  offers.any(it => it.id == made.item_id and it.name == made.item_name and it.power == made.power)
 }
 
 fn why_not_ask(db: State, event_id: Str, item_id: Str, item: Item, now: Moment) -> Literal? {

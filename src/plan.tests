@@ -104,7 +104,7 @@ test "a building with no steward is neither proposed nor asked" with scenarios {
 test "of operators who send the same proposal at once, one gets through" with scenarios {
   play(() => {
     (ann, event) = (steward_of("Annex", "ann"), declared(10))
-    sending = Server.asking.ask(event.id, [ann.lists("Chiller", 40)])
+    sending = Server.asking.ask(event.id, event.offers([ann.lists("Chiller", 40)]))
     replies = simulate(only: [], () => tasks.map_index(3, _ => event.operator.post_call(sending)))
     expect replies.count(reply => reply.status() == 200) == 1
     expect event.operator.send(Server.plan.next())?.unanswered.size == 1

@@ -9,6 +9,7 @@ import ./buildings { BuildingDetails }
 import ./events { EventDetails }
 import ./items { ItemDetails }
 import ./people { invited }
+import ./plan { Offer }
 
 pub data Steward { client: TestClient, id: Text, building_id: Text }
 
@@ -34,7 +35,19 @@ pub fn declared(target: Power) -> Outage {
 
 pub fn Outage.end(self) { @operator.send(Server.events.end(@id)) }
 
-pub fn Outage.ask(self, item_ids: List<Text>) { @operator.send(Server.asking.ask(@id, item_ids)) }
+// These items as they're listed now, whether or not the plan offers them.
+pub fn Outage.offers(self, item_ids: [Text]) -> List<Offer> {
+  listed = @operator.send(Server.buildings.list())
+    .flat_map(building => @operator.send(Server.items.list(building.id)))
+  item_ids.map(id => {
+    item = listed.first_where(it => it.id == id) else panic("that item isn't listed")
+    Offer { id, name: item.details.name, power: item.details.power }
+  })
+}
+
+pub fn Outage.ask(self, item_ids: List<Text>) {
+  @operator.send(Server.asking.ask(@id, @offers(item_ids)))
+}
 
 // The id of the request that their screen shows for this item.
 pub fn Steward.request_for(self, item: Str) -> Text {

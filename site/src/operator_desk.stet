@@ -19,14 +19,14 @@ pub view OperatorDesk(roll: RollCall) {
 }
 
 view Proposal(roll: RollCall, next: Plan) {
-  live item_ids = next.proposed.flat_map(turn => turn.items.map(item => item.id))
+  live offers = next.proposed.flat_map(turn => turn.items)
 
   <section>
     <header>
       <hgroup><h2>"Ask next"</h2><p>"Whoever has given up the least goes first."</p></hgroup>
-      if not @item_ids.is_empty() {
-        <button class="primary" on.click={await Server.asking.ask(roll.event.id, @item_ids)}>
-          "Ask for {@item_ids.size.with_noun("item", "items")}, {kw(total(next.proposed))}"
+      if not @offers.is_empty() {
+        <button class="primary" on.click={await Server.asking.ask(roll.event.id, @offers)}>
+          "Ask for {@offers.size.with_noun("item", "items")}, {kw(total(next.proposed))}"
         </button>
       }
     </header>
@@ -36,7 +36,7 @@ view Proposal(roll: RollCall, next: Plan) {
       </p>
     } else if roll.tally.shortfall == 0 {
       <p class="empty">"The target is met, so nobody else needs to be asked."</p>
-    } else if @item_ids.is_empty() {
+    } else if @offers.is_empty() {
       <p class="empty">
         "The unanswered requests would cover the shortfall. If one is taking too long, withdraw it."
       </p>
@@ -74,7 +74,7 @@ view Turns(event_id: Str, turns: List<Turn>) {
             <button
               class="small"
               aria-label="Ask {turn.building} for {item.name}"
-              on.click={await Server.asking.ask(event_id, [item.id])}
+              on.click={await Server.asking.ask(event_id, [item])}
             >
               "Ask"
             </button>
