@@ -9,6 +9,7 @@ import ./events
 import ./items { ItemDetails }
 import ./main { play }
 import ./people { invited }
+import ./plan { Offer }
 import ./reset
 import ./roll_call
 import ./scenes { Outage, Steward, declared, steward_of }
@@ -143,7 +144,14 @@ fn next_event(operator: TestClient) -> Text {
 }
 
 fn use_requests(steward: Steward, event: Outage, name: Str) {
-  event.ask(["pump", "fan", "oven", "sign", "lift"].map(item => steward.lists("{name} {item}", 5)))
+  // `event.ask` makes a call for each building, and both users have to make the same calls.
+  offers = ["pump", "fan", "oven", "sign", "lift"].map(item => Offer {
+    id: steward.lists("{name} {item}", 5),
+    name: "{name} {item}",
+    power: 5,
+  })
+
+  event.operator.send(Server.asking.ask(event.id, offers))
   steward.confirms("{name} pump")
   steward.restores("{name} pump")
   steward.confirms("{name} fan")

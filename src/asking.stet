@@ -7,8 +7,8 @@ import ./request { Request, Stamp }
 import ./state { Item, State }
 import ./steward_mail
 
-// The page sends the items that the operator saw. If one of them can no longer be asked for, none
-// is, since the operator chose them together.
+// The page sends the items that the operator saw. If one of them has changed, or can no longer be
+// asked for, none is, since the operator chose them together.
 export mutation ask(_: Staff, edit db: State, edit tx: Tx, event_id: Text, offers: List<Offer>) {
   // The operator never asks for anything but what they were shown.
   claim every id: Text {
@@ -21,7 +21,7 @@ export mutation ask(_: Staff, edit db: State, edit tx: Tx, event_id: Text, offer
   claim succeeds
     == ((old db).is_running(event_id)
       and offers.all_distinct(it => it.id)
-      and every it in offers { (old db).can_ask_for(event_id, it.id, old tx.now) })
+      and every it in offers { still_stands(it, old db, event_id, old tx.now) })
   claim if succeeds {
     every id: Text {
       db.is_asked_or_off(event_id, id)
@@ -32,7 +32,7 @@ export mutation ask(_: Staff, edit db: State, edit tx: Tx, event_id: Text, offer
   _ = events.still_running(db, event_id)
   for done, offer in offers {
     invariant offers[..done].all_distinct(it => it.id)
-    invariant every it in offers[..done] { (old db).can_ask_for(event_id, it.id, old tx.now) }
+    invariant every it in offers[..done] { still_stands(it, old db, event_id, old tx.now) }
     invariant every id: Text {
       db.is_asked_or_off(event_id, id)
         == ((old db).is_asked_or_off(event_id, id) or offers[..done].any(it => it.id == id))
@@ -45,8 +45,8 @@ export mutation ask(_: Staff, edit db: State, edit tx: Tx, event_id: Text, offer
     }
 
     item = db.items.get(offer.id) else fail calls.not_found("One of those items has been removed.")
-    if why_not_ask(db, event_id, offer.id, item, tx.now) is some(reason) {
-      fail calls.invalid("{item.name} {reason}, so nothing was sent.")
+    if why_not_ask(db, event_id, offer, item, tx.now) is some(reason) {
+      fail calls.invalid("{offer.name} {reason}, so nothing was sent.")
     }
 
     db.requests.insert(tx.new_id(), Request {
@@ -62,13 +62,21 @@ export mutation ask(_: Staff, edit db: State, edit tx: Tx, event_id: Text, offer
   steward_mail.queue_for(db, edit tx, offers.filter_map(it => db.items.get(it.id)?.building_id))
 }
 
+spec fn still_stands(offer: Offer, db: State, event_id: Str, now: Moment) -> Bool {
+  db.can_ask_for(event_id, offer.id, now)
+    and db.items.row(offer.id) is some(item)
+    and item.name == offer.name
+    and item.power == offer.power
+}
+
 spec fn was_offered(made: Request, offers: [Offer]) -> Bool {
   offers.any(it => it.id == made.item_id and it.name == made.item_name and it.power == made.power)
 }
 
-fn why_not_ask(db: State, event_id: Str, item_id: Str, item: Item, now: Moment) -> Literal? {
+fn why_not_ask(db: State, event_id: Str, offer: Offer, item: Item, now: Moment) -> Literal? {
+  if item.name != offer.name or item.power != offer.power { return "has just been edited" }
   if item.is_essential(now) { return "is essential today" }
-  if db.has_open_request(event_id, item_id) { return "has already been asked for" }
+  if db.has_open_request(event_id, offer.id) { return "has already been asked for" }
   if db.buildings.get(item.building_id)?.steward_ids.is_empty() != false {
     return "has no steward to answer for it"
   }
