@@ -1,10 +1,12 @@
 import calls { Edit, Seen }
 import test_tabs { css }
 import server/scenarios { wait }
-import ./buildings
+import ./account { signed_in }
+import ./buildings { BuildingDetails }
 import ./items { ItemDetails }
 import ./main { play }
-import ./scenes { declared, steward_of }
+import ./plan
+import ./scenes { Steward, declared, steward_of }
 
 test "buildings line up by the energy that they gave up in past events" with scenarios, test_tabs {
   play(() => {
@@ -76,5 +78,25 @@ test "between events, the first screen says who would be asked first" with scena
     tab = ann.client.open_tab("/")
     expect tab.texts(css(".stats dt + dd")) == ["47.5 kW", "2 of 3", "Gym"]
     expect tab.is_visible("Annex is number 3 of 3 in line, having given up 20 kWh.")
+  })
+}
+
+test "buildings that are tied go in alphabetical order, in the list and in the plan"
+    with scenarios {
+  play(() => {
+    names: List<Text> = [
+      "Annex", "de Vries Hall", "École", "Hall 2", "Hall 10", " Union", "Zoology",
+    ]
+    (ann, operator) = (steward_of(names[0], "ann"), signed_in("admin"))
+    _ = ann.lists("Lights", 5)
+    for name in reverse names[1..] {
+      building_id =
+        operator.send(Server.buildings.add(BuildingDetails { name, steward_ids: [ann.id] }))
+      _ = Steward { ..ann, building_id }.lists("Lights", 5)
+    }
+
+    expect operator.send(Server.buildings.list()).map(it => it.name) == names
+    next = declared(999).operator.send(Server.plan.next()) else panic("the event is running")
+    expect next.proposed.map(turn => turn.building) == names
   })
 }
