@@ -41,7 +41,7 @@ Who may see and do what:
 - Declining a request marks its item essential today, and marking an item essential declines a request that's waiting for it. The steward can take the mark off again.
 - If one item in a batch can no longer be asked for, or has been renamed or resized since the operator was shown it, none of the batch is sent. A building with no steward can't be asked.
 - When an event ends, its unanswered requests lapse. An item that was never restored can be asked for in the next event, and has to be confirmed afresh.
-- Credit is an item's kilowatts times the whole seconds that it was off. Buildings with exactly the same credit take turns by name, and a new building starts with none.
+- Credit is an item's kilowatts times the whole seconds that it was off. Buildings with exactly the same credit take turns in alphabetical order, whatever their capitals and accents, with Hall 2 before Hall 10, and a new building starts with none.
 - A proposal uses up one building before it goes on to the next, largest item first. Its last item is the smallest in that building that closes the gap. The operator may also ask for any item out of turn, unless it's essential.
 - An item that was withdrawn or restored stays out of that event's proposals for an hour, though it can be asked for by hand.
 - An event's report measures it against the target that it had when it ended.

@@ -1,6 +1,7 @@
 // Chooses which items to ask for next.
 import ../share/units { Kilowatts, Power }
 import ./credit { Energy }
+import ./turns { alphabetical }
 
 // An item that could be asked for, with its building's name and credit.
 pub data Candidate { item_id: Text, item: Text, power: Power, building: Text, credit: Energy }
@@ -62,7 +63,7 @@ pub fn line_up(candidates: [Candidate]) -> List<Candidate> {
   claim is_permutation(result, candidates)
   claim is_in_turn(result)
 
-  candidates.sorted_by(it => (it.credit, it.building[..], -it.power.units))
+  candidates.sorted_by(it => (it.credit, alphabetical(it.building), -it.power.units))
 }
 
 pub spec fn is_in_turn(line: [Candidate]) -> Bool {

@@ -1,4 +1,6 @@
 // Whose turn it is.
+import unicode
+import extra/text_order
 import ./access { Viewer }
 import ./credit { Energy, earned, energy_saved }
 import ./request { Request }
@@ -24,11 +26,15 @@ pub fn standings(db: State, viewer: Viewer) -> List<Standing> {
 
   access.buildings(db, viewer)
     .map(((id, building)) => Standing { id, building, credit: credit_of(db, viewer, id) })
-    .sorted_by(standing => (standing.credit, standing.building.name[..]))
+    .sorted_by(standing => (standing.credit, alphabetical(standing.building.name)))
 }
 
+// A key that sorts names as people expect. Two that differ only in their accents are kept apart.
+pub fn alphabetical(name: Str) -> (Text, Text) { (text_order.sort_key(unicode.trim(name)), name) }
+
 spec fn may_go_before(a: Standing, b: Standing) -> Bool {
-  a.credit < b.credit or (a.credit == b.credit and a.building.name <= b.building.name)
+  a.credit < b.credit
+    or (a.credit == b.credit and alphabetical(a.building.name) <= alphabetical(b.building.name))
 }
 
 // What a building's own cuts saved in the events that have ended.
