@@ -145,3 +145,14 @@ test "a proposal that's overtaken by an edit to its item is refused" with scenar
     )
   })
 }
+
+test "the operator is told when nobody is left to answer a request" with scenarios, test_tabs {
+  play(() => {
+    (ann, event) = (steward_of("Annex", "ann"), declared(10))
+    event.ask([ann.lists("Chiller", 40)])
+    expect event.operator.open_tab("/").texts(css(".waiting small")) == ["Annex · ann · asked now"]
+    event.operator.send(Server.people.set_disabled(ann.id, true))
+    expect event.operator.open_tab("/").texts(css(".waiting small"))
+      == ["Annex · No steward to answer · asked now"]
+  })
+}
