@@ -17,16 +17,18 @@ pub data ListedBuilding {
   key id: Text,
   name: Text,
   turn: Int,
-  stewards: Text,
+  stewards: Text?,
   listed: Kilowatts,
   credit: KilowattHours,
 }
 
 pub ListedBuilding is fields.Fields
 
-pub data ShownBuilding { id: Text, details: BuildingDetails, stewards: Text, is_mine: Bool }
+pub data ShownBuilding { id: Text, details: BuildingDetails, stewards: Text?, is_mine: Bool }
 
-pub fn steward_names(db: State, building: Building) -> Text {
+// This is none if it has no steward, so that a screen has to say so.
+pub fn steward_names(db: State, building: Building) -> Text? {
+  if building.steward_ids.is_empty() { return none }
   building.steward_ids.map(id => account.name_of(db, id)).join(", ")
 }
 

@@ -67,6 +67,6 @@ test "a steward whose account is disabled is taken off their building" with scen
   play(() => {
     (ann, _, operator) = (steward_of("Gym", "ann"), steward_of("Lab", "bo"), signed_in("admin"))
     operator.send(Server.people.set_disabled(ann.id, true))
-    expect operator.send(Server.buildings.list()).map(it => it.stewards) == ["", "bo"]
+    expect operator.send(Server.buildings.list()).map(it => it.stewards) == [none, some("bo")]
   })
 }

@@ -20,7 +20,7 @@ const rest = 1h
 
 pub data Offer { key id: Text, name: Text, power: Kilowatts }
 pub data Turn { key building: Text, credit: KilowattHours, items: List<Offer> }
-pub data Unanswered { request: ShownRequest, stewards: Text }
+pub data Unanswered { request: ShownRequest, stewards: Text? }
 
 pub data Plan {
   proposed: List<Turn>,

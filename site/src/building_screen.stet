@@ -31,10 +31,10 @@ view BuildingScreen(id: Text) at "/buildings/{id}" in Shell {
   <header>
     <hgroup>
       <h1>{@building.details.name}</h1>
-      if @building.stewards.is_empty() {
-        <p class="warning">"It has no steward, so it can't be asked for cuts."</p>
+      if @building.stewards is some(names) {
+        <p>"Stewards: {names}"</p>
       } else {
-        <p>"Stewards: {@building.stewards}"</p>
+        <p class="warning">"It has no steward, so it can't be asked for cuts."</p>
       }
     </hgroup>
     if @me.is_operator { <OperatorButtons building={@building}/> }

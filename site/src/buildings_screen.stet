@@ -44,7 +44,7 @@ view BuildingsScreen() at "/buildings" in Shell {
     view cell(building, field) {
       match field {
         "name" => <BuildingName me={@me} id={building.id} name={building.name}/>
-        "stewards" if building.stewards.is_empty() => <span class="badge warning">
+        "stewards" if building.stewards is none => <span class="badge warning">
           "No steward"
         </span>
         "listed" => "{kw(building.listed)}"

@@ -16,7 +16,7 @@ pub view Readiness(me: Me) {
     return
   }
 
-  ready = listed.filter(building => building.listed > 0 and not building.stewards.is_empty())
+  ready = listed.filter(building => building.listed > 0 and building.stewards is not none)
 
   <section>
     <h2>"If the grid goes down"</h2>
