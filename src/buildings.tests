@@ -63,10 +63,12 @@ test "a steward can't open or take over another building" with scenarios {
   })
 }
 
-test "a steward whose account is disabled is taken off their building" with scenarios {
+test "a steward whose account is disabled is taken off their building" with scenarios, test_tabs {
   play(() => {
     (ann, _, operator) = (steward_of("Gym", "ann"), steward_of("Lab", "bo"), signed_in("admin"))
     operator.send(Server.people.set_disabled(ann.id, true))
     expect operator.send(Server.buildings.list()).map(it => it.stewards) == [none, some("bo")]
+    expect operator.open_tab("/buildings").texts(css("tbody tr"))
+      == ["Gym 1 No steward 0 kW 0 kWh", "Lab 2 bo 0 kW 0 kWh"]
   })
 }

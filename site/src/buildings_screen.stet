@@ -44,9 +44,7 @@ view BuildingsScreen() at "/buildings" in Shell {
     view cell(building, field) {
       match field {
         "name" => <BuildingName me={@me} id={building.id} name={building.name}/>
-        "stewards" if building.stewards is none => <span class="badge warning">
-          "No steward"
-        </span>
+        "stewards" if building.stewards is none => <span class="badge warning">"No steward"</span>
         "listed" => "{kw(building.listed)}"
         "credit" => <span class="with-bar">
           {kwh(building.credit)}

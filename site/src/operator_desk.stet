@@ -94,7 +94,12 @@ view Waiting(unanswered: List<Unanswered>) {
         request = waiting.request
         <li>
           <ItemText name={request.item} power={request.power}>
-            "{request.building} · {waiting.stewards} · asked "
+            "{request.building} · "
+            match waiting.stewards {
+              some(names) => "{names}"
+              none => <span class="badge warning">"No steward to answer"</span>
+            }
+            " · asked "
             <RelativeTime at={request.since} is_past={true}/>
           </ItemText>
           <button
