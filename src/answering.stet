@@ -61,6 +61,13 @@ export mutation set_essential(
   id: Text,
   is_essential: Bool,
 ) {
+  claim db.items.differs_only_at(old db.items, id)
+  claim if succeeds {
+    db.items.row(id) is some(marked)
+      and marked.essential_until
+        == if is_essential { some(campus.end_of_today(db.time_zone, tx.now)) } else { none }
+  }
+
   item = access.own_item(db, user, id)
   if not is_essential {
     return db.items.put(id, state.Item { ..item, essential_until: none })

@@ -43,6 +43,11 @@ export mutation change(
   id: Text,
   details: Edit<ItemDetails>,
 ) -> ItemDetails {
+  // Otherwise an edit could put an essential item back in the proposals.
+  claim every other: Text {
+    db.items.row(other)?.essential_until == (old db).items.row(other)?.essential_until
+  }
+
   item = access.own_item(db, user, id)
   edited = details.over(details_of(db, access.viewer(db, user), id, item))
   if edited.power != item.power { check_not_in_use(db, id, item) }
