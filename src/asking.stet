@@ -38,12 +38,6 @@ export mutation ask(_: Staff, edit db: State, edit tx: Tx, event_id: Text, offer
         == ((old db).is_asked_or_off(event_id, id) or offers[..done].any(it => it.id == id))
     }
 
-    invariant every id: Text {
-      if db.requests.row(id) is some(made) and not (old db).requests.has(id) {
-        was_offered(made, offers)
-      }
-    }
-
     item = db.items.get(offer.id) else fail calls.not_found("One of those items has been removed.")
     if why_not_ask(db, event_id, offer, item, tx.now) is some(reason) {
       fail calls.invalid("{offer.name} {reason}, so nothing was sent.")

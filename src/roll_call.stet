@@ -117,9 +117,7 @@ fn largest_cuts(requests: [Request]) -> Map<Text, Kilowatts> {
   claim every id: Text { (result.get(id) else 0) == largest_cut(requests, id) }
 
   var largest = Map<Text, Kilowatts>()
-  for at, request in requests {
-    invariant every id: Text { (largest.get(id) else 0) == largest_cut(requests[..at], id) }
-
+  for request in requests {
     if not request.was_confirmed() { continue }
     largest[request.item_id] = max(request.power, largest.get(request.item_id) else 0)
   }

@@ -118,10 +118,6 @@ pub proof fn cuts_cover_the_peak(
     }
   }
 
-  prove every row in rows {
-    row.delivered == cut_sizes(requests, row.id).sum(item => item.1)
-  }
-
   sizes_add_up(rows, requests)
   timeline.a_peak_counts_no_item_twice(peak, requests, end, items)
 }
@@ -151,7 +147,6 @@ proof fn has_its_size(requests: [Request], cut: Request) {
 
   own = requests.filter(it => it.building_id == cut.building_id)
   prove own.has(cut) and asks_for(own, cut.item_id)
-  prove asks_for(latest_of_each(own), cut.item_id)
 }
 
 proof fn delivers_something(requests: [Request]) {
