@@ -6,8 +6,16 @@ The brief leaves these open. Each says what the app does for now.
 - **Does credit go on after an event, if nobody restores the item?** No. It ends when the item is restored or the event ends, whichever is first. Otherwise a building could go to the back of the line by forgetting.
 - **Does the running event count toward whose turn it is?** No. The brief says "past events", so the order holds still until the event ends.
 - **What is a "promised" cut?** The kilowatts that a steward listed for an item, once that item has been asked for. An item is confirmed whole or not at all.
-- **Should an unanswered request hold back further proposals?** Yes. It doesn't reduce the shortfall, but the app only proposes enough for what nobody has been asked for yet. The operator can withdraw it, or ask further down the line.
-- **May an operator also be a steward?** Yes, if they're named as one, which an operator can do for themselves. Being an operator or an admin is never enough to answer, and each answer records who gave it.
+- **Should an unanswered request hold back further proposals?** Yes. It doesn't reduce the shortfall, but the app only proposes enough for what nobody has been asked for yet. That holds even if its building has lost its last steward, which the operator is shown. They can withdraw it, or ask further down the line.
+- **May an operator also be a steward?** Yes, if they're named as one, which an operator can do for themselves. Being an operator or an admin is never enough to answer, and each answer records who gave it. But an operator can add themselves, take an essential mark off, confirm the item and step down again, and only that answer is on record. The alternative is that somebody else has to name them.
+- **Should an item that was just withdrawn or restored be proposed?** Not for an hour, though it can be asked for by hand. That holds even if the campus is short without it, so a steward who confirms and at once restores sits out their turn. The alternative is to propose such items last.
+- **Should an item that's off go on counting once it's marked essential?** Yes, until its steward restores it. So if they switch it back on and only mark it, the savings are too high. The alternative is to refuse the mark until it's restored.
+- **Should anyone check an item's size?** Nobody does. A steward may list up to 500,000 kW, which counts in full toward the target and their credit once it's asked for and confirmed.
+- **What of an item that's still off when the next event begins?** It doesn't count there until it's asked for and confirmed afresh. Its old cut is off the steward's page until that event ends, and is then listed as off again, even if they declined the item meanwhile. The alternative is to carry the cut over, or to close it.
+- **Which target does a report go by?** The one that the event had when it ended. So lowering it at the end can turn a miss into "Target reached". The alternative is to record each change.
+- **Should a steward be mailed when a request is withdrawn or lapses?** They aren't, and only their page changes. One who has switched off and not yet confirmed isn't told to switch back on.
+- **Is someone a steward before they've accepted their invitation?** Yes, even once it has expired, so their building can be asked though nobody there can sign in yet.
+- **What if the server's clock is set back during a cut?** The cut loses that much credit and that much of the report's chart, up to all of it.
 
 ## Rules that must always hold
 Who may see and do what:
@@ -40,12 +48,9 @@ Who may see and do what:
 - "Essential today" lasts until midnight in the campus's time zone, or for 24 hours if no zone has been chosen. Changing the zone doesn't move marks that have been made.
 - Declining a request marks its item essential today, and marking an item essential declines a request that's waiting for it. The steward can take the mark off again.
 - If one item in a batch can no longer be asked for, or has been renamed or resized since the operator was shown it, none of the batch is sent. A building with no steward can't be asked.
-- When an event ends, its unanswered requests lapse. An item that was never restored can be asked for in the next event, and has to be confirmed afresh.
+- When an event ends, its unanswered requests lapse.
 - Credit is an item's kilowatts times the whole seconds that it was off. Buildings with exactly the same credit take turns in alphabetical order, whatever their capitals and accents, with Hall 2 before Hall 10, and a new building starts with none.
 - A proposal uses up one building before it goes on to the next, largest item first. Its last item is the smallest in that building that closes the gap. The operator may also ask for any item out of turn, unless it's essential.
-- An item that was withdrawn or restored stays out of that event's proposals for an hour, though it can be asked for by hand.
-- An event's report measures it against the target that it had when it ended.
 - If the server's clock is set back between two cuts of one item, the report's chart and peak count the second from the end of the first. Each still earns its own credit.
 - Each time a building is asked, its stewards are mailed all that they have yet to answer. When an event ends, every steward is mailed what they still have off, from that event or an earlier one. Someone who is added to a building's stewards is mailed whichever of those lists applies. An empty list isn't sent.
-- Marking an item essential while it's off doesn't restore it. It counts until its steward does.
 - The roll call counts each item once, by its latest request that wasn't withdrawn. A report's "Confirmed" has every item that was confirmed at some point. If an item was resized in between, that's its largest cut, and the report's "Promised" counts it at no less.

@@ -1,6 +1,6 @@
-// Stewards don't sit watching the page, so they're mailed when they're asked for a cut, and when
-// they can switch things back on. A job holds only a steward's id, and the mail is written as it's
-// sent, so one that has been held up never asks for what's no longer wanted.
+// Stewards don't sit watching the page, so they're mailed when they're asked for a cut, when they
+// can switch things back on, and when they take on a building. A job holds only a steward's id, and
+// the mail is written as it's sent, so one that's held up never asks for what's no longer wanted.
 import error
 import smtp
 import server/backend { Tx }
