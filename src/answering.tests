@@ -1,12 +1,12 @@
 import calls { Edit, Seen }
 import tasks
 import test_tabs { css }
-import server/scenarios { anonymous, becomes_true, kill, start, wait }
+import server/scenarios { anonymous, becomes_true, kill, move_clock, start, wait }
 import ./account { joined }
 import ./buildings { BuildingDetails }
 import ./items { ItemDetails }
 import ./main { play }
-import ./scenes { Outage, Steward, declared, steward_of }
+import ./scenes { Cast, Outage, Steward, declared, library_and_gym, steward_of }
 import ./shown_request { Stage }
 
 // Ann has been asked to switch off the library's chiller.
@@ -83,6 +83,45 @@ test "declining makes an item essential, and marking it essential declines" with
     ann.client.send(Server.answering.set_essential(chiller, false))
     event.ask([chiller])
     expect stages(ann) == [:asked]
+  })
+}
+
+test "an item that's off isn't marked essential until it's restored" with scenarios, test_tabs {
+  play(() => {
+    Cast { ann, chiller, .. } = library_and_gym()
+    event = declared(100)
+    event.ask([chiller])
+    ann.confirms("Chiller")
+    wait(30m)
+    tab = ann.client.open_tab("/buildings/{ann.building_id}")
+    tab.click("Chiller is essential today")
+    expect tab.has_text(css("body"), "Chiller is switched off for this event. Restore it first.")
+    expect not tab.is_checked("Chiller is essential today") and event.savings() == 40
+
+    // Taking a mark off is always allowed.
+    ann.client.send(Server.answering.set_essential(chiller, false))
+    ann.restores("Chiller")
+    tab.click("Chiller is essential today")
+    expect tab.is_checked("Chiller is essential today") and event.savings() == 0
+    tab.close()
+    wait(90m)
+    event.end()
+    expect ann.credit() == 20
+  })
+}
+
+test "a mark that has run out doesn't come back on an item that's off, if the clock is set back"
+    with scenarios {
+  play(() => {
+    Cast { ann, chiller, .. } = library_and_gym()
+    ann.client.send(Server.answering.set_essential(chiller, true))
+    move_clock(24h + 1m)
+    event = declared(100)
+    event.ask([chiller])
+    ann.confirms("Chiller")
+    move_clock(-10m)
+    expect event.savings() == 40
+    expect not ann.client.send(Server.items.list(ann.building_id))[0].is_essential
   })
 }
 

@@ -1,7 +1,7 @@
 // The campus that the scenes are played on.
 import calls { Edit }
 import server/scenarios { TestClient }
-import ../share/units { Power }
+import ../share/units { KilowattHours, Kilowatts, Power }
 import ./account { signed_in }
 import ./answering
 import ./asking
@@ -10,6 +10,7 @@ import ./events { EventDetails }
 import ./items { ItemDetails }
 import ./people { invited }
 import ./plan { Offer }
+import ./roll_call
 
 pub data Steward { client: TestClient, id: Text, building_id: Text }
 
@@ -25,6 +26,20 @@ pub fn Steward.lists(self, name: Str, power: Power, instructions: Str = "") -> T
   @client.send(Server.items.add(@building_id, ItemDetails { name, power, instructions }))
 }
 
+pub fn Steward.credit(self) -> KilowattHours {
+  listed = @client.send(Server.buildings.list())
+  listed.first_where(it => it.id == @building_id)?.credit else panic("their building is gone")
+}
+
+// Two stewards, and the ids of their items.
+pub data Cast { ann: Steward, bo: Steward, chiller: Text, lights: Text, pump: Text }
+
+pub fn library_and_gym() -> Cast {
+  (ann, bo) = (steward_of("Library", "ann"), steward_of("Gym", "bo"))
+  (chiller, lights, pump) = (ann.lists("Chiller", 40), ann.lists("Lights", 5), bo.lists("Pump", 10))
+  Cast { ann, bo, chiller, lights, pump }
+}
+
 pub data Outage { operator: TestClient, id: Text }
 
 pub fn declared(target: Power) -> Outage {
@@ -34,6 +49,11 @@ pub fn declared(target: Power) -> Outage {
 }
 
 pub fn Outage.end(self) { @operator.send(Server.events.end(@id)) }
+
+pub fn Outage.savings(self) -> Kilowatts {
+  :on_generators(roll) = @operator.send(Server.roll_call.current()) else panic("it has ended")
+  roll.tally.confirmed
+}
 
 // These items as they're listed now, whether or not the plan offers them.
 pub fn Outage.offers(self, item_ids: [Text]) -> List<Offer> {
