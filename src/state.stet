@@ -177,6 +177,21 @@ pub fn State.is_in_use(self, item_id: Str) -> Bool {
   @events.all_with_key(it => it.phase, running).keys().any(id => @has_open_request(id, item_id))
 }
 
+// Whether the item is off in the running event, and so counts toward its target.
+pub fn State.is_counted(self, item_id: Str) -> Bool {
+  claim result == any id: Text {
+    @requests.row(id) is some(request)
+      and request.item_id == item_id
+      and request.status is :confirmed(_)
+      and @is_running(request.event_id)
+  }
+
+  @events.all_with_key(it => it.phase, running).keys().any(event_id => {
+    @requests.find(it => it.open, (event_id, item_id)) is some((_, open))
+      and open.status is :confirmed(_)
+  })
+}
+
 // The id of the item's open request in the running event.
 pub fn State.open_request_for(self, item_id: Str) -> Text? {
   (event_id, _) = try @running_event()

@@ -223,6 +223,19 @@ test "an item that's asked for or off can be renamed, but not resized or removed
   expect who_may(in_use, db => db.items.remove("chiller")).is_empty()
 }
 
+test "an item that counts toward the target can lose a mark, but can't be given one" {
+  (stamp, marked) = (stamp_of("ann"), Item { ..chiller(), essential_until: noon + 1h })
+  var counted = campus_with(:confirmed(stamp))
+  expect who_may(counted, db => db.items.put("chiller", marked)).is_empty()
+  expect who_may(after_the_storm(copy counted), db => db.items.put("chiller", marked)) == ["ann"]
+  expect who_may(campus_with(:restored(stamp, stamp)), db => db.items.put("chiller", marked))
+    == ["ann"]
+
+  counted.items.put("chiller", marked)
+  expect who_may(counted, db => db.items.put("chiller", chiller())) == ["ann"]
+  expect who_may(counted, db => db.items.put("chiller", Item { ..marked, name: "AC" })) == ["ann"]
+}
+
 test "an item is free again once its request or its event is over" {
   stamp = stamp_of("ann")
   freed = each(

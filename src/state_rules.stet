@@ -39,6 +39,16 @@ pub State is saved_state.Stored {
     kept_still = tx.keeps_rule("an item never moves, and one in use keeps its size", held_still)
     proved require kept_still
 
+    // An essential item is running, so the generators would carry what the roll call says is saved.
+    still_spared = items.all_changes(before.items, (id, was, now) => {
+      now?.essential_until is none
+        or now?.essential_until == was?.essential_until
+        or not after.is_counted(id)
+    })
+
+    kept_spared = tx.keeps_rule("an item isn't marked essential while it counts", still_spared)
+    proved require kept_spared
+
     own_notes = before.only_own_notes(tx.user_id, before.instructions, instructions)
       and before.only_own_notes(tx.user_id, before.reasons, reasons)
     tx.guard_rule("only its steward writes a building's notes", own_notes)
