@@ -9,7 +9,6 @@ The brief leaves these open. Each says what the app does for now.
 - **Should an unanswered request hold back further proposals?** Yes. It doesn't reduce the shortfall, but the app only proposes enough for what nobody has been asked for yet. That holds even if its building has lost its last steward, which the operator is shown. They can withdraw it, or ask further down the line.
 - **May an operator also be a steward?** Yes, if they're named as one, which an operator can do for themselves. Being an operator or an admin is never enough to answer, and each answer records who gave it. But an operator can add themselves, take an essential mark off, confirm the item and step down again, and only that answer is on record. The alternative is that somebody else has to name them.
 - **Should an item that was just withdrawn or restored be proposed?** Not for an hour, though it can be asked for by hand. That holds even if the campus is short without it, so a steward who confirms and at once restores sits out their turn. The alternative is to propose such items last.
-- **Should an item that's off go on counting once it's marked essential?** Yes, until its steward restores it. So if they switch it back on and only mark it, the savings are too high. The alternative is to refuse the mark until it's restored.
 - **Should anyone check an item's size?** Nobody does. A steward may list up to 500,000 kW, which counts in full toward the target and their credit once it's asked for and confirmed.
 - **What of an item that's still off when the next event begins?** It doesn't count there until it's asked for and confirmed afresh. Its old cut is off the steward's page until that event ends, and is then listed as off again, even if they declined the item meanwhile. The alternative is to carry the cut over, or to close it.
 - **Which target does a report go by?** The one that the event had when it ended. So lowering it at the end can turn a miss into "Target reached". The alternative is to record each change.
@@ -39,6 +38,7 @@ Who may see and do what:
 10. An event starts and ends at the time that it's declared and ended, and is never removed.
 11. An item stays in its building, and can't be resized or removed while it's asked for or off in the running event.
 12. A building can only be removed while it has no items and has never been asked for a cut.
+13. No item becomes essential while it counts toward the target.
 
 ## Other rules
 - A building may have several stewards, and a person may look after several buildings.
@@ -46,7 +46,7 @@ Who may see and do what:
 - Disabling an account takes that person off their buildings. Enabling it doesn't put them back.
 - Kilowatts are entered to a tenth, from 0.1 to 500,000.
 - "Essential today" lasts until midnight in the campus's time zone, or for 24 hours if no zone has been chosen. Changing the zone doesn't move marks that have been made.
-- Declining a request marks its item essential today, and marking an item essential declines a request that's waiting for it. The steward can take the mark off again.
+- Declining a request marks its item essential today, and marking an item essential declines a request that's waiting for it. An item that's off in the running event has to be restored before it can be marked. The steward can always take a mark off, and confirming an item clears an old one, so that setting the clock back can't revive it.
 - If one item in a batch can no longer be asked for, or has been renamed or resized since the operator was shown it, none of the batch is sent. A building with no steward can't be asked.
 - When an event ends, its unanswered requests lapse.
 - Credit is an item's kilowatts times the whole seconds that it was off. Buildings with exactly the same credit take turns in alphabetical order, whatever their capitals and accents, with Hall 2 before Hall 10, and a new building starts with none.

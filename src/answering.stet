@@ -8,7 +8,7 @@ import ./campus
 import ./duties
 import ./request { Request, Stamp }
 import ./shown_request { ShownRequest, show_request }
-import ./state { Note, State }
+import ./state { Item, Note, State }
 
 export query mine(user: User, db: State) -> List<ShownRequest> {
   if not access.takes_part(db, user) { return [] }
@@ -24,11 +24,19 @@ export mutation confirm(user: User, edit db: State, edit tx: Tx, id: Text) {
   saved = access.own_request(db, user, id)
   check_unanswered(db, saved)
   db.requests.put(id, Request { ..saved, status: :confirmed(stamp(tx)) })
+
+  // A mark that has run out would come back if the clock were set back.
+  if db.items.get(saved.item_id) is some(item) and item.building_id == saved.building_id {
+    db.items.put(saved.item_id, Item { ..item, essential_until: none })
+  }
 }
 
 // Saying that an item can't be spared today is the same as marking it essential.
 export mutation decline(user: User, edit db: State, edit tx: Tx, id: Text, reason: Note) {
-  claim succeeds == (may_answer(old db, user, id) and has_own_item(old db, user, id))
+  claim succeeds
+    == (may_answer(old db, user, id)
+      and (old db).requests.row(id) is some(asked)
+      and may_mark(old db, user, asked.item_id, true))
   claim db.requests.differs_only_at(old db.requests, id)
   claim if succeeds {
     db.requests.row(id) is some(answered)
@@ -61,6 +69,8 @@ export mutation set_essential(
   id: Text,
   is_essential: Bool,
 ) {
+  claim if succeeds { may_mark(old db, user, id, is_essential) }
+  claim if not is_essential and may_mark(old db, user, id, false) { succeeds }
   claim db.items.differs_only_at(old db.items, id)
   claim if succeeds {
     db.items.row(id) is some(marked)
@@ -70,7 +80,7 @@ export mutation set_essential(
 
   item = access.own_item(db, user, id)
   if not is_essential {
-    return db.items.put(id, state.Item { ..item, essential_until: none })
+    return db.items.put(id, Item { ..item, essential_until: none })
   }
 
   mark_essential(user, edit db, tx, id)
@@ -85,6 +95,10 @@ export mutation set_essential(
 
 fn mark_essential(user: User, edit db: State, tx: Tx, item_id: Str) {
   var item = access.own_item(db, user, item_id)
+  if db.is_counted(item_id) {
+    fail calls.invalid("{item.name} is switched off for this event. Restore it first.")
+  }
+
   item.essential_until = campus.end_of_today(db.time_zone, tx.now)
   db.items.put(item_id, item)
 }
@@ -105,8 +119,8 @@ spec fn may_restore(db: State, user: User, id: Str) -> Bool {
     and saved.status is :confirmed(_)
 }
 
-spec fn has_own_item(db: State, user: User, request_id: Str) -> Bool {
-  db.requests.row(request_id) is some(saved)
-    and db.items.row(saved.item_id) is some(item)
+spec fn may_mark(db: State, user: User, item_id: Str, is_essential: Bool) -> Bool {
+  db.items.row(item_id) is some(item)
     and db.is_steward(user.id, item.building_id)
+    and not (is_essential and db.is_counted(item_id))
 }

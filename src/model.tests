@@ -19,7 +19,8 @@ table Load | building: Str | power: Power {
   pump     | "Baths"       | 10
 }
 
-// `advance` asks, confirms or restores. `refuse` declines, or else turns the essential mark over.
+// `advance` asks, confirms or restores. `refuse` declines, or else tries to turn the essential mark
+// over.
 type Action =
   | advance(Load)
   | refuse(Load)
@@ -87,8 +88,14 @@ fn Campus.advance(edit self, load: Load) {
 fn Campus.refuse(edit self, load: Load) {
   steward = @steward(load)
   edit switch = @switches[Int(load)]
+  turning_over = Server.answering.set_essential(switch.id, not switch.is_essential)
+  if switch.stage is :off {
+    expect steward.client.send(turning_over) fails e and e.message.contains("Restore it first.")
+    return
+  }
+
+  steward.client.send(turning_over)
   switch.is_essential = not switch.is_essential
-  steward.client.send(Server.answering.set_essential(switch.id, switch.is_essential))
   if switch.stage is :asked { switch.stage = :declined }
 }
 
