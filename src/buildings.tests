@@ -1,9 +1,12 @@
+import tasks
 import test_tabs { css }
-import server/scenarios { anonymous }
+import server/scenarios { TestClient, anonymous, wait }
 import ./account { joined, signed_in }
+import ./events { EventDetails }
 import ./main { play }
-import ./people
-import ./scenes { steward_of }
+import ./people { id_of, invited }
+import ./roll_call
+import ./scenes { Cast, Steward, declared, library_and_gym, steward_of }
 
 fn unstewarded(name: Str) -> BuildingDetails { BuildingDetails { name, steward_ids: [] } }
 
@@ -70,5 +73,84 @@ test "a steward whose account is disabled is taken off their building" with scen
     expect operator.send(Server.buildings.list()).map(it => it.stewards) == [none, some("bo")]
     expect operator.open_tab("/buildings").texts(css("tbody tr"))
       == ["Gym 1 No steward 0 kW 0 kWh", "Lab 2 bo 0 kW 0 kWh"]
+  })
+}
+
+// ## Naming oneself
+
+const self_named =
+  "You can't make yourself a steward during an event. Another operator has to name you."
+
+fn editing(client: TestClient, id: Str, name: Str, steward_ids: List<Text>) {
+  saved = client.send(Server.buildings.one(id)).details
+  _ = client.send(Server.buildings.change(id, Edit.of(saved, BuildingDetails {
+    name,
+    steward_ids,
+  })))
+}
+
+test "during an event, an operator has to be named a steward by someone else"
+    with scenarios, test_tabs {
+  play(() => {
+    Cast { ann, bo, chiller, .. } = library_and_gym()
+    ((oz, oz_id), admin) = (invited("oz", :operator), signed_in("admin"))
+    (library, gym, event) = (ann.building_id, bo.building_id, declared(100))
+    expect editing(oz, library, "Stacks", [ann.id, oz_id]) fails e and e.message == self_named
+    expect oz.send(Server.buildings.add(BuildingDetails {
+      name: "Shed",
+      steward_ids: [oz_id],
+    })) fails e and e.message == self_named
+
+    expect editing(admin, gym, "Gym", [bo.id, id_of(admin, "admin")]) fails e
+      and e.message == self_named
+    expect oz.send(Server.buildings.list()).map(it => (it.name, it.stewards))
+      == [("Gym", some("bo")), ("Library", some("ann"))]
+
+    editing(admin, library, "Library", [ann.id, oz_id])
+    editing(oz, library, "Stacks", [ann.id, oz_id])
+    event.ask([chiller])
+    wait(10m)
+    Steward { client: copy oz, id: oz_id, building_id: library }.confirms("Chiller")
+    editing(oz, library, "Stacks", [ann.id])
+    wait(50m)
+    ann.restores("Chiller")
+    expect admin.open_tab("/").texts(css(".log tbody tr"))
+      == ["Chiller Stacks 40 kW Restored Mar 1, 10:00 AM ann Confirmed by oz, Mar 1, 9:10 AM"]
+
+    event.end()
+    editing(oz, gym, "Gym", [bo.id, oz_id])
+  })
+}
+
+test "the building's form says why an operator can't name themselves" with scenarios, test_tabs {
+  play(() => {
+    (ann, event) = (steward_of("Library", "ann"), declared(100))
+    tab = event.operator.open_tab("/buildings/{ann.building_id}")
+    tab.click("Edit building")
+    tab.type("Stewards", "admin")
+    tab.click("Admin (admin@example.com)")
+    tab.click("Save")
+    expect tab.has_text(css("dialog"), self_named)
+  })
+}
+
+test "an operator who names herself just as an event begins gets in first, or not at all"
+    with scenarios {
+  play(() => {
+    ((oz, oz_id), admin) = (invited("oz", :operator), signed_in("admin"))
+    shed = BuildingDetails { name: "Shed", steward_ids: [oz_id] }
+    replies = simulate(only: [], () => tasks.map_index(2, i => match i {
+      0 => oz.post_call(Server.buildings.add(shed))
+      else => admin.post_call(Server.events.declare(EventDetails { reason: "Storm", target: 100 }))
+    }))
+
+    // Ids sort in the order of their making.
+    added = admin.send(Server.buildings.list()).first()
+    :on_generators(roll) = admin.send(Server.roll_call.current()) else panic("it was declared")
+    expect if added is some(building) {
+      building.id < roll.event.id
+    } else {
+      replies[0].contains(self_named)
+    }
   })
 }
