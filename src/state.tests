@@ -42,6 +42,16 @@ test "only an operator says who a building's stewards are" {
   expect who_may(campus(), db => db.buildings.put("library", taken_over)) == ["olu"]
 }
 
+test "during an event, an operator stays a steward or steps down, but doesn't name themselves" {
+  (id, own) = (each("gym", "shed"), Building { name: "Gym Hall", steward_ids: ["bo", "olu"] })
+  var named = campus()
+  named.buildings.put(id, own)
+  expect who_may(campus(), db => db.buildings.put(id, own)).is_empty()
+  expect who_may(after_the_storm(campus()), db => db.buildings.put(id, own)) == ["olu"]
+  expect who_may(named, db => db.buildings.put(id, Building { ..own, name: "Hall" })) == ["olu"]
+  expect who_may(named, db => db.buildings.put(id, Building { ..own, steward_ids: [] })) == ["olu"]
+}
+
 test "only an operator sets the time zone" {
   expect who_may(campus(), db => { db.time_zone = "UTC" }) == ["olu"]
 }

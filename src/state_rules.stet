@@ -21,6 +21,15 @@ pub State is saved_state.Stored {
     kept_campus = tx.keeps_rule("only an operator runs the campus", is_operator or same_campus)
     proved require kept_campus
 
+    // Otherwise an operator could answer for any building, and step down again.
+    not_self_named = before.running_count() == 0
+      or buildings.all_changes(before.buildings, (id, _, _) => {
+        before.is_steward(tx.user_id, id) or not after.is_steward(tx.user_id, id)
+      })
+
+    kept_named = tx.keeps_rule("nobody makes themselves a steward during an event", not_self_named)
+    proved require kept_named
+
     own_items = items.all_changes(before.items, (_, old_item, new_item) => {
       before.is_own_item(tx.user_id, old_item) and before.is_own_item(tx.user_id, new_item)
     })
