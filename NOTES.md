@@ -7,7 +7,6 @@ The brief leaves these open. Each says what the app does for now.
 - **Does the running event count toward whose turn it is?** No. The brief says "past events", so the order holds still until the event ends.
 - **What is a "promised" cut?** The kilowatts that a steward listed for an item, once that item has been asked for. An item is confirmed whole or not at all.
 - **Should an unanswered request hold back further proposals?** Yes. It doesn't reduce the shortfall, but the app only proposes enough for what nobody has been asked for yet. That holds even if its building has lost its last steward, which the operator is shown. They can withdraw it, or ask further down the line.
-- **May an operator also be a steward?** Yes, if they're named as one, which an operator can do for themselves. Being an operator or an admin is never enough to answer, and each answer records who gave it. But an operator can add themselves, take an essential mark off, confirm the item and step down again, and only that answer is on record. The alternative is that somebody else has to name them.
 - **Should an item that was just withdrawn or restored be proposed?** Not for an hour, though it can be asked for by hand. That holds even if the campus is short without it, so a steward who confirms and at once restores sits out their turn. The alternative is to propose such items last.
 - **Should anyone check an item's size?** Nobody does. A steward may list up to 500,000 kW, which counts in full toward the target and their credit once it's asked for and confirmed.
 - **What of an item that's still off when the next event begins?** It doesn't count there until it's asked for and confirmed afresh. Its old cut is off the steward's page until that event ends, and is then listed as off again, even if they declined the item meanwhile. The alternative is to carry the cut over, or to close it.
@@ -39,9 +38,12 @@ Who may see and do what:
 11. An item stays in its building, and can't be resized or removed while it's asked for or off in the running event.
 12. A building can only be removed while it has no items and has never been asked for a cut.
 13. No item becomes essential while it counts toward the target.
+14. Nobody makes themselves a steward while an event runs.
 
 ## Other rules
 - A building may have several stewards, and a person may look after several buildings.
+- An operator or an admin may be a steward, but their role is never enough to answer. During an event, a change that would add its own author to a building's stewards is refused whole, and another operator has to name them. They may still edit a building that's theirs already, or step down.
+- In the log, a restored request shows who confirmed it and when, as well as who restored it and when.
 - No two buildings have the same name, whatever its capitals.
 - Disabling an account takes that person off their buildings. Enabling it doesn't put them back.
 - Kilowatts are entered to a tenth, from 0.1 to 500,000.

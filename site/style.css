@@ -60,6 +60,8 @@ fieldset[name=code] { display: contents }
   .answers button { flex: 1; min-height: 2.75rem }
 }
 
+.confirmation { display: block }
+
 .chart { margin: 0 }
 .chart .plot { position: relative; height: 13rem; border-bottom: 1px solid var(--border) }
 .chart svg { width: 100%; height: 100% }

@@ -66,6 +66,16 @@ pub fn check_steward(db: State, user: User, building_id: Str) {
   }
 }
 
+// Nor can an operator or an admin get round that by naming themselves while it matters.
+pub fn check_naming(db: State, user_id: Str, building_id: Str, steward_ids: [Text]) {
+  is_joining = steward_ids.has(user_id) and not db.is_steward(user_id, building_id)
+  if is_joining and db.running_count() > 0 {
+    fail calls.forbidden(
+      "You can't make yourself a steward during an event. Another operator has to name you."
+    )
+  }
+}
+
 // ## Items
 
 pub fn items(db: State, viewer: Viewer, building_id: Str) -> List<(Text, Item)> {

@@ -113,6 +113,7 @@ fn checked_building(db: State, tx: Tx, id: Str, details: BuildingDetails) -> Bui
     if not steward_ids.has(steward_id) { steward_ids.push(steward_id) }
   }
 
+  access.check_naming(db, tx.user_id, id, steward_ids)
   Building { name: details.name, steward_ids }
 }
 

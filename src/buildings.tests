@@ -114,7 +114,10 @@ test "during an event, an operator has to be named a steward by someone else"
     editing(oz, library, "Stacks", [ann.id])
     wait(50m)
     ann.restores("Chiller")
-    expect admin.open_tab("/").texts(css(".log tbody tr"))
+    tab = admin.open_tab("/")
+    tab.type(css(".log input[type=search]"), "oz")
+    wait(2s)
+    expect tab.texts(css(".log tbody tr"))
       == ["Chiller Stacks 40 kW Restored Mar 1, 10:00 AM ann Confirmed by oz, Mar 1, 9:10 AM"]
 
     event.end()

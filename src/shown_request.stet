@@ -8,7 +8,10 @@ import ./state { State }
 
 pub type Stage = asked | withdrawn | declined | confirmed | restored
 
-// `since` is when it reached its stage, and `person` is who answered or withdrew it.
+pub data Confirmation { person: Text, at: Moment }
+
+// `since` is when it reached its stage, and `person` is who took it there. One that's been restored
+// also says who had confirmed it.
 pub data ShownRequest {
   key id: Text,
   item_id: Text,
@@ -18,6 +21,7 @@ pub data ShownRequest {
   stage: Stage,
   since: Moment,
   person: Text,
+  confirmation: Confirmation?,
   instructions: Text,
   reason: Text,
 }
@@ -25,6 +29,15 @@ pub data ShownRequest {
 pub ShownRequest is fields.Fields
 
 pub fn show_request(db: State, viewer: Viewer, id: Str, saved: Request) -> ShownRequest {
+  // Restoring a cut never hides who answered for it.
+  claim if succeeds and saved.status is :restored(off, on) {
+    result.confirmation is some(shown)
+      and shown.person == (db.names.row(off.user_id) else "")
+      and shown.at == off.at
+      and result.person == (db.names.row(on.user_id) else "")
+      and result.since == on.at
+  }
+
   (stage, stamp) = match saved.status {
     :asked => (Stage.asked, Stamp { user_id: "", at: saved.asked_at })
     :withdrawn(step) => (Stage.withdrawn, step)
@@ -42,6 +55,11 @@ pub fn show_request(db: State, viewer: Viewer, id: Str, saved: Request) -> Shown
     stage,
     since: stamp.at,
     person: account.name_of(db, stamp.user_id),
+    confirmation: if saved.status is :restored(off, _) {
+      Confirmation { person: account.name_of(db, off.user_id), at: off.at }
+    } else {
+      none
+    },
     instructions: access.note(db, viewer, db.instructions.get(saved.item_id)),
     reason: access.note(db, viewer, db.reasons.get(id)),
   }

@@ -3,7 +3,7 @@ import locale
 import extra/data_table { FilterOption, column }
 import ../../share/units { kw }
 import ../../src/history
-import ../../src/shown_request { Stage }
+import ../../src/shown_request { ShownRequest, Stage }
 
 table label_of(stage: Stage) -> Literal {
   :asked     => "Unanswered"
@@ -22,7 +22,7 @@ pub view RequestLog(event_id: Str, is_operator: Bool) {
     column("power", "Size"),
     column("stage", "Status", options: @stages, cell_class: "card-top"),
     column("since", "Since"),
-    column("person", "By"),
+    column("person", "By", also_shows: ["confirmation.person"]),
     column("reason", "Reason", cell_class: "wrap"),
   ]
   live table = data_table.table(@requests, request => request.id, @columns, default_sort: "-since")
@@ -37,6 +37,7 @@ pub view RequestLog(event_id: Str, is_operator: Bool) {
           "power" => "{kw(request.power)}"
           "stage" => <StageBadge stage={request.stage}/>
           "since" => "{locale.date_time(request.since, :month_and_day)}"
+          "person" => <People request={request}/>
           else => "{@table.cell_text(request, field)}"
         }
       }
@@ -48,4 +49,13 @@ view StageBadge(stage: Stage) {
   <span class="badge" class.warning={stage is :asked} class.success={stage is :confirmed}>
     {label_of(stage)}
   </span>
+}
+
+view People(request: ShownRequest) {
+  {request.person}
+  if request.confirmation is some(earlier) {
+    <small class="confirmation muted">
+      "Confirmed by {earlier.person}, {locale.date_time(earlier.at, :month_and_day)}"
+    </small>
+  }
 }
