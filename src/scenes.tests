@@ -75,6 +75,10 @@ pub fn Steward.request_for(self, item: Str) -> Text {
   duties.first_where(duty => duty.item == item)?.id else panic("they haven't been asked for that")
 }
 
+pub fn Outage.withdraw(self, steward: Steward, item: Str) {
+  @operator.send(Server.asking.withdraw(steward.request_for(item)))
+}
+
 pub fn Steward.confirms(self, item: Str) {
   @client.send(Server.answering.confirm(@request_for(item)))
 }

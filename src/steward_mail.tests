@@ -1,8 +1,8 @@
-import server/scenarios { Checkpoint, checkpoint, last_as_reply, set_peer, wait }
+import server/scenarios { Checkpoint, checkpoint, kill, last_as_reply, set_peer, start, wait }
 import ./account
 import ./answering
 import ./main { play }
-import ./scenes { Outage, Steward, declared, hand_over, steward_of }
+import ./scenes { Cast, Outage, Steward, declared, hand_over, library_and_gym, steward_of }
 
 // The items in the one mail that they've had since then, if they've had any.
 fn mailed_items(name: Str, since: Checkpoint) -> List<Text> {
@@ -66,6 +66,93 @@ test "a steward is told to switch back on, even if that mail was held up into th
     wait(1h)
     second.end()
     expect mailed_items("ann", since) == ["- Chiller in Library, 40 kW"]
+  })
+}
+
+// ## Requests that are called off
+
+table Advice | words: Str {
+  switch_off | "Please switch off"
+  switch_on  | "You can switch on"
+  not_needed | "No longer needed, and can stay on or be switched back on"
+}
+
+// What each mail since then has said of each item, going by the words above its list.
+fn advice_to(name: Str, since: Checkpoint) -> List<List<(Advice, Text)>> {
+  since.outgoing_calls("MAIL {name}@example.com").map(letter => {
+    var said = List<(Advice, Text)>(), heading: Advice? = none
+    for line in letter.body.lines() {
+      if line.strip_prefix("- ") is some(listed) {
+        said.push((heading else panic("a list has no heading"), Text(listed.cut_text(" in ").0)))
+      } else if not line.is_blank() {
+        heading = Advice.all.first_where(it => line.contains(it.words))
+      }
+    }
+
+    said
+  })
+}
+
+test "a steward is mailed when a request is withdrawn or lapses" with scenarios {
+  play(() => {
+    Cast { ann, bo, chiller, lights, pump } = library_and_gym()
+    event = declared(100)
+    event.ask([chiller, lights, pump])
+    wait(5m)
+    withdrawing = checkpoint()
+    event.withdraw(bo, "Pump")
+    expect mailed_items("bo", withdrawing) == ["- Pump in Gym, 10 kW"]
+    expect advice_to("bo", withdrawing) == [[(:not_needed, "Pump")]]
+    expect advice_to("ann", withdrawing).is_empty()
+
+    ann.confirms("Chiller")
+    ending = checkpoint()
+    event.end()
+    wait(1m)
+    expect advice_to("ann", ending) == [[(:not_needed, "Lights"), (:switch_on, "Chiller")]]
+    expect advice_to("bo", ending).is_empty()
+  })
+}
+
+test "a mail that was held up doesn't call off an item that's wanted again" with scenarios {
+  play(() => {
+    Cast { ann, chiller, .. } = library_and_gym()
+    (event, asking) = (declared(100), checkpoint())
+    event.ask([chiller])
+    wait(1m)
+    expect advice_to("ann", asking) == [[(:switch_off, "Chiller")]]
+
+    set_peer("smtp", :down)
+    event.withdraw(ann, "Chiller")
+    event.ask([chiller])
+    is_off = each(false, true)
+    if is_off { ann.confirms("Chiller") }
+    wait(1m)
+    since = checkpoint()
+    set_peer("smtp", :ok)
+    wait(15m)
+    said = advice_to("ann", since).flat_map(it => it)
+    expect said.all(it => it == (:switch_off, "Chiller")) and said.is_empty() == is_off
+  })
+}
+
+test "the news of a lapse outlasts a restart and the next event's start" with scenarios {
+  play(() => {
+    Cast { chiller, lights, .. } = library_and_gym()
+    first = declared(100)
+    first.ask([chiller, lights])
+    wait(1m)
+    set_peer("smtp", :down)
+    first.end()
+    kill()
+    start([])
+    declared(100).ask([chiller])
+    wait(1m)
+    since = checkpoint()
+    set_peer("smtp", :ok)
+    wait(15m)
+    expect Set.of(advice_to("ann", since).flat_map(it => it))
+      == Set.of([(Advice.not_needed, Text("Lights")), (:switch_off, "Chiller")])
   })
 }
 
