@@ -1,6 +1,8 @@
 import server/scenarios { Checkpoint, checkpoint, kill, last_as_reply, set_peer, start, wait }
-import ./account
+import ./account { OwnBuilding }
 import ./answering
+import ./history
+import ./items
 import ./main { play }
 import ./scenes { Cast, Outage, Steward, declared, hand_over, library_and_gym, steward_of }
 
@@ -159,38 +161,77 @@ test "the news of a lapse outlasts a restart and the next event's start" with sc
 // ## Whatever happens
 
 type Who = ann | bo
-type Action = ask_for_more(Who) | confirm_all(Who) | hand_to(Who, also_owner: Bool) | end_or_declare
+
+type Action =
+  | ask_for_more(Who)
+  | ask_again(Who)
+  | withdraw(Who)
+  | confirm_all(Who)
+  | hand_to(Who, also_owner: Bool)
+  | end_or_declare
+
 data Step { action: Action, is_relay_up: Bool }
 type Steps = List<Step> where it.size <= 12
 
-// What a steward's page tells them to do, in the words of the mail that says so.
-data Task { who: Who, request_id: Text, words: Text, item: Text }
+// Something that a steward has to be told.
+data Task { who: Who, request_id: Text, advice: Advice, item: Text, building: Text }
 
-// Each begins as the steward of one building. `untold` has the tasks that no mail has named yet.
-data Campus { stewards: List<Steward>, event: Outage?, listed: Int = 0, untold: List<Task> = [] }
+// Each begins as the steward of one building. `untold` has the tasks that no mail has named yet,
+// and `called_off` has each item whose request was ever withdrawn or left to lapse.
+data Campus {
+  stewards: List<Steward>,
+  event: Outage?,
+  listed: Int = 0,
+  untold: List<Task> = [],
+  called_off: List<Text> = [],
+}
 
+// What their pages tell them to do.
 fn Campus.tasks(self) -> List<Task> {
-  words = if @event is none { "You can switch on" } else { "Please switch off" }
+  advice = if @event is none { Advice.switch_on } else { Advice.switch_off }
   Who.all.flat_map(who => {
     @stewards[Int(who)].client.send(Server.answering.mine())
       .filter(it => @event is none or it.stage is :asked)
-      .map(it => Task { who, request_id: it.id, words, item: it.item })
+      .map(it => Task { who, request_id: it.id, advice, item: it.item, building: it.building })
   })
+}
+
+fn Campus.waiting_on(self, who: Who) -> List<Task> {
+  @tasks().filter(it => it.who == who and it.advice is :switch_off)
+}
+
+fn Campus.buildings_of(self, who: Who) -> List<OwnBuilding> {
+  @stewards[Int(who)].client.send(Server.account.me()).buildings
+}
+
+// The items that are asked for or off in the running event.
+fn Campus.wanted(self) -> List<Text> {
+  event = @event else return []
+  log = event.operator.send(Server.history.log(event.id))
+  log.filter(it => it.stage is :asked | :confirmed).map(it => it.item)
 }
 
 fn Campus.act(edit self, action: Action) {
   match action {
     :ask_for_more(who) => {
       event = @event else return
-      steward = @stewards[Int(who)]
-      own = steward.client.send(Server.account.me()).buildings.first() else return
+      own = @buildings_of(who).first() else return
       @listed += 1
-      event.ask([Steward { ..steward, building_id: own.id }.lists("Fan {@listed}", 5)])
+      event.ask([Steward { ..@stewards[Int(who)], building_id: own.id }.lists("Fan {@listed}", 5)])
+    }
+    :ask_again(who) => {
+      event = @event else return
+      (steward, wanted) = (@stewards[Int(who)], @wanted())
+      own = @buildings_of(who).flat_map(it => steward.client.send(Server.items.list(it.id)))
+      event.ask(own.filter(it => not wanted.has(it.details.name)).map(it => it.id))
+    }
+    :withdraw(who) => {
+      event = @event else return
+      task = @waiting_on(who).first() else return
+      event.withdraw(@stewards[Int(who)], task.item)
     }
     :confirm_all(who) => {
-      for task in @tasks().filter(it => it.who == who and @event is not none) {
-        @stewards[Int(who)].confirms(task.item)
-      }
+      for task in @waiting_on(who) { @stewards[Int(who)].confirms(task.item) }
     }
     :hand_to(who, also_owner) => {
       (heir, owner) = (@stewards[Int(who)], @stewards[1 - Int(who)])
@@ -204,21 +245,43 @@ fn Campus.act(edit self, action: Action) {
 }
 
 fn Campus.take_step(edit self, step: Step) {
-  set_peer("smtp", if step.is_relay_up { :ok } else { :down }, optional: true)
+  // The relay only comes up afterward, so each mail is written when things stand as they're
+  // checked.
+  if not step.is_relay_up { set_peer("smtp", :down, optional: true) }
   (before, since) = (@tasks(), checkpoint())
   @act(step.action)
+  if step.is_relay_up { set_peer("smtp", :ok, optional: true) }
   wait(15m)  // The longest wait between tries is ten minutes.
-  @untold = @tasks().filter(task => {
-    mails = since.outgoing_calls("MAIL {task.who.name}@example.com")
-    (@untold.has(task) or not before.has(task))
-      and not mails.any(it => it.body.contains(task.words) and it.body.contains("- {task.item} in"))
+
+  (after, wanted) = (@tasks(), @wanted())
+  called_off = before
+    .filter(it => it.advice is :switch_off and step.action is :withdraw(_) | :end_or_declare)
+    .filter(it => not after.has(it))
+    .map(it => Task { ..it, advice: :not_needed })
+  @called_off.append(called_off.map(it => it.item))
+  news = (@untold.filter(it => it.advice is :not_needed) + called_off).filter(task => {
+    not wanted.has(task.item) and @buildings_of(task.who).any(it => it.name == task.building)
   })
 
+  said = Who.all.map(who => advice_to(who.name, since).flat_map(it => it))
+  owed = news + after.filter(it => @untold.has(it) or not before.has(it))
+  @untold = owed.filter(it => not said[Int(it.who)].has((it.advice, it.item)))
   if step.is_relay_up { expect @untold == [] }
+
+  for who in Who.all {
+    for (advice, item) in said[Int(who)] {
+      if advice is :not_needed {
+        expect @called_off.has(item) and not wanted.has(item)
+      } else {
+        expect after.any(it => it.who == who and it.advice == advice and it.item == item)
+      }
+    }
+  }
 }
 
-test "whatever a steward's page tells them to do, a mail tells them too" (steps: Steps)
-    with scenarios {
+test "a steward is mailed each new task and each one that's called off, and nothing untrue" (
+  steps: Steps,
+) with scenarios {
   set_time_limit(5m)
   play(() => {
     stewards: List<Steward> = [steward_of("Library", "ann"), steward_of("Gym", "bo")]
