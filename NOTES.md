@@ -11,7 +11,6 @@ The brief leaves these open. Each says what the app does for now.
 - **Should anyone check an item's size?** Nobody does. A steward may list up to 500,000 kW, which counts in full toward the target and their credit once it's asked for and confirmed.
 - **What of an item that's still off when the next event begins?** It doesn't count there until it's asked for and confirmed afresh. Its old cut is off the steward's page until that event ends, and is then listed as off again, even if they declined the item meanwhile. The alternative is to carry the cut over, or to close it.
 - **Which target does a report go by?** The one that the event had when it ended. So lowering it at the end can turn a miss into "Target reached". The alternative is to record each change.
-- **Should a steward be mailed when a request is withdrawn or lapses?** They aren't, and only their page changes. One who has switched off and not yet confirmed isn't told to switch back on.
 - **Is someone a steward before they've accepted their invitation?** Yes, even once it has expired, so their building can be asked though nobody there can sign in yet.
 - **What if the server's clock is set back during a cut?** The cut loses that much credit and that much of the report's chart, up to all of it.
 
@@ -55,4 +54,5 @@ Who may see and do what:
 - A proposal uses up one building before it goes on to the next, largest item first. Its last item is the smallest in that building that closes the gap. The operator may also ask for any item out of turn, unless it's essential.
 - If the server's clock is set back between two cuts of one item, the report's chart and peak count the second from the end of the first. Each still earns its own credit.
 - Each time a building is asked, its stewards are mailed all that they have yet to answer. When an event ends, every steward is mailed what they still have off, from that event or an earlier one. Someone who is added to a building's stewards is mailed whichever of those lists applies. An empty list isn't sent.
+- When a request is withdrawn or lapses, its building's stewards are mailed that the item is no longer needed, and can stay on or be switched back on. The same mail has what they have yet to answer, or at an event's end what they still have off. A mail that was held up never says this of an item that's asked for or off in the running event.
 - The roll call counts each item once, by its latest request that wasn't withdrawn. A report's "Confirmed" has every item that was confirmed at some point. If an item was resized in between, that's its largest cut, and the report's "Promised" counts it at no less.

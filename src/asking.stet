@@ -83,6 +83,7 @@ export mutation withdraw(_: Staff, edit db: State, edit tx: Tx, id: Text) {
   check_unanswered(db, saved)
   stamp = Stamp { user_id: tx.user_id, at: tx.now }
   db.requests.put(id, Request { ..saved, status: :withdrawn(stamp) })
+  steward_mail.queue_for(db, edit tx, [saved.building_id], cause_id: id)
 }
 
 pub fn check_unanswered(db: State, saved: Request) {

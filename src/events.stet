@@ -40,7 +40,7 @@ export mutation end(_: Staff, edit db: State, edit tx: Tx, id: Text) {
   db.events.put(id, Event { ..event, ended: tx.now })
 
   // A building that wasn't asked this time may still have something off from an earlier event.
-  steward_mail.queue_for(db, edit tx, db.buildings.all().keys())
+  steward_mail.queue_for(db, edit tx, db.buildings.all().keys(), cause_id: id)
 }
 
 // Calls name their event, so that one from an old screen can't land on the next event.

@@ -1,6 +1,6 @@
-// Stewards don't sit watching the page, so they're mailed when they're asked for a cut, when they
-// can switch things back on, and when they take on a building. A job holds only a steward's id, and
-// the mail is written as it's sent, so one that's held up never asks for what's no longer wanted.
+// Stewards don't sit watching the page, so they're mailed when they're asked for a cut, when one is
+// called off, when they can switch things back on, and when they take on a building. A job holds
+// only ids, and the mail is written as it's sent, so one that's held up is still true.
 import error
 import smtp
 import server/backend { Tx }
@@ -9,29 +9,37 @@ import server/mail
 import ../share/units { kw }
 import ./account_mail
 import ./duties
+import ./request { Request }
 import ./state { database, State }
 
 data Outbox {}
 
 Outbox is jobs.Queue { name = "steward_mail" }
 
-// Each steward gets one mail, however many of these buildings are theirs.
-pub fn queue_for(db: State, edit tx: Tx, building_ids: [Text]) {
-  queue(edit tx, building_ids.flat_map(id => db.buildings.get(id)?.steward_ids else []))
+// Each steward gets one mail, however many of these buildings are theirs. If requests have just
+// been called off, `cause_id` is the id of the one that was withdrawn, or of the event that ended.
+pub fn queue_for(db: State, edit tx: Tx, building_ids: [Text], cause_id: Str = "") {
+  steward_ids = building_ids.flat_map(id => db.buildings.get(id)?.steward_ids else [])
+  queue(edit tx, steward_ids, cause_id: cause_id)
 }
 
-// Anyone who turns out to have nothing to do isn't mailed.
-pub fn queue(edit tx: Tx, steward_ids: [Text]) {
-  for steward_id in Set.of(steward_ids) { Outbox {}.add(edit tx, steward_id, steward_id) }
+// Anyone who turns out to have nothing to be told isn't mailed.
+pub fn queue(edit tx: Tx, steward_ids: [Text], cause_id: Str = "") {
+  for steward_id in Set.of(steward_ids) {
+    Outbox {}.add(edit tx, steward_id, "{steward_id} {cause_id}".trim())
+  }
 }
 
 // Runs until the server stops.
 pub fn send_queued() {
-  Outbox {}.run_calls(database, :one_peer, job => send(job.value))
+  Outbox {}.run_calls(database, :one_peer, job => {
+    (steward_id, cause_id) = job.value.cut(' ')
+    send(steward_id, cause_id else "")
+  })
 }
 
-fn send(steward_id: Str) {
-  letter = write_letter(database.state(), steward_id) else return
+fn send(steward_id: Str, cause_id: Str) {
+  letter = write_letter(database.state(), steward_id, cause_id) else return
   member = database.members().get(steward_id) else return
   address =
     smtp.Address.parse_international(member.name) else fail jobs.give_up(error.other("bad address"))
@@ -46,20 +54,29 @@ fn send(steward_id: Str) {
   with mail.Transport = mailer.relay { jobs.require_sent(mail.try_send("", message)) }
 }
 
+const switch_back_on = "You can switch things back on"
+
 data Letter { subject: Text, text: Text }
 
-fn write_letter(db: State, steward_id: Str) -> Letter? {
+// What's called off comes first, since they may be on their way to it.
+fn write_letter(db: State, steward_id: Str, cause_id: Str) -> Letter? {
+  to_do = write_duties(db, steward_id)
+  called_off = duties.called_off(db, steward_id, cause_id)
+  if called_off.is_empty() { return to_do }
+
+  (list, rest) = (list_of(db, called_off), to_do?.text else "The roll call is here:")
+  Letter {
+    subject: if db.running_count() > 0 { "A cut is no longer needed" } else { switch_back_on },
+    text: "No longer needed, and can stay on or be switched back on:\n\n{list}\n\n{rest}",
+  }
+}
+
+fn write_duties(db: State, steward_id: Str) -> Letter? {
   is_running = db.running_count() > 0
-  lines = duties.of(db, steward_id)
-    .filter(((_, request)) => not is_running or request.status is :asked)
-    .map(((_, request)) => {
-      building = db.buildings.get(request.building_id) else panic("a building with a history stays")
-      "- {request.item_name} in {building.name}, {kw(request.power)}"
-    })
+  to_do = duties.of(db, steward_id).filter(row => not is_running or row.1.status is :asked)
+  if to_do.is_empty() { return none }
 
-  if lines.is_empty() { return none }
-
-  list = lines.join("\n")
+  list = list_of(db, to_do)
   if is_running {
     Letter {
       subject: "Please power down",
@@ -67,8 +84,17 @@ fn write_letter(db: State, steward_id: Str) -> Letter? {
     }
   } else {
     Letter {
-      subject: "You can switch things back on",
+      subject: switch_back_on,
       text: "The campus is back on the grid. Thank you. You can switch on:\n\n{list}\n\nThen mark each one restored here:",
     }
   }
+}
+
+fn list_of(db: State, requests: [(Text, Request)]) -> Text {
+  lines = requests.map(((_, request)) => {
+    building = db.buildings.get(request.building_id) else panic("a building with a history stays")
+    "- {request.item_name} in {building.name}, {kw(request.power)}"
+  })
+
+  lines.join("\n")
 }

@@ -34,9 +34,10 @@ test "a steward is mailed their own requests, and later what they left off" with
 
     ending = checkpoint()
     event.end()
-    expect mailed_items("ann", ending) == ["- Chiller in Library, 40 kW"]
+    expect mailed_items("ann", ending)
+      == ["- Lights in Library, 2.5 kW", "- Lift in Library, 9 kW", "- Chiller in Library, 40 kW"]
     expect last_as_reply(ending.outgoing_calls("MAIL ann@example.com")).contains("back on the grid")
-    expect mailed_items("bo", ending).is_empty()
+    expect advice_to("bo", ending) == [[(:not_needed, "Pump")]]
   })
 }
 
