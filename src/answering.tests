@@ -1,11 +1,13 @@
 import calls { Edit, Seen }
 import tasks
-import test_tabs { css }
-import server/scenarios { anonymous, becomes_true, kill, move_clock, start, wait }
+import test_tabs { BrowserTab, css }
+import server/scenarios { anonymous, becomes_true, checkpoint, kill, move_clock, start, wait }
 import ./account { joined }
 import ./buildings { BuildingDetails }
+import ./history
 import ./items { ItemDetails }
 import ./main { play }
+import ./plan
 import ./scenes { Cast, Outage, Steward, declared, library_and_gym, steward_of }
 import ./shown_request { Stage }
 
@@ -272,5 +274,76 @@ test "a steward whose answer is overtaken by a withdrawal is told so" with scena
     event.operator.send(Server.asking.withdraw(request_id))
     expect becomes_true(10s, () => tab.has_text(css("body"), "was withdrawn, so it can stay on."))
     expect tab.texts(css(".duties .badge")) == ["No longer needed"]
+  })
+}
+
+// ## Cuts that were left off
+
+// The chiller is off for the whole of a one-hour event, and a second event has just begun.
+fn left_off_into_the_next_event() -> (Cast, Outage, Outage) {
+  (cast, first) = (library_and_gym(), declared(100))
+  first.ask([cast.chiller])
+  cast.ann.confirms("Chiller")
+  wait(1h)
+  first.end()
+  wait(1m)
+  (cast, first, declared(40))
+}
+
+// The items and badges that the page has for this event, and the items that it has from earlier.
+fn listed_on(tab: BrowserTab) -> (List<Text>, List<Text>) {
+  wait(5s)
+  (tab.texts(css(".duties :is(strong, .badge)")), tab.texts(css(".left-off strong")))
+}
+
+test "a cut that was left off can be restored during the next event, and counts for nothing there"
+    with scenarios, test_tabs {
+  play(() => {
+    (Cast { ann, .. }, _, second) = left_off_into_the_next_event()
+    tab = ann.client.open_tab("/")
+    expect tab.is_visible("Still off from an earlier event") and listed_on(tab) == ([], ["Chiller"])
+    expect tab.has_text(css("main"), "You haven't been asked for anything.")
+    expect second.savings() == 0
+
+    tab.click("Restore Chiller in Library")
+    tab.click("It's back on")
+    expect not tab.is_visible("Still off from an earlier event") and listed_on(tab) == ([], [])
+    next = second.operator.send(Server.plan.next()) else panic("an event is running")
+    expect next.proposed.flat_map(turn => turn.items.map(it => it.name)) == ["Pump", "Chiller"]
+    expect ann.credit() == 40
+  })
+}
+
+test "a cut that was left off gives way to a new request, and is gone once that's declined"
+    with scenarios, test_tabs {
+  play(() => {
+    (Cast { ann, chiller, .. }, first, second) = left_off_into_the_next_event()
+    (tab, since) = (ann.client.open_tab("/"), checkpoint())
+    second.ask([chiller])
+    expect listed_on(tab) == (["Chiller"], []) and tab.is_visible("Please switch off 1 item")
+    second.withdraw(ann, "Chiller")
+    expect listed_on(tab) == (["Chiller", "No longer needed"], ["Chiller"])
+    second.ask([chiller])
+    ann.declines("Chiller", "It's running again")
+    expect listed_on(tab) == (["Chiller", "Declined"], [])
+
+    second.end()
+    expect listed_on(tab) == ([], [])
+    wait(1m)
+    mails = since.outgoing_calls("MAIL ann@example.com")
+    expect not mails.any(it => it.body.contains("You can switch on"))
+    expect ann.client.send(Server.history.log(first.id)).map(it => it.stage) == [:confirmed]
+    expect ann.credit() == 40
+  })
+}
+
+test "a cut that was left off is listed again once the new request lapses" with scenarios {
+  play(() => {
+    (Cast { ann, chiller, .. }, _, second) = left_off_into_the_next_event()
+    old_cut = ann.request_for("Chiller")
+    second.ask([chiller])
+    second.end()
+    if each(false, true) { _ = declared(40) }
+    expect ann.client.send(Server.answering.mine()).map(it => it.id) == [old_cut]
   })
 }
