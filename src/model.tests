@@ -1,6 +1,6 @@
 // Plays generated events on the real server and on a plain model. It covers what the claims leave
 // out: that the latest request is the last one made, even after a crash or a change of the clock,
-// and a plan's order within and between buildings that are tied.
+// a plan's order within and between buildings that are tied, and what's listed as still off.
 import server/scenarios { kill, move_clock, start }
 import ../share/units { Kilowatts, Power }
 import ./answering
@@ -25,6 +25,7 @@ type Action =
   | advance(Load)
   | refuse(Load)
   | withdraw(Load)
+  | restore_old_cut(Load)
   | ask_as_proposed
   | clock_on
   | clock_back
@@ -35,13 +36,15 @@ type Actions = List<Action> where it.size <= 24
 
 type Stage = idle | asked | off | back_on | declined
 
-// `before` is the stage that a withdrawal goes back to.
+// `before` is the stage that a withdrawal goes back to. `cut` is the request by which the item was
+// switched off, in any event, if its steward has said nothing of it since.
 data Switch {
   id: Text,
   stage: Stage = :idle,
   before: Stage = :idle,
   is_essential: Bool = false,
   let_off_at: Duration? = none,
+  cut: Text? = none,
 }
 
 // The clock moves too little for a mark to run out, and never stops near the end of a rest.
@@ -74,9 +77,11 @@ fn Campus.advance(edit self, load: Load) {
   if @switches[at].stage is :asked {
     steward.confirms(load.name)
     @switches[at].stage = :off
+    @switches[at].cut = steward.request_for(load.name)
   } else if @switches[at].stage is :off {
     steward.restores(load.name)
     @switches[at].stage = :back_on
+    @switches[at].cut = none
     @switches[at].let_off_at = @clock
   } else if @switches[at].is_essential {
     expect @event.ask([@switches[at].id]) fails e and e.message.contains("is essential today")
@@ -96,7 +101,10 @@ fn Campus.refuse(edit self, load: Load) {
 
   steward.client.send(turning_over)
   switch.is_essential = not switch.is_essential
-  if switch.stage is :asked { switch.stage = :declined }
+  if switch.stage is :asked {
+    switch.stage = :declined
+    switch.cut = none
+  }
 }
 
 fn Campus.withdraw(edit self, load: Load) {
@@ -107,11 +115,18 @@ fn Campus.withdraw(edit self, load: Load) {
   switch.let_off_at = @clock
 }
 
+fn Campus.restore_old_cut(edit self, load: Load) {
+  if @switches[Int(load)].stage is not :idle { return }
+  cut = @switches[Int(load)].cut.take() else return
+  @steward(load).client.send(Server.answering.restore(cut))
+}
+
 fn Campus.act(edit self, action: Action) {
   match action {
     :advance(load) => @advance(load)
     :refuse(load) => @refuse(load)
     :withdraw(load) => @withdraw(load)
+    :restore_old_cut(load) => @restore_old_cut(load)
     :ask_as_proposed => @ask(@proposal())
     :clock_on | :clock_back => {
       step = if action is :clock_on { clock_step } else { -clock_step }
@@ -120,8 +135,10 @@ fn Campus.act(edit self, action: Action) {
     }
     :next_event => {
       @event.end()
+      @switches =
+        @switches.map(it => Switch { id: it.id, is_essential: it.is_essential, cut: it.cut })
+      @check_cuts()
       @event = declared(target)
-      @switches = @switches.map(it => Switch { id: it.id, is_essential: it.is_essential })
     }
     :crash => {
       kill()
@@ -187,6 +204,13 @@ fn Campus.check_roll(self) {
   }
 }
 
+// A steward can restore just what's off, as far as anyone has said, unless it's being asked for.
+fn Campus.check_cuts(self) {
+  duties = @ann.client.send(Server.answering.mine()) + @bo.client.send(Server.answering.mine())
+  expect duties.filter(it => it.stage is :confirmed).map(it => it.id).sorted()
+    == @switches.filter(it => it.stage is not :asked).filter_map(it => it.cut).sorted()
+}
+
 fn compare(actions: [Action]) {
   play(() => {
     // Everything is added backward, so that an order by id would be the wrong one.
@@ -201,11 +225,13 @@ fn compare(actions: [Action]) {
       campus.act(action)
       campus.check_plan()
       campus.check_roll()
+      campus.check_cuts()
     }
   })
 }
 
-test "the plan and the roll call agree with a plain model" (actions: Actions) with scenarios {
+test "the plan, the roll call and the cuts to restore agree with a plain model" (actions: Actions)
+    with scenarios {
   set_time_limit(5m)
   compare(actions)
 }
