@@ -9,7 +9,6 @@ The brief leaves these open. Each says what the app does for now.
 - **Should an unanswered request hold back further proposals?** Yes. It doesn't reduce the shortfall, but the app only proposes enough for what nobody has been asked for yet. That holds even if its building has lost its last steward, which the operator is shown. They can withdraw it, or ask further down the line.
 - **Should an item that was just withdrawn or restored be proposed?** Not for an hour, though it can be asked for by hand. That holds even if the campus is short without it, so a steward who confirms and at once restores sits out their turn. The alternative is to propose such items last.
 - **Should anyone check an item's size?** Nobody does. A steward may list up to 500,000 kW, which counts in full toward the target and their credit once it's asked for and confirmed.
-- **What of an item that's still off when the next event begins?** It doesn't count there until it's asked for and confirmed afresh. Its old cut is off the steward's page until that event ends, and is then listed as off again, even if they declined the item meanwhile. The alternative is to carry the cut over, or to close it.
 - **Which target does a report go by?** The one that the event had when it ended. So lowering it at the end can turn a miss into "Target reached". The alternative is to record each change.
 - **Is someone a steward before they've accepted their invitation?** Yes, even once it has expired, so their building can be asked though nobody there can sign in yet.
 - **What if the server's clock is set back during a cut?** The cut loses that much credit and that much of the report's chart, up to all of it.
@@ -50,6 +49,8 @@ Who may see and do what:
 - Declining a request marks its item essential today, and marking an item essential declines a request that's waiting for it. An item that's off in the running event has to be restored before it can be marked. The steward can always take a mark off, and confirming an item clears an old one, so that setting the clock back can't revive it.
 - If one item in a batch can no longer be asked for, or has been renamed or resized since the operator was shown it, none of the batch is sent. A building with no steward can't be asked.
 - When an event ends, its unanswered requests lapse.
+- During an event, a cut that was left off is on its steward's page under "Still off from an earlier event". It counts for nothing in the running event. Restoring it is logged under its own event, as it is between events, and starts no hour's rest.
+- Such a cut is hidden while a new request for its item waits, and is listed again if that's withdrawn or lapses. Once the new one is confirmed or declined, the old cut is never listed or mailed again, though its event's log still has it as Confirmed, and its credit stands.
 - Credit is an item's kilowatts times the whole seconds that it was off. Buildings with exactly the same credit take turns in alphabetical order, whatever their capitals and accents, with Hall 2 before Hall 10, and a new building starts with none.
 - A proposal uses up one building before it goes on to the next, largest item first. Its last item is the smallest in that building that closes the gap. The operator may also ask for any item out of turn, unless it's essential.
 - If the server's clock is set back between two cuts of one item, the report's chart and peak count the second from the end of the first. Each still earns its own credit.

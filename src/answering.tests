@@ -171,7 +171,7 @@ test "an item that was left off is asked for afresh, and restored once" with sce
     ann.confirms("Chiller")
     event.end()
     next = declared(100)
-    expect stages(ann).is_empty()
+    expect stages(ann) == [:confirmed]
     next.ask([chiller])
     ann.confirms("Chiller")
     next.end()

@@ -3,14 +3,20 @@ import ./access
 import ./request { Request }
 import ./state { State }
 
-// During an event, this is the latest request for each of the steward's items. Between events,
-// it's what they have yet to switch back on.
+// The latest request for each of the steward's items in the running event, if there is one, and
+// then what they have yet to switch back on from earlier events.
 pub fn of(db: State, steward_id: Str) -> List<(Text, Request)> {
-  own = access.own_requests(db, steward_id)
-  match db.running_event() {
-    some((event_id, _)) => latest_by_item(own.filter(row => row.1.event_id == event_id))
-    none => latest_by_item(own.filter(row => row.1.was_confirmed())).filter(row => row.1.is_open())
-  }
+  (own, running_id) = (access.own_requests(db, steward_id), db.running_event()?.0)
+  current = latest_by_item(own.filter(row => row.1.event_id == running_id))
+
+  // A later request takes an old cut's place while it waits, and for good once it's answered.
+  standing = latest_by_item(own.filter(((_, request)) => match request.status {
+    :asked => request.event_id == running_id
+    :withdrawn(_) => false
+    :declined(_) | :confirmed(_) | :restored(_, _) => true
+  }))
+
+  current + standing.filter(row => row.1.status is :confirmed(_) and row.1.event_id != running_id)
 }
 
 // The steward's requests that were called off by one withdrawal, or by the end of one event.

@@ -14,6 +14,7 @@ pub data Confirmation { person: Text, at: Moment }
 // also says who had confirmed it.
 pub data ShownRequest {
   key id: Text,
+  event_id: Text,
   item_id: Text,
   item: Text,
   building: Text,
@@ -48,6 +49,7 @@ pub fn show_request(db: State, viewer: Viewer, id: Str, saved: Request) -> Shown
 
   ShownRequest {
     id,
+    event_id: saved.event_id,
     item_id: saved.item_id,
     item: saved.item_name,
     building: access.building(db, viewer, saved.building_id).name,

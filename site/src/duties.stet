@@ -27,6 +27,20 @@ pub view Duties(requests: List<ShownRequest>, is_running: Bool) {
   </div>
 }
 
+// During an event, the cuts that were never restored after an earlier one.
+pub view LeftOff(cuts: List<ShownRequest>) {
+  if cuts.is_empty() { return }
+  <div class="card stack tight left-off">
+    <hgroup>
+      <h2>"Still off from an earlier event"</h2>
+      <p>"These don't count toward this event's target."</p>
+    </hgroup>
+    <ul class="list">
+      for cut in cuts { <Duty request={cut}/> }
+    </ul>
+  </div>
+}
+
 view Duty(request: ShownRequest) {
   live label = "{request.item} in {request.building}"
 

@@ -4,7 +4,7 @@ import ../../src/account { Me }
 import ../../src/answering
 import ../../src/roll_call { RollCall }
 import ../../src/shown_request { ShownRequest }
-import ./duties { Duties }
+import ./duties { Duties, LeftOff }
 import ./event_controls { DeclareForm, EventHeader }
 import ./layout { Shell }
 import ./operator_desk { OperatorDesk }
@@ -26,11 +26,14 @@ view HomeScreen() at "/" in Shell {
 }
 
 view OnGenerators(me: Me, mine: List<ShownRequest>, roll: RollCall) {
+  live current = mine.filter(request => request.event_id == roll.event.id)
+
   <EventHeader shown={roll.event} is_operator={me.is_operator}/>
-  <Duties requests={mine} is_running={true}/>
-  if mine.is_empty() and not me.buildings.is_empty() {
+  <Duties requests={@current} is_running={true}/>
+  if @current.is_empty() and not me.buildings.is_empty() {
     <p class="alert">"You haven't been asked for anything. We'll email you if you are."</p>
   }
+  <LeftOff cuts={mine.filter(request => request.event_id != roll.event.id)}/>
   <Progress roll={roll}/>
   if me.is_operator { <OperatorDesk roll={roll}/> }
   <RollTable me={me} roll={roll}/>
