@@ -1,10 +1,10 @@
 import calls { Edit }
 import test_tabs { css }
-import server/scenarios { move_clock, wait }
+import server/scenarios { kill, move_clock, start, wait }
 import ./account { joined, signed_in }
 import ./items { ItemDetails }
 import ./main { play }
-import ./scenes { Outage, Steward, declared, steward_of }
+import ./scenes { Cast, Outage, Steward, declared, library_and_gym, steward_of }
 
 // Over two hours: 40 kW is off from 0:30 to 1:30, and 10 kW from 1:00. 20 kW is declined, and 4 kW
 // is never answered.
@@ -107,5 +107,63 @@ test "a cut stays in the report at its own size, though its item is then made sm
     tab = ann.client.open_tab("/events/{event.id}")
     expect tab.texts(css(".stats dt + dd")) == ["40 kW", "40 kW", "40 kW", "40 kWh"]
     expect tab.texts(css(".roll tbody td"))[1..3] == ["40 kW", "40 kW"]
+  })
+}
+
+// ## Changes of target
+
+test "lowering the target at the end doesn't hide the shortfall before it"
+    with scenarios, test_tabs {
+  play(() => {
+    Cast { ann, chiller, .. } = library_and_gym()
+    event = declared(100)
+    event.ask([chiller])
+    ann.confirms("Chiller")
+    wait(2h)
+    event.set_target(40)
+    wait(10m)
+    event.end()
+
+    tab = ann.client.open_tab("/events/{event.id}")
+    expect not tab.is_visible("Target reached") and tab.is_visible("Short of the target for 2h")
+
+    // From the top left, 100 kW is at 20 and 40 kW is at 68. Two hours is 92.3 across.
+    expect tab.attribute(css(".chart polyline"), "points")
+      == "0.0,20.0 92.3,20.0 92.3,68.0 100.0,68.0"
+    expect tab.is_visible("Target, 100 kW")
+    expect tab.is_visible("The target changed to 40 kW at Mar 1, 11:00 AM.")
+    tab.visit("/events")
+    expect tab.texts(css("tbody td"))[2..] == ["2h 10m", "40 kW", "2h", "40 kW", "86.7 kWh"]
+  })
+}
+
+test "a report adds up each spell below the target that was then in force"
+    with scenarios, test_tabs {
+  play(() => {
+    Cast { ann, bo, chiller, pump, .. } = library_and_gym()
+    event = declared(50)
+    event.ask([chiller, pump])
+    wait(10m)
+    ann.confirms("Chiller")
+    wait(10m)
+    bo.confirms("Pump")
+    wait(40m)
+    event.set_target(60)
+    wait(30m)
+    event.set_target(40)
+    wait(15m)
+    ann.restores("Chiller")
+    wait(15m)
+    event.end()
+    if each(false, true) {
+      kill()
+      start([])
+    }
+
+    tab = ann.client.open_tab("/events/{event.id}")
+    expect tab.is_visible("Short of the target for 1h 5m")
+    expect tab.texts(css(".stats dt + dd"))[2..] == ["50 kW", "80 kWh"]
+    tab.visit("/events")
+    expect tab.texts(css("tbody td"))[2..] == ["2h", "40 kW", "1h 5m", "50 kW", "80 kWh"]
   })
 }

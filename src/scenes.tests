@@ -10,7 +10,7 @@ import ./events { EventDetails }
 import ./items { ItemDetails }
 import ./people { invited }
 import ./plan { Offer }
-import ./roll_call
+import ./roll_call { RollCall }
 
 pub data Steward { client: TestClient, id: Text, building_id: Text }
 
@@ -50,9 +50,16 @@ pub fn declared(target: Power) -> Outage {
 
 pub fn Outage.end(self) { @operator.send(Server.events.end(@id)) }
 
-pub fn Outage.savings(self) -> Kilowatts {
+fn Outage.roll(self) -> RollCall {
   :on_generators(roll) = @operator.send(Server.roll_call.current()) else panic("it has ended")
-  roll.tally.confirmed
+  roll
+}
+
+pub fn Outage.savings(self) -> Kilowatts { @roll().tally.confirmed }
+
+pub fn Outage.set_target(self, target: Power) {
+  saved = @roll().event.details
+  _ = @operator.send(Server.events.change(@id, Edit.of(saved, EventDetails { ..saved, target })))
 }
 
 // These items as they're listed now, whether or not the plan offers them.
