@@ -43,8 +43,22 @@ pub ItemIndexes is store.Indexes<Text, Item> {
   fn add_keys(edit self, _id: Text, item: Item) { @building.add(item.building_id) }
 }
 
-// A spell on the generators.
-pub data Event { reason: Name, target: Power, started: Moment, ended: Moment? = none }
+// A target that was replaced, and when.
+pub data EarlierTarget { target: Power, until: Moment }
+
+// A spell on the generators. Its earlier targets are in the order that they were replaced.
+pub data Event {
+  reason: Name,
+  target: Power,
+  started: Moment,
+  ended: Moment? = none,
+  earlier_targets: List<EarlierTarget> = [],
+}
+
+// The target that was in force at `time`, which is the first that hadn't been replaced by then.
+pub spec fn Event.target_at(self, time: Moment) -> Power {
+  @earlier_targets.first_where(it => time < it.until)?.target else @target
+}
 
 // An event that hasn't ended has the key `running`.
 pub data EventIndexes { phase: store.Index<Int> }

@@ -90,8 +90,25 @@ test "an event starts when it's declared, and isn't born ended" {
   expect who_may(after_the_storm(campus()), db => db.events.put("next", forged)).is_empty()
 }
 
+fn lowered_at(until: Moment) -> Event {
+  Event { ..storm(), target: 7, earlier_targets: [EarlierTarget { target: 100, until }] }
+}
+
+test "a change of target isn't left out, backdated or forgotten" {
+  for forged in [Event { ..storm(), target: 7 }, lowered_at(noon - 1ms)] {
+    expect who_may(campus(), db => db.events.put("storm", forged)).is_empty()
+  }
+
+  var lowered = campus()
+  lowered.events.put("storm", lowered_at(noon - 1h))
+  expect who_may(lowered, db => db.events.put("storm", Event { ..storm(), target: 7 })).is_empty()
+
+  with_a_past = Event { ..lowered_at(noon + 1h), started: noon }
+  expect who_may(after_the_storm(campus()), db => db.events.put("next", with_a_past)).is_empty()
+}
+
 test "a running event can be given a new target, but not other times, and isn't removed" {
-  adjusted = Event { ..storm(), reason: "Flood", target: 7 }
+  adjusted = Event { ..lowered_at(noon), reason: "Flood" }
   expect who_may(campus(), db => db.events.put("storm", adjusted)) == ["olu"]
 
   other_time = noon + each(-1ms, 1ms)

@@ -92,6 +92,15 @@ pub State is saved_state.Stored {
     kept_times = tx.keeps_rule("an event starts and ends by the clock, and stays", on_the_clock)
     proved require kept_times
 
+    on_record = events.all_changes(before.events, (_, was, now) => match (was, now) {
+      (none, some(added)) => added.earlier_targets.is_empty()
+      (some(saved), some(changed)) => keeps_targets(saved, changed, tx.now)
+      (_, none) => true
+    })
+
+    kept_targets = tx.keeps_rule("each change of target is kept, with its time", on_record)
+    proved require kept_targets
+
     in_order = requests.all_changes(before.requests, (_, was, now) => match (was, now) {
       (none, some(added)) => is_operator and before.may_be_asked(added, tx.now)
       (some(saved), some(changed)) => before.may_step(saved, changed, tx)
@@ -140,6 +149,17 @@ pub State is saved_state.Stored {
 }
 
 pub proof fn a_new_campus_lacks_no_building() { claim State {}.has_each_requests_building() }
+
+fn keeps_targets(saved: Event, changed: Event, now: Moment) -> Bool {
+  // A report goes by `target_at`, so a change never alters what it says of the time before.
+  claim every time: Moment {
+    if result and time < now { changed.target_at(time) == saved.target_at(time) }
+  }
+
+  if changed.target == saved.target { return changed.earlier_targets == saved.earlier_targets }
+  changed.earlier_targets
+    == saved.earlier_targets + [EarlierTarget { target: saved.target, until: now }]
+}
 
 // A new request is unanswered, and is for an item as it's listed, which isn't essential today and
 // has a steward to answer for it.
