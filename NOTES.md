@@ -9,7 +9,6 @@ The brief leaves these open. Each says what the app does for now.
 - **Should an unanswered request hold back further proposals?** Yes. It doesn't reduce the shortfall, but the app only proposes enough for what nobody has been asked for yet. That holds even if its building has lost its last steward, which the operator is shown. They can withdraw it, or ask further down the line.
 - **Should an item that was just withdrawn or restored be proposed?** Not for an hour, though it can be asked for by hand. That holds even if the campus is short without it, so a steward who confirms and at once restores sits out their turn. The alternative is to propose such items last.
 - **Should anyone check an item's size?** Nobody does. A steward may list up to 500,000 kW, which counts in full toward the target and their credit once it's asked for and confirmed.
-- **Which target does a report go by?** The one that the event had when it ended. So lowering it at the end can turn a miss into "Target reached". The alternative is to record each change.
 - **Is someone a steward before they've accepted their invitation?** Yes, even once it has expired, so their building can be asked though nobody there can sign in yet.
 - **What if the server's clock is set back during a cut?** The cut loses that much credit and that much of the report's chart, up to all of it.
 
@@ -37,6 +36,7 @@ Who may see and do what:
 12. A building can only be removed while it has no items and has never been asked for a cut.
 13. No item becomes essential while it counts toward the target.
 14. Nobody makes themselves a steward while an event runs.
+15. Changing the target never changes what a report says of the time before the change.
 
 ## Other rules
 - A building may have several stewards, and a person may look after several buildings.
@@ -57,3 +57,5 @@ Who may see and do what:
 - Each time a building is asked, its stewards are mailed all that they have yet to answer. When an event ends, every steward is mailed what they still have off, from that event or an earlier one. Someone who is added to a building's stewards is mailed whichever of those lists applies. An empty list isn't sent.
 - When a request is withdrawn or lapses, its building's stewards are mailed that the item is no longer needed, and can stay on or be switched back on. The same mail has what they have yet to answer, or at an event's end what they still have off. A mail that was held up never says this of an item that's asked for or off in the running event.
 - The roll call counts each item once, by its latest request that wasn't withdrawn. A report's "Confirmed" has every item that was confirmed at some point. If an item was resized in between, that's its largest cut, and the report's "Promised" counts it at no less.
+- Each change of target is kept, with its time. A report and the list of past events say for how long the savings were below the target then in force, or that they never were, and the chart's target line follows the changes. The report's heading and the list's "Target" have the last target. An event that was saved without its changes had its saved target from its start.
+- If the server's clock is set back between two changes of target, a report counts the second from the time of the first.

@@ -66,6 +66,7 @@ fieldset[name=code] { display: contents }
 .chart .plot { position: relative; height: 13rem; border-bottom: 1px solid var(--border) }
 .chart svg { width: 100%; height: 100% }
 .chart polygon { fill: color-mix(in srgb, var(--primary-text) 30%, transparent); stroke: var(--primary-text); stroke-width: 1.5; vector-effect: non-scaling-stroke }
-.chart .target { position: absolute; inset: auto 0 0; border-top: 2px dashed var(--amber) }
+.chart polyline { fill: none; stroke: var(--amber); stroke-width: 2; stroke-dasharray: 6 4; vector-effect: non-scaling-stroke }
+.chart .target { position: absolute; inset: auto 0 0 }
 .chart .target span { position: absolute; bottom: 100%; padding-bottom: 0.25rem; color: var(--amber); font-size: 0.8rem }
 .chart figcaption { display: flex; justify-content: space-between; margin-top: 0.375rem; color: var(--muted-foreground); font-size: 0.8rem }

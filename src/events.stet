@@ -2,7 +2,7 @@
 import calls { Edit }
 import server/backend { Staff, Tx }
 import ../share/units { Power }
-import ./state { Event, Name, State }
+import ./state { EarlierTarget, Event, Name, State }
 import ./steward_mail
 
 pub data EventDetails { reason: Name, target: Power }
@@ -26,11 +26,16 @@ export mutation declare(_: Staff, edit db: State, edit tx: Tx, details: EventDet
 export mutation change(
   _: Staff,
   edit db: State,
+  edit tx: Tx,
   id: Text,
   details: Edit<EventDetails>,
 ) -> EventDetails {
-  event = still_running(db, id)
+  var event = still_running(db, id)
   edited = details.over(shown(id, event).details)
+  if edited.target != event.target {
+    event.earlier_targets.push(EarlierTarget { target: event.target, until: tx.now })
+  }
+
   db.events.put(id, Event { ..event, reason: edited.reason, target: edited.target })
   edited
 }

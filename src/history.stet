@@ -11,20 +11,22 @@ import ./shown_request { ShownRequest, show_request }
 import ./state { Event, State }
 import ./timeline { Step }
 
-// `peak` is the most that was off at one time.
+// `target` is the event's last, and `short_for` is how long less was off than the one then in
+// force. `peak` is the most that was off at one time.
 pub data Summary {
   key id: Text,
   reason: Text,
   started: Moment,
   length: time.Milliseconds,
   target: Kilowatts,
+  short_for: time.Milliseconds,
   peak: Kilowatts,
   energy: KilowattHours,
 }
 
 pub Summary is fields.Fields
 
-pub data Report { summary: Summary, roll: RollCall, steps: List<Step> }
+pub data Report { summary: Summary, roll: RollCall, steps: List<Step>, targets: List<Step> }
 
 // Gives the newest first.
 export query past_events(user: User, db: State) -> List<Summary> {
@@ -49,6 +51,7 @@ export query report(user: User, db: State, now: Now, id: Text) -> Report {
     is_summary_of(result.summary, event, db.requests_in(id), event.ended else now)
       and roll_call.is_roll_of(result.roll, db, id, event, now)
       and timeline.are_steps_of(result.steps, db.requests_in(id), event.ended else now)
+      and timeline.are_targets_of(result.targets, event, event.ended else now)
   }
 
   // No building confirms more than it promised, and no more was off at once than was confirmed.
@@ -69,7 +72,12 @@ export query report(user: User, db: State, now: Now, id: Text) -> Report {
     roll_call.cuts_cover_the_peak(roll.buildings, db, requests, end, summary.peak)
   }
 
-  Report { summary, roll, steps: timeline.steps(requests, end) }
+  Report {
+    summary,
+    roll,
+    steps: timeline.steps(requests, end),
+    targets: timeline.targets(event, end),
+  }
 }
 
 // A steward gets only their own buildings' requests.
@@ -96,6 +104,7 @@ fn summarize(id: Str, event: Event, requests: [Request], end: Moment) -> Summary
     started: event.started,
     length: max(0s, end - event.started),
     target: event.target,
+    short_for: timeline.time_short(event, requests, end),
     peak: timeline.peak(requests, end),
     energy: kilowatt_hours(requests.sum(it => earned(it, end))),
   }
@@ -103,6 +112,7 @@ fn summarize(id: Str, event: Event, requests: [Request], end: Moment) -> Summary
 
 spec fn is_summary_of(summary: Summary, event: Event, requests: [Request], end: Moment) -> Bool {
   summary.target == event.target
+    and timeline.is_time_short(summary.short_for, event, requests, end)
     and timeline.is_peak_of(summary.peak, requests, end)
     and roll_call.is_energy_of(summary.energy, requests, end)
 }

@@ -2,6 +2,7 @@ import calls { Edit }
 import test_tabs { css }
 import server/scenarios { kill, move_clock, start, wait }
 import ./account { joined, signed_in }
+import ./events { EventDetails }
 import ./items { ItemDetails }
 import ./main { play }
 import ./scenes { Cast, Outage, Steward, declared, library_and_gym, steward_of }
@@ -31,10 +32,10 @@ test "a past event's report compares what was promised with what was confirmed"
     event.end()
     wait(5h)
     tab = ann.client.open_tab("/events")
-    expect tab.texts(css("tbody td"))[2..] == ["2h", "80 kW", "50 kW", "50 kWh"]
+    expect tab.texts(css("tbody td"))[2..] == ["2h", "80 kW", "2h", "50 kW", "50 kWh"]
     tab.click("Storm")
     expect tab.texts(css(".stats dt + dd")) == ["74 kW", "50 kW", "50 kW", "50 kWh"]
-    expect tab.is_visible("30 kW short of the target")
+    expect tab.is_visible("Short of the target for 2h")
     expect tab.texts(css(".roll tbody tr"))
       == ["Gym 30 kW 10 kW – 20 kW 10 kWh", "Library 44 kW 40 kW 4 kW – 40 kWh"]
 
@@ -42,6 +43,7 @@ test "a past event's report compares what was promised with what was confirmed"
     expect tab.attribute(css(".chart polygon"), "points")
       == "0.0,100.0 25.0,100.0 25.0,60.0 50.0,60.0 50.0,50.0 75.0,50.0 75.0,90.0 100.0,90.0 100.0,100.0"
     expect tab.attribute(css(".chart .target"), "style") == "height: 80%;"
+    expect tab.attribute(css(".chart polyline"), "points") == "0.0,20.0 100.0,20.0"
     expect tab.texts(css(".log td:first-child")).sorted() == ["Chiller", "Lights"]
   })
 }
@@ -165,5 +167,42 @@ test "a report adds up each spell below the target that was then in force"
     expect tab.texts(css(".stats dt + dd"))[2..] == ["50 kW", "80 kWh"]
     tab.visit("/events")
     expect tab.texts(css("tbody td"))[2..] == ["2h", "40 kW", "1h 5m", "50 kW", "80 kWh"]
+  })
+}
+
+test "a new reason isn't a change of target, and a clock that's set back doesn't undo one"
+    with scenarios {
+  play(() => {
+    event = declared(100)
+    wait(1h)
+    saved = EventDetails { reason: "Storm", target: 100 }
+    renaming = Edit.of(saved, EventDetails { ..saved, reason: "Flood" })
+    _ = event.operator.send(Server.events.change(event.id, renaming))
+    wait(1h)
+    event.set_target(40)
+    move_clock(-1h)
+    event.set_target(20)
+    wait(2h)
+    event.end()
+    Report { summary, targets, .. } = event.operator.send(Server.history.report(event.id))
+    expect targets.map(it => ((it.at - summary.started) / 1m, it.power)) == [(0, 100), (120, 20)]
+    expect summary.short_for == summary.length
+  })
+}
+
+test "a report says so if the savings were never below the target" with scenarios, test_tabs {
+  play(() => {
+    // An event begins with nothing off, so it takes a clock that's set back to bring this about.
+    Cast { ann, chiller, .. } = library_and_gym()
+    event = declared(40)
+    event.ask([chiller])
+    move_clock(-10m)
+    ann.confirms("Chiller")
+    wait(1h)
+    event.end()
+    tab = ann.client.open_tab("/events")
+    expect tab.texts(css("tbody td"))[4] == "Never"
+    tab.click("Storm")
+    expect tab.is_visible("Never short of the target")
   })
 }

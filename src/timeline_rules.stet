@@ -1,4 +1,4 @@
-// What a report's steps and peak have to be, in terms of its requests.
+// What a report's steps, peak and time short have to be, in terms of its event and its requests.
 part of timeline
 
 // The steps are in order, and at every moment before the end they show just what was off.
@@ -18,6 +18,34 @@ pub spec fn is_peak_of(most: Kilowatts, oldest_first: [Request], end: Moment) ->
 
   is_reached = any time: Moment { time < end and off_at(oldest_first, time) == most }
   is_never_passed and (most == 0 or is_reached)
+}
+
+// At every moment before the end, the steps show the target that was then in force.
+pub spec fn are_targets_of(drawn: [Step], event: Event, end: Moment) -> Bool {
+  drawn.strictly_sorted((a, b) => a.at < b.at)
+    and drawn.all(step => step.at < end)
+    and every time: Moment {
+      if time < end { drawn_at(drawn, time) == needed_at(event, time) }
+    }
+}
+
+// It counts each microsecond of the event in which less was off than the target then in force.
+pub spec fn is_time_short(
+  length: Duration,
+  event: Event,
+  oldest_first: [Request],
+  end: Moment,
+) -> Bool {
+  length.micros()
+    == moments_where(event.started, end, time => off_at(oldest_first, time) < event.target_at(time))
+}
+
+spec fn moments_where(from: Moment, to: Moment, is_so: fn(Moment) -> Bool) -> Int {
+  range_list(from.micros(), to.micros()).count(n => Moment.checked_from_micros(n) is some(time) and is_so(time))
+}
+
+spec fn needed_at(event: Event, time: Moment) -> Kilowatts {
+  if time < event.started { 0 } else { event.target_at(time) }
 }
 
 // The cuts that had been confirmed by `time` and not yet restored. One doesn't count while an
@@ -93,6 +121,35 @@ proof fn steps_are_true(drawn: [Step], oldest_first: [Request], end: Moment) {
   claim every step in drawn {
     step.at < end and step.power == off_at(oldest_first, step.at)
   }
+}
+
+proof fn a_step_holds_until_the_next(drawn: [Step], at: Int) {
+  require drawn.strictly_sorted((a, b) => a.at < b.at) and 0 <= at < drawn.size
+  claim every time: Moment {
+    if drawn[at].at <= time and (at + 1 == drawn.size or time < drawn[at + 1].at) {
+      drawn_at(drawn, time) == drawn[at].power
+    }
+  }
+
+  if at + 1 < drawn.size { a_step_holds_until_the_next(drawn[..drawn.size - 1], at) }
+}
+
+// A stretch in which `is_so` doesn't change adds all of its length to the count, or none of it.
+proof fn adding_a_stretch(
+  from: Moment,
+  until: Moment,
+  end: Moment,
+  counts: Bool,
+  is_so: fn(Moment) -> Bool,
+) {
+  require from <= until <= end and every time: Moment {
+    if from <= time < until { is_so(time) == counts }
+  }
+
+  claim moments_where(from, end, is_so)
+    == moments_where(until, end, is_so) + if counts { until.micros() - from.micros() } else { 0 }
+
+  range_list_join(from.micros(), until.micros(), end.micros())
 }
 
 spec fn share_of(item: (Text, Kilowatts), requests: [Request], time: Moment) -> Int {

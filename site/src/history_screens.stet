@@ -17,6 +17,7 @@ view HistoryScreen() at "/events" in Shell {
     column("started", "Began"),
     column("length", "Lasted"),
     column("target", "Target"),
+    column("short_for", "Short for"),
     column("peak", "Most off at once"),
     column("energy", "Saved"),
   ]
@@ -31,7 +32,8 @@ view HistoryScreen() at "/events" in Shell {
         "started" => "{locale.date_time(summary.started)}"
         "length" => "{locale.duration(summary.length)}"
         "target" => "{kw(summary.target)}"
-        "peak" => <span class.danger={summary.peak < summary.target}>{kw(summary.peak)}</span>
+        "short_for" => if summary.short_for > 0s { "{locale.duration(summary.short_for)}" } else { "Never" }
+        "peak" => "{kw(summary.peak)}"
         else => "{kwh(summary.energy)}"
       }
     }
@@ -46,7 +48,7 @@ view ReportScreen(id: Text) at "/events/{id}" in Shell {
   <EventHeader shown={@report.roll.event} is_operator={@me.is_operator}/>
   <div class="card stack dark progress">
     <Outcome report={@report}/>
-    <CutsChart summary={@report.summary} steps={@report.steps}/>
+    <CutsChart summary={@report.summary} steps={@report.steps} targets={@report.targets}/>
   </div>
   <RollTable me={@me} roll={@report.roll}/>
   <RequestLog event_id={id} is_operator={@me.is_operator}/>
@@ -69,10 +71,10 @@ view Outcome(report: Report) {
     <div>
       <dt>"Most off at once"</dt>
       <dd>{kw(summary.peak)}</dd>
-      if summary.peak < summary.target {
-        <dd class="danger">"{kw(summary.target - summary.peak)} short of the target"</dd>
+      if summary.short_for > 0s {
+        <dd class="danger">"Short of the target for {locale.duration(summary.short_for)}"</dd>
       } else {
-        <dd class="success">"Target reached"</dd>
+        <dd class="success">"Never short of the target"</dd>
       }
     </div>
     <div>
