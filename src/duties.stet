@@ -24,7 +24,9 @@ pub fn of(db: State, steward_id: Str) -> List<(Text, Request)> {
 pub fn called_off(db: State, steward_id: Str, cause_id: Str) -> List<(Text, Request)> {
   // However late the news comes, it never has them switch on something that the campus needs off.
   claim every row in result {
-    every id: Text { not (db.is_running(id) and db.is_asked_or_off(id, row.1.item_id)) }
+    every id: Text {
+      not (db.is_running(id) and db.is_asked_or_off(id, row.1.item_id))
+    }
   }
 
   access.own_requests(db, steward_id).filter(((id, request)) => {

@@ -38,7 +38,9 @@ pub fn time_short(event: Event, oldest_first: [Request], end: Moment) -> Duratio
   needed = spells_in_force(event, end).map(it => Spell { ..it, power: -it.power })
   margins = running_totals(changes_in(spells_off(oldest_first, end) + needed, end))
   prove every time: Moment {
-    if time < end { drawn_at(margins, time) == off_at(oldest_first, time) - needed_at(event, time) }
+    if time < end {
+      drawn_at(margins, time) == off_at(oldest_first, time) - needed_at(event, time)
+    }
   }
 
   time_below_zero(margins, event.started, end)
@@ -55,6 +57,9 @@ fn time_below_zero(drawn: [Step], start: Moment, end: Moment) -> Duration {
     invariant total.micros() == moments_where(until, end, time => drawn_at(drawn, time) < 0)
 
     from = max(step.at, start)
+
+    // The height doesn't change from here to `until`, so all of that time counts or none of it
+    // does.
     proof a_step_holds_until_the_next(drawn, at)
     proof adding_a_stretch(from, until, end, step.power < 0, time => drawn_at(drawn, time) < 0)
     if step.power < 0 { total += until - from }

@@ -41,7 +41,8 @@ pub spec fn is_time_short(
 }
 
 spec fn moments_where(from: Moment, to: Moment, is_so: fn(Moment) -> Bool) -> Int {
-  range_list(from.micros(), to.micros()).count(n => Moment.checked_from_micros(n) is some(time) and is_so(time))
+  range_list(from.micros(), to.micros())
+    .count(n => Moment.checked_from_micros(n) is some(time) and is_so(time))
 }
 
 spec fn needed_at(event: Event, time: Moment) -> Kilowatts {
@@ -148,8 +149,6 @@ proof fn adding_a_stretch(
 
   claim moments_where(from, end, is_so)
     == moments_where(until, end, is_so) + if counts { until.micros() - from.micros() } else { 0 }
-
-  range_list_join(from.micros(), until.micros(), end.micros())
 }
 
 spec fn share_of(item: (Text, Kilowatts), requests: [Request], time: Moment) -> Int {

@@ -33,7 +33,9 @@ pub view CutsChart(summary: Summary, steps: List<Step>, targets: List<Step>) {
     </figcaption>
   </figure>
   if not changes.is_empty() {
-    <p class="muted"><small>"The target changed {changes.map(describe).join(", and then ")}."</small></p>
+    <p class="muted">
+      <small>"The target changed {changes.map(describe).join(", and then ")}."</small>
+    </p>
   }
 }
 

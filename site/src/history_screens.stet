@@ -32,7 +32,11 @@ view HistoryScreen() at "/events" in Shell {
         "started" => "{locale.date_time(summary.started)}"
         "length" => "{locale.duration(summary.length)}"
         "target" => "{kw(summary.target)}"
-        "short_for" => if summary.short_for > 0s { "{locale.duration(summary.short_for)}" } else { "Never" }
+        "short_for" => if summary.short_for > 0s {
+          "{locale.duration(summary.short_for)}"
+        } else {
+          "Never"
+        }
         "peak" => "{kw(summary.peak)}"
         else => "{kwh(summary.energy)}"
       }
