@@ -87,6 +87,7 @@ export query log(user: User, db: State, event_id: Text) -> List<ShownRequest> {
     every shown in result {
       db.requests.row(shown.id) is some(saved)
         and (access.is_operator(user) or db.is_steward(user.id, saved.building_id))
+        and shown_request.hides_no_answer(shown, db, saved)
     }
   }
 

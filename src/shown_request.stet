@@ -30,14 +30,7 @@ pub data ShownRequest {
 pub ShownRequest is fields.Fields
 
 pub fn show_request(db: State, viewer: Viewer, id: Str, saved: Request) -> ShownRequest {
-  // Restoring a cut never hides who answered for it.
-  claim if succeeds and saved.status is :restored(off, on) {
-    result.confirmation is some(shown)
-      and shown.person == (db.names.row(off.user_id) else "")
-      and shown.at == off.at
-      and result.person == (db.names.row(on.user_id) else "")
-      and result.since == on.at
-  }
+  claim if succeeds { hides_no_answer(result, db, saved) }
 
   (stage, stamp) = match saved.status {
     :asked => (Stage.asked, Stamp { user_id: "", at: saved.asked_at })
@@ -65,4 +58,14 @@ pub fn show_request(db: State, viewer: Viewer, id: Str, saved: Request) -> Shown
     instructions: access.note(db, viewer, db.instructions.get(saved.item_id)),
     reason: access.note(db, viewer, db.reasons.get(id)),
   }
+}
+
+// Restoring a cut never hides who confirmed it.
+pub spec fn hides_no_answer(shown: ShownRequest, db: State, saved: Request) -> Bool {
+  :restored(off, on) = saved.status else return true
+  shown.confirmation is some(earlier)
+    and earlier.person == (db.names.row(off.user_id) else "")
+    and earlier.at == off.at
+    and shown.person == (db.names.row(on.user_id) else "")
+    and shown.since == on.at
 }
