@@ -195,6 +195,21 @@ test "of a confirmation, a refusal and a withdrawal that race, just one is saved
   })
 }
 
+test "an item is either off or essential, when a confirmation and a mark race" with scenarios {
+  play(() => {
+    Scene { ann, event, chiller, request_id } = asked_for_chiller()
+    replies = simulate(only: [], () => tasks.map_index(2, i => match i {
+      0 => ann.client.post_call(Server.answering.confirm(request_id))
+      else => ann.client.post_call(Server.answering.set_essential(chiller, true))
+    }))
+
+    is_off = replies[0].status() == 200
+    expect replies.count(reply => reply.status() == 200) == 1
+    expect event.savings() == if is_off { 40 } else { 0 }
+    expect ann.client.send(Server.items.list(ann.building_id))[0].is_essential != is_off
+  })
+}
+
 test "an item is either asked for or removed, when the two race" with scenarios {
   play(() => {
     (ann, event) = (steward_of("Library", "ann"), declared(100))
