@@ -107,7 +107,7 @@ fn set_up_users(name: Str) -> Customer {
   ((clerk, _), (leaver, leaver_id)) =
     (invited("clerk-{name}", :operator), invited("left-{name}", :operator))
   admin.send(Server.campus.set_time_zone("UTC"))
-  use_requests(steward, Outage { id: next_event(admin), operator: admin }, name)
+  use_requests(steward, Outage { id: current_event(admin), operator: admin }, name)
   Customer {
     people: [steward.client],
     staff: [copy admin, copy clerk],  // They may see every user's data.
@@ -127,20 +127,19 @@ fn use_items(steward: Steward, name: Str) {
 
 fn play_during_an_event(scene: fn()) {
   play(() => {
+    declared(100).end()  // so that there's a past event to read
     _ = declared(100)
     scene()
   })
 }
 
-// Ends the running event and declares another, whose id it returns.
-fn next_event(operator: TestClient) -> Text {
+// Both users are asked in the same event, since ending it would change what the other has to do.
+fn current_event(operator: TestClient) -> Text {
   :on_generators(roll) =
     operator.send(Server.roll_call.current()) else panic("one is always running")
   running = roll.event
-  operator.send(Server.events.end(running.id))
-  id = operator.send(Server.events.declare(running.details))
-  _ = operator.send(Server.events.change(id, Edit.of(running.details, running.details)))
-  id
+  _ = operator.send(Server.events.change(running.id, Edit.of(running.details, running.details)))
+  running.id
 }
 
 fn use_requests(steward: Steward, event: Outage, name: Str) {
