@@ -59,6 +59,12 @@ export mutation restore(user: User, edit db: State, edit tx: Tx, id: Text) {
 
   saved = access.own_request(db, user, id)
   :confirmed(off) = saved.status else fail calls.invalid("{saved.item_name} isn't switched off.")
+
+  // They would think that they had restored the new cut, which would go on counting.
+  if db.is_replaced(id, saved) {
+    fail calls.invalid("{saved.item_name} has been asked for again since, so nothing was restored.")
+  }
+
   db.requests.put(id, Request { ..saved, status: :restored(off, stamp(tx)) })
 }
 
@@ -117,6 +123,7 @@ spec fn may_restore(db: State, user: User, id: Str) -> Bool {
   db.requests.row(id) is some(saved)
     and db.is_steward(user.id, saved.building_id)
     and saved.status is :confirmed(_)
+    and not db.is_replaced(id, saved)
 }
 
 spec fn may_mark(db: State, user: User, item_id: Str, is_essential: Bool) -> Bool {

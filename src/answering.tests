@@ -362,3 +362,22 @@ test "a cut that was left off is listed again once the new request lapses" with 
     expect ann.client.send(Server.answering.mine()).map(it => it.id) == [old_cut]
   })
 }
+
+test "an old cut that's no longer listed isn't restored from a page that's out of date"
+    with scenarios, test_tabs {
+  play(() => {
+    (Cast { ann, bo, chiller, pump, .. }, first, second) = left_off_into_the_next_event()
+    second.set_target(10)
+    second.ask([pump])
+    bo.confirms("Pump")
+    tab = ann.client.open_tab("/")
+    tab.click("Restore Chiller in Library")
+    tab.set_network(:late_request(2s))
+    tab.click("It's back on")
+    second.ask([chiller])
+    ann.confirms("Chiller")
+    expect becomes_true(10s, () => tab.has_text(css("body"), "Chiller has been asked for again"))
+    expect second.savings() == 50
+    expect ann.client.send(Server.history.log(first.id)).map(it => it.stage) == [:confirmed]
+  })
+}

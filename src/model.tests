@@ -37,7 +37,8 @@ type Actions = List<Action> where it.size <= 24
 type Stage = idle | asked | off | back_on | declined
 
 // `before` is the stage that a withdrawal goes back to. `cut` is the request by which the item was
-// switched off, in any event, if its steward has said nothing of it since.
+// switched off, in any event, if its steward has said nothing of it since. `old_cuts` are
+// those that were still off at some event's end.
 data Switch {
   id: Text,
   stage: Stage = :idle,
@@ -45,6 +46,7 @@ data Switch {
   is_essential: Bool = false,
   let_off_at: Duration? = none,
   cut: Text? = none,
+  old_cuts: List<Text> = [],
 }
 
 // The clock moves too little for a mark to run out, and never stops near the end of a rest.
@@ -116,9 +118,16 @@ fn Campus.withdraw(edit self, load: Load) {
 }
 
 fn Campus.restore_old_cut(edit self, load: Load) {
-  if @switches[Int(load)].stage is not :idle { return }
-  cut = @switches[Int(load)].cut.take() else return
-  @steward(load).client.send(Server.answering.restore(cut))
+  steward = @steward(load)
+  edit switch = @switches[Int(load)]
+  for cut in switch.old_cuts {
+    if switch.stage is :idle and switch.cut == cut {
+      steward.client.send(Server.answering.restore(cut))
+      switch.cut = none
+    } else {
+      expect steward.client.send(Server.answering.restore(cut)) fails e and e.kind is :invalid
+    }
+  }
 }
 
 fn Campus.act(edit self, action: Action) {
@@ -135,8 +144,13 @@ fn Campus.act(edit self, action: Action) {
     }
     :next_event => {
       @event.end()
-      @switches =
-        @switches.map(it => Switch { id: it.id, is_essential: it.is_essential, cut: it.cut })
+      @switches = @switches.map(it => Switch {
+        id: it.id,
+        is_essential: it.is_essential,
+        cut: it.cut,
+        old_cuts: it.old_cuts + if it.cut is some(cut) { [cut] } else { [] },
+      })
+
       @check_cuts()
       @event = declared(target)
     }
@@ -240,4 +254,10 @@ test "a second request is the latest, even after a crash and with the clock set 
     with scenarios {
   cut: List<Action> = [:advance(:chiller), :advance(:chiller), :advance(:chiller)]
   compare(cut + [:clock_back, :crash] + cut)
+}
+
+test "an old cut is restored only while it's listed" with scenarios {
+  left_off: List<Action> = [:advance(:pump), :advance(:pump), :next_event, :clock_back]
+  outcome = each(Action.withdraw(:pump), :refuse(:pump), :advance(:pump), :next_event)
+  compare(left_off + [:advance(:pump), :restore_old_cut(:pump), outcome, :restore_old_cut(:pump)])
 }

@@ -206,6 +206,28 @@ pub fn State.is_counted(self, item_id: Str) -> Bool {
   })
 }
 
+// Whether this is from an earlier event, and a later request for its item has taken its place. One
+// does that while it waits, and for good once it's answered.
+pub fn State.is_replaced(self, id: Str, saved: Request) -> Bool {
+  claim result
+    == (not @is_running(saved.event_id) and any later_id: Text {
+      id < later_id
+        and @requests.row(later_id) is some(later)
+        and later.building_id == saved.building_id
+        and later.item_id == saved.item_id
+        and later.status is not :withdrawn(_)
+        and (later.status is not :asked or @is_running(later.event_id))
+    })
+
+  if @is_running(saved.event_id) { return false }
+  since = @requests.all_with_key(it => it.building, saved.building_id).after(id).values()
+  since.any(later => later.item_id == saved.item_id and match later.status {
+    :asked => @is_running(later.event_id)
+    :withdrawn(_) => false
+    :declined(_) | :confirmed(_) | :restored(_, _) => true
+  })
+}
+
 // The id of the item's open request in the running event.
 pub fn State.open_request_for(self, item_id: Str) -> Text? {
   (event_id, _) = try @running_event()
