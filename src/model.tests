@@ -44,7 +44,8 @@ data Switch {
   stage: Stage = :idle,
   before: Stage = :idle,
   is_essential: Bool = false,
-  let_off_at: Duration? = none,
+  off_at: Duration = 0s,
+  rests_until: List<Duration> = [],
   cut: Text? = none,
   old_cuts: List<Text> = [],
 }
@@ -79,12 +80,13 @@ fn Campus.advance(edit self, load: Load) {
   if @switches[at].stage is :asked {
     steward.confirms(load.name)
     @switches[at].stage = :off
+    @switches[at].off_at = @clock
     @switches[at].cut = steward.request_for(load.name)
   } else if @switches[at].stage is :off {
     steward.restores(load.name)
     @switches[at].stage = :back_on
     @switches[at].cut = none
-    @switches[at].let_off_at = @clock
+    @switches[at].rests_until.append([@clock + 1h, @clock + (@clock - @switches[at].off_at)])
   } else if @switches[at].is_essential {
     expect @event.ask([@switches[at].id]) fails e and e.message.contains("is essential today")
   } else {
@@ -114,7 +116,7 @@ fn Campus.withdraw(edit self, load: Load) {
   @event.operator.send(Server.asking.withdraw(@steward(load).request_for(load.name)))
   edit switch = @switches[Int(load)]
   switch.stage = switch.before
-  switch.let_off_at = @clock
+  switch.rests_until.push(@clock + 1h)
 }
 
 fn Campus.restore_old_cut(edit self, load: Load) {
@@ -172,7 +174,7 @@ fn Campus.askable(self, is_resting: Bool) -> List<Load> {
     switch = @switches[Int(load)]
     switch.stage is not :asked | :off
       and not switch.is_essential
-      and is_resting == (switch.let_off_at is some(then) and @clock - then < 1h)
+      and is_resting == switch.rests_until.any(until => @clock < until)
   })
 }
 

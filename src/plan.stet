@@ -14,8 +14,8 @@ import ./state { Event, State }
 import ./tally
 import ./turns { Standing }
 
-// How long an item stays out of proposals once it's withdrawn or restored. Without that, the app
-// would at once propose the very item that someone has just taken off the table.
+// The least that an item stays out of proposals once it's withdrawn or restored. Without that, the
+// app would at once propose the very item that someone has just taken off the table.
 const rest = 1h
 
 pub data Offer { key id: Text, name: Text, power: Kilowatts }
@@ -81,7 +81,8 @@ fn plan_for(db: State, viewer: Viewer, event_id: Str, event: Event, now: Moment)
 
 fn is_resting(request: Request, now: Moment) -> Bool {
   match request.status {
-    :withdrawn(step) | :restored(_, step) => now < step.at + rest
+    :withdrawn(step) => now < step.at + rest
+    :restored(off, on) => now < on.at + max(rest, on.at - off.at)
     else => false
   }
 }

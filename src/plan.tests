@@ -74,19 +74,46 @@ test "an item that's essential today isn't proposed until tomorrow" with scenari
   })
 }
 
-test "an item that was withdrawn or restored rests for an hour" with scenarios {
+test "a withdrawn item rests for an hour, and a restored one for as long as it was off, if longer"
+    with scenarios {
   play(() => {
     (ann, event) = (steward_of("Annex", "ann"), declared(999))
     event.ask([ann.lists("Chiller", 40), ann.lists("Lights", 2), ann.lists("Lift", 9)])
     ann.confirms("Lift")
+    wait(110m)
     ann.confirms("Lights")
-    wait(2h)
+    wait(10m)
+    ann.restores("Lift")
     event.operator.send(Server.asking.withdraw(ann.request_for("Chiller")))
     ann.restores("Lights")
     wait(59m)
     expect proposed(event).is_empty()
     wait(1m)
     expect proposed(event) == ["Chiller", "Lights"]
+    wait(59m)
+    expect proposed(event) == ["Chiller", "Lights"]
+    wait(2m)
+    expect proposed(event) == ["Chiller", "Lift", "Lights"]
+  })
+}
+
+test "a resting item can be asked for by hand, which doesn't cut its rest short"
+    with scenarios, test_tabs {
+  play(() => {
+    (ann, event) = (steward_of("Annex", "ann"), declared(999))
+    event.ask([ann.lists("Lift", 9)])
+    ann.confirms("Lift")
+    wait(3h)
+    ann.restores("Lift")
+    tab = event.operator.open_tab("/")
+    tab.click("Resting after being withdrawn or restored (9 kW)")
+    tab.click("Ask Annex for Lift")
+    tab.close()
+    event.withdraw(ann, "Lift")
+    wait(179m)
+    expect proposed(event).is_empty()
+    wait(2m)
+    expect proposed(event) == ["Lift"]
   })
 }
 

@@ -44,7 +44,7 @@ view Proposal(roll: RollCall, next: Plan) {
     <div class="stack proposed"><Turns event_id={roll.event.id} turns={next.proposed}/></div>
     <Reserve title="Next in line" event_id={roll.event.id} turns={next.later}/>
     <Reserve
-      title="Withdrawn or restored in the last hour"
+      title="Resting after being withdrawn or restored"
       event_id={roll.event.id}
       turns={next.resting}
     />
