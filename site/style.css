@@ -39,8 +39,11 @@ fieldset[name=code] { display: contents }
 .gauge .target { padding: 0.25rem 0.5rem 0 0; border-inline-end: 2px solid var(--foreground); font-size: 0.8rem; text-align: end }
 @media (prefers-reduced-motion: no-preference) { .gauge span, .gauge .target { transition: width 0.5s } }
 
-.declare { max-width: none; display: flex; flex-flow: row wrap; align-items: end; gap: 1rem }
+.declare { max-width: none; display: flex; flex-flow: row wrap; align-items: start; gap: 1rem }
 .declare > div { flex: 1 1 12rem }
+.declare > button { align-self: end }
+/* It's a label's height from the top, so it stays level when a message appears under a field. */
+@media (min-width: 40rem) { .declare > button { align-self: start; margin-top: calc(1lh + 0.375rem) } }
 
 .desk { --column-width: 24rem }
 .proposed:empty { display: none }

@@ -267,6 +267,19 @@ test "a steward confirms one item, declines another, and restores after the even
   })
 }
 
+test "the requests that are waiting come first, oldest first" with scenarios, test_tabs {
+  play(() => {
+    Scene { ann, event, .. } = asked_for_chiller()
+    event.ask([ann.lists("Lift", 9), ann.lists("Sign", 1), ann.lists("Fan", 2)])
+    ann.confirms("Chiller")
+    ann.declines("Sign", "")
+    tab = ann.client.open_tab("/")
+    expect tab.texts(css(".duties strong")) == ["Lift", "Fan", "Chiller", "Sign"]
+    tab.click("It's off: Lift in Library")
+    expect tab.texts(css(".duties strong")) == ["Fan", "Chiller", "Lift", "Sign"]
+  })
+}
+
 test "a confirmation gets through once, whatever the network does" with scenarios, test_tabs {
   set_time_limit(120s)
   play(() => {

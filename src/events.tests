@@ -62,3 +62,18 @@ test "only an operator runs events" with scenarios {
     }
   })
 }
+
+test "the button that declares an event is level with its fields, even when one is refused"
+    with scenarios, test_tabs {
+  play(() => {
+    tab = signed_in("admin").open_tab("/")
+    if each(false, true) {
+      tab.type("What's happening", "Storm")
+      tab.type("Kilowatts to cut", "0")
+      tab.click("Declare an event")
+    }
+
+    tops = tab.bounding_boxes(css(".declare :is(input, button)")).map(it => it.y)
+    expect tops.size == 3 and tops.all(top => (top - tops[0]).abs() < 1.0)
+  })
+}

@@ -22,7 +22,7 @@ pub view Duties(requests: List<ShownRequest>, is_running: Bool) {
       }
     </h2>
     <ul class="list">
-      for request in requests { <Duty request={request}/> }
+      for request in requests.sorted_by(it => it.stage is not :asked) { <Duty request={request}/> }
     </ul>
   </div>
 }
