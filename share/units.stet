@@ -1,10 +1,13 @@
-// Power and energy, which are exact to a tenth.
+// Power and energy, which are exact to a tenth, and how long an item may be off.
 
 pub type Kilowatts = Decimal(1)
 pub type KilowattHours = Decimal(1)
 
 // The size of one item's cut, or of a target.
 pub type Power = Kilowatts where 0 < it <= 500_000, "Enter from 0.1 to 500,000 kW."
+
+// The longest that an item may be off.
+pub type Hours = Int where 1 <= it <= 72, "Enter a whole number of hours from 1 to 72."
 
 pub fn kw(power: Kilowatts) -> Text { "{from_tenths(power.units)} kW" }
 pub fn kwh(energy: KilowattHours) -> Text { "{from_tenths(energy.units)} kWh" }

@@ -25,7 +25,7 @@ fieldset[name=code] { display: contents }
 .list > li:has(.item-text) { flex-wrap: wrap }
 .item-text ~ label { flex: none; margin-inline-end: auto }
 .item-text small:empty { display: none }
-.power { margin-inline-start: 0.25rem; color: var(--muted-foreground); font-variant-numeric: tabular-nums; white-space: nowrap }
+.power, .limit { margin-inline-start: 0.25rem; color: var(--muted-foreground); font-variant-numeric: tabular-nums; white-space: nowrap }
 
 .bar { display: flex; height: 0.5rem; overflow: hidden; border-radius: 0.25rem; background: var(--muted) }
 .with-bar { display: inline-flex; align-items: center; gap: 0.75rem }
@@ -63,7 +63,7 @@ fieldset[name=code] { display: contents }
   .answers button { flex: 1; min-height: 2.75rem }
 }
 
-.confirmation { display: block }
+.detail { display: block }
 
 .chart { margin: 0 }
 .chart .plot { position: relative; height: 13rem; border-bottom: 1px solid var(--border) }

@@ -2,6 +2,7 @@ import calls { Edit, Seen }
 import server/access_test { Customer }
 import server/scenarios { Reply, TestClient, anonymous }
 import server/two_worlds
+import ../share/units { Hours }
 import ./account { joined, signed_in }
 import ./asking
 import ./campus
@@ -43,6 +44,7 @@ test "only staff can tell what a member's email address is" with scenarios {
       () => admin.post_call(Server.people.invite("Ann", "ann@example.com", :member)),
       () => admin.post_call(Server.people.invite("Ann", "amy@example.com", :member)),
     )
+    for outsider in [copy bo, anonymous()] { try_limits(outsider) }
   })
 }
 
@@ -57,6 +59,26 @@ test "another building's steward can't tell what an item is, or why it stayed on
       () => list_and_decline(ann, event, "Reactor"),
     )
   })
+}
+
+test "another building's steward can't tell what an item's limit is" with scenarios {
+  set_time_limit(5m)
+  two_worlds.run(play, worlds => {
+    (ann, bo, event) = (steward_of("Lab", "ann"), steward_of("Gym", "bo"), declared(100))
+    _ = worlds.secretly_either(
+      owner: ann.client,
+      outsiders: [bo.client, anonymous()],
+      () => limit_and_confirm(ann, event, 48),
+      () => limit_and_confirm(ann, event, 72),
+    )
+  })
+}
+
+fn limit_and_confirm(steward: Steward, event: Outage, limit: Hours) -> Reply {
+  freezer = steward.lists("Freezer", 40)
+  steward.limits(freezer, limit)
+  event.ask([freezer])
+  steward.client.post_call(Server.answering.confirm(steward.request_for("Freezer")))
 }
 
 fn list_and_decline(steward: Steward, event: Outage, item: Str) -> Reply {
@@ -79,10 +101,20 @@ test "someone with no building can't tell that the campus is on its generators" 
       )
       for outsider in [copy stranger, anonymous()] {
         expect outsider.send(Server.reset.set_password("a-guess", "a-password")) fails _
+        try_limits(outsider)
       }
     },
     except: ["POST /_calls/account/sign_in"],
   )
+}
+
+// two_worlds can't make up a limit that's in range, so it's shown these calls.
+fn try_limits(outsider: TestClient) {
+  details = ItemDetails { name: "Fan", power: 5, instructions: "", limit: 2 }
+  offer = Offer { id: "a-guess", name: "Fan", power: 5, limit: 2 }
+  expect outsider.send(Server.items.add("a-guess", details)) fails _
+  expect outsider.send(Server.items.change("a-guess", Edit.of(details, details))) fails _
+  expect outsider.send(Server.asking.ask("a-guess", [offer])) fails _
 }
 
 // List what a lower role may use after `except`, so that a route that's added later is refused too.

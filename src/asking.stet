@@ -50,6 +50,7 @@ export mutation ask(_: Staff, edit db: State, edit tx: Tx, event_id: Text, offer
       item_name: item.name,
       power: item.power,
       asked_at: tx.now,
+      limit: item.limit,
     })
   }
 
@@ -61,14 +62,18 @@ spec fn still_stands(offer: Offer, db: State, event_id: Str, now: Moment) -> Boo
     and db.items.row(offer.id) is some(item)
     and item.name == offer.name
     and item.power == offer.power
+    and item.limit == offer.limit
 }
 
 spec fn was_offered(made: Request, offers: [Offer]) -> Bool {
-  offers.any(it => it.id == made.item_id and it.name == made.item_name and it.power == made.power)
+  offers.any(it => it.id == made.item_id and it.name == made.item_name and it.power == made.power and it.limit == made.limit)
 }
 
 fn why_not_ask(db: State, event_id: Str, offer: Offer, item: Item, now: Moment) -> Literal? {
-  if item.name != offer.name or item.power != offer.power { return "has just been edited" }
+  if item.name != offer.name or item.power != offer.power or item.limit != offer.limit {
+    return "has just been edited"
+  }
+
   if item.is_essential(now) { return "is essential today" }
   if db.has_open_request(event_id, offer.id) { return "has already been asked for" }
   if db.buildings.get(item.building_id)?.steward_ids.is_empty() != false {

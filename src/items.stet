@@ -2,16 +2,16 @@
 import calls { Edit, Seen }
 import server/backend { Now, Tx, User }
 import server/private_rows { Private }
-import ../share/units { Power }
+import ../share/units { Hours, Power }
 import ./access { Viewer }
 import ./state { Item, Name, Note, State }
 
-pub data ItemDetails { name: Name, power: Power, instructions: Note }
+pub data ItemDetails { name: Name, power: Power, instructions: Note, limit: Hours? = none }
 pub data ListedItem { key id: Text, details: ItemDetails, is_essential: Bool }
 
 fn details_of(db: State, viewer: Viewer, id: Str, item: Item) -> ItemDetails {
   instructions = access.note(db, viewer, db.instructions.get(id))
-  ItemDetails { name: item.name, power: item.power, instructions }
+  ItemDetails { name: item.name, power: item.power, instructions, limit: item.limit }
 }
 
 export query list(user: User, db: State, now: Now, building_id: Text) -> List<ListedItem> {
@@ -32,7 +32,13 @@ export mutation add(
 ) -> Text {
   access.check_steward(db, user, building_id)
   id = tx.new_id()
-  db.items.insert(id, Item { building_id, name: details.name, power: details.power })
+  db.items.insert(id, Item {
+    building_id,
+    name: details.name,
+    power: details.power,
+    limit: details.limit,
+  })
+
   db.instructions.insert(id, Private(building_id, details.instructions))
   id
 }
@@ -51,7 +57,7 @@ export mutation change(
   item = access.own_item(db, user, id)
   edited = details.over(details_of(db, access.viewer(db, user), id, item))
   if edited.power != item.power { check_not_in_use(db, id, item) }
-  db.items.put(id, Item { ..item, name: edited.name, power: edited.power })
+  db.items.put(id, Item { ..item, name: edited.name, power: edited.power, limit: edited.limit })
   db.instructions.put(id, Private(item.building_id, edited.instructions))
   edited
 }

@@ -36,15 +36,52 @@ test "a steward lists, edits and removes items" with scenarios, test_tabs {
   })
 }
 
+test "a limit is a whole number of hours from 1 to 72, or blank" with scenarios, test_tabs {
+  play(() => {
+    ann = steward_of("Library", "ann")
+    _ = ann.lists("Chiller", 40)
+    tab = ann.client.open_tab("/buildings/{ann.building_id}")
+    for (typed, shown) in [("1", " for up to 1 hour"), ("", ""), ("72", " for up to 72 hours")] {
+      tab.click("Edit Chiller")
+      tab.type("Longest time off, in hours", typed)
+      tab.click("Save")
+      expect tab.texts(css(".item-text")) == ["Chiller 40 kW{shown}"]
+    }
+
+    tab.click("Edit Chiller")
+    for typed in ["0", "73", "1.5"] {
+      tab.type("Longest time off, in hours", typed)
+      tab.click("Save")
+      range = if typed == "1.5" { "" } else { " of hours from 1 to 72" }
+      expect tab.is_visible("Enter a whole number{range}.")
+      expect ann.client.send(Server.items.list(ann.building_id))[0].details.limit == 72
+    }
+  })
+}
+
+test "the server refuses a limit that the form would" with scenarios {
+  play(() => {
+    ann = steward_of("Library", "ann")
+    for (limit, status) in [("1", 200), ("72", 200), ("0", 400), ("73", 400), ("1.5", 400)] {
+      details = `{"name": "Chiller", "power": 40, "instructions": "", "limit": ` + limit + "}"
+      body = "\{\"building_id\": \"{ann.building_id}\", \"details\": {details}}"
+      expect ann.client.post("/_calls/items/add", body).status() == status
+    }
+
+    expect ann.client.send(Server.items.list(ann.building_id)).size == 2
+  })
+}
+
 test "neither another steward nor an operator can change a building's list" with scenarios {
   play(() => {
     (ann, bo) = (steward_of("Library", "ann"), steward_of("Gym", "bo"))
     chiller = ann.lists("Chiller", 40)
     saved = ItemDetails { name: "Chiller", power: 40, instructions: "" }
-    bigger = Edit.of(saved, ItemDetails { ..saved, power: 400 })
+    edited =
+      Edit.of(saved, each(ItemDetails { ..saved, power: 400 }, ItemDetails { ..saved, limit: 2 }))
     for other in [copy bo.client, signed_in("admin")] {
       expect other.send(Server.items.add(ann.building_id, saved)) fails e and e.kind is :forbidden
-      expect other.send(Server.items.change(chiller, bigger)) fails e and e.kind is :forbidden
+      expect other.send(Server.items.change(chiller, edited)) fails e and e.kind is :forbidden
       expect other.send(Server.answering.set_essential(chiller, false)) fails e
         and e.kind is :forbidden
       expect other.send(Server.items.remove(chiller, Seen.of(saved))) fails e

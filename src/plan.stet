@@ -2,7 +2,7 @@
 part plan_rules
 
 import server/backend { Now, Staff, User }
-import ../share/units { KilowattHours, Kilowatts }
+import ../share/units { Hours, KilowattHours, Kilowatts }
 import ./access { Viewer }
 import ./buildings
 import ./credit
@@ -18,7 +18,7 @@ import ./turns { Standing }
 // app would at once propose the very item that someone has just taken off the table.
 const rest = 1h
 
-pub data Offer { key id: Text, name: Text, power: Kilowatts }
+pub data Offer { key id: Text, name: Text, power: Kilowatts, limit: Hours? = none }
 pub data Turn { key building: Text, credit: KilowattHours, items: List<Offer> }
 pub data Unanswered { request: ShownRequest, stewards: Text? }
 
@@ -127,6 +127,7 @@ fn items_of(db: State, viewer: Viewer, standing: Standing) -> List<Candidate> {
     power: item.power,
     building: standing.building.name,
     credit: standing.credit,
+    limit: item.limit,
   })
 }
 
@@ -171,7 +172,9 @@ fn by_building(candidates: [Candidate]) -> List<Turn> {
   grouped
 }
 
-fn offer_of(it: Candidate) -> Offer { Offer { id: it.item_id, name: it.item, power: it.power } }
+fn offer_of(it: Candidate) -> Offer {
+  Offer { id: it.item_id, name: it.item, power: it.power, limit: it.limit }
+}
 
 fn unanswered(db: State, viewer: Viewer, event_id: Str) -> List<Unanswered> {
   claim if viewer.is_operator and db.has_each_requests_building() { succeeds }

@@ -59,6 +59,24 @@ test "the operator can ask out of turn, and is warned if the campus can't cover 
   })
 }
 
+test "a proposal and its request show the limit that the request is made with"
+    with scenarios, test_tabs {
+  play(() => {
+    ann = steward_of("Annex", "ann")
+    chiller = ann.lists("Chiller", 40)
+    ann.limits(chiller, 2)
+    tab = declared(35).operator.open_tab("/")
+    expect shown_proposal(tab) == ["Chiller 40 kW for up to 2 hours"]
+    tab.click("Ask for 1 item, 40 kW")
+    ann.limits(chiller, 5)
+    wait(5s)
+    expect tab.texts(css(".waiting .item-text p")) == ["Chiller 40 kW for up to 2 hours"]
+    expect tab.texts(css(".log .detail")) == ["for up to 2 hours"]
+    expect ann.client.open_tab("/").texts(css(".duties .item-text p"))
+      == ["Chiller 40 kW for up to 2 hours"]
+  })
+}
+
 test "an item that's essential today isn't proposed until tomorrow" with scenarios {
   play(() => {
     (ann, event) = (steward_of("Annex", "ann"), declared(999))
@@ -162,7 +180,11 @@ test "a proposal that's overtaken by an edit to its item is refused" with scenar
     tab.set_network(:late_request(2s))
     tab.click(each("Ask for 1 item, 40 kW", "Ask Annex for Lights"))
     saved = ItemDetails { name: "Lights", power: 40, instructions: "" }
-    edited = each(ItemDetails { ..saved, power: 4000 }, ItemDetails { ..saved, name: "Freezer" })
+    edited = each(
+      ItemDetails { ..saved, power: 4000 },
+      ItemDetails { ..saved, name: "Freezer" },
+      ItemDetails { ..saved, limit: 1 },
+    )
     _ = ann.client.send(Server.items.change(lights, Edit.of(saved, edited)))
     wait(3s)
     expect ann.client.send(Server.answering.mine()).is_empty()

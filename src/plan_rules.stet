@@ -16,7 +16,7 @@ spec fn offers_just_what_can_be_asked(plan: Plan, db: State, event_id: Str, now:
     }
 }
 
-// Each item has its listed name and size, and is under its building's name and credit.
+// Each item has its listed name, size and limit, and is under its building's name and credit.
 spec fn is_true_to_the_rows(plan: Plan, db: State) -> Bool {
   are_shown_truly(db, plan.proposed)
     and are_shown_truly(db, plan.later)
@@ -74,6 +74,7 @@ spec fn are_shown_truly(db: State, listed: [Turn]) -> Bool {
       db.items.row(offer.id) is some(item)
         and offer.name == item.name
         and offer.power == item.power
+        and offer.limit == item.limit
         and db.buildings.row(item.building_id)?.name == turn.building
         and turn.credit.units == (turns.given_up(db, item.building_id) + 1800) / 3600
     }
@@ -106,6 +107,7 @@ spec fn are_as_listed(db: State, candidates: [Candidate]) -> Bool {
     db.items.row(candidate.item_id) is some(item)
       and candidate.item == item.name
       and candidate.power == item.power
+      and candidate.limit == item.limit
       and db.buildings.row(item.building_id)?.name == candidate.building
       and candidate.credit == turns.given_up(db, item.building_id)
   }

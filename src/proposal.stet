@@ -1,10 +1,10 @@
 // Chooses which items to ask for next.
-import ../share/units { Kilowatts, Power }
+import ../share/units { Hours, Kilowatts, Power }
 import ./credit { Energy }
 import ./turns { alphabetical }
 
 // An item that could be asked for, with its building's name and credit.
-pub data Candidate { item_id: Text, item: Text, power: Power, building: Text, credit: Energy }
+pub data Candidate { item_id: Text, item: Text, power: Power, building: Text, credit: Energy, limit: Hours? = none }
 
 pub data Division { chosen: List<Candidate>, later: List<Candidate>, resting: List<Candidate> }
 

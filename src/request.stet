@@ -1,5 +1,5 @@
 // A request to switch one item off during one event, and the steps that it can take.
-import ../share/units { Power }
+import ../share/units { Hours, Power }
 
 // Who took a step, and when.
 pub data Stamp { user_id: Text, at: Moment }
@@ -11,7 +11,7 @@ pub type Status =
   | confirmed(Stamp)
   | restored(off: Stamp, on: Stamp)
 
-// It has its own copy of the item's name and size, so editing the item can't rewrite the past.
+// It has its own copy of the item's name, size and limit, so editing the item can't rewrite the past.
 pub data Request {
   event_id: Text,
   building_id: Text,
@@ -20,6 +20,7 @@ pub data Request {
   power: Power,
   asked_at: Moment,
   status: Status = :asked,
+  limit: Hours? = none,
 }
 
 // Whether it's still waiting for its steward to answer it or to restore the item.

@@ -1,7 +1,7 @@
 // The campus that the scenes are played on.
 import calls { Edit }
 import server/scenarios { TestClient }
-import ../share/units { KilowattHours, Kilowatts, Power }
+import ../share/units { Hours, KilowattHours, Kilowatts, Power }
 import ./account { signed_in }
 import ./answering
 import ./asking
@@ -24,6 +24,12 @@ pub fn steward_of(building: Str, name: Str) -> Steward {
 // Adds an item to their building, and returns its id.
 pub fn Steward.lists(self, name: Str, power: Power, instructions: Str = "") -> Text {
   @client.send(Server.items.add(@building_id, ItemDetails { name, power, instructions }))
+}
+
+pub fn Steward.limits(self, item_id: Str, limit: Hours?) {
+  listed = @client.send(Server.items.list(@building_id))
+  saved = listed.first_where(it => it.id == item_id)?.details else panic("that item isn't listed")
+  _ = @client.send(Server.items.change(item_id, Edit.of(saved, ItemDetails { ..saved, limit })))
 }
 
 pub fn Steward.credit(self) -> KilowattHours {
@@ -68,7 +74,7 @@ pub fn Outage.offers(self, item_ids: [Text]) -> List<Offer> {
     .flat_map(building => @operator.send(Server.items.list(building.id)))
   item_ids.map(id => {
     item = listed.first_where(it => it.id == id) else panic("that item isn't listed")
-    Offer { id, name: item.details.name, power: item.details.power }
+    Offer { id, name: item.details.name, power: item.details.power, limit: item.details.limit }
   })
 }
 

@@ -1,6 +1,6 @@
 // A request as the page gets it.
 import fields
-import ../share/units { Kilowatts }
+import ../share/units { Hours, Kilowatts }
 import ./access { Viewer }
 import ./account
 import ./request { Request, Stamp }
@@ -19,6 +19,7 @@ pub data ShownRequest {
   item: Text,
   building: Text,
   power: Kilowatts,
+  limit: Hours?,
   stage: Stage,
   since: Moment,
   person: Text,
@@ -47,6 +48,7 @@ pub fn show_request(db: State, viewer: Viewer, id: Str, saved: Request) -> Shown
     item: saved.item_name,
     building: access.building(db, viewer, saved.building_id).name,
     power: saved.power,
+    limit: saved.limit,
     stage,
     since: stamp.at,
     person: account.name_of(db, stamp.user_id),

@@ -7,7 +7,7 @@ import server/members
 import server/private_rows { Private }
 import server/saved_state { Tx }
 import server/store
-import ../share/units { Power }
+import ../share/units { Hours, Power }
 import ./request { Request, Stamp, who_may_step }
 import ./roles { Role }
 
@@ -28,7 +28,13 @@ pub BuildingIndexes is store.Indexes<Text, Building> {
 }
 
 // Something that a building can switch off.
-pub data Item { building_id: Text, name: Name, power: Power, essential_until: Moment? = none }
+pub data Item {
+  building_id: Text,
+  name: Name,
+  power: Power,
+  essential_until: Moment? = none,
+  limit: Hours? = none,
+}
 
 pub fn Item.is_essential(self, now: Moment) -> Bool {
   // The rules and the code both call this, so only this claim would notice a mistake in it.
@@ -221,11 +227,13 @@ pub fn State.is_replaced(self, id: Str, saved: Request) -> Bool {
 
   if @is_running(saved.event_id) { return false }
   since = @requests.all_with_key(it => it.building, saved.building_id).after(id).values()
-  since.any(later => later.item_id == saved.item_id and match later.status {
-    :asked => @is_running(later.event_id)
-    :withdrawn(_) => false
-    :declined(_) | :confirmed(_) | :restored(_, _) => true
-  })
+  since.any(
+    later => later.item_id == saved.item_id and match later.status {
+      :asked => @is_running(later.event_id)
+      :withdrawn(_) => false
+      :declined(_) | :confirmed(_) | :restored(_, _) => true
+    }
+  )
 }
 
 // The id of the item's open request in the running event.

@@ -160,6 +160,7 @@ test "only an operator asks, for an item as it's listed, and it starts unanswere
     Request { ..asked, building_id: "gym" },
     Request { ..asked, item_name: "Freezer" },
     Request { ..asked, asked_at: noon - 1ms },
+    Request { ..asked, limit: 2 },
   )
   expect who_may(campus(), db => db.requests.put("1", altered)).is_empty()
 }
@@ -203,6 +204,13 @@ test "nobody earns more by backdating, enlarging or reviving a cut" {
   enlarged = Request { ..chiller_request(:confirmed(now)), power: 400 }
   expect who_may(campus_with(:asked), db => db.requests.put("1", enlarged)).is_empty()
   expect who_may(campus_with(:asked), db => db.requests.remove("1")).is_empty()
+}
+
+test "a request keeps its limit, though its item's can change" {
+  limited = Request { ..chiller_request(each(:asked, :confirmed(stamp_of("ann")))), limit: 2 }
+  db = campus_with(:asked)
+  expect who_may(db, after => after.requests.put("1", limited)).is_empty()
+  expect who_may(db, after => after.items.put("chiller", Item { ..chiller(), limit: 2 })) == ["ann"]
 }
 
 test "after an event, items can only be restored" {

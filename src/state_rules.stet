@@ -170,6 +170,7 @@ fn State.may_be_asked(self, added: Request, now: Moment) -> Bool {
     and added.building_id == item.building_id
     and added.item_name == item.name
     and added.power == item.power
+    and added.limit == item.limit
     and added.asked_at == now
     and not item.is_essential(now)
     and @buildings.get(item.building_id)?.steward_ids.is_empty() == false

@@ -45,7 +45,7 @@ view Duty(request: ShownRequest) {
   live label = "{request.item} in {request.building}"
 
   <li tabindex="-1">
-    <ItemText name={request.item} power={request.power}>
+    <ItemText name={request.item} power={request.power} limit={request.limit}>
       <Story request={request}/>
       if request.stage is :asked | :confirmed and not request.instructions.is_empty() {
         <span class="instructions">{request.instructions}</span>

@@ -49,6 +49,10 @@ view ItemFields(edit item: Draft<ItemDetails>) {
   />
   <Field label="Kilowatts saved" value={edit @item.power} inputmode="decimal" required/>
   <div class="stack tight">
+    <Field label="Longest time off, in hours" value={edit @item.limit} inputmode="numeric"/>
+    <small class="muted">"Leave it blank for no limit. A change applies to later requests."</small>
+  </div>
+  <div class="stack tight">
     <label>"How to switch it off" <textarea value={edit @item.instructions}></textarea></label>
     <small class="muted">
       "Optional. Only your building's stewards and the operator see this."

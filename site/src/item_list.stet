@@ -38,7 +38,7 @@ pub view ItemList(building_id: Str, listed: List<ListedItem>, is_mine: Bool) {
 
 view ItemRow(item: ListedItem, is_mine: Bool) {
   <li>
-    <ItemText name={item.details.name} power={item.details.power}>
+    <ItemText name={item.details.name} power={item.details.power} limit={item.details.limit}>
       {item.details.instructions}
     </ItemText>
     if is_mine {

@@ -3,7 +3,7 @@ import avatar { Avatar }
 import icons { Icon }
 import router
 import widgets/dialog
-import ../../share/units { Kilowatts, kw }
+import ../../share/units { Hours, Kilowatts, kw }
 import ../../src/account { Me }
 import ./sign_in { SignInAgain }
 
@@ -79,13 +79,18 @@ pub view BuildingName(me: Me, id: Str, name: Str) {
   if is_mine or me.is_operator { <a href="/buildings/{id}">{name}</a> } else { {name} }
 }
 
-// The start of a row: an item and its size, with small print under them.
-pub view ItemText(name: Str, power: Kilowatts, children: view()) {
+// The start of a row: an item, its size and its limit, with small print under them.
+pub view ItemText(name: Str, power: Kilowatts, limit: Hours?, children: view()) {
   <div class="item-text">
-    <p><strong>{name}</strong>" "<span class="power">{kw(power)}</span></p>
+    <p>
+      <strong>{name}</strong>" "<span class="power">{kw(power)}</span>
+      if limit is some(hours) { " "<span class="limit">{up_to(hours)}</span> }
+    </p>
     <small>children()</small>
   </div>
 }
+
+pub fn up_to(limit: Hours) -> Text { "for up to {limit.with_noun("hour", "hours")}" }
 
 pub view FormDialog(title: Str, on.close, children: view()) {
   <dialog.Dialog class="form-dialog" aria-labelledby="dialog-title" on.close={on.close()}>

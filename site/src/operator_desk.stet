@@ -70,7 +70,7 @@ view Turns(event_id: Str, turns: List<Turn>) {
       <ul class="list">
         for item in turn.items {
           <li>
-            <ItemText name={item.name} power={item.power}/>
+            <ItemText name={item.name} power={item.power} limit={item.limit}/>
             <button
               class="small"
               aria-label="Ask {turn.building} for {item.name}"
@@ -93,7 +93,7 @@ view Waiting(unanswered: List<Unanswered>) {
       for waiting in unanswered key waiting.request.id {
         request = waiting.request
         <li>
-          <ItemText name={request.item} power={request.power}>
+          <ItemText name={request.item} power={request.power} limit={request.limit}>
             "{request.building} · "
             match waiting.stewards {
               some(names) => "{names}"

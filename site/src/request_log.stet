@@ -4,6 +4,7 @@ import extra/data_table { FilterOption, column }
 import ../../share/units { kw }
 import ../../src/history
 import ../../src/shown_request { ShownRequest, Stage }
+import ./layout { up_to }
 
 table label_of(stage: Stage) -> Literal {
   :asked     => "Unanswered"
@@ -34,7 +35,7 @@ pub view RequestLog(event_id: Str, is_operator: Bool) {
     <data_table.DataTable table={@table} label="Requests" empty="There have been none.">
       view cell(request, field) {
         match field {
-          "power" => "{kw(request.power)}"
+          "power" => <Size request={request}/>
           "stage" => <StageBadge stage={request.stage}/>
           "since" => "{locale.date_time(request.since, :month_and_day)}"
           "person" => <People request={request}/>
@@ -43,6 +44,11 @@ pub view RequestLog(event_id: Str, is_operator: Bool) {
       }
     </data_table.DataTable>
   </section>
+}
+
+view Size(request: ShownRequest) {
+  {kw(request.power)}
+  if request.limit is some(hours) { <small class="detail muted">{up_to(hours)}</small> }
 }
 
 view StageBadge(stage: Stage) {
@@ -54,7 +60,7 @@ view StageBadge(stage: Stage) {
 view People(request: ShownRequest) {
   {request.person}
   if request.confirmation is some(earlier) {
-    <small class="confirmation muted">
+    <small class="detail muted">
       "Confirmed by {earlier.person}, {locale.date_time(earlier.at, :month_and_day)}"
     </small>
   }
