@@ -63,7 +63,7 @@ fieldset[name=code] { display: contents }
   .answers button { flex: 1; min-height: 2.75rem }
 }
 
-.detail { display: block }
+.detail, .due { display: block }
 
 .chart { margin: 0 }
 .chart .plot { position: relative; height: 13rem; border-bottom: 1px solid var(--border) }

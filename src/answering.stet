@@ -1,6 +1,6 @@
 // The steward's side of a request.
 import calls
-import server/backend { Tx, User }
+import server/backend { Now, Tx, User }
 import server/private_rows { Private }
 import ./access
 import ./asking { check_unanswered }
@@ -10,10 +10,10 @@ import ./request { Request, Stamp }
 import ./shown_request { ShownRequest, show_request }
 import ./state { Item, Note, State }
 
-export query mine(user: User, db: State) -> List<ShownRequest> {
+export query mine(user: User, db: State, now: Now) -> List<ShownRequest> {
   if not access.takes_part(db, user) { return [] }
   viewer = access.viewer(db, user)
-  duties.of(db, user.id).map(((id, saved)) => show_request(db, viewer, id, saved))
+  duties.of(db, user.id).map(((id, saved)) => show_request(db, viewer, id, saved, now))
 }
 
 export mutation confirm(user: User, edit db: State, edit tx: Tx, id: Text) {

@@ -394,3 +394,50 @@ test "an old cut that's no longer listed isn't restored from a page that's out o
     expect ann.client.send(Server.history.log(first.id)).map(it => it.stage) == [:confirmed]
   })
 }
+
+// ## Time limits
+
+test "a cut is due by the limit that it was asked for with, even after a restart"
+    with scenarios, test_tabs {
+  play(() => {
+    (Cast { ann, chiller, .. }, event) = (library_and_gym(), declared(40))
+    ann.limits(chiller, 2)
+    event.ask([chiller])
+    ann.limits(chiller, 5)
+    expect ann.client.send(Server.answering.mine())[0].due is none
+    wait(10m)
+    ann.confirms("Chiller")
+    kill()
+    start([])
+    wait(119m)
+
+    tabs = [ann.client.open_tab("/"), event.operator.open_tab("/")]
+    for tab in tabs { expect tab.texts(css(".due"))[0] == "Due Mar 1, 11:10 AM" }
+    wait(70s)
+    for tab in tabs {
+      expect tab.texts(css(".due"))[0] == "Due Mar 1, 11:10 AM Overdue"
+    }
+
+    expect tabs[0].is_visible("Please switch 1 overdue item back on")
+    ann.restores("Chiller")
+    for tab in tabs { expect becomes_true(5s, () => tab.count(css(".due")) == 0) }
+  })
+}
+
+test "a cut that was left off is flagged as overdue while it's listed" with scenarios {
+  play(() => {
+    (Cast { ann, chiller, .. }, first) = (library_and_gym(), declared(40))
+    ann.limits(chiller, 1)
+    first.ask([chiller])
+    ann.confirms("Chiller")
+    first.end()
+    second = declared(40)
+    wait(61m)
+    expect ann.client.send(Server.answering.mine())[0].is_overdue
+    expect first.operator.send(Server.history.log(first.id))[0].is_overdue
+    second.ask([chiller])
+    ann.confirms("Chiller")
+    expect ann.client.send(Server.answering.mine()).map(it => it.is_overdue) == [false]
+    expect not first.operator.send(Server.history.log(first.id))[0].is_overdue
+  })
+}

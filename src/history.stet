@@ -81,7 +81,7 @@ export query report(user: User, db: State, now: Now, id: Text) -> Report {
 }
 
 // A steward gets only their own buildings' requests.
-export query log(user: User, db: State, event_id: Text) -> List<ShownRequest> {
+export query log(user: User, db: State, now: Now, event_id: Text) -> List<ShownRequest> {
   claim if db.has_each_requests_building() { succeeds == access.takes_part(db, user) }
   claim if succeeds {
     every shown in result {
@@ -93,7 +93,7 @@ export query log(user: User, db: State, event_id: Text) -> List<ShownRequest> {
 
   viewer = access.viewer(db, user)
   access.event_requests(db, viewer, event_id)
-    .map(((id, saved)) => show_request(db, viewer, id, saved))
+    .map(((id, saved)) => show_request(db, viewer, id, saved, now))
 }
 
 fn summarize(id: Str, event: Event, requests: [Request], end: Moment) -> Summary {

@@ -69,7 +69,7 @@ fn plan_for(db: State, viewer: Viewer, event_id: Str, event: Event, now: Moment)
     later: by_building(later),
     resting: by_building(resting),
     lacking: max(0, gap - chosen.sum(it => it.power)),
-    unanswered: unanswered(db, viewer, event_id),
+    unanswered: unanswered(db, viewer, event_id, now),
   }
 
   proof shows_truly(db, chosen, plan.proposed)
@@ -176,13 +176,13 @@ fn offer_of(it: Candidate) -> Offer {
   Offer { id: it.item_id, name: it.item, power: it.power, limit: it.limit }
 }
 
-fn unanswered(db: State, viewer: Viewer, event_id: Str) -> List<Unanswered> {
+fn unanswered(db: State, viewer: Viewer, event_id: Str, now: Moment) -> List<Unanswered> {
   claim if viewer.is_operator and db.has_each_requests_building() { succeeds }
   claim if viewer.is_operator and succeeds { are_the_unanswered(result, db, event_id) }
 
   waiting = access.event_requests(db, viewer, event_id).filter(row => row.1.status is :asked)
   waiting.map(((id, saved)) => Unanswered {
-    request: show_request(db, viewer, id, saved),
+    request: show_request(db, viewer, id, saved, now),
     stewards: buildings.steward_names(db, access.building(db, viewer, saved.building_id)),
   })
 }

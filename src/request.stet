@@ -28,6 +28,19 @@ pub fn Request.is_open(self) -> Bool { @status is :asked | :confirmed(_) }
 
 pub fn Request.was_confirmed(self) -> Bool { @status is :confirmed(_) | :restored(_, _) }
 
+// When the item has to be back on, if it's off and has a limit.
+pub fn Request.due(self) -> Moment? {
+  claim (result is not none) == (@status is :confirmed(_) and @limit is not none)
+  claim if result is some(due) and @status is :confirmed(off) and @limit is some(hours) {
+    (due - off.at).micros() == hours * 3_600_000_000
+  }
+
+  :confirmed(off) = @status else return none
+  off.at + 1h * try @limit
+}
+
+pub fn Request.is_overdue(self, now: Moment) -> Bool { @due() is some(due) and due <= now }
+
 pub type Party = operator | steward
 
 // Returns who may take this step, or none if nobody may. The step has to carry `stamp`.

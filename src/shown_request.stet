@@ -11,7 +11,7 @@ pub type Stage = asked | withdrawn | declined | confirmed | restored
 pub data Confirmation { person: Text, at: Moment }
 
 // `since` is when it reached its stage, and `person` is who took it there. One that's been restored
-// also says who had confirmed it.
+// also says who had confirmed it. Only one that's off is `due`.
 pub data ShownRequest {
   key id: Text,
   event_id: Text,
@@ -24,13 +24,15 @@ pub data ShownRequest {
   since: Moment,
   person: Text,
   confirmation: Confirmation?,
+  due: Moment?,
+  is_overdue: Bool,
   instructions: Text,
   reason: Text,
 }
 
 pub ShownRequest is fields.Fields
 
-pub fn show_request(db: State, viewer: Viewer, id: Str, saved: Request) -> ShownRequest {
+pub fn show_request(db: State, viewer: Viewer, id: Str, saved: Request, now: Moment) -> ShownRequest {
   claim if succeeds { hides_no_answer(result, db, saved) }
 
   (stage, stamp) = match saved.status {
@@ -57,6 +59,8 @@ pub fn show_request(db: State, viewer: Viewer, id: Str, saved: Request) -> Shown
     } else {
       none
     },
+    due: saved.due(),
+    is_overdue: saved.is_overdue(now) and not db.is_replaced(id, saved),
     instructions: access.note(db, viewer, db.instructions.get(saved.item_id)),
     reason: access.note(db, viewer, db.reasons.get(id)),
   }

@@ -4,19 +4,22 @@ import widgets/dialog
 import widgets/relative_time { RelativeTime }
 import ../../src/answering
 import ../../src/shown_request { ShownRequest }
-import ./layout { Field, FormButtons, FormDialog, ItemText }
+import ./layout { Due, Field, FormButtons, FormDialog, ItemText }
 
 pub view Duties(requests: List<ShownRequest>, is_running: Bool) {
   live waiting = requests.count(request => request.stage is :asked)
+  live overdue = requests.count(request => request.is_overdue)
 
   if requests.is_empty() { return }
   if @waiting > 0 { <title>"({@waiting}) Please power down"</title> }
-  <div class="card stack tight duties" class.urgent={@waiting > 0}>
+  <div class="card stack tight duties" class.urgent={@waiting + @overdue > 0}>
     <h2>
       if not is_running {
         "You can switch these back on"
       } else if @waiting > 0 {
         "Please switch off {@waiting.with_noun("item", "items")}"
+      } else if @overdue > 0 {
+        "Please switch {@overdue.with_noun("overdue item", "overdue items")} back on"
       } else {
         "Nothing is waiting on you. Thank you."
       }
@@ -47,6 +50,7 @@ view Duty(request: ShownRequest) {
   <li tabindex="-1">
     <ItemText name={request.item} power={request.power} limit={request.limit}>
       <Story request={request}/>
+      <Due request={request}/>
       if request.stage is :asked | :confirmed and not request.instructions.is_empty() {
         <span class="instructions">{request.instructions}</span>
       }

@@ -1,10 +1,12 @@
 // What the screens share.
 import avatar { Avatar }
 import icons { Icon }
+import locale
 import router
 import widgets/dialog
 import ../../share/units { Hours, Kilowatts, kw }
 import ../../src/account { Me }
+import ../../src/shown_request { ShownRequest }
 import ./sign_in { SignInAgain }
 
 // Goes around every screen.
@@ -91,6 +93,15 @@ pub view ItemText(name: Str, power: Kilowatts, limit: Hours?, children: view()) 
 }
 
 pub fn up_to(limit: Hours) -> Text { "for up to {limit.with_noun("hour", "hours")}" }
+
+pub view Due(request: ShownRequest) {
+  due = request.due else return
+
+  <span class="due">
+    "Due {locale.date_time(due, :month_and_day)}"
+    if request.is_overdue { " "<span class="badge danger">"Overdue"</span> }
+  </span>
+}
 
 pub view FormDialog(title: Str, on.close, children: view()) {
   <dialog.Dialog class="form-dialog" aria-labelledby="dialog-title" on.close={on.close()}>

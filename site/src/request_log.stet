@@ -4,7 +4,7 @@ import extra/data_table { FilterOption, column }
 import ../../share/units { kw }
 import ../../src/history
 import ../../src/shown_request { ShownRequest, Stage }
-import ./layout { up_to }
+import ./layout { Due, up_to }
 
 table label_of(stage: Stage) -> Literal {
   :asked     => "Unanswered"
@@ -37,7 +37,7 @@ pub view RequestLog(event_id: Str, is_operator: Bool) {
         match field {
           "power" => <Size request={request}/>
           "stage" => <StageBadge stage={request.stage}/>
-          "since" => "{locale.date_time(request.since, :month_and_day)}"
+          "since" => <Times request={request}/>
           "person" => <People request={request}/>
           else => "{@table.cell_text(request, field)}"
         }
@@ -49,6 +49,11 @@ pub view RequestLog(event_id: Str, is_operator: Bool) {
 view Size(request: ShownRequest) {
   {kw(request.power)}
   if request.limit is some(hours) { <small class="detail muted">{up_to(hours)}</small> }
+}
+
+view Times(request: ShownRequest) {
+  {locale.date_time(request.since, :month_and_day)}
+  if request.due is not none { <small class="muted"><Due request={request}/></small> }
 }
 
 view StageBadge(stage: Stage) {
