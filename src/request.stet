@@ -11,7 +11,7 @@ pub type Status =
   | confirmed(Stamp)
   | restored(off: Stamp, on: Stamp)
 
-// It has its own copy of the item's name, size and limit, so editing the item can't rewrite the past.
+// It has its own copy of the item's name, size and limit, so editing the item can't rewrite the past. A release isn't a status, since the cut goes on as it was until it's restored.
 pub data Request {
   event_id: Text,
   building_id: Text,
@@ -21,12 +21,15 @@ pub data Request {
   asked_at: Moment,
   status: Status = :asked,
   limit: Hours? = none,
+  released: Stamp? = none,
 }
 
 // Whether it's still waiting for its steward to answer it or to restore the item.
 pub fn Request.is_open(self) -> Bool { @status is :asked | :confirmed(_) }
 
 pub fn Request.was_confirmed(self) -> Bool { @status is :confirmed(_) | :restored(_, _) }
+
+pub fn Request.is_unreleased_cut(self) -> Bool { @status is :confirmed(_) and @released is none }
 
 // When the item has to be back on, if it's off and has a limit.
 pub fn Request.due(self) -> Moment? {

@@ -12,6 +12,7 @@ import ./history
 import ./items
 import ./people
 import ./plan
+import ./releasing
 import ./reset
 import ./roll_call
 import ./state { database }
@@ -33,6 +34,7 @@ pub fn add(edit router: backend.Router) {
   events.add_routes(edit router)
   answering.add_routes(edit router)
   asking.add_routes(edit router)
+  releasing.add_routes(edit router)
   roll_call.add_routes(edit router)
   plan.add_routes(edit router)
   history.add_routes(edit router)

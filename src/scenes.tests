@@ -10,6 +10,7 @@ import ./events { EventDetails }
 import ./items { ItemDetails }
 import ./people { invited }
 import ./plan { Offer }
+import ./releasing
 import ./roll_call { RollCall }
 
 pub data Steward { client: TestClient, id: Text, building_id: Text }
@@ -92,6 +93,10 @@ pub fn Outage.withdraw(self, steward: Steward, item: Str) {
   @operator.send(Server.asking.withdraw(steward.request_for(item)))
 }
 
+pub fn Outage.release(self, request_ids: List<Text>) {
+  @operator.send(Server.releasing.release(@id, request_ids))
+}
+
 pub fn Steward.confirms(self, item: Str) {
   @client.send(Server.answering.confirm(@request_for(item)))
 }
@@ -102,6 +107,20 @@ pub fn Steward.restores(self, item: Str) {
 
 pub fn Steward.declines(self, item: Str, reason: Str) {
   @client.send(Server.answering.decline(@request_for(item), reason))
+}
+
+// The ids of the requests by which the chiller, the lights and the pump are off.
+pub data Cuts { chiller: Text, lights: Text, pump: Text }
+
+// Declares an event, in which all three of those are confirmed at once.
+pub fn Cast.all_off(self, target: Power) -> (Outage, Cuts) {
+  event = declared(target)
+  event.ask([@chiller, @lights, @pump])
+  @ann.confirms("Chiller")
+  @ann.confirms("Lights")
+  @bo.confirms("Pump")
+  (chiller, lights) = (@ann.request_for("Chiller"), @ann.request_for("Lights"))
+  (event, Cuts { chiller, lights, pump: @bo.request_for("Pump") })
 }
 
 // Makes these people the only stewards of a building.

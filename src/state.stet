@@ -7,7 +7,7 @@ import server/members
 import server/private_rows { Private }
 import server/saved_state { Tx }
 import server/store
-import ../share/units { Hours, Power }
+import ../share/units { Hours, Kilowatts, Power }
 import ./request { Request, Stamp, who_may_step }
 import ./roles { Role }
 
@@ -210,6 +210,17 @@ pub fn State.is_counted(self, item_id: Str) -> Bool {
     @requests.find(it => it.open, (event_id, item_id)) is some((_, open))
       and open.status is :confirmed(_)
   })
+}
+
+// How much is off in the event, and hasn't been released.
+pub fn State.unreleased_power(self, event_id: Str) -> Kilowatts {
+  // The rules and the code both call this, so only this claim would notice a mistake in it.
+  claim result
+    == @requests_in(event_id)
+      .sum(it => if it.status is :confirmed(_) and it.released is none { it.power } else { 0 })
+
+  requests = @requests.all_with_key(it => it.event, event_id).values()
+  requests.filter(it => it.is_unreleased_cut()).sum(it => it.power)
 }
 
 // Whether this is from an earlier event, and a later request for its item has taken its place. One

@@ -234,6 +234,57 @@ test "an item is only asked for again once its last request is over" {
   expect who_may(campus_with(:restored(stamp, stamp)), db => db.requests.put("2", again)) == ["olu"]
 }
 
+// ## Releases
+
+fn released(status: Status, stamp: Stamp) -> Request {
+  Request { ..chiller_request(status), released: stamp }
+}
+
+// Besides the chiller's request, the gym has one for its pump. The target is 100 kW.
+fn with_pump(take db: State, pump: Request, power: Power) -> State {
+  db.requests.insert("2", Request { ..pump, building_id: "gym", item_id: "pump", power })
+  db
+}
+
+test "only an operator releases, only a cut that's off in the running event, and only once" {
+  (stamp, off) = (stamp_of("olu"), Status.confirmed(stamp_of("ann")))
+  var db = with_pump(campus_with(off), chiller_request(off), 100)
+  expect who_may(db, it => it.requests.put("1", released(off, stamp))) == ["olu"]
+  for forged in [stamp_of("ann"), Stamp { ..stamp, at: noon - 1ms }] {
+    expect who_may(db, it => it.requests.put("1", released(off, forged))).is_empty()
+  }
+
+  ended = after_the_storm(copy db)
+  expect who_may(ended, it => it.requests.put("1", released(off, stamp))).is_empty()
+  for status in [Status.asked, :restored(stamp_of("ann"), stamp_of("ann"))] {
+    db.requests.put("1", chiller_request(status))
+    expect who_may(db, it => it.requests.put("1", released(status, stamp))).is_empty()
+  }
+
+  expect who_may(db, it => it.requests.put("3", released(:asked, stamp))).is_empty()
+  db.requests.put("1", released(off, Stamp { ..stamp, at: noon - 1h }))
+  expect who_may(db, it => it.requests.put("1", released(off, stamp))).is_empty()
+}
+
+test "a release isn't taken back, even when its cut is restored" {
+  (stamp, ann) = (stamp_of("olu"), stamp_of("ann"))
+  var db = with_pump(campus(), chiller_request(:confirmed(ann)), 100)
+  db.requests.insert("1", released(:confirmed(ann), stamp))
+  expect who_may_set(db, each(:confirmed(ann), :restored(ann, ann))).is_empty()
+  expect who_may(db, it => it.requests.put("1", released(:restored(ann, ann), stamp))) == ["ann"]
+}
+
+test "no release leaves the unreleased cuts below the target" {
+  (stamp, off) = (stamp_of("olu"), Status.confirmed(stamp_of("ann")))
+  short = each(
+    with_pump(campus_with(off), chiller_request(off), 99.9),
+    with_pump(campus_with(off), chiller_request(:asked), 100),
+    with_pump(campus_with(off), released(off, stamp), 100),
+    with_pump(campus_with(off), Request { ..chiller_request(off), event_id: "earlier" }, 100),
+  )
+  expect who_may(short, db => db.requests.put("1", released(off, stamp))).is_empty()
+}
+
 // ## What other rows rely on
 
 test "a building can be removed only while it has no items and no history" {

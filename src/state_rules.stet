@@ -111,6 +111,14 @@ pub State is saved_state.Stored {
       tx.keeps_rule("an operator asks, and only the building's steward answers", in_order)
     proved require kept_requests
 
+    // A request can only be released in the running event, so that's the one to add up.
+    none_released =
+      requests.all_changes(before.requests, (_, was, now) => now?.released == was?.released)
+    still_met = none_released
+      or (after.running_event() is some((id, event)) and after.unreleased_power(id) >= event.target)
+    kept_met = tx.keeps_rule("no release leaves the unreleased cuts below the target", still_met)
+    proved require kept_met
+
     counted_once = requests.all_new_values(
       before.requests,
       it => (it.event_id, it.item_id),
@@ -167,6 +175,7 @@ fn State.may_be_asked(self, added: Request, now: Moment) -> Bool {
   item = @items.get(added.item_id) else return false
   @is_running(added.event_id)
     and added.status is :asked
+    and added.released is none
     and added.building_id == item.building_id
     and added.item_name == item.name
     and added.power == item.power
@@ -176,12 +185,21 @@ fn State.may_be_asked(self, added: Request, now: Moment) -> Bool {
     and @buildings.get(item.building_id)?.steward_ids.is_empty() == false
 }
 
-// Only a request's status ever changes. Once its event has ended, it can only be restored.
+// Only a request's status ever changes, apart from its being released, once. When its event has
+// ended, it can only be restored.
 fn State.may_step(self, saved: Request, changed: Request, tx: Tx) -> Bool {
+  stamp = Stamp { user_id: tx.user_id, at: tx.now }
+  if changed == (Request { ..saved, released: stamp }) {
+    return tx.role >= Role.operator.rank()
+      and @is_running(saved.event_id)
+      and saved.status is :confirmed(_)
+      and saved.released is none
+  }
+
   if changed != (Request { ..saved, status: changed.status }) { return false }
   if not @is_running(saved.event_id) and changed.status is not :restored(_, _) { return false }
 
-  match who_may_step(saved.status, changed.status, Stamp { user_id: tx.user_id, at: tx.now }) {
+  match who_may_step(saved.status, changed.status, stamp) {
     some(:steward) => @is_steward(tx.user_id, saved.building_id)
     some(:operator) => tx.role >= Role.operator.rank()
     none => false

@@ -1,0 +1,91 @@
+import tasks
+import server/scenarios { kill, start, wait }
+import ./answering
+import ./main { play }
+import ./people { invited }
+import ./scenes { Cuts, declared, library_and_gym, steward_of }
+
+test "only an operator releases, once, and a promise doesn't make up for it" with scenarios {
+  play(() => {
+    (cast, cy) = (library_and_gym(), steward_of("Studio", "cy"))
+    (event, Cuts { chiller, lights, pump }) = cast.all_off(40)
+    event.ask([cy.lists("Kiln", 30)])
+    expect event.release([chiller]) fails e
+      and e.message.contains("would come to 15 kW, which is below the target of 40 kW")
+    expect cast.ann.client.send(Server.releasing.release(event.id, [lights])) fails e
+      and e.kind is :forbidden
+
+    event.release([lights])
+    kill()
+    start([])
+    expect event.release([pump, lights]) fails e
+      and e.message == "Lights has already been released, so nothing was released."
+    expect event.release([pump, pump]) fails e and e.message.contains("already been released")
+    expect event.release([pump, cy.request_for("Kiln")]) fails e
+      and e.message == "Kiln isn't off in this event, so nothing was released."
+
+    // None of those released the pump, and the chiller alone meets the target.
+    event.release([pump])
+    expect event.savings() == 55
+  })
+}
+
+test "a released cut counts and earns credit until it's restored" with scenarios {
+  play(() => {
+    cast = library_and_gym()
+    (event, cuts) = cast.all_off(10)
+    if each(true, false) { event.release([cuts.chiller]) }
+    wait(1h)
+    expect event.savings() == 55
+    cast.ann.restores("Chiller")
+    expect event.savings() == 15
+    expect event.release([cuts.chiller]) fails e and e.message.contains("isn't off in this event")
+    wait(1h)
+    event.end()
+    expect cast.ann.credit() == 50
+  })
+}
+
+test "a cut that was left off can't be released" with scenarios {
+  play(() => {
+    (cast, first) = (library_and_gym(), declared(10))
+    first.ask([cast.chiller])
+    cast.ann.confirms("Chiller")
+    first.end()
+    (old_cut, second) = (cast.ann.request_for("Chiller"), declared(10))
+    second.ask([cast.pump])
+    cast.bo.confirms("Pump")
+    expect second.release([old_cut]) fails e and e.message.contains("isn't off in this event")
+    expect first.release([old_cut]) fails e and e.message == "That event has ended."
+  })
+}
+
+test "of two operators whose releases would fall short together, just one gets through"
+    with scenarios {
+  play(() => {
+    (event, Cuts { lights, pump, .. }) = library_and_gym().all_off(45)
+    expect event.release([lights, pump]) fails e and e.message.contains("would come to 40 kW")
+    (olu, _) = invited("olu", :operator)
+    replies = simulate(only: [], () => tasks.map_index(2, i => match i {
+      0 => event.operator.post_call(Server.releasing.release(event.id, [lights]))
+      else => olu.post_call(Server.releasing.release(event.id, [pump]))
+    }))
+
+    expect replies.count(reply => reply.status() == 200) == 1
+  })
+}
+
+test "a release that races with a restoring is accepted only if it comes first" with scenarios {
+  play(() => {
+    cast = library_and_gym()
+    (event, Cuts { lights, pump, .. }) = cast.all_off(45)
+    replies = simulate(only: [], () => tasks.map_index(2, i => match i {
+      0 => event.operator.post_call(Server.releasing.release(event.id, [lights]))
+      else => cast.bo.client.post_call(Server.answering.restore(pump))
+    }))
+
+    expect replies[1].status() == 200 and event.savings() == 45
+    reason = if replies[0].status() == 200 { "already been released" } else { "below the target" }
+    expect event.release([lights]) fails e and e.message.contains(reason)
+  })
+}
