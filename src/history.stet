@@ -88,6 +88,7 @@ export query log(user: User, db: State, now: Now, event_id: Text) -> List<ShownR
       db.requests.row(shown.id) is some(saved)
         and (access.is_operator(user) or db.is_steward(user.id, saved.building_id))
         and shown_request.hides_no_answer(shown, db, saved)
+        and shown_request.hides_no_release(shown, db, saved)
     }
   }
 

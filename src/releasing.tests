@@ -1,5 +1,6 @@
 import tasks
-import server/scenarios { kill, start, wait }
+import test_tabs { css }
+import server/scenarios { becomes_true, kill, start, wait }
 import ./answering
 import ./main { play }
 import ./people { invited }
@@ -43,6 +44,36 @@ test "a released cut counts and earns credit until it's restored" with scenarios
     wait(1h)
     event.end()
     expect cast.ann.credit() == 50
+  })
+}
+
+test "a steward restores what's released, and the log keeps who released it"
+    with scenarios, test_tabs {
+  play(() => {
+    cast = library_and_gym()
+    (event, cuts) = cast.all_off(10)
+    wait(6h)
+    tab = cast.ann.client.open_tab("/")
+    event.release([cuts.chiller])
+    expect becomes_true(5s, () => tab.texts(css(".released strong")) == ["Chiller"])
+    expect tab.texts(css(".released h2, .duties h2"))
+      == ["You can switch back on", "Nothing else is waiting on you. Thank you."]
+    event.ask([cast.ann.lists("Lift", 9)])
+    expect becomes_true(
+      5s,
+      () => tab.texts(css(".item-text strong")) == ["Lift", "Lights", "Chiller"],
+    )
+    tab.close()
+
+    wait(30m)
+    later = cast.ann.client.open_tab("/")
+    later.click("Restore Chiller in Library")
+    later.click("It's back on")
+    expect later.count(css(".released")) == 0
+    event.end()
+    later.visit("/events/{event.id}")
+    expect later.texts(css(".log tbody tr"))[0]
+      == "Chiller Library 40 kW Restored Mar 1, 3:30 PM ann Confirmed by ann, Mar 1, 9:00 AM Released by Admin, Mar 1, 3:00 PM"
   })
 }
 

@@ -8,7 +8,7 @@ import ./state { State }
 
 pub type Stage = asked | withdrawn | declined | confirmed | restored
 
-pub data Confirmation { person: Text, at: Moment }
+pub data ShownStamp { person: Text, at: Moment }
 
 // `since` is when it reached its stage, and `person` is who took it there. One that's been restored
 // also says who had confirmed it. Only one that's off is `due`.
@@ -23,7 +23,8 @@ pub data ShownRequest {
   stage: Stage,
   since: Moment,
   person: Text,
-  confirmation: Confirmation?,
+  confirmation: ShownStamp?,
+  release: ShownStamp?,
   due: Moment?,
   is_overdue: Bool,
   instructions: Text,
@@ -33,7 +34,7 @@ pub data ShownRequest {
 pub ShownRequest is fields.Fields
 
 pub fn show_request(db: State, viewer: Viewer, id: Str, saved: Request, now: Moment) -> ShownRequest {
-  claim if succeeds { hides_no_answer(result, db, saved) }
+  claim if succeeds { hides_no_answer(result, db, saved) and hides_no_release(result, db, saved) }
 
   (stage, stamp) = match saved.status {
     :asked => (Stage.asked, Stamp { user_id: "", at: saved.asked_at })
@@ -54,16 +55,17 @@ pub fn show_request(db: State, viewer: Viewer, id: Str, saved: Request, now: Mom
     stage,
     since: stamp.at,
     person: account.name_of(db, stamp.user_id),
-    confirmation: if saved.status is :restored(off, _) {
-      Confirmation { person: account.name_of(db, off.user_id), at: off.at }
-    } else {
-      none
-    },
+    confirmation: if saved.status is :restored(off, _) { show_stamp(db, off) } else { none },
+    release: saved.released.map(it => show_stamp(db, it)),
     due: saved.due(),
     is_overdue: saved.is_overdue(now) and not db.is_replaced(id, saved),
     instructions: access.note(db, viewer, db.instructions.get(saved.item_id)),
     reason: access.note(db, viewer, db.reasons.get(id)),
   }
+}
+
+fn show_stamp(db: State, stamp: Stamp) -> ShownStamp {
+  ShownStamp { person: account.name_of(db, stamp.user_id), at: stamp.at }
 }
 
 // Restoring a cut never hides who confirmed it.
@@ -74,4 +76,12 @@ pub spec fn hides_no_answer(shown: ShownRequest, db: State, saved: Request) -> B
     and earlier.at == off.at
     and shown.person == (db.names.row(on.user_id) else "")
     and shown.since == on.at
+}
+
+// Nor who released it.
+pub spec fn hides_no_release(shown: ShownRequest, db: State, saved: Request) -> Bool {
+  stamp = saved.released else return shown.release is none
+  shown.release is some(release)
+    and release.person == (db.names.row(stamp.user_id) else "")
+    and release.at == stamp.at
 }

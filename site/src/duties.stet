@@ -6,7 +6,35 @@ import ../../src/answering
 import ../../src/shown_request { ShownRequest }
 import ./layout { Due, Field, FormButtons, FormDialog, ItemText }
 
-pub view Duties(requests: List<ShownRequest>, is_running: Bool) {
+// A steward's requests in the running event. Whatever they have to act on comes first.
+pub view RunningDuties(requests: List<ShownRequest>) {
+  live released = requests.filter(is_released)
+  live others = requests.filter(request => not is_released(request))
+  live is_urgent = @others.any(request => request.stage is :asked or request.is_overdue)
+
+  if not @is_urgent { <Released cuts={@released}/> }
+  <Duties requests={@others} is_running={true} has_released={not @released.is_empty()}/>
+  if @is_urgent { <Released cuts={@released}/> }
+}
+
+fn is_released(request: ShownRequest) -> Bool {
+  request.stage is :confirmed and request.release is not none
+}
+
+view Released(cuts: List<ShownRequest>) {
+  if cuts.is_empty() { return }
+  <div class="card stack tight released">
+    <hgroup>
+      <h2>"You can switch back on"</h2>
+      <p>"The operator has released these. Each counts until you restore it."</p>
+    </hgroup>
+    <ul class="list">
+      for cut in cuts { <Duty request={cut}/> }
+    </ul>
+  </div>
+}
+
+pub view Duties(requests: List<ShownRequest>, is_running: Bool, has_released: Bool = false) {
   live waiting = requests.count(request => request.stage is :asked)
   live overdue = requests.count(request => request.is_overdue)
 
@@ -20,6 +48,8 @@ pub view Duties(requests: List<ShownRequest>, is_running: Bool) {
         "Please switch off {@waiting.with_noun("item", "items")}"
       } else if @overdue > 0 {
         "Please switch {@overdue.with_noun("overdue item", "overdue items")} back on"
+      } else if has_released {
+        "Nothing else is waiting on you. Thank you."
       } else {
         "Nothing is waiting on you. Thank you."
       }

@@ -4,7 +4,7 @@ import ../../src/account { Me }
 import ../../src/answering
 import ../../src/roll_call { RollCall }
 import ../../src/shown_request { ShownRequest }
-import ./duties { Duties, LeftOff }
+import ./duties { Duties, LeftOff, RunningDuties }
 import ./event_controls { DeclareForm, EventHeader }
 import ./layout { Shell }
 import ./operator_desk { OperatorDesk }
@@ -29,7 +29,7 @@ view OnGenerators(me: Me, mine: List<ShownRequest>, roll: RollCall) {
   live current = mine.filter(request => request.event_id == roll.event.id)
 
   <EventHeader shown={roll.event} is_operator={me.is_operator}/>
-  <Duties requests={@current} is_running={true}/>
+  <RunningDuties requests={@current}/>
   if @current.is_empty() and not me.buildings.is_empty() {
     <p class="alert">"You haven't been asked for anything. We'll email you if you are."</p>
   }

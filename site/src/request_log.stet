@@ -3,7 +3,7 @@ import locale
 import extra/data_table { FilterOption, column }
 import ../../share/units { kw }
 import ../../src/history
-import ../../src/shown_request { ShownRequest, Stage }
+import ../../src/shown_request { ShownRequest, ShownStamp, Stage }
 import ./layout { Due, up_to }
 
 table label_of(stage: Stage) -> Literal {
@@ -23,7 +23,7 @@ pub view RequestLog(event_id: Str, is_operator: Bool) {
     column("power", "Size"),
     column("stage", "Status", options: @stages, cell_class: "card-top"),
     column("since", "Since"),
-    column("person", "By", also_shows: ["confirmation.person"]),
+    column("person", "By", also_shows: ["confirmation.person", "release.person"]),
     column("reason", "Reason", cell_class: "wrap"),
   ]
   live table = data_table.table(@requests, request => request.id, @columns, default_sort: "-since")
@@ -64,9 +64,14 @@ view StageBadge(stage: Stage) {
 
 view People(request: ShownRequest) {
   {request.person}
-  if request.confirmation is some(earlier) {
-    <small class="detail muted">
-      "Confirmed by {earlier.person}, {locale.date_time(earlier.at, :month_and_day)}"
-    </small>
-  }
+  <Deed what="Confirmed" stamp={request.confirmation}/>
+  <Deed what="Released" stamp={request.release}/>
+}
+
+view Deed(what: Str, stamp: ShownStamp?) {
+  done = stamp else return
+
+  <small class="detail muted">
+    "{what} by {done.person}, {locale.date_time(done.at, :month_and_day)}"
+  </small>
 }
