@@ -35,6 +35,38 @@ pub fn called_off(db: State, steward_id: Str, cause_id: Str) -> List<(Text, Requ
   })
 }
 
+// Which of these cuts the steward may be told to switch back on, while the event is still running.
+pub fn to_switch_on(db: State, steward_id: Str, ids: [Text], now: Moment) -> List<(Text, Request)> {
+  // However late the news comes, it's of their own cut, which is still off and is released or due.
+  claim every row in result {
+    ids.has(row.0) and db.requests.row(row.0) == row.1 and may_switch_on(db, steward_id, row.1, now)
+  }
+
+  claim every id in ids {
+    if db.requests.row(id) is some(cut) and may_switch_on(db, steward_id, cut, now) {
+      result.any(row => row.0 == id)
+    }
+  }
+
+  still_off(db, steward_id, ids).filter(row => row.1.is_released_or_due(now))
+}
+
+spec fn may_switch_on(db: State, steward_id: Str, cut: Request, now: Moment) -> Bool {
+  db.is_steward(steward_id, cut.building_id)
+    and db.is_running(cut.event_id)
+    and cut.status is :confirmed(off)
+    and (cut.released is not none or (cut.limit is some(hours) and now - off.at >= 1h * hours))
+}
+
+// Which of these are the steward's, and are off in the running event.
+pub fn still_off(db: State, steward_id: Str, ids: [Text]) -> List<(Text, Request)> {
+  ids.filter_map(id => db.requests.get(id).map(cut => (id, cut))).filter(((_, cut)) => {
+    cut.status is :confirmed(_)
+      and db.is_running(cut.event_id)
+      and db.is_steward(steward_id, cut.building_id)
+  })
+}
+
 fn latest_by_item(oldest_first: [(Text, Request)]) -> List<(Text, Request)> {
   var latest = Map<Text, (Text, Request)>()
   for row in oldest_first { latest[row.1.item_id] = row }

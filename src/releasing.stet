@@ -5,6 +5,7 @@ import ../share/units { kw }
 import ./events
 import ./request { Request, Stamp }
 import ./state { State }
+import ./steward_mail
 
 // If one of the cuts can't be released, none is, since the operator chose them together.
 export mutation release(_: Staff, edit db: State, edit tx: Tx, event_id: Text, ids: List<Text>) {
@@ -25,6 +26,8 @@ export mutation release(_: Staff, edit db: State, edit tx: Tx, event_id: Text, i
       "The unreleased cuts would come to {kw(left)}, which is below the target of {kw(event.target)}, so nothing was released."
     )
   }
+
+  steward_mail.queue_relief(db, edit tx, ids)
 }
 
 fn why_not_release(saved: Request, event_id: Str) -> Literal? {

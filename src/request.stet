@@ -44,6 +44,10 @@ pub fn Request.due(self) -> Moment? {
 
 pub fn Request.is_overdue(self, now: Moment) -> Bool { @due() is some(due) and due <= now }
 
+pub fn Request.is_released_or_due(self, now: Moment) -> Bool {
+  @released is not none or @is_overdue(now)
+}
+
 pub type Party = operator | steward
 
 // Returns who may take this step, or none if nobody may. The step has to carry `stamp`.

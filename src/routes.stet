@@ -44,6 +44,7 @@ pub fn add(edit router: backend.Router) {
   router.background(() => account_mail.send_codes(database))
   router.background(() => account_mail.send_links(database))
   router.background(() => steward_mail.send_queued())
+  router.background(() => steward_mail.send_queued_relief())
 }
 
 // Says who sent each request.

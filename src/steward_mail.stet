@@ -2,6 +2,7 @@
 // called off, when they can switch things back on, and when they take on a building. A job holds
 // only ids, and the mail is written as it's sent, so one that's held up is still true.
 import error
+import json { Json }
 import smtp
 import server/backend { Tx }
 import server/jobs
@@ -34,12 +35,12 @@ pub fn queue(edit tx: Tx, steward_ids: [Text], cause_id: Str = "") {
 pub fn send_queued() {
   Outbox {}.run_calls(database, :one_peer, job => {
     (steward_id, cause_id) = job.value.cut(' ')
-    send(steward_id, cause_id else "")
+    letter = write_letter(database.state(), steward_id, cause_id else "") else return
+    send(steward_id, letter)
   })
 }
 
-fn send(steward_id: Str, cause_id: Str) {
-  letter = write_letter(database.state(), steward_id, cause_id) else return
+fn send(steward_id: Str, letter: Letter) {
   member = database.members().get(steward_id) else return
   address =
     smtp.Address.parse_international(member.name) else fail jobs.give_up(error.other("bad address"))
@@ -97,4 +98,52 @@ fn list_of(db: State, requests: [(Text, Request)]) -> Text {
   })
 
   lines.join("\n")
+}
+
+// ## Cuts that are released or due
+
+// It names its cuts, so that it's never taken for news of a later cut of the same item.
+data Relief { steward_id: Text, request_ids: List<Text> }
+
+Relief is Json { is_saved = true }
+
+data ReliefOutbox {}
+
+ReliefOutbox is jobs.Queue {
+  name = "relief_mail"
+  Value = Relief
+}
+
+// Each steward gets one mail, with those of the cuts that are theirs.
+pub fn queue_relief(db: State, edit tx: Tx, request_ids: [Text]) {
+  var by_steward = Map<Text, List<Text>>()
+  for id in request_ids {
+    cut = db.requests.get(id) else panic("a request is never removed")
+    for steward_id in db.buildings.get(cut.building_id)?.steward_ids else [] {
+      by_steward.get_or_insert(steward_id, []).push(id)
+    }
+  }
+
+  for steward_id, own in by_steward {
+    ReliefOutbox {}.add(edit tx, steward_id, Relief { steward_id, request_ids: own })
+  }
+}
+
+// Runs until the server stops.
+pub fn send_queued_relief() {
+  ReliefOutbox {}.run_calls(database, :one_peer, job => {
+    now = Clock.now()
+    letter = write_relief(database.state(), job.value, now) else return
+    send(job.value.steward_id, letter)
+  })
+}
+
+fn write_relief(db: State, relief: Relief, now: Moment) -> Letter? {
+  cuts = duties.to_switch_on(db, relief.steward_id, relief.request_ids, now)
+  if cuts.is_empty() { return none }
+
+  Letter {
+    subject: switch_back_on,
+    text: "The operator has released these. You can switch on:\n\n{list_of(db, cuts)}\n\nThen mark each one restored here:",
+  }
 }

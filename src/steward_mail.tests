@@ -4,7 +4,7 @@ import ./answering
 import ./history
 import ./items
 import ./main { play }
-import ./scenes { Cast, Outage, Steward, declared, hand_over, library_and_gym, steward_of }
+import ./scenes { Cast, Cuts, Outage, Steward, declared, hand_over, library_and_gym, steward_of }
 
 // The items in the one mail that they've had since then, if they've had any.
 fn mailed_items(name: Str, since: Checkpoint) -> List<Text> {
@@ -156,6 +156,64 @@ test "the news of a lapse outlasts a restart and the next event's start" with sc
     wait(15m)
     expect Set.of(advice_to("ann", since).flat_map(it => it))
       == Set.of([(Advice.not_needed, Text("Lights")), (:switch_off, "Chiller")])
+  })
+}
+
+// ## Cuts that are released or due
+
+test "a release is mailed once to each of its stewards, and one that's refused isn't"
+    with scenarios {
+  play(() => {
+    (cast, cy) = (library_and_gym(), steward_of("Studio", "cy"))
+    hand_over(cast.ann.building_id, [cast.ann.id, cy.id])
+    (event, Cuts { chiller, lights, pump }) = cast.all_off(45)
+    wait(1m)
+    since = checkpoint()
+    expect event.release([lights, pump]) fails e and e.message.contains("below the target")
+    for name in ["ann", "bo", "cy"] { expect mailed_items(name, since).is_empty() }
+
+    event.set_target(10)
+    event.release([chiller, lights])
+    expect mailed_items("ann", since)
+      == ["- Chiller in Library, 40 kW", "- Lights in Library, 5 kW"]
+    expect advice_to("cy", since) == [[(:switch_on, "Chiller"), (:switch_on, "Lights")]]
+    expect advice_to("bo", since).is_empty()
+  })
+}
+
+type Meanwhile = nothing | restored | cut_again | ended | cut_in_the_next_event | handed_over
+
+test "a release's mail that's held up leaves out a cut that's restored, or whose event has ended"
+    with scenarios {
+  play(() => {
+    (cast, meanwhile) = (library_and_gym(), each(Meanwhile.all))
+    (event, cuts) = cast.all_off(10)
+    wait(1m)
+    set_peer("smtp", :down, optional: true)
+    event.release([cuts.chiller, cuts.lights])
+    if meanwhile is :restored | :cut_again { cast.ann.restores("Chiller") }
+    if meanwhile is :ended | :cut_in_the_next_event { event.end() }
+    if meanwhile is :handed_over { hand_over(cast.ann.building_id, []) }
+    if meanwhile is :cut_again | :cut_in_the_next_event {
+      running = if meanwhile is :cut_again { event } else { declared(10) }
+      running.ask([cast.chiller])
+      cast.ann.confirms("Chiller")
+      expect cast.ann.client.send(Server.answering.mine())[0].release is none
+    }
+
+    kill()
+    start([])
+    wait(1m)
+    since = checkpoint()
+    set_peer("smtp", :ok, optional: true)
+    wait(15m)
+
+    // An event's end has a mail of its own.
+    expect advice_to("ann", since) == match meanwhile {
+      :nothing | :ended => [[(:switch_on, "Chiller"), (:switch_on, "Lights")]]
+      :restored | :cut_again => [[(:switch_on, "Lights")]]
+      :cut_in_the_next_event | :handed_over => []
+    }
   })
 }
 
