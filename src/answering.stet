@@ -23,7 +23,9 @@ export mutation confirm(user: User, edit db: State, edit tx: Tx, id: Text) {
 
   saved = access.own_request(db, user, id)
   check_unanswered(db, saved)
-  db.requests.put(id, Request { ..saved, status: :confirmed(stamp(tx)) })
+  cut = Request { ..saved, status: :confirmed(stamp(tx)) }
+  db.requests.put(id, cut)
+  if cut.due() is some(due) { db.reminders.put(id, due) }
 
   // A mark that has run out would come back if the clock were set back.
   if db.items.get(saved.item_id) is some(item) and item.building_id == saved.building_id {

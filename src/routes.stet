@@ -45,6 +45,7 @@ pub fn add(edit router: backend.Router) {
   router.background(() => account_mail.send_links(database))
   router.background(() => steward_mail.send_queued())
   router.background(() => steward_mail.send_queued_relief())
+  router.background(() => steward_mail.remind_when_due())
 }
 
 // Says who sent each request.

@@ -57,7 +57,7 @@ pub fn declared(target: Power) -> Outage {
 
 pub fn Outage.end(self) { @operator.send(Server.events.end(@id)) }
 
-fn Outage.roll(self) -> RollCall {
+pub fn Outage.roll(self) -> RollCall {
   :on_generators(roll) = @operator.send(Server.roll_call.current()) else panic("it has ended")
   roll
 }

@@ -93,6 +93,12 @@ pub RequestIndexes is store.Indexes<Text, Request> {
   }
 }
 
+pub data ReminderIndexes { due: store.Due }
+
+pub ReminderIndexes is store.Indexes<Text, Moment> {
+  fn add_keys(edit self, _request_id: Text, due: Moment) { @due.add(due) }
+}
+
 pub type Notes = store.Table<Text, Private<Note>>
 
 pub type State {
@@ -104,6 +110,10 @@ pub type State {
   pub items: store.Table<Text, Item, store.InMemory, ItemIndexes> = store.Table(),
   pub events: store.Table<Text, Event, store.InMemory, EventIndexes> = store.Table(),
   pub requests: store.Table<Text, Request, store.InMemory, RequestIndexes> = store.Table(),
+
+  // When each cut falls due, by request id, until that time has come. It's apart from the request,
+  // so that falling due doesn't touch the record.
+  pub reminders: store.Table<Text, Moment, store.InMemory, ReminderIndexes> = store.Table(),
 
   // These can say where a building's switchgear is and what it can't do without, so each is
   // private to its building. Instructions are by item id, and reasons for declining by request id.

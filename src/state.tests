@@ -213,6 +213,19 @@ test "a request keeps its limit, though its item's can change" {
   expect who_may(db, after => after.items.put("chiller", Item { ..chiller(), limit: 2 })) == ["ann"]
 }
 
+test "a cut with a limit isn't confirmed without a reminder for when it's due" {
+  var db = campus()
+  db.requests.insert("1", Request { ..chiller_request(:asked), limit: 2 })
+  cut = Request { ..chiller_request(:confirmed(stamp_of("ann"))), limit: 2 }
+  reminder: Moment? = each(none, some(noon + 2h), some(noon + 2h + 1ms))
+  is_allowed = allows(db, "ann", after => {
+    after.requests.put("1", cut)
+    if reminder is some(time) { after.reminders.put("1", time) }
+  })
+
+  expect is_allowed == (reminder == noon + 2h)
+}
+
 test "after an event, items can only be restored" {
   stamp = stamp_of("ann")
   expect who_may_set(after_the_storm(campus()), :asked).is_empty()

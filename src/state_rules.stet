@@ -9,7 +9,18 @@ pub State is saved_state.Stored {
   // This runs after every change, whichever mutation, job or sign-up made it. If a rule is broken,
   // nothing is saved. Each `proved require` shows that no mutation can break its rules.
   fn rules(before: State, after: State, edit tx: Tx) {
-    State { time_zone, names, buildings, items, events, requests, instructions, reasons } = after
+    State {
+      time_zone,
+      names,
+      buildings,
+      items,
+      events,
+      requests,
+      reminders,
+      instructions,
+      reasons,
+    } = after
+
     is_operator = tx.role >= Role.operator.rank()
 
     only_own_name = names.all_changes(before.names, (member_id, _, _) => member_id == tx.user_id)
@@ -118,6 +129,13 @@ pub State is saved_state.Stored {
       or (after.running_event() is some((id, event)) and after.unreleased_power(id) >= event.target)
     kept_met = tx.keeps_rule("no release leaves the unreleased cuts below the target", still_met)
     proved require kept_met
+
+    reminded = requests.all_changes(before.requests, (id, was, now) => {
+      now?.due() is none or now?.due() == was?.due() or reminders.get(id) == now?.due()
+    })
+
+    kept_reminded = tx.keeps_rule("a cut with a limit has a reminder for when it's due", reminded)
+    proved require kept_reminded
 
     counted_once = requests.all_new_values(
       before.requests,

@@ -1,6 +1,7 @@
 // Stewards don't sit watching the page, so they're mailed when they're asked for a cut, when one is
-// called off, when they can switch things back on, and when they take on a building. A job holds
-// only ids, and the mail is written as it's sent, so one that's held up is still true.
+// called off, released or due, when they can switch things back on, and when they take on a
+// building. A job holds only ids, and the mail is written as it's sent, so one that's held up is
+// still true.
 import error
 import json { Json }
 import smtp
@@ -8,6 +9,7 @@ import server/backend { Tx }
 import server/jobs
 import server/mail
 import ../share/units { kw }
+import ./access
 import ./account_mail
 import ./duties
 import ./request { Request }
@@ -129,6 +131,30 @@ pub fn queue_relief(db: State, edit tx: Tx, request_ids: [Text]) {
   }
 }
 
+// Someone who takes on a building has missed the news of its cuts.
+pub fn queue_missed_relief(db: State, edit tx: Tx, steward_id: Str, building_id: Str) {
+  (event_id, _) = db.running_event() else return
+  request_ids = access.own_requests(db, steward_id)
+    .filter(((_, cut)) => cut.event_id == event_id and cut.building_id == building_id)
+    .filter(((_, cut)) => cut.status is :confirmed(_) and cut.is_released_or_due(tx.now))
+    .map(row => row.0)
+  if request_ids.is_empty() { return }
+  ReliefOutbox {}.add(edit tx, steward_id, Relief { steward_id, request_ids })
+}
+
+// Runs until the server stops.
+pub fn remind_when_due() {
+  jobs.when_due(database, db => db.reminders.times(it => it.due), remind)
+}
+
+fn remind(edit db: State, edit tx: Tx, request_id: Str) {
+  // The savings and everyone's credit come from the other tables.
+  claim identical(db, State { ..old db, reminders: db.reminders })
+
+  db.reminders.remove(request_id)
+  queue_relief(db, edit tx, [request_id])
+}
+
 // Runs until the server stops.
 pub fn send_queued_relief() {
   ReliefOutbox {}.run_calls(database, :one_peer, job => {
@@ -140,10 +166,24 @@ pub fn send_queued_relief() {
 
 fn write_relief(db: State, relief: Relief, now: Moment) -> Letter? {
   cuts = duties.to_switch_on(db, relief.steward_id, relief.request_ids, now)
-  if cuts.is_empty() { return none }
 
+  // The clock has been set back since one fell due, and it won't be queued again.
+  if cuts.size < duties.still_off(db, relief.steward_id, relief.request_ids).size {
+    fail jobs.again_in(1m)
+  }
+
+  if cuts.is_empty() { return none }
+  overdue = cuts.filter(row => row.1.is_overdue(now))
+  lists = [
+    ("These have reached their longest time off. Please switch on", overdue),
+    (
+      "The operator has released these. You can switch on",
+      cuts.filter(row => not row.1.is_overdue(now)),
+    ),
+  ]
+  parts = lists.filter(it => not it.1.is_empty()).map(it => "{it.0}:\n\n{list_of(db, it.1)}\n\n")
   Letter {
-    subject: switch_back_on,
-    text: "The operator has released these. You can switch on:\n\n{list_of(db, cuts)}\n\nThen mark each one restored here:",
+    subject: if overdue.is_empty() { switch_back_on } else { "Please switch back on" },
+    text: "{parts.join("")}Then mark each one restored here:",
   }
 }

@@ -1,4 +1,6 @@
-import server/scenarios { Checkpoint, checkpoint, kill, last_as_reply, set_peer, start, wait }
+import server/scenarios {
+  Checkpoint, checkpoint, kill, last_as_reply, move_clock, set_peer, start, wait,
+}
 import ./account { OwnBuilding }
 import ./answering
 import ./history
@@ -77,6 +79,7 @@ test "a steward is told to switch back on, even if that mail was held up into th
 table Advice | words: Str {
   switch_off | "Please switch off"
   switch_on  | "You can switch on"
+  overdue    | "These have reached their longest time off. Please switch on"
   not_needed | "No longer needed, and can stay on or be switched back on"
 }
 
@@ -183,14 +186,19 @@ test "a release is mailed once to each of its stewards, and one that's refused i
 
 type Meanwhile = nothing | restored | cut_again | ended | cut_in_the_next_event | handed_over
 
-test "a release's mail that's held up leaves out a cut that's restored, or whose event has ended"
+test "a mail that's held up leaves out a cut that's restored, or whose event has ended"
     with scenarios {
   play(() => {
     (cast, meanwhile) = (library_and_gym(), each(Meanwhile.all))
+    advice = each(Advice.switch_on, :overdue)
+    if advice is :overdue {
+      for item in [cast.chiller, cast.lights] { cast.ann.limits(item, 1) }
+    }
+
     (event, cuts) = cast.all_off(10)
     wait(1m)
     set_peer("smtp", :down, optional: true)
-    event.release([cuts.chiller, cuts.lights])
+    if advice is :overdue { wait(1h) } else { event.release([cuts.chiller, cuts.lights]) }
     if meanwhile is :restored | :cut_again { cast.ann.restores("Chiller") }
     if meanwhile is :ended | :cut_in_the_next_event { event.end() }
     if meanwhile is :handed_over { hand_over(cast.ann.building_id, []) }
@@ -209,11 +217,96 @@ test "a release's mail that's held up leaves out a cut that's restored, or whose
     wait(15m)
 
     // An event's end has a mail of its own.
-    expect advice_to("ann", since) == match meanwhile {
-      :nothing | :ended => [[(:switch_on, "Chiller"), (:switch_on, "Lights")]]
-      :restored | :cut_again => [[(:switch_on, "Lights")]]
+    expect advice_to("ann", since).flat_map(it => it).sorted_by(it => it.1) == match meanwhile {
+      :nothing => [(advice, "Chiller"), (advice, "Lights")]
+      :ended => [(:switch_on, "Chiller"), (:switch_on, "Lights")]
+      :restored | :cut_again => [(advice, "Lights")]
       :cut_in_the_next_event | :handed_over => []
     }
+  })
+}
+
+// The target is 40 kW, and the chiller has just been confirmed, with a limit of two hours.
+fn chiller_for_two_hours() -> (Cast, Outage) {
+  (cast, event) = (library_and_gym(), declared(40))
+  cast.ann.limits(cast.chiller, 2)
+  event.ask([cast.chiller])
+  cast.ann.confirms("Chiller")
+  (cast, event)
+}
+
+test "a cut that falls due while the server is down is mailed once, and goes on counting"
+    with scenarios {
+  play(() => {
+    (Cast { ann, .. }, event) = chiller_for_two_hours()
+    wait(1m)
+    since = checkpoint()
+    wait(114m)
+    kill()
+    wait(10m)
+    expect advice_to("ann", since).is_empty()
+    start([])
+    expect mailed_items("ann", since) == ["- Chiller in Library, 40 kW"]
+    kill()
+    start([])
+    expect event.savings() == 40
+    expect event.release([ann.request_for("Chiller")]) fails e
+      and e.message.contains("below the target")
+
+    wait(24m)
+    ann.restores("Chiller")
+    expect event.roll().tally.shortfall == 40
+    wait(30m)
+    event.end()
+    wait(1m)
+    expect ann.credit() == 100 and advice_to("ann", since) == [[(:overdue, "Chiller")]]
+  })
+}
+
+test "a cut isn't mailed as due if it was restored, or its event ended, before then"
+    with scenarios {
+  play(() => {
+    (Cast { ann, .. }, event) = chiller_for_two_hours()
+    wait(110m)
+    if each(true, false) { ann.restores("Chiller") } else { event.end() }
+    wait(1m)
+    since = checkpoint()
+    wait(3h)
+    expect advice_to("ann", since).is_empty()
+  })
+}
+
+test "a mail about a cut's being due waits for that again, if the clock is set back"
+    with scenarios {
+  play(() => {
+    _ = chiller_for_two_hours()
+    wait(1m)
+    set_peer("smtp", :down)
+    wait(2h)
+    move_clock(-1h)
+    since = checkpoint()
+    set_peer("smtp", :ok)
+    wait(58m)
+    expect advice_to("ann", since).is_empty()
+    wait(15m)
+    expect advice_to("ann", since) == [[(:overdue, "Chiller")]]
+  })
+}
+
+test "someone who takes over a building is mailed its released and overdue cuts" with scenarios {
+  play(() => {
+    cast = library_and_gym()
+    cast.ann.limits(cast.lights, 1)
+    (event, cuts) = cast.all_off(5)
+    event.ask([cast.ann.lists("Lift", 9)])
+    cast.ann.confirms("Lift")
+    hand_over(cast.ann.building_id, [])
+    event.release([cuts.chiller, cuts.pump])
+    wait(2h)
+    since = checkpoint()
+    hand_over(cast.ann.building_id, [cast.bo.id])
+    wait(1m)
+    expect advice_to("bo", since) == [[(:overdue, "Lights"), (:switch_on, "Chiller")]]
   })
 }
 
