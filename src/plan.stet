@@ -41,7 +41,7 @@ export query next(staff: Staff, db: State, now: Now) -> Plan? {
       and offers_just_what_can_be_asked(plan, db, id, now)
       and is_true_to_the_rows(plan, db)
       and goes_by_turn(plan, db)
-      and covers_the_gap(plan, gap_in(db, id, event))
+      and covers_the_gap(plan, gap_in(db, id, event, now))
       and (staff.role < Role.operator.rank() or are_the_unanswered(plan.unanswered, db, id))
   }
 
@@ -55,14 +55,14 @@ fn plan_for(db: State, viewer: Viewer, event_id: Str, event: Event, now: Moment)
   claim if succeeds { offers_just_what_can_be_asked(result, db, event_id, now) }
   claim if succeeds { is_true_to_the_rows(result, db) }
   claim if succeeds { goes_by_turn(result, db) }
-  claim if succeeds { covers_the_gap(result, gap_in(db, event_id, event)) }
+  claim if succeeds { covers_the_gap(result, gap_in(db, event_id, event, now)) }
   claim if viewer.is_operator and succeeds { are_the_unanswered(result.unanswered, db, event_id) }
 
   requests = access.event_history(db, viewer, event_id)
   resting_ids = Set.of(requests.filter(it => is_resting(it, now)).map(it => it.item_id))
   askable = askable_among(db, event_id, listed_items(db, viewer), now)
 
-  gap = tally.of(event.target, requests).unasked
+  gap = tally.uncovered(event.target, requests, now)
   Division { chosen, later, resting } = proposal.divide(askable, resting_ids, gap)
   plan = Plan {
     proposed: by_building(chosen),

@@ -7,7 +7,7 @@ import ./asking
 import ./items { ItemDetails }
 import ./main { play }
 import ./people
-import ./scenes { Outage, declared, steward_of }
+import ./scenes { Outage, declared, library_and_gym, steward_of }
 
 fn proposed(event: Outage) -> List<Text> {
   plan = event.operator.send(Server.plan.next()) else panic("the event is running")
@@ -203,5 +203,53 @@ test "the operator is told when nobody is left to answer a request" with scenari
     event.operator.send(Server.people.set_disabled(ann.id, true))
     expect event.operator.open_tab("/").texts(css(".waiting small"))
       == ["Annex · No steward to answer · asked now"]
+  })
+}
+
+// ## Cover for the cuts that are leaving
+
+test "an open page looks for cover half an hour before a cut is due" with scenarios, test_tabs {
+  play(() => {
+    (cast, event) = (library_and_gym(), declared(40))
+    _ = steward_of("Studio", "cy").lists("Kiln", 30)
+    cast.ann.limits(cast.chiller, 2)
+    event.ask([cast.chiller])
+    cast.ann.confirms("Chiller")
+    wait(89m)
+    tab = event.operator.open_tab("/")
+    expect tab.texts(css(".stats dt + dd"))[..4] == ["40 kW", "0 kW", "0 kW", "0 kW"]
+    expect tab.is_visible("The target is met, so nobody else needs to be asked.")
+    expect shown_proposal(tab).is_empty()
+
+    wait(2m)
+    expect tab.texts(css(".stats dt + dd"))[..4] == ["40 kW", "0 kW", "0 kW", "40 kW"]
+    expect shown_proposal(tab) == ["Pump 10 kW", "Lights 5 kW", "Kiln 30 kW"]
+    expect not tab.has_text(css("main"), "nobody else needs to be asked")
+    tab.click("Ask for 3 items, 45 kW")
+    expect tab.has_text(css("main"), "requests would cover the cuts that are leaving.")
+
+    event.withdraw(cast.bo, "Pump")
+    expect becomes_true(5s, () => tab.has_text(css("main"), "5 kW short without the cuts that are"))
+  })
+}
+
+test "a released cut needs cover if the target is raised, though there's no shortfall"
+    with scenarios {
+  play(() => {
+    (cast, event) = (library_and_gym(), declared(10))
+    _ = steward_of("Studio", "cy").lists("Kiln", 30)
+    event.ask([cast.chiller, cast.pump])
+    cast.ann.confirms("Chiller")
+    cast.bo.confirms("Pump")
+    event.release([cast.ann.request_for("Chiller")])
+    expect proposed(event).is_empty()
+    event.set_target(45)
+    roll = event.roll()
+    expect (roll.tally.confirmed, roll.tally.shortfall, roll.leaving) == (50, 0, 40)
+    expect proposed(event) == ["Lights", "Kiln"]
+
+    // Once its event is over, a cut that was left off isn't leaving.
+    event.end()
+    expect declared(10).roll().leaving == 0
   })
 }

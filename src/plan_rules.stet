@@ -47,12 +47,17 @@ spec fn are_the_unanswered(listed: [Unanswered], db: State, event_id: Str) -> Bo
 
 // ## The terms that those use
 
-// The part of the target that's neither off nor asked for.
-spec fn gap_in(db: State, event_id: Str, event: Event) -> Kilowatts {
+// The part of the target that's neither asked for, nor off and not leaving.
+spec fn gap_in(db: State, event_id: Str, event: Event, now: Moment) -> Kilowatts {
   requests = db.requests_in(event_id)
-  off = requests.sum(it => if it.status is :confirmed(_) { it.power } else { 0 })
+  staying = requests.sum(it => if it.status is :confirmed(_) and not it.is_leaving(now) {
+    it.power
+  } else {
+    0
+  })
+
   asked = requests.sum(it => if it.status is :asked { it.power } else { 0 })
-  max(0, event.target - off - asked)
+  max(0, event.target - staying - asked)
 }
 
 spec fn is_in_turn(db: State, line: [Offer]) -> Bool {

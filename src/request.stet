@@ -48,6 +48,20 @@ pub fn Request.is_released_or_due(self, now: Moment) -> Bool {
   @released is not none or @is_overdue(now)
 }
 
+// How long before a cut is due the operator starts to look for cover.
+const notice = 30m
+
+// Whether it's a cut that still counts, but that can't be counted on for much longer.
+pub fn Request.is_leaving(self, now: Moment) -> Bool {
+  // The other claims call this too, so only this one would notice a mistake in it.
+  claim result
+    == (@status is :confirmed(off)
+      and (@released is not none
+        or (@limit is some(hours) and (now - off.at).micros() >= (hours * 60 - 30) * 60_000_000)))
+
+  @status is :confirmed(_) and @is_released_or_due(now + notice)
+}
+
 pub type Party = operator | steward
 
 // Returns who may take this step, or none if nobody may. The step has to carry `stamp`.

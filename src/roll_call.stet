@@ -34,6 +34,7 @@ pub BuildingRow is fields.Fields
 pub data RollCall {
   event: ShownEvent,
   tally: Tally,
+  leaving: Kilowatts,
   energy: KilowattHours,
   buildings: List<BuildingRow>,
 }
@@ -78,6 +79,7 @@ pub fn take_roll(db: State, viewer: Viewer, id: Str, event: Event, now: Moment) 
   RollCall {
     event: events.shown(id, event),
     tally: tally.of(event.target, requests),
+    leaving: if event.ended is none { tally.leaving(requests, now) } else { 0 },
     energy: kilowatt_hours(requests.sum(it => earned(it, end))),
     buildings: rows.filter(row => row.promised > 0),
   }

@@ -27,7 +27,7 @@ test "only what's confirmed and still off counts toward the target" with scenari
     wait(6m)
 
     tab = bo.client.open_tab("/")
-    expect figures(tab) == ["50 kW", "20 kW", "150 kW", "26 kWh"]
+    expect figures(tab) == ["50 kW", "20 kW", "150 kW", "0 kW", "26 kWh"]
     expect tab.is_visible("130 kW of it not yet asked for")
     expect tab.texts(css(".roll tbody tr")) == [
       "Gym Waiting 30 kW 10 kW 20 kW – – 5 kWh",

@@ -9,6 +9,12 @@ pub spec fn is_roll_of(roll: RollCall, db: State, id: Str, event: Event, now: Mo
       == requests.filter(it => it.status is :confirmed(_)).sum(it => it.power)
     and roll.tally.unanswered == requests.filter(it => it.status is :asked).sum(it => it.power)
     and roll.tally.shortfall == max(0, event.target - roll.tally.confirmed)
+    and roll.leaving
+      == if event.ended is none {
+        requests.sum(it => if it.is_leaving(now) { it.power } else { 0 })
+      } else {
+        0
+      }
     and is_energy_of(roll.energy, requests, end)
     and are_rows_of(roll.buildings, db, requests, end)
 }

@@ -25,3 +25,19 @@ pub fn of(target: Kilowatts, requests: [Request]) -> Tally {
   shortfall = max(0, target - confirmed)
   Tally { confirmed, unanswered, shortfall, unasked: max(0, shortfall - unanswered) }
 }
+
+pub fn leaving(requests: [Request], now: Moment) -> Kilowatts {
+  claim result == requests.sum(it => if it.is_leaving(now) { it.power } else { 0 })
+
+  // Whatever is leaving is still part of the savings.
+  claim 0 <= result <= requests.sum(it => if it.status is :confirmed(_) { it.power } else { 0 })
+
+  requests.filter(it => it.is_leaving(now)).sum(it => it.power)
+}
+
+// The part of the target that would be missing if every unanswered request came good, and every cut
+// that's leaving were restored.
+pub fn uncovered(target: Kilowatts, requests: [Request], now: Moment) -> Kilowatts {
+  totals = of(target, requests)
+  max(0, target - totals.unanswered - (totals.confirmed - leaving(requests, now)))
+}

@@ -32,14 +32,18 @@ view Proposal(roll: RollCall, next: Plan) {
     </header>
     if next.lacking > 0 {
       <p class="alert danger">
-        "If everything in line were confirmed, the campus would still be {kw(next.lacking)} short."
+        "If everything in line were confirmed, the campus would still be {kw(next.lacking)} short"
+        if roll.leaving > 0 { " without the cuts that are leaving." } else { "." }
       </p>
-    } else if roll.tally.shortfall == 0 {
+    } else if roll.tally.confirmed - roll.leaving >= roll.event.details.target {
       <p class="empty">"The target is met, so nobody else needs to be asked."</p>
     } else if @offers.is_empty() {
+      need = if roll.tally.shortfall > 0 { "the shortfall" } else { "the cuts that are leaving" }
       <p class="empty">
-        "The unanswered requests would cover the shortfall. If one is taking too long, withdraw it."
+        "The unanswered requests would cover {need}. If one is taking too long, withdraw it."
       </p>
+    } else if roll.leaving > 0 {
+      <p class="alert warning">"This allows for the {kw(roll.leaving)} that's leaving."</p>
     }
     <div class="stack proposed"><Turns event_id={roll.event.id} turns={next.proposed}/></div>
     <Reserve title="Next in line" event_id={roll.event.id} turns={next.later}/>

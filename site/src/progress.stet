@@ -26,6 +26,11 @@ pub view Progress(roll: RollCall) {
         <dd>{outlook(roll)}</dd>
       </div>
       <div>
+        <dt>"Leaving"</dt>
+        <dd class.warning={roll.leaving > 0}>{kw(roll.leaving)}</dd>
+        <dd>"Released, or due within 30 minutes"</dd>
+      </div>
+      <div>
         <dt>"Saved so far"</dt><dd>{kwh(roll.energy)}</dd><dd>"Credited when the event ends"</dd>
       </div>
     </dl>
