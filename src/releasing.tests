@@ -4,7 +4,7 @@ import server/scenarios { becomes_true, kill, start, wait }
 import ./answering
 import ./main { play }
 import ./people { invited }
-import ./scenes { Cuts, declared, library_and_gym, steward_of }
+import ./scenes { Cuts, Outage, declared, library_and_gym, steward_of }
 
 test "only an operator releases, once, and a promise doesn't make up for it" with scenarios {
   play(() => {
@@ -118,5 +118,46 @@ test "a release that races with a restoring is accepted only if it comes first" 
     expect replies[1].status() == 200 and event.savings() == 45
     reason = if replies[0].status() == 200 { "already been released" } else { "below the target" }
     expect event.release([lights]) fails e and e.message.contains(reason)
+  })
+}
+
+// ## Whom to release
+
+fn proposed(event: Outage) -> List<Text> {
+  releases = event.operator.send(Server.releasing.next()) else panic("the event is running")
+  releases.proposed.map(it => it.item)
+}
+
+test "a cut is proposed once it's been off for an hour, if the rest would meet the target"
+    with scenarios {
+  play(() => {
+    cast = library_and_gym()
+    (event, cuts) = cast.all_off(40)
+    wait(59m)
+    expect proposed(event).is_empty()
+    wait(2m)
+    expect proposed(event) == ["Lights", "Pump"]
+    event.release([cuts.lights])
+    expect proposed(event) == ["Pump"]
+    expect cast.ann.client.send(Server.releasing.next()) fails e and e.kind is :forbidden
+  })
+}
+
+test "what a building has given up counts past events, and this one's restored cuts too"
+    with scenarios {
+  play(() => {
+    (cast, past) = (library_and_gym(), declared(10))
+    past.ask([cast.pump])
+    cast.bo.confirms("Pump")
+    wait(3h)
+    past.end()
+
+    // Counting the past, the gym has given up 40 kWh. The library has 5, and the chiller's share.
+    (event, _) = cast.all_off(5)
+    chiller_time = each(45m, 1h)
+    wait(chiller_time)
+    cast.ann.restores("Chiller")
+    wait(61m - chiller_time)
+    expect proposed(event) == if chiller_time == 45m { ["Pump"] } else { ["Lights"] }
   })
 }
