@@ -17,6 +17,7 @@ fieldset[name=code] { display: contents }
 .short-form { max-width: 30rem }
 .short-form input { width: 100% }
 .form-dialog { width: 30rem }
+.form-dialog small { white-space: normal }
 .tight { --gap: 0.375rem }
 
 .item-text { flex: 1 1 12rem; min-width: 0; overflow-wrap: anywhere }
@@ -25,7 +26,8 @@ fieldset[name=code] { display: contents }
 .list > li:has(.item-text) { flex-wrap: wrap }
 .item-text ~ label { flex: none; margin-inline-end: auto }
 .item-text small:empty { display: none }
-.power, .limit { margin-inline-start: 0.25rem; color: var(--muted-foreground); font-variant-numeric: tabular-nums; white-space: nowrap }
+.limit { color: var(--muted-foreground); white-space: nowrap }
+.power { margin-inline-start: 0.25rem; color: var(--muted-foreground); font-variant-numeric: tabular-nums; white-space: nowrap }
 
 .bar { display: flex; height: 0.5rem; overflow: hidden; border-radius: 0.25rem; background: var(--muted) }
 .with-bar { display: inline-flex; align-items: center; gap: 0.75rem }

@@ -1,9 +1,10 @@
 import tasks
-import test_tabs { css }
-import server/scenarios { becomes_true, kill, start, wait }
+import test_tabs { BrowserTab, css }
+import server/scenarios { becomes_true, checkpoint, kill, start, wait }
 import ./answering
 import ./main { play }
 import ./people { invited }
+import ./plan
 import ./scenes { Cuts, Outage, declared, library_and_gym, steward_of }
 
 test "only an operator releases, once, and a promise doesn't make up for it" with scenarios {
@@ -159,5 +160,99 @@ test "what a building has given up counts past events, and this one's restored c
     cast.ann.restores("Chiller")
     wait(61m - chiller_time)
     expect proposed(event) == if chiller_time == 45m { ["Pump"] } else { ["Lights"] }
+  })
+}
+
+// ## The operator's page
+
+fn shown_proposal(tab: BrowserTab) -> List<Text> { tab.texts(css(".releases strong")) }
+
+// The savings, the unanswered requests, the shortfall, and what's leaving.
+fn figures(tab: BrowserTab) -> List<Text> { tab.texts(css(".stats dt + dd"))[..4] }
+
+test "six hours in, the operator lowers the target and releases with one press"
+    with scenarios, test_tabs {
+  play(() => {
+    cast = library_and_gym()
+    (event, _) = cast.all_off(55)
+    wait(6h)
+    (tab, since) = (event.operator.open_tab("/"), checkpoint())
+    expect shown_proposal(tab).is_empty()
+    tab.click("Change target")
+    tab.type("Kilowatts to cut", "10")
+    tab.click("Save")
+    expect shown_proposal(tab) == ["Chiller", "Lights"]
+    tab.click("Release 2 cuts, 45 kW")
+    expect shown_proposal(tab).is_empty() and figures(tab) == ["55 kW", "0 kW", "0 kW", "45 kW"]
+    expect tab.texts(css(".off tbody tr")) == [
+      "Chiller Library 40 kW Mar 1, 9:00 AM – Released",
+      "Lights Library 5 kW Mar 1, 9:00 AM – Released",
+      "Pump Gym 10 kW Mar 1, 9:00 AM – Off Release",
+    ]
+    tab.close()
+
+    wait(30m)
+    [letter] = since.outgoing_calls("MAIL ann@example.com") else panic("Ann gets one mail")
+    expect letter.body.contains("Chiller in Library") and letter.body.contains("Lights in Library")
+    expect since.outgoing_calls("MAIL bo@example.com").is_empty()
+    cast.ann.restores("Chiller")
+    cast.ann.restores("Lights")
+    wait(30m)
+    event.end()
+    expect (cast.ann.credit(), cast.bo.credit()) == (292.5, 70)
+  })
+}
+
+test "a cut that's nearly due is proposed once it's covered, and then rests for as long"
+    with scenarios, test_tabs {
+  play(() => {
+    (cast, cy, event) = (library_and_gym(), steward_of("Studio", "cy"), declared(40))
+    cast.ann.limits(cast.chiller, 2)
+    event.ask([cast.chiller])
+    cast.ann.confirms("Chiller")
+    wait(91m)
+    event.ask([cast.pump, cast.lights, cy.lists("Kiln", 30)])
+    wait(4m)
+    cast.bo.confirms("Pump")
+    cast.ann.confirms("Lights")
+    expect proposed(event).is_empty()
+    wait(5m)
+    cy.confirms("Kiln")
+    tab = event.operator.open_tab("/")
+    expect shown_proposal(tab) == ["Chiller"]
+    expect tab.texts(css(".off tbody tr"))[0]
+      == "Chiller Library 40 kW for up to 2 hours Mar 1, 9:00 AM Mar 1, 11:00 AM Due soon Release"
+    tab.click("Release 1 cut, 40 kW")
+    tab.close()
+
+    wait(10m)
+    cast.ann.restores("Chiller")
+    wait(109m)
+    expect event.operator.send(Server.plan.next())?.resting.size == 1
+    wait(2m)
+    expect event.operator.send(Server.plan.next())?.resting.size == 0
+  })
+}
+
+test "the operator releases cuts by hand, and is told why some can't be" with scenarios, test_tabs {
+  play(() => {
+    cast = library_and_gym()
+    cast.ann.limits(cast.chiller, 1)
+    (event, _) = cast.all_off(45)
+    wait(61m)
+    tab = event.operator.open_tab("/")
+    expect tab.texts(css(".off .badge")) == ["Overdue", "Off", "Off"]
+    tab.click("Select Lights")
+    tab.click("Select Pump")
+    tab.click("Release selected")
+    expect tab.is_visible("Release 2 cuts, 15 kW?")
+    tab.click(css("dialog button", text: "Release"))
+    expect tab.has_text(css("body"), "would come to 40 kW, which is below the target of 45 kW")
+
+    tab.click("Release Pump in Gym")
+    tab.click(css("dialog button", text: "Release"))
+    expect tab.texts(css(".off .badge")) == ["Overdue", "Off", "Released"]
+    expect figures(tab) == ["55 kW", "0 kW", "0 kW", "50 kW"]
+      and tab.is_disabled("Release selected")
   })
 }

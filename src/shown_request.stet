@@ -27,6 +27,7 @@ pub data ShownRequest {
   release: ShownStamp?,
   due: Moment?,
   is_overdue: Bool,
+  is_leaving: Bool,
   instructions: Text,
   reason: Text,
 }
@@ -59,6 +60,7 @@ pub fn show_request(db: State, viewer: Viewer, id: Str, saved: Request, now: Mom
     release: saved.released.map(it => show_stamp(db, it)),
     due: saved.due(),
     is_overdue: saved.is_overdue(now) and not db.is_replaced(id, saved),
+    is_leaving: saved.is_leaving(now) and db.is_running(saved.event_id),
     instructions: access.note(db, viewer, db.instructions.get(saved.item_id)),
     reason: access.note(db, viewer, db.reasons.get(id)),
   }

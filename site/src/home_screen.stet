@@ -10,6 +10,7 @@ import ./layout { Shell }
 import ./operator_desk { OperatorDesk }
 import ./progress { Progress }
 import ./readiness { Readiness }
+import ./release_desk { ReleaseDesk }
 import ./request_log { RequestLog }
 import ./roll_table { RollTable }
 
@@ -35,7 +36,10 @@ view OnGenerators(me: Me, mine: List<ShownRequest>, roll: RollCall) {
   }
   <LeftOff cuts={mine.filter(request => request.event_id != roll.event.id)}/>
   <Progress roll={roll}/>
-  if me.is_operator { <OperatorDesk roll={roll}/> }
+  if me.is_operator {
+    <OperatorDesk roll={roll}/>
+    <ReleaseDesk event_id={roll.event.id}/>
+  }
   <RollTable me={me} roll={roll}/>
   if me.is_operator {
     <RequestLog event_id={roll.event.id} is_operator={true}/>

@@ -35,7 +35,7 @@ pub view RequestLog(event_id: Str, is_operator: Bool) {
     <data_table.DataTable table={@table} label="Requests" empty="There have been none.">
       view cell(request, field) {
         match field {
-          "power" => <Size request={request}/>
+          "power" => <ItemSize request={request}/>
           "stage" => <StageBadge stage={request.stage}/>
           "since" => <Times request={request}/>
           "person" => <People request={request}/>
@@ -46,7 +46,7 @@ pub view RequestLog(event_id: Str, is_operator: Bool) {
   </section>
 }
 
-view Size(request: ShownRequest) {
+pub view ItemSize(request: ShownRequest) {
   {kw(request.power)}
   if request.limit is some(hours) { <small class="detail muted">{up_to(hours)}</small> }
 }
