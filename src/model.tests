@@ -1,13 +1,15 @@
 // Plays generated events on the real server and on a plain model. It covers what the claims leave
 // out: that the latest request is the last one made, even after a crash or a change of the clock,
-// a plan's order within and between buildings that are tied, and what's listed as still off.
+// a plan's order within and between buildings that are tied, what's listed as still off, and
+// the order of the proposed releases.
 import server/scenarios { kill, move_clock, start }
-import ../share/units { Kilowatts, Power }
+import ../share/units { Hours, Kilowatts, Power }
 import ./answering
 import ./asking
 import ./buildings
 import ./main { play }
 import ./plan { Turn }
+import ./releasing
 import ./roll_call
 import ./scenes { Outage, Steward, declared, steward_of }
 
@@ -20,18 +22,24 @@ table Load | building: Str | power: Power {
 }
 
 // `advance` asks, confirms or restores. `refuse` declines, or else tries to turn the essential mark
-// over.
+// over. `cut_all` switches off whatever isn't essential.
 type Action =
   | advance(Load)
   | refuse(Load)
   | withdraw(Load)
   | restore_old_cut(Load)
+  | limit(Load, ShortLimit?)
+  | release(Load)
   | ask_as_proposed
+  | release_as_proposed
+  | cut_all
+  | switch_target
   | clock_on
   | clock_back
   | next_event
   | crash
 
+type ShortLimit = Int where 1 <= it <= 3
 type Actions = List<Action> where it.size <= 24
 
 type Stage = idle | asked | off | back_on | declined
@@ -44,22 +52,30 @@ data Switch {
   stage: Stage = :idle,
   before: Stage = :idle,
   is_essential: Bool = false,
+  listed_limit: Hours? = none,
+  limit: Hours? = none,
+  is_released: Bool = false,
+  confirmed_as: Int = 0,
   off_at: Duration = 0s,
   rests_until: List<Duration> = [],
   cut: Text? = none,
   old_cuts: List<Text> = [],
 }
 
-// The clock moves too little for a mark to run out, and never stops near the end of a rest.
+// The clock moves too little for a mark to run out.
 const clock_step = 45m
-const target: Power = 50
 
+// `given_up` is each building's tenths of a kilowatt-minute, from the cuts that have stopped
+// earning.
 data Campus {
   ann: Steward,
   bo: Steward,
   event: Outage,
   switches: List<Switch> = [],
   clock: Duration = 0s,
+  target: Power = 50,
+  confirmed_count: Int = 0,
+  given_up: Map<Text, Int> = Map(),
 }
 
 fn Campus.steward(self, load: Load) -> Steward {
@@ -72,6 +88,8 @@ fn Campus.ask(edit self, loads: [Load]) {
     edit switch = @switches[Int(load)]
     switch.before = switch.stage
     switch.stage = :asked
+    switch.limit = switch.listed_limit
+    switch.is_released = false
   }
 }
 
@@ -81,9 +99,12 @@ fn Campus.advance(edit self, load: Load) {
     steward.confirms(load.name)
     @switches[at].stage = :off
     @switches[at].off_at = @clock
+    @confirmed_count += 1
+    @switches[at].confirmed_as = @confirmed_count
     @switches[at].cut = steward.request_for(load.name)
   } else if @switches[at].stage is :off {
     steward.restores(load.name)
+    @stop_earning(load)
     @switches[at].stage = :back_on
     @switches[at].cut = none
     @switches[at].rests_until.append([@clock + 1h, @clock + (@clock - @switches[at].off_at)])
@@ -132,29 +153,74 @@ fn Campus.restore_old_cut(edit self, load: Load) {
   }
 }
 
+fn Campus.release(edit self, loads: [Load]) {
+  ids = loads.filter_map(load => @switches[Int(load)].cut)
+  if ids.size < loads.size { return }
+  others = @unreleased().filter(it => not loads.has(it))
+  if loads.all(it => @unreleased().has(it)) and others.sum(it => it.power) >= @target {
+    @event.release(ids)
+    for load in loads { @switches[Int(load)].is_released = true }
+  } else {
+    expect @event.release(ids) fails e and e.kind is :invalid
+  }
+}
+
+// The calls themselves take a moment, so the clock never stops just at the end of a rest.
+fn Campus.move_clock(edit self, step: Duration) {
+  move_clock(step)
+  @clock += step
+  if @switches.any(it => it.rests_until.has(@clock)) { @move_clock(1m) }
+}
+
+fn Campus.earning(self, load: Load) -> Int {
+  switch = @switches[Int(load)]
+  if switch.stage is :off { load.power.units * max(0, (@clock - switch.off_at) / 1m) } else { 0 }
+}
+
+fn Campus.stop_earning(edit self, load: Load) {
+  earned = @earning(load)
+  @given_up.get_or_insert(load.building, 0) += earned
+}
+
 fn Campus.act(edit self, action: Action) {
   match action {
     :advance(load) => @advance(load)
     :refuse(load) => @refuse(load)
     :withdraw(load) => @withdraw(load)
     :restore_old_cut(load) => @restore_old_cut(load)
-    :ask_as_proposed => @ask(@proposal())
-    :clock_on | :clock_back => {
-      step = if action is :clock_on { clock_step } else { -clock_step }
-      move_clock(step)
-      @clock += step
+    :limit(load, hours) => {
+      @steward(load).limits(@switches[Int(load)].id, hours.map(it => Hours(it)))
+      @switches[Int(load)].listed_limit = hours.map(it => Hours(it))
     }
+    :release(load) => @release([load])
+    :ask_as_proposed => @ask(@proposal())
+    :release_as_proposed => @release(@proposed_by_server())
+    :cut_all => {
+      for load in reverse Load.all {
+        while @switches[Int(load)].stage is not :off and not @switches[Int(load)].is_essential {
+          @advance(load)
+        }
+      }
+    }
+    :switch_target => {
+      @target = if @target == 50 { 15 } else { 50 }
+      @event.set_target(@target)
+    }
+    :clock_on => @move_clock(clock_step)
+    :clock_back => @move_clock(-clock_step)
     :next_event => {
       @event.end()
+      for load in Load.all { @stop_earning(load) }
       @switches = @switches.map(it => Switch {
         id: it.id,
         is_essential: it.is_essential,
+        listed_limit: it.listed_limit,
         cut: it.cut,
         old_cuts: it.old_cuts + if it.cut is some(cut) { [cut] } else { [] },
       })
 
       @check_cuts()
-      @event = declared(target)
+      @event = declared(@target)
     }
     :crash => {
       kill()
@@ -180,7 +246,8 @@ fn Campus.askable(self, is_resting: Bool) -> List<Load> {
 
 fn Campus.proposal(self) -> List<Load> {
   line = @askable(is_resting: false)
-  var gap = target - @power_of(Load.all, [:asked, :off]), chosen = List<Load>()
+  staying = Load.all.filter(it => not @is_leaving(it))
+  var gap = @target - @power_of(staying, [:asked, :off]), chosen = List<Load>()
   for at, load in line {
     if gap <= 0 { break }
     closers = line[at..].filter(it => it.building == load.building and it.power >= gap)
@@ -190,6 +257,59 @@ fn Campus.proposal(self) -> List<Load> {
   }
 
   chosen
+}
+
+fn Campus.due(self, load: Load) -> Duration? {
+  switch = @switches[Int(load)]
+  switch.limit.map(hours => switch.off_at + 1h * hours)
+}
+
+fn Campus.is_leaving(self, load: Load) -> Bool {
+  switch = @switches[Int(load)]
+  switch.stage is :off and (switch.is_released or (@due(load) is some(due) and due - @clock <= 30m))
+}
+
+fn Campus.unreleased(self) -> List<Load> {
+  Load.all.filter(it => @switches[Int(it)].stage is :off and not @switches[Int(it)].is_released)
+}
+
+// Cuts that are due in the same minute go by which was confirmed first.
+fn Campus.releases(self, first_building: Str) -> List<Load> {
+  leaving = @unreleased()
+    .filter(it => @is_leaving(it))
+    .sorted_by(it => (@due(it) else 0s, @switches[Int(it)].confirmed_as))
+  others = @unreleased()
+    .filter(it => not @is_leaving(it) and @clock - @switches[Int(it)].off_at >= 1h)
+    .sorted_by(it => it.building != first_building)
+
+  var taken = List<Load>()
+  for load in leaving + others {
+    left = @unreleased().filter(it => it != load and not taken.has(it))
+    counted = left.filter(it => @is_leaving(load) or not @is_leaving(it))
+    if counted.sum(it => it.power) >= @target { taken.push(load) }
+  }
+
+  taken
+}
+
+fn Campus.proposed_by_server(self) -> List<Load> {
+  next = @event.operator.send(Server.releasing.next()) else panic("an event is always running")
+  expect next.off.map(it => it.id).sorted()
+    == @switches.filter(it => it.stage is :off).filter_map(it => it.cut).sorted()
+  next.proposed.map(it => Load.from_name(it.item) else panic("no such load"))
+}
+
+// The model doesn't count the seconds that its calls take, which decide a tie. relief.tests has
+// those.
+fn Campus.check_releases(self) {
+  [annex, baths] = ["Annex", "Baths"].map(name => {
+    (@given_up.get(name) else 0)
+      + Load.all.filter(it => it.building == name).sum(it => @earning(it))
+  }) else never
+
+  proposed = @proposed_by_server()
+  expect (annex >= baths and proposed == @releases("Annex"))
+    or (baths >= annex and proposed == @releases("Baths"))
 }
 
 fn loads_in(listed: [Turn]) -> List<Load> {
@@ -211,6 +331,7 @@ fn Campus.check_roll(self) {
   :on_generators(roll) =
     @bo.client.send(Server.roll_call.current()) else panic("an event is always running")
   expect roll.tally.confirmed == @power_of(Load.all, [:off])
+  expect roll.leaving == Load.all.filter(it => @is_leaving(it)).sum(it => it.power)
   expect roll.tally.confirmed == roll.buildings.sum(row => row.confirmed)
   expect roll.tally.unanswered == roll.buildings.sum(row => row.unanswered)
   for row in roll.buildings {
@@ -231,7 +352,7 @@ fn compare(actions: [Action]) {
   play(() => {
     // Everything is added backward, so that an order by id would be the wrong one.
     (bo, ann) = (steward_of("Baths", "bo"), steward_of("Annex", "ann"))
-    var campus = Campus { ann, bo, event: declared(target) }
+    var campus = Campus { ann, bo, event: declared(50) }
     for load in reverse Load.all {
       id = campus.steward(load).lists(load.name, load.power)
       campus.switches.insert(0, Switch { id })
@@ -242,6 +363,7 @@ fn compare(actions: [Action]) {
       campus.check_plan()
       campus.check_roll()
       campus.check_cuts()
+      campus.check_releases()
     }
   })
 }
@@ -262,4 +384,11 @@ test "an old cut is restored only while it's listed" with scenarios {
   left_off: List<Action> = [:advance(:pump), :advance(:pump), :next_event, :clock_back]
   outcome = each(Action.withdraw(:pump), :refuse(:pump), :advance(:pump), :next_event)
   compare(left_off + [:advance(:pump), :restore_old_cut(:pump), outcome, :restore_old_cut(:pump)])
+}
+
+test "a long event's cover and releases agree with the model too" (actions: Actions)
+    with scenarios {
+  set_time_limit(5m)
+  limits: List<Action> = [:limit(:sauna, 2), :limit(:lights, 3)]
+  compare(limits + [:cut_all, :clock_on, :switch_target, :clock_on] + actions)
 }

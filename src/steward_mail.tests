@@ -7,6 +7,7 @@ import ./history
 import ./items
 import ./main { play }
 import ./scenes { Cast, Cuts, Outage, Steward, declared, hand_over, library_and_gym, steward_of }
+import ./shown_request { ShownRequest }
 
 // The items in the one mail that they've had since then, if they've had any.
 fn mailed_items(name: Str, since: Checkpoint) -> List<Text> {
@@ -319,6 +320,8 @@ type Action =
   | ask_again(Who)
   | withdraw(Who)
   | confirm_all(Who)
+  | release(Who)
+  | restore(Who)
   | hand_to(Who, also_owner: Bool)
   | end_or_declare
 
@@ -340,12 +343,32 @@ data Campus {
 
 // What their pages tell them to do.
 fn Campus.tasks(self) -> List<Task> {
-  advice = if @event is none { Advice.switch_on } else { Advice.switch_off }
   Who.all.flat_map(who => {
-    @stewards[Int(who)].client.send(Server.answering.mine())
-      .filter(it => @event is none or it.stage is :asked)
-      .map(it => Task { who, request_id: it.id, advice, item: it.item, building: it.building })
+    @stewards[Int(who)].client.send(Server.answering.mine()).flat_map(it => {
+      @advice_on(it).map(advice => Task {
+        who,
+        request_id: it.id,
+        advice,
+        item: it.item,
+        building: it.building,
+      })
+    })
   })
+}
+
+fn Campus.advice_on(self, request: ShownRequest) -> List<Advice> {
+  event = @event else return [:switch_on]
+  is_off = request.event_id == event.id and request.stage is :confirmed
+  Advice.all.filter(advice => match advice {
+    :switch_off => request.stage is :asked
+    :switch_on => is_off and request.release is not none
+    :overdue => is_off and request.is_overdue
+    :not_needed => false
+  })
+}
+
+fn Campus.cuts_of(self, who: Who) -> List<ShownRequest> {
+  @stewards[Int(who)].client.send(Server.answering.mine()).filter(it => it.stage is :confirmed)
 }
 
 fn Campus.waiting_on(self, who: Who) -> List<Task> {
@@ -369,7 +392,10 @@ fn Campus.act(edit self, action: Action) {
       event = @event else return
       own = @buildings_of(who).first() else return
       @listed += 1
-      event.ask([Steward { ..@stewards[Int(who)], building_id: own.id }.lists("Fan {@listed}", 5)])
+      steward = Steward { ..@stewards[Int(who)], building_id: own.id }
+      fan = steward.lists("Fan {@listed}", 5)
+      if @listed % 2 == 1 { steward.limits(fan, 1) }
+      event.ask([fan])
     }
     :ask_again(who) => {
       event = @event else return
@@ -385,13 +411,22 @@ fn Campus.act(edit self, action: Action) {
     :confirm_all(who) => {
       for task in @waiting_on(who) { @stewards[Int(who)].confirms(task.item) }
     }
+    :release(who) => {
+      event = @event else return
+      cut = @cuts_of(who).first_where(it => it.release is none) else return
+      event.release([cut.id]) catch e { expect e.kind is :invalid }
+    }
+    :restore(who) => {
+      cut = @cuts_of(who).first() else return
+      @stewards[Int(who)].client.send(Server.answering.restore(cut.id))
+    }
     :hand_to(who, also_owner) => {
       (heir, owner) = (@stewards[Int(who)], @stewards[1 - Int(who)])
       hand_over(owner.building_id, if also_owner { [heir.id, owner.id] } else { [heir.id] })
     }
     :end_or_declare => match @event.take() {
       some(event) => event.end()
-      none => @event = declared(80)
+      none => @event = declared(5)
     }
   }
 }
@@ -403,7 +438,9 @@ fn Campus.take_step(edit self, step: Step) {
   (before, since) = (@tasks(), checkpoint())
   @act(step.action)
   if step.is_relay_up { set_peer("smtp", :ok, optional: true) }
-  wait(15m)  // The longest wait between tries is ten minutes.
+
+  // The longest wait between tries is ten minutes, and no cut falls due just as a step ends.
+  wait(16m)
 
   (after, wanted) = (@tasks(), @wanted())
   called_off = before
@@ -417,7 +454,13 @@ fn Campus.take_step(edit self, step: Step) {
 
   said = Who.all.map(who => advice_to(who.name, since).flat_map(it => it))
   owed = news + after.filter(it => @untold.has(it) or not before.has(it))
-  @untold = owed.filter(it => not said[Int(it.who)].has((it.advice, it.item)))
+
+  // A released cut that's also overdue is listed once, as overdue.
+  @untold = owed.filter(it => {
+    not said[Int(it.who)].has((it.advice, it.item))
+      and not (it.advice is :switch_on and said[Int(it.who)].has((:overdue, it.item)))
+  })
+
   if step.is_relay_up { expect @untold == [] }
 
   for who in Who.all {
@@ -433,13 +476,20 @@ fn Campus.take_step(edit self, step: Step) {
 
 test "a steward is mailed each new task and each one that's called off, and nothing untrue" (
   steps: Steps,
+  is_long: Bool,
 ) with scenarios {
   set_time_limit(5m)
   play(() => {
     stewards: List<Steward> = [steward_of("Library", "ann"), steward_of("Gym", "bo")]
-    var campus = Campus { stewards, event: declared(80) }
+    var campus = Campus { stewards, event: declared(5) }
     for action in [Action.ask_for_more(:ann), :confirm_all(:ann), :ask_for_more(:bo)] {
       campus.take_step(Step { action, is_relay_up: true })
+    }
+
+    if is_long {
+      for action in [Action.ask_for_more(:bo), :confirm_all(:bo), :release(:bo)] {
+        campus.take_step(Step { action, is_relay_up: action is not :release(_) })
+      }
     }
 
     for step in steps { campus.take_step(step) }
