@@ -194,26 +194,8 @@ fn requests_under(db: State, heading: Heading, key: Str) -> List<Request> {
     found.push(row.value())
   }
 
-  proof walk_is_a_filter(db, rows, it => is_under(it, heading, key))
+  proof state.walk_is_a_filter(db, rows, it => is_under(it, heading, key))
   found
-}
-
-proof fn walk_is_a_filter(db: State, rows: [(Text, Request)], is_wanted: fn(Request) -> Bool) {
-  require rows.strictly_sorted((a, b) => a.0 < b.0)
-  require every row in rows {
-    identical(db.requests.row(row.0), some(row.1)) and is_wanted(row.1)
-  }
-
-  require every id: Text {
-    if db.requests.row(id) is some(saved) and is_wanted(saved) { rows.map(row => row.0).has(id) }
-  }
-
-  claim identical(rows.map(row => row.1), db.all_requests().filter(is_wanted))
-
-  wanted = db.requests.entries().filter(row => is_wanted(row.1))
-  prove every row in rows { wanted.has(row) }
-  prove every row in wanted { rows.has(row) }
-  same_members_sorted(rows, wanted, (a, b) => a.0 < b.0)
 }
 
 // The requests in an event that the viewer may see in full.
@@ -230,8 +212,9 @@ pub fn event_requests(db: State, viewer: Viewer, event_id: Str) -> List<(Text, R
     }
   }
 
-  everyones = db.requests.all_with_key(it => it.event, event_id).to_list()
-  everyones.filter(row => may_look_inside(db, viewer, row.1.building_id))
+  claim if viewer.is_operator { identical(result, db.rows_in(event_id)) }
+
+  db.event_rows(event_id).filter(row => may_look_inside(db, viewer, row.1.building_id))
 }
 
 pub fn own_request(db: State, user: User, id: Str) -> Request {

@@ -31,6 +31,13 @@ export mutation ask(_: Staff, edit db: State, edit tx: Tx, event_id: Text, offer
 
   _ = events.still_running(db, event_id)
   for done, offer in offers {
+    invariant every id: Text {
+      identical(db.requests.row(id), (old db).requests.row(id))
+        or (not (old db).requests.has(id)
+          and db.requests.row(id) is some(made)
+          and (old db).may_be_asked(made, tx.now))
+    }
+
     invariant offers[..done].all_distinct(it => it.id)
     invariant every it in offers[..done] { still_stands(it, old db, event_id, old tx.now) }
     invariant every id: Text {
@@ -66,7 +73,12 @@ spec fn still_stands(offer: Offer, db: State, event_id: Str, now: Moment) -> Boo
 }
 
 spec fn was_offered(made: Request, offers: [Offer]) -> Bool {
-  offers.any(it => it.id == made.item_id and it.name == made.item_name and it.power == made.power and it.limit == made.limit)
+  offers.any(
+    it => it.id == made.item_id
+      and it.name == made.item_name
+      and it.power == made.power
+      and it.limit == made.limit
+  )
 }
 
 fn why_not_ask(db: State, event_id: Str, offer: Offer, item: Item, now: Moment) -> Literal? {

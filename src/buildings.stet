@@ -83,7 +83,10 @@ export mutation change(
   // A new steward has missed the mail about whatever the building has yet to do.
   added_ids = building.steward_ids.filter(it => not saved.steward_ids.has(it))
   steward_mail.queue(edit tx, added_ids)
-  for steward_id in added_ids { steward_mail.queue_missed_relief(db, edit tx, steward_id, id) }
+  for steward_id in added_ids {
+    steward_mail.queue_missed_relief(db, edit tx, steward_id, id)
+  }
+
   details_of(building)
 }
 

@@ -55,7 +55,7 @@ spec fn may_switch_on(db: State, steward_id: Str, cut: Request, now: Moment) -> 
   db.is_steward(steward_id, cut.building_id)
     and db.is_running(cut.event_id)
     and cut.status is :confirmed(off)
-    and (cut.released is not none or (cut.limit is some(hours) and now - off.at >= 1h * hours))
+    and (cut.released is not none or (cut.limit is some(hours) and off.at + 1h * hours <= now))
 }
 
 // Which of these are the steward's, and are off in the running event.

@@ -90,8 +90,8 @@ spec fn are_shown_truly(db: State, listed: [Turn]) -> Bool {
 spec fn was_lately_let_off(db: State, event_id: Str, item_id: Str, now: Moment) -> Bool {
   any request in db.requests_in(event_id) {
     request.item_id == item_id and match request.status {
-      :withdrawn(step) => now - step.at < 1h
-      :restored(off, on) => now - on.at < 1h or now - on.at < on.at - off.at
+      :withdrawn(step) => now < step.at + 1h
+      :restored(off, on) => now < on.at + 1h or now < on.at + (on.at - off.at)
       else => false
     }
   }

@@ -4,7 +4,14 @@ import ./credit { Energy }
 import ./turns { alphabetical }
 
 // An item that could be asked for, with its building's name and credit.
-pub data Candidate { item_id: Text, item: Text, power: Power, building: Text, credit: Energy, limit: Hours? = none }
+pub data Candidate {
+  item_id: Text,
+  item: Text,
+  power: Power,
+  building: Text,
+  credit: Energy,
+  limit: Hours? = none,
+}
 
 pub data Division { chosen: List<Candidate>, later: List<Candidate>, resting: List<Candidate> }
 

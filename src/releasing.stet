@@ -1,12 +1,15 @@
 // The operator's side of a cut that's off: letting its steward switch it back on.
+part releasing_rules
+
 import calls
 import server/backend { Now, Staff, Tx, User }
-import ../share/units { kw }
+import ../share/units { Kilowatts, kw }
 import ./access { Viewer }
 import ./credit { Energy, earned }
 import ./events
 import ./relief { Cut }
 import ./request { Request, Stamp }
+import ./roles { Role }
 import ./shown_request { ShownRequest, show_request }
 import ./state { State }
 import ./steward_mail
@@ -16,20 +19,45 @@ import ./turns
 pub data Releases { off: List<ShownRequest>, proposed: List<ShownRequest> }
 
 export query next(staff: Staff, db: State, now: Now) -> Releases? {
+  claim if staff.role >= Role.operator.rank() and db.has_each_requests_building() { succeeds }
+  claim if succeeds {
+    (result is none) == every id: Text { not db.is_running(id) }
+  }
+
+  claim if staff.role >= Role.operator.rank() and succeeds and result is some(releases) {
+    db.running_event() is some((event_id, _))
+      and are_the_cuts(releases.off, db, event_id)
+      and (releases.proposed.is_empty()
+        or may_release(db, event_id, releases.proposed.map(it => it.id)))
+  }
+
   viewer = access.viewer(db, User.of_staff(staff))
   (event_id, event) = try access.running_event(db, viewer)
   rows = access.event_requests(db, viewer, event_id)
-  proposed = relief.propose(unreleased_cuts(db, viewer, rows, now), event.target, now)
-  Releases {
-    off: rows
-      .filter(row => row.1.status is :confirmed(_))
-      .map(((id, saved)) => show_request(db, viewer, id, saved, now)),
-    proposed: proposed.map(it => show_request(db, viewer, it.id, it.request, now)),
-  }
+  cuts = unreleased_cuts(db, viewer, rows, now)
+  proof if viewer.is_operator { are_releasable(db, event_id, cuts) }
+  proposed = relief.propose(cuts, event.target, now)
+  proof if viewer.is_operator { what_is_left(db, event_id, cuts, proposed) }
+  shown = proposed.map(it => show_request(db, viewer, it.id, it.request, now))
+  prove identical(shown.map(it => it.id), proposed.map(it => it.id))
+  Releases { off: cuts_in(db, viewer, event_id, now), proposed: shown }
+}
+
+fn cuts_in(db: State, viewer: Viewer, event_id: Str, now: Moment) -> List<ShownRequest> {
+  claim if viewer.is_operator and db.has_each_requests_building() { succeeds }
+  claim if viewer.is_operator and succeeds { are_the_cuts(result, db, event_id) }
+
+  off = access.event_requests(db, viewer, event_id).filter(row => row.1.status is :confirmed(_))
+  off.map(((id, saved)) => show_request(db, viewer, id, saved, now))
 }
 
 // `rows` is all of the running event's requests.
 fn unreleased_cuts(db: State, viewer: Viewer, rows: [(Text, Request)], now: Moment) -> List<Cut> {
+  claim if viewer.is_operator and rows.all(row => db.buildings.has(row.1.building_id)) { succeeds }
+  claim if succeeds {
+    identical(result.map(it => (it.id, it.request)), rows.filter(row => row.1.is_unreleased_cut()))
+  }
+
   var given_up = Map<Text, Energy>()
   for (_, request) in rows {
     id = request.building_id
@@ -47,9 +75,26 @@ fn unreleased_cuts(db: State, viewer: Viewer, rows: [(Text, Request)], now: Mome
 
 // If one of the cuts can't be released, none is, since the operator chose them together.
 export mutation release(_: Staff, edit db: State, edit tx: Tx, event_id: Text, ids: List<Text>) {
+  claim succeeds == may_release(old db, event_id, ids)
+  claim if succeeds {
+    are_released(old db, db, ids, Stamp { user_id: tx.user_id, at: tx.now })
+  }
+
+  // It changes neither the savings nor anyone's credit.
+  claim if succeeds { savings_in(db, event_id) == savings_in(old db, event_id) }
+  claim if succeeds {
+    every building_id: Text {
+      turns.given_up(db, building_id) == turns.given_up(old db, building_id)
+    }
+  }
+
   event = events.still_running(db, event_id)
   stamp = Stamp { user_id: tx.user_id, at: tx.now }
-  for id in ids {
+  for done, id in ids {
+    invariant ids[..done].all_distinct(it => it)
+      and ids[..done].all(it => is_releasable(old db, event_id, it))
+    invariant are_released(old db, db, ids[..done], stamp)
+
     saved = db.requests.get(id) else fail calls.not_found("There's no such request.")
     if why_not_release(saved, event_id) is some(reason) {
       fail calls.invalid("{saved.item_name} {reason}, so nothing was released.")
@@ -58,6 +103,7 @@ export mutation release(_: Staff, edit db: State, edit tx: Tx, event_id: Text, i
     db.requests.put(id, Request { ..saved, released: stamp })
   }
 
+  proof stamping_changes_no_total(old db, db, event_id, ids, stamp)
   left = db.unreleased_power(event_id)
   if left < event.target {
     fail calls.invalid(

@@ -11,7 +11,8 @@ pub type Status =
   | confirmed(Stamp)
   | restored(off: Stamp, on: Stamp)
 
-// It has its own copy of the item's name, size and limit, so editing the item can't rewrite the past. A release isn't a status, since the cut goes on as it was until it's restored.
+// It has its own copy of the item's name, size and limit, so editing the item can't rewrite the
+// past. A release isn't a status, since the cut goes on as it was until it's restored.
 pub data Request {
   event_id: Text,
   building_id: Text,
@@ -35,7 +36,7 @@ pub fn Request.is_unreleased_cut(self) -> Bool { @status is :confirmed(_) and @r
 pub fn Request.due(self) -> Moment? {
   claim (result is not none) == (@status is :confirmed(_) and @limit is not none)
   claim if result is some(due) and @status is :confirmed(off) and @limit is some(hours) {
-    (due - off.at).micros() == hours * 3_600_000_000
+    due == off.at + Duration.from_ms(hours * 3_600_000)
   }
 
   :confirmed(off) = @status else return none
@@ -56,8 +57,7 @@ pub fn Request.is_leaving(self, now: Moment) -> Bool {
   // The other claims call this too, so only this one would notice a mistake in it.
   claim result
     == (@status is :confirmed(off)
-      and (@released is not none
-        or (@limit is some(hours) and (now - off.at).micros() >= (hours * 60 - 30) * 60_000_000)))
+      and (@released is not none or (@limit is some(hours) and off.at + 1h * hours <= now + 30m)))
 
   @status is :confirmed(_) and @is_released_or_due(now + notice)
 }

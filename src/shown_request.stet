@@ -34,8 +34,16 @@ pub data ShownRequest {
 
 pub ShownRequest is fields.Fields
 
-pub fn show_request(db: State, viewer: Viewer, id: Str, saved: Request, now: Moment) -> ShownRequest {
-  claim if succeeds { hides_no_answer(result, db, saved) and hides_no_release(result, db, saved) }
+pub fn show_request(
+  db: State,
+  viewer: Viewer,
+  id: Str,
+  saved: Request,
+  now: Moment,
+) -> ShownRequest {
+  claim if succeeds {
+    hides_no_answer(result, db, saved) and hides_no_release(result, db, saved)
+  }
 
   (stage, stamp) = match saved.status {
     :asked => (Stage.asked, Stamp { user_id: "", at: saved.asked_at })

@@ -139,6 +139,38 @@ pub spec fn State.requests_in(self, event_id: Str) -> [Request] {
   @all_requests().filter(it => it.event_id == event_id)
 }
 
+pub spec fn State.rows_in(self, event_id: Str) -> [(Text, Request)] {
+  @requests.entries().filter(row => row.1.event_id == event_id)
+}
+
+pub fn State.event_rows(self, event_id: Str) -> List<(Text, Request)> {
+  claim identical(result, @rows_in(event_id))
+  claim identical(result.map(row => row.1), @requests_in(event_id))
+
+  rows = @requests.all_with_key(it => it.event, event_id).to_list()
+  proof walk_is_a_filter(self, rows, it => it.event_id == event_id)
+  rows
+}
+
+pub proof fn walk_is_a_filter(db: State, rows: [(Text, Request)], is_wanted: fn(Request) -> Bool) {
+  require rows.strictly_sorted((a, b) => a.0 < b.0)
+  require every row in rows {
+    identical(db.requests.row(row.0), some(row.1)) and is_wanted(row.1)
+  }
+
+  require every id: Text {
+    if db.requests.row(id) is some(saved) and is_wanted(saved) { rows.map(row => row.0).has(id) }
+  }
+
+  claim identical(rows, db.requests.entries().filter(row => is_wanted(row.1)))
+  claim identical(rows.map(row => row.1), db.all_requests().filter(is_wanted))
+
+  wanted = db.requests.entries().filter(row => is_wanted(row.1))
+  prove every row in rows { wanted.has(row) }
+  prove every row in wanted { rows.has(row) }
+  same_members_sorted(rows, wanted, (a, b) => a.0 < b.0)
+}
+
 // `State.invariants` proves that this is true of whatever is saved.
 pub spec fn State.has_each_requests_building(self) -> Bool {
   every id: Text {
@@ -225,12 +257,14 @@ pub fn State.is_counted(self, item_id: Str) -> Bool {
 // How much is off in the event, and hasn't been released.
 pub fn State.unreleased_power(self, event_id: Str) -> Kilowatts {
   // The rules and the code both call this, so only this claim would notice a mistake in it.
-  claim result
-    == @requests_in(event_id)
-      .sum(it => if it.status is :confirmed(_) and it.released is none { it.power } else { 0 })
+  claim result == @unreleased_in(event_id)
 
-  requests = @requests.all_with_key(it => it.event, event_id).values()
-  requests.filter(it => it.is_unreleased_cut()).sum(it => it.power)
+  @event_rows(event_id).filter(row => row.1.is_unreleased_cut()).sum(row => row.1.power)
+}
+
+pub spec fn State.unreleased_in(self, event_id: Str) -> Kilowatts {
+  @requests_in(event_id)
+    .sum(it => if it.status is :confirmed(_) and it.released is none { it.power } else { 0 })
 }
 
 // Whether this is from an earlier event, and a later request for its item has taken its place. One
@@ -247,14 +281,15 @@ pub fn State.is_replaced(self, id: Str, saved: Request) -> Bool {
     })
 
   if @is_running(saved.event_id) { return false }
-  since = @requests.all_with_key(it => it.building, saved.building_id).after(id).values()
-  since.any(
-    later => later.item_id == saved.item_id and match later.status {
+  @requests.all_with_key(it => it.building, saved.building_id).keys().any(later_id => {
+    if later_id <= id { return false }
+    later = @requests.get(later_id) else panic("an index has only rows that are there")
+    later.item_id == saved.item_id and match later.status {
       :asked => @is_running(later.event_id)
       :withdrawn(_) => false
       :declined(_) | :confirmed(_) | :restored(_, _) => true
     }
-  )
+  })
 }
 
 // The id of the item's open request in the running event.

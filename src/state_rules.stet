@@ -126,7 +126,10 @@ pub State is saved_state.Stored {
     none_released =
       requests.all_changes(before.requests, (_, was, now) => now?.released == was?.released)
     still_met = none_released
-      or (after.running_event() is some((id, event)) and after.unreleased_power(id) >= event.target)
+      or events
+        .all_with_key(it => it.phase, running)
+        .to_list()
+        .any(((id, event)) => after.unreleased_power(id) >= event.target)
     kept_met = tx.keeps_rule("no release leaves the unreleased cuts below the target", still_met)
     proved require kept_met
 
@@ -189,7 +192,7 @@ fn keeps_targets(saved: Event, changed: Event, now: Moment) -> Bool {
 
 // A new request is unanswered, and is for an item as it's listed, which isn't essential today and
 // has a steward to answer for it.
-fn State.may_be_asked(self, added: Request, now: Moment) -> Bool {
+pub fn State.may_be_asked(self, added: Request, now: Moment) -> Bool {
   item = @items.get(added.item_id) else return false
   @is_running(added.event_id)
     and added.status is :asked

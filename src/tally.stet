@@ -38,6 +38,17 @@ pub fn leaving(requests: [Request], now: Moment) -> Kilowatts {
 // The part of the target that would be missing if every unanswered request came good, and every cut
 // that's leaving were restored.
 pub fn uncovered(target: Kilowatts, requests: [Request], now: Moment) -> Kilowatts {
-  totals = of(target, requests)
-  max(0, target - totals.unanswered - (totals.confirmed - leaving(requests, now)))
+  claim result == max(
+    0,
+    target
+      - requests.sum(it => if it.status is :confirmed(_) and not it.is_leaving(now) {
+        it.power
+      } else {
+        0
+      })
+      - requests.sum(it => if it.status is :asked { it.power } else { 0 }),
+  )
+
+  staying = requests.filter(it => it.status is :confirmed(_) and not it.is_leaving(now))
+  max(0, target - staying.sum(it => it.power) - of(target, requests).unanswered)
 }

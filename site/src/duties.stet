@@ -55,7 +55,9 @@ pub view Duties(requests: List<ShownRequest>, is_running: Bool, has_released: Bo
       }
     </h2>
     <ul class="list">
-      for request in requests.sorted_by(it => (it.stage is not :asked, not it.is_overdue)) { <Duty request={request}/> }
+      for request in requests.sorted_by(it => (it.stage is not :asked, not it.is_overdue)) {
+        <Duty request={request}/>
+      }
     </ul>
   </div>
 }

@@ -13,6 +13,7 @@ pub view ReleaseDesk(event_id: Str) {
 
   some(next) = @fetched else return
   current = next else return
+
   if current.off.is_empty() { return }
 
   <Proposal event_id={event_id} cuts={current.proposed}/>
@@ -36,7 +37,9 @@ view Proposal(event_id: Str, cuts: List<ShownRequest>) {
       }
     </header>
     if cuts.is_empty() {
-      <p class="empty">"Whatever isn't released is still needed, or has been off for under an hour."</p>
+      <p class="empty">
+        "Whatever isn't released is still needed, or has been off for under an hour."
+      </p>
     }
     <ul class="list">
       for cut in cuts {
@@ -65,7 +68,8 @@ view OffTable(event_id: Str, cuts: List<ShownRequest>) {
     column("status", "Status", cell_class: "card-top", has_data: false),
     actions_column("Release", width: 96),
   ]
-  live table = data_table.table(cuts, cut => cut.id, @columns, default_sort: "due", selectable: true)
+  live table =
+    data_table.table(cuts, cut => cut.id, @columns, default_sort: "due", selectable: true)
 
   // This asks first, since a release can't be taken back, and nothing has proposed this one.
   fn release(chosen: List<ShownRequest>, what: Text) {
@@ -90,10 +94,18 @@ view OffTable(event_id: Str, cuts: List<ShownRequest>) {
         match field {
           "power" => <ItemSize request={cut}/>
           "since" => "{locale.date_time(cut.since, :month_and_day)}"
-          "due" => if cut.due is some(due) { "{locale.date_time(due, :month_and_day)}" } else { "–" }
+          "due" => if cut.due is some(due) {
+            "{locale.date_time(due, :month_and_day)}"
+          } else {
+            "–"
+          }
           "status" => <Badges cut={cut}/>
           "actions" => if cut.release is none {
-            <button class="small" aria-label="Release {label}" on.click={await release([cut], label)}>
+            <button
+              class="small"
+              aria-label="Release {label}"
+              on.click={await release([cut], label)}
+            >
               "Release"
             </button>
           }
