@@ -56,10 +56,10 @@ Who may see and do what:
 - A proposal uses up one building before it goes on to the next, largest item first. Its last item is the smallest in that building that closes the gap. The operator may also ask for any item out of turn, unless it's essential.
 - Proposals of whom to ask cover the target, less the unanswered requests and the cuts that aren't leaving. An unanswered request doesn't reduce the shortfall, but it's counted here even if its building has lost its last steward, which the operator is shown.
 - An item that was withdrawn in the running event rests for an hour. One that was restored in it rests for as long as it was off, and for an hour at least. A resting item isn't proposed, even if the campus is short without it. It can be asked for by hand, which doesn't cut its rest short.
-- A steward's page has the waiting requests first.
+- A steward's page has the waiting requests first, and then any overdue cuts. A released cut is under "You can switch back on" instead, even if it's overdue.
 - An item may have a limit, which is its longest time off, in whole hours from 1 to 72. Its steward can change that at any time, and it then applies to later requests. A cut is due that long after it's confirmed, and is overdue from that moment until it's restored.
 - A cut is leaving once it's released, or from 30 minutes before it's due. A released or overdue cut counts and earns credit until its steward restores it, which needs no release.
-- An operator can release one cut or several, and can't take that back. It's refused whole if any of them is already released, is named twice or isn't off in the running event, or if the unreleased cuts would then be below the target. Unanswered requests don't help, and an overdue cut that isn't released does. The target can still be raised afterward.
+- An operator can release one cut or several, and can't take that back, so the page asks first, unless it's the proposal that's being sent. It's refused whole if any of them is already released, is named twice or isn't off in the running event, or if the unreleased cuts would then be below the target. Unanswered requests don't help, and an overdue cut that isn't released does. The target can still be raised afterward.
 - Proposed releases go through the unreleased cuts, taking each that passes, given those already taken. First come those that are leaving, earliest due first, and one passes if the unreleased cuts would still meet the target. Then come the others that have been off for at least an hour, and one passes if the cuts that aren't leaving would still meet it. Among those, the building that has given up the most goes first, counting this event so far, with ties in alphabetical order, and within a building the largest goes first. Any other tie goes to the earlier request.
 - If the server's clock is set back during a cut, the cut loses that much credit and that much of the report's chart, up to all of it.
 - If the server's clock is set back between two cuts of one item, the report's chart and peak count the second from the end of the first. Each still earns its own credit.

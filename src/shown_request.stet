@@ -88,7 +88,7 @@ pub spec fn hides_no_answer(shown: ShownRequest, db: State, saved: Request) -> B
     and shown.since == on.at
 }
 
-// Nor who released it.
+// A release is shown with its author and time, whatever has happened since.
 pub spec fn hides_no_release(shown: ShownRequest, db: State, saved: Request) -> Bool {
   stamp = saved.released else return shown.release is none
   shown.release is some(release)
