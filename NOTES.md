@@ -3,8 +3,7 @@
 ## Open questions
 Each says what the app does for now.
 
-- **Should time off carry over from one event to the next?** It doesn't. If an item was left off and is then confirmed in a new event, its limit runs from the new confirmation, so it can be off for longer than its limit without being flagged.
-- **May other stewards see how much is leaving?** They do, since it's on the roll call. It names no item, but when few cuts are off, someone who watches it rise can work out a limit.
+- **Should a reminder wait if the next event is already running?** It doesn't. It leaves out whatever is asked for or off in the new event, but it tells stewards to switch on the rest, which adds to the generators' load.
 
 ## Rules that must always hold
 Who may see and do what:
@@ -34,6 +33,8 @@ Who may see and do what:
 16. No release leaves the unreleased cuts below the target, even when two operators act at once.
 17. Releasing a cut, or its falling due, never changes the savings or anyone's credit.
 18. No mail tells a steward to switch on an item that's off in the running event, unless that cut is released or due.
+19. Only operators and admins get the list of what's still off, and a reminder names only its reader's own items.
+20. Neither that list nor a reminder changes any request, credit or report.
 
 ## Other rules
 - A building may have several stewards, and a person may look after several buildings.
@@ -51,19 +52,21 @@ Who may see and do what:
 - When an event ends, its unanswered requests lapse.
 - During an event, a cut that was left off is on its steward's page under "Still off from an earlier event". It counts for nothing in the running event. Restoring it is logged under its own event, as it is between events, and starts no rest. It can't be released, isn't leaving, and brings no mail when it falls due, but it's flagged once it's overdue.
 - Such a cut is hidden while a new request for its item waits, and is listed again if that's withdrawn or lapses. Once the new one is confirmed or declined, the old cut is never listed or mailed again, though its event's log still has it as Confirmed, and its credit stands. While it isn't listed, it can't be restored, and isn't flagged as overdue.
+- Between events, an operator's first screen has "Still off", unless nothing is. It has the total, and each cut that a steward's page lists as left off, or would if its building had a steward. Overdue cuts are flagged and come first, earliest due first, and the rest follow, longest off first. Ties go to the earlier request. A cut has the name and size that it was asked for with, and stays listed even if its item is removed.
 - Credit ends when the item is restored or the event ends, whichever is first. The running event doesn't count toward whose turn it is to be asked.
 - Credit is an item's kilowatts times the whole seconds that it was off. Buildings with exactly the same credit take turns in alphabetical order, whatever their capitals and accents, with Hall 2 before Hall 10, and a new building starts with none.
 - A proposal uses up one building before it goes on to the next, largest item first. Its last item is the smallest in that building that closes the gap. The operator may also ask for any item out of turn, unless it's essential.
 - Proposals of whom to ask cover the target, less the unanswered requests and the cuts that aren't leaving. An unanswered request doesn't reduce the shortfall, but it's counted here even if its building has lost its last steward, which the operator is shown.
 - An item that was withdrawn in the running event rests for an hour. One that was restored in it rests for as long as it was off, and for an hour at least. A resting item isn't proposed, even if the campus is short without it. It can be asked for by hand, which doesn't cut its rest short.
 - A steward's page has the waiting requests first, and then any overdue cuts. A released cut is under "You can switch back on" instead, even if it's overdue.
-- An item may have a limit, which is its longest time off, in whole hours from 1 to 72. Its steward can change that at any time, and it then applies to later requests. A cut is due that long after it's confirmed, and is overdue from that moment until it's restored.
-- A cut is leaving once it's released, or from 30 minutes before it's due. A released or overdue cut counts and earns credit until its steward restores it, which needs no release.
+- An item may have a limit, which is its longest time off, in whole hours from 1 to 72. Its steward can change that at any time, and it then applies to later requests. A cut is due that long after it's confirmed, and is overdue from that moment until it's restored. Time off doesn't carry over between events, so if an item was left off and is confirmed again, its limit and its "off since" run from the latest confirmation.
+- A cut is leaving once it's released, or from 30 minutes before it's due. A released or overdue cut counts and earns credit until its steward restores it, which needs no release. Every steward sees how much is leaving, even though that can give a limit away when few cuts are off.
 - An operator can release one cut or several, and can't take that back, so the page asks first, unless it's the proposal that's being sent. It's refused whole if any of them is already released, is named twice or isn't off in the running event, or if the unreleased cuts would then be below the target. Unanswered requests don't help, and an overdue cut that isn't released does. The target can still be raised afterward.
 - Proposed releases go through the unreleased cuts, taking each that passes, given those already taken. First come those that are leaving, earliest due first, and one passes if the unreleased cuts would still meet the target. Then come the others that have been off for at least an hour, and one passes if the cuts that aren't leaving would still meet it. Among those, the building that has given up the most goes first, counting this event so far, with ties in alphabetical order, and within a building the largest goes first. Any other tie goes to the earlier request.
 - If the server's clock is set back during a cut, the cut loses that much credit and that much of the report's chart, up to all of it.
 - If the server's clock is set back between two cuts of one item, the report's chart and peak count the second from the end of the first. Each still earns its own credit.
 - Each time a building is asked, its stewards are mailed all that they have yet to answer. When an event ends, every steward is mailed what they still have off, from that event or an earlier one. Someone who is added to a building's stewards is mailed whichever of those lists applies. An empty list isn't sent.
+- Two hours after an event ends, or as soon after that as the server is up, whoever is a steward by then gets one mail, "Reminder: still switched off", with the cuts from that event that their page lists as left off. An empty list isn't sent, and there's no second reminder, even for a cut that was hidden at the time by a new request. If the mail is held up, it has what's listed when it goes. An event that ended before there were reminders brings none.
 - When a request is withdrawn or lapses, its building's stewards are mailed that the item is no longer needed, and can stay on or be switched back on. The same mail has what they have yet to answer, or at an event's end what they still have off. A mail that was held up never says this of an item that's asked for or off in the running event.
 - A release is mailed once to each of its stewards, naming their own cuts in it. A cut that's still off when it falls due in the running event gets a mail of its own, even if it's been released. Someone who is added to a building's stewards is mailed its released and overdue cuts. If such a mail is held up, it leaves out a cut that has been restored or whose event has ended, and if the clock is set back, it waits until its cuts are due again.
 - The roll call counts each item once, by its latest request that wasn't withdrawn. A report's "Confirmed" has every item that was confirmed at some point. If an item was resized in between, that's its largest cut, and the report's "Promised" counts it at no less.
