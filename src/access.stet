@@ -140,6 +140,12 @@ pub fn own_requests(db: State, user_id: Str) -> List<(Text, Request)> {
     .flat_map(((id, _)) => db.requests.all_with_key(it => it.building, id).to_list())
 }
 
+// Every building's, oldest first.
+pub fn campus_requests(db: State, viewer: Viewer) -> List<(Text, Request)> {
+  if not viewer.is_operator { fail calls.forbidden("Only an operator can see that.") }
+  db.requests.all().to_list()
+}
+
 // Any viewer may be told what these add up to, but not what they're for.
 pub fn building_history(db: State, _viewer: Viewer, building_id: Str) -> List<Request> {
   claim identical(result, db.all_requests().filter(it => it.building_id == building_id))

@@ -125,7 +125,7 @@ const only_for_admins = """
 
 const only_for_operators = """
   /_calls/people/* /_calls/buildings/* /_calls/campus/* /_calls/events/* /_calls/asking/*
-  /_calls/plan/* /_calls/releasing/*
+  /_calls/plan/* /_calls/releasing/* /_calls/still_off/*
   except /_calls/buildings/list /_calls/buildings/one
   """
 

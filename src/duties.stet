@@ -7,16 +7,22 @@ import ./state { State }
 // then what they have yet to switch back on from earlier events.
 pub fn of(db: State, steward_id: Str) -> List<(Text, Request)> {
   (own, running_id) = (access.own_requests(db, steward_id), db.running_event()?.0)
-  current = latest_by_item(own.filter(row => row.1.event_id == running_id))
+  latest_by_item(own.filter(row => row.1.event_id == running_id)) + left_off(db, own)
+}
+
+// The cuts that have yet to be switched back on, from events that have ended. `requests` has all of
+// some buildings' requests, and each building's are oldest first.
+pub fn left_off(db: State, requests: [(Text, Request)]) -> List<(Text, Request)> {
+  running_id = db.running_event()?.0
 
   // A later request takes an old cut's place while it waits, and for good once it's answered.
-  standing = latest_by_item(own.filter(((_, request)) => match request.status {
+  standing = latest_by_item(requests.filter(((_, request)) => match request.status {
     :asked => request.event_id == running_id
     :withdrawn(_) => false
     :declined(_) | :confirmed(_) | :restored(_, _) => true
   }))
 
-  current + standing.filter(row => row.1.status is :confirmed(_) and row.1.event_id != running_id)
+  standing.filter(row => row.1.status is :confirmed(_) and row.1.event_id != running_id)
 }
 
 // The steward's requests that were called off by one withdrawal, or by the end of one event.

@@ -1,7 +1,7 @@
 // Plays generated events on the real server and on a plain model. It covers what the claims leave
 // out: that the latest request is the last one made, even after a crash or a change of the clock,
-// a plan's order within and between buildings that are tied, what's listed as still off, and
-// the order of the proposed releases.
+// a plan's order within and between buildings that are tied, what's listed as still off and
+// in what order, and the order of the proposed releases.
 import server/scenarios { kill, move_clock, start }
 import ../share/units { Hours, Kilowatts, Power }
 import ./answering
@@ -12,6 +12,7 @@ import ./plan { Turn }
 import ./releasing
 import ./roll_call
 import ./scenes { Outage, Steward, declared, steward_of }
+import ./still_off
 
 // A building's largest item is first.
 table Load | building: Str | power: Power {
@@ -59,6 +60,7 @@ data Switch {
   off_at: Duration = 0s,
   rests_until: List<Duration> = [],
   cut: Text? = none,
+  cut_limit: Hours? = none,
   old_cuts: List<Text> = [],
 }
 
@@ -102,6 +104,7 @@ fn Campus.advance(edit self, load: Load) {
     @confirmed_count += 1
     @switches[at].confirmed_as = @confirmed_count
     @switches[at].cut = steward.request_for(load.name)
+    @switches[at].cut_limit = @switches[at].limit
   } else if @switches[at].stage is :off {
     steward.restores(load.name)
     @stop_earning(load)
@@ -216,10 +219,14 @@ fn Campus.act(edit self, action: Action) {
         is_essential: it.is_essential,
         listed_limit: it.listed_limit,
         cut: it.cut,
+        cut_limit: it.cut_limit,
+        off_at: it.off_at,
+        confirmed_as: it.confirmed_as,
         old_cuts: it.old_cuts + if it.cut is some(cut) { [cut] } else { [] },
       })
 
       @check_cuts()
+      @check_still_off()
       @event = declared(@target)
     }
     :crash => {
@@ -348,6 +355,16 @@ fn Campus.check_cuts(self) {
     == @switches.filter(it => it.stage is not :asked).filter_map(it => it.cut).sorted()
 }
 
+// Between events, the operator's list has all of those cuts, with the overdue ones first.
+fn Campus.check_still_off(self) {
+  off = @switches.filter(it => it.cut is not none).sorted_by(it => it.confirmed_as)
+  overdue = off.filter(it => it.cut_limit is some(hours) and it.off_at + 1h * hours <= @clock)
+  expected = overdue.sorted_by(it => it.off_at + 1h * (it.cut_limit else 0))
+    + off.filter(it => not overdue.has(it)).sorted_by(it => it.off_at)
+  expect @event.operator.send(Server.still_off.list()).map(it => (some(it.id), it.is_overdue))
+    == expected.map(it => (it.cut, overdue.has(it)))
+}
+
 fn compare(actions: [Action]) {
   play(() => {
     // Everything is added backward, so that an order by id would be the wrong one.
@@ -391,4 +408,11 @@ test "a long event's cover and releases agree with the model too" (actions: Acti
   set_time_limit(5m)
   limits: List<Action> = [:limit(:sauna, 2), :limit(:lights, 3)]
   compare(limits + [:cut_all, :clock_on, :switch_target, :clock_on] + actions)
+}
+
+test "what's still off after a long event agrees with the model too" (actions: Actions)
+    with scenarios {
+  set_time_limit(5m)
+  limits: List<Action> = [:limit(:chiller, 1), :limit(:sauna, 2), :limit(:lights, 3)]
+  compare(limits + [:cut_all, :clock_on, :next_event, :clock_on] + actions + [:next_event])
 }

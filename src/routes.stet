@@ -17,6 +17,7 @@ import ./reset
 import ./roll_call
 import ./state { database }
 import ./steward_mail
+import ./still_off
 
 // To keep one user from filling the server, add `calls_per_tenant` (`stet doc OVERLOAD`).
 pub fn config() -> http.Config {
@@ -37,6 +38,7 @@ pub fn add(edit router: backend.Router) {
   releasing.add_routes(edit router)
   roll_call.add_routes(edit router)
   plan.add_routes(edit router)
+  still_off.add_routes(edit router)
   history.add_routes(edit router)
   people.add_routes(edit router)
   reset.add_routes(edit router)

@@ -1,6 +1,6 @@
 // The campus that the scenes are played on.
 import calls { Edit }
-import server/scenarios { TestClient }
+import server/scenarios { TestClient, wait }
 import ../share/units { Hours, KilowattHours, Kilowatts, Power }
 import ./account { signed_in }
 import ./answering
@@ -121,6 +121,21 @@ pub fn Cast.all_off(self, target: Power) -> (Outage, Cuts) {
   @bo.confirms("Pump")
   (chiller, lights) = (@ann.request_for("Chiller"), @ann.request_for("Lights"))
   (event, Cuts { chiller, lights, pump: @bo.request_for("Pump") })
+}
+
+// Plays an event of one hour, and leaves all three off. The pump is confirmed at once, the lights
+// after 12 minutes and the chiller after 30.
+pub fn Cast.left_off(self) -> Outage {
+  event = declared(55)
+  event.ask([@chiller, @lights, @pump])
+  @bo.confirms("Pump")
+  wait(12m)
+  @ann.confirms("Lights")
+  wait(18m)
+  @ann.confirms("Chiller")
+  wait(30m)
+  event.end()
+  event
 }
 
 // Makes these people the only stewards of a building.
