@@ -1,5 +1,6 @@
 import calls { Seen }
-import server/scenarios { anonymous }
+import test_tabs { BrowserTab, css }
+import server/scenarios { anonymous, wait }
 import ./account { joined, signed_in }
 import ./items { ItemDetails }
 import ./main { play }
@@ -45,6 +46,87 @@ test "a cut stays listed when its item is removed, until it's restored" with sce
     expect listed() == [("Pump", "bo"), ("Lights", "ann"), ("Chiller", "ann")]
     cast.bo.restores("Pump")
     expect listed() == [("Lights", "ann"), ("Chiller", "ann")]
+  })
+}
+
+// ## Through the page
+// A scene starts at 9:00, so the event ends at 10:00.
+
+// The total and the table's rows, once an open page has had time to catch up.
+fn shown_on(tab: BrowserTab) -> (List<Text>, List<Text>) {
+  wait(5s)
+  cells = tab.texts(css(".still-off tbody :is(th, td)"))
+  (tab.texts(css(".still-off hgroup strong")), cells.chunks(6).map(row => row.join(" | ")))
+}
+
+const pump = "Pump | Off | 10 kW | Gym | bo | Mar 1, 9:00 AM"
+const lights = "Lights | Off | 5 kW | Library | ann | Mar 1, 9:12 AM"
+const chiller = "Chiller | Off | 40 kW | Library | ann | Mar 1, 9:30 AM"
+
+test "an operator's open page follows what's still off, until nothing is"
+    with scenarios, test_tabs {
+  play(() => {
+    cast = library_and_gym()
+    event = cast.left_off()
+    wait(1m)
+    tab = event.operator.open_tab("/")
+    expect shown_on(tab) == (["55 kW"], [pump, lights, chiller]) and tab.is_visible("Still off")
+    cast.ann.restores("Lights")
+    expect shown_on(tab) == (["50 kW"], [pump, chiller])
+    cast.ann.restores("Chiller")
+    cast.bo.restores("Pump")
+    expect shown_on(tab) == ([], []) and not tab.is_visible("Still off")
+  })
+}
+
+test "a cut is flagged and goes to the top when it falls due" with scenarios, test_tabs {
+  play(() => {
+    cast = library_and_gym()
+    cast.ann.limits(cast.chiller, 2)
+    event = cast.left_off()
+    wait(89m)
+    tab = event.operator.open_tab("/")
+    expect shown_on(tab) == (["55 kW"], [pump, lights, chiller])
+    wait(2m)
+    expect shown_on(tab) == (["55 kW"], [chiller.replace("Off", "Overdue"), pump, lights])
+  })
+}
+
+test "a cut whose building has no steward says so, and is in the total" with scenarios, test_tabs {
+  play(() => {
+    cast = library_and_gym()
+    tab = cast.left_off().operator.open_tab("/")
+    hand_over(cast.bo.building_id, [])
+    expect shown_on(tab) == (["55 kW"], [pump.replace("bo", "No steward"), lights, chiller])
+  })
+}
+
+test "a steward's first screen has no such list, and only their own cuts"
+    with scenarios, test_tabs {
+  play(() => {
+    cast = library_and_gym()
+    _ = cast.left_off()
+    tab = cast.ann.client.open_tab("/")
+    expect shown_on(tab) == ([], []) and not tab.is_visible("Still off")
+    expect tab.screen().contains("Chiller") and not tab.screen().contains("Pump")
+  })
+}
+
+test "the list is gone during the next event, and then has each item once, by its latest cut"
+    with scenarios, test_tabs {
+  play(() => {
+    cast = library_and_gym()
+    _ = cast.left_off()
+    wait(4h)
+    second = declared(5)
+    second.ask([cast.lights])
+    wait(30m)
+    cast.ann.confirms("Lights")
+    wait(30m)
+    tab = second.operator.open_tab("/")
+    expect shown_on(tab) == ([], [])
+    second.end()
+    expect shown_on(tab) == (["55 kW"], [pump, chiller, lights.replace("9:12 AM", "2:30 PM")])
   })
 }
 

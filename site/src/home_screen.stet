@@ -13,6 +13,7 @@ import ./readiness { Readiness }
 import ./release_desk { ReleaseDesk }
 import ./request_log { RequestLog }
 import ./roll_table { RollTable }
+import ./still_off { StillOff }
 
 view HomeScreen() at "/" in Shell {
   live me = await Server.account.me()
@@ -52,7 +53,10 @@ view OnGrid(me: Me, mine: List<ShownRequest>) {
     <p><span class="status success">"No cuts are needed"</span></p>
   </hgroup>
   <Duties requests={mine} is_running={false}/>
-  if me.is_operator { <DeclareForm/> }
+  if me.is_operator {
+    <DeclareForm/>
+    <StillOff/>
+  }
   <Readiness me={me}/>
 }
 
