@@ -25,6 +25,12 @@ pub fn left_off(db: State, requests: [(Text, Request)]) -> List<(Text, Request)>
   standing.filter(row => row.1.status is :confirmed(_) and row.1.event_id != running_id)
 }
 
+// What the steward has yet to switch back on from one event. The next may be running by now.
+pub fn left_off_from(db: State, steward_id: Str, event_id: Str) -> List<(Text, Request)> {
+  left_off(db, access.own_requests(db, steward_id))
+    .filter(((_, cut)) => cut.event_id == event_id and not db.is_in_use(cut.item_id))
+}
+
 // The steward's requests that were called off by one withdrawal, or by the end of one event.
 // `cause_id` is that request's id, or that event's.
 pub fn called_off(db: State, steward_id: Str, cause_id: Str) -> List<(Text, Request)> {

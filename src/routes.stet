@@ -48,6 +48,8 @@ pub fn add(edit router: backend.Router) {
   router.background(() => steward_mail.send_queued())
   router.background(() => steward_mail.send_queued_relief())
   router.background(() => steward_mail.remind_when_due())
+  router.background(() => steward_mail.send_queued_reminders())
+  router.background(() => steward_mail.remind_after_events())
 }
 
 // Says who sent each request.

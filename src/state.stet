@@ -99,6 +99,12 @@ pub ReminderIndexes is store.Indexes<Text, Moment> {
   fn add_keys(edit self, _request_id: Text, due: Moment) { @due.add(due) }
 }
 
+pub data EndReminderIndexes { due: store.Due }
+
+pub EndReminderIndexes is store.Indexes<Text, Moment> {
+  fn add_keys(edit self, _event_id: Text, due: Moment) { @due.add(due) }
+}
+
 pub type Notes = store.Table<Text, Private<Note>>
 
 pub type State {
@@ -114,6 +120,9 @@ pub type State {
   // When each cut falls due, by request id, until that time has come. It's apart from the request,
   // so that falling due doesn't touch the record.
   pub reminders: store.Table<Text, Moment, store.InMemory, ReminderIndexes> = store.Table(),
+
+  // When stewards are to be reminded of what they left off, by event id, until that time has come.
+  pub end_reminders: store.Table<Text, Moment, store.InMemory, EndReminderIndexes> = store.Table(),
 
   // These can say where a building's switchgear is and what it can't do without, so each is
   // private to its building. Instructions are by item id, and reasons for declining by request id.

@@ -72,9 +72,13 @@ fn after_the_storm(take db: State) -> State {
   db
 }
 
+fn end_storm(edit db: State, ended: Moment, reminder: Moment? = noon + 2h) {
+  db.events.put("storm", Event { ..storm(), ended })
+  if reminder is some(time) { db.end_reminders.put("storm", time) }
+}
+
 test "only an operator runs events, and only one at a time" {
-  expect who_may(campus(), db => db.events.put("storm", Event { ..storm(), ended: noon }))
-    == ["olu"]
+  expect who_may(campus(), db => end_storm(edit db, noon)) == ["olu"]
 
   next = Event { ..storm(), started: noon }
   expect who_may(after_the_storm(campus()), db => db.events.put("next", next)) == ["olu"]
@@ -112,16 +116,25 @@ test "a running event can be given a new target, but not other times, and isn't 
   expect who_may(campus(), db => db.events.put("storm", adjusted)) == ["olu"]
 
   other_time = noon + each(-1ms, 1ms)
-  for moved in [Event { ..storm(), started: other_time }, Event { ..storm(), ended: other_time }] {
-    expect who_may(campus(), db => db.events.put("storm", moved)).is_empty()
-  }
-
+  moved = Event { ..storm(), started: other_time }
+  expect who_may(campus(), db => db.events.put("storm", moved)).is_empty()
+  expect who_may(campus(), db => end_storm(edit db, other_time)).is_empty()
   expect who_may(campus(), db => db.events.remove("storm")).is_empty()
 }
 
 test "an event that has ended stays as it was" {
   expect who_may(after_the_storm(campus()), db => db.events.put("storm", storm())).is_empty()
   expect who_may(after_the_storm(campus()), db => db.events.remove("storm")).is_empty()
+}
+
+test "an event doesn't end without a reminder for two hours later" {
+  reminder: Moment? = each(none, some(noon + 2h - 1ms), some(noon + 2h + 1ms))
+  expect who_may(campus(), db => end_storm(edit db, noon, reminder: reminder)).is_empty()
+}
+
+test "an event's reminder isn't set before it ends, or afterward" {
+  before = each(campus(), after_the_storm(campus()))
+  expect who_may(before, db => db.end_reminders.put("storm", noon + 2h)).is_empty()
 }
 
 // ## Requests

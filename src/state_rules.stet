@@ -17,6 +17,7 @@ pub State is saved_state.Stored {
       events,
       requests,
       reminders,
+      end_reminders,
       instructions,
       reasons,
     } = after
@@ -139,6 +140,21 @@ pub State is saved_state.Stored {
 
     kept_reminded = tx.keeps_rule("a cut with a limit has a reminder for when it's due", reminded)
     proved require kept_reminded
+
+    followed_up = events.all_changes(before.events, (id, _, now) => {
+      now?.ended is none or end_reminders.get(id) == tx.now + 2h
+    })
+
+    kept_followed = tx.keeps_rule("an event ends with a reminder for two hours later", followed_up)
+    proved require kept_followed
+
+    // So there's no second reminder, and none for an event that ended before there were any.
+    set_once = end_reminders.all_changes(before.end_reminders, (id, _, now) => {
+      now is none or (before.is_running(id) and not after.is_running(id))
+    })
+
+    kept_set_once = tx.keeps_rule("an event's reminder is only set as it ends", set_once)
+    proved require kept_set_once
 
     counted_once = requests.all_new_values(
       before.requests,

@@ -1,7 +1,7 @@
 // Stewards don't sit watching the page, so they're mailed when they're asked for a cut, when one is
-// called off, released or due, when they can switch things back on, and when they take on a
-// building. A job holds only ids, and the mail is written as it's sent, so one that's held up is
-// still true.
+// called off, released or due, when they can switch things back on, when they've left them off,
+// and when they take on a building. A job holds only ids, and the mail is written as it's sent, so
+// one that's held up is still true.
 import error
 import json { Json }
 import smtp
@@ -185,5 +185,54 @@ fn write_relief(db: State, relief: Relief, now: Moment) -> Letter? {
   Letter {
     subject: if overdue.is_empty() { switch_back_on } else { "Please switch back on" },
     text: "{parts.join("")}Then mark each one restored here:",
+  }
+}
+
+// ## Cuts that were left off
+
+data Reminder { steward_id: Text, event_id: Text }
+
+Reminder is Json { is_saved = true }
+
+data ReminderOutbox {}
+
+ReminderOutbox is jobs.Queue {
+  name = "reminder_mail"
+  Value = Reminder
+}
+
+// Runs until the server stops.
+pub fn remind_after_events() {
+  jobs.when_due(database, db => db.end_reminders.times(it => it.due), queue_reminders)
+}
+
+// Anyone who turns out to have nothing off isn't mailed.
+fn queue_reminders(edit db: State, edit tx: Tx, event_id: Str) {
+  // Requests, credit and reports come from the other tables.
+  claim identical(db, State { ..old db, end_reminders: db.end_reminders })
+
+  db.end_reminders.remove(event_id)
+  for steward_id in Set.of(db.buildings.all().values().flat_map(it => it.steward_ids)) {
+    ReminderOutbox {}.add(edit tx, steward_id, Reminder { steward_id, event_id })
+  }
+}
+
+// Runs until the server stops.
+pub fn send_queued_reminders() {
+  ReminderOutbox {}.run_calls(database, :one_peer, job => {
+    letter = write_reminder(database.state(), job.value) else return
+    send(job.value.steward_id, letter)
+  })
+}
+
+// It doesn't say that the campus is on the grid, since the next event may have begun.
+fn write_reminder(db: State, reminder: Reminder) -> Letter? {
+  cuts = duties.left_off_from(db, reminder.steward_id, reminder.event_id)
+  if cuts.is_empty() { return none }
+
+  list = list_of(db, cuts)
+  Letter {
+    subject: "Reminder: still switched off",
+    text: "These are still off from an event that has ended. Please switch on:\n\n{list}\n\nThen mark each one restored here:",
   }
 }

@@ -1,8 +1,10 @@
+import tasks
 import server/scenarios {
   Checkpoint, checkpoint, kill, last_as_reply, move_clock, set_peer, start, wait,
 }
 import ./account { OwnBuilding }
 import ./answering
+import ./events
 import ./history
 import ./items
 import ./main { play }
@@ -81,6 +83,7 @@ table Advice | words: Str {
   switch_off | "Please switch off"
   switch_on  | "You can switch on"
   overdue    | "These have reached their longest time off. Please switch on"
+  reminder   | "These are still off from an event that has ended. Please switch on"
   not_needed | "No longer needed, and can stay on or be switched back on"
 }
 
@@ -269,11 +272,12 @@ test "a cut isn't mailed as due if it was restored, or its event ended, before t
   play(() => {
     (Cast { ann, .. }, event) = chiller_for_two_hours()
     wait(110m)
-    if each(true, false) { ann.restores("Chiller") } else { event.end() }
+    is_restored = each(true, false)
+    if is_restored { ann.restores("Chiller") } else { event.end() }
     wait(1m)
     since = checkpoint()
     wait(3h)
-    expect advice_to("ann", since).is_empty()
+    expect advice_to("ann", since) == if is_restored { [] } else { [[(:reminder, "Chiller")]] }
   })
 }
 
@@ -311,6 +315,155 @@ test "someone who takes over a building is mailed its released and overdue cuts"
   })
 }
 
+// ## Cuts that were left off
+
+// The lines of each reminder that they've had since then.
+fn reminders_to(name: Str, since: Checkpoint) -> List<List<Text>> {
+  since.outgoing_calls("MAIL {name}@example.com")
+    .filter(letter => letter.header("subject") == "Reminder: still switched off")
+    .map(letter => letter.body.lines().filter(it => it.starts_with("- ")).map(it => Text(it[2..])))
+}
+
+const chiller_line = "Chiller in Library, 40 kW"
+const lights_line = "Lights in Library, 5 kW"
+const pump_line = "Pump in Gym, 10 kW"
+
+test "nobody is reminded if everything was restored in time" with scenarios {
+  play(() => {
+    (cast, since) = (library_and_gym(), checkpoint())
+    _ = cast.left_off()
+    wait(1h)
+    for item in ["Lights", "Chiller"] { cast.ann.restores(item) }
+    cast.bo.restores("Pump")
+    wait(2h)
+    expect reminders_to("ann", since) == [] and reminders_to("bo", since) == []
+  })
+}
+
+test "a steward is reminded once, two hours after the end, and that changes no record"
+    with scenarios {
+  play(() => {
+    (cast, since) = (library_and_gym(), checkpoint())
+    (Cast { ann, bo, .. }, event) = (copy cast, cast.left_off())
+    wait(30m)
+    ann.restores("Lights")
+    wait(88m)
+    bo.restores("Pump")
+    wait(1m)
+    expect reminders_to("ann", since) == [] and ann.credit() == 24 and bo.credit() == 10
+    (report, log) = (Server.history.report(event.id), Server.history.log(event.id))
+    record = (event.operator.send(report), event.operator.send(log))
+
+    for delay in [2m, 24h] {
+      wait(delay)
+      expect reminders_to("ann", since) == [[chiller_line]] and reminders_to("bo", since) == []
+      expect ann.credit() == 24 and bo.credit() == 10
+      expect (event.operator.send(report), event.operator.send(log)) == record
+    }
+  })
+}
+
+test "a reminder that falls due while the server is down goes once it's back" with scenarios {
+  play(() => {
+    (cast, since) = (library_and_gym(), checkpoint())
+    _ = cast.left_off()
+    wait(110m)
+    for _ in 0..2 {
+      kill()
+      wait(70m)
+      start([])
+      wait(1m)
+      expect reminders_to("ann", since) == [[chiller_line, lights_line]]
+      expect reminders_to("bo", since) == [[pump_line]]
+    }
+  })
+}
+
+test "a reminder goes to whoever is the steward by then, as one mail" with scenarios {
+  play(() => {
+    (cast, since, has_heir) = (library_and_gym(), checkpoint(), each(true, false))
+    _ = cast.left_off()
+    wait(1h)
+    hand_over(cast.bo.building_id, if has_heir { [cast.ann.id] } else { [] })
+    wait(61m)
+    named: List<Text> = [chiller_line, lights_line, pump_line]
+    expect reminders_to("ann", since) == [named.filter(it => has_heir or it != pump_line)]
+    expect reminders_to("bo", since) == []
+  })
+}
+
+test "a reminder has only its own event's cuts" with scenarios {
+  play(() => {
+    cast = library_and_gym()
+    _ = cast.left_off()
+    wait(4h)
+    (second, since) = (declared(5), checkpoint())
+    second.ask([cast.lights])
+    wait(30m)
+    cast.ann.confirms("Lights")
+    wait(30m)
+    second.end()
+    wait(121m)
+    expect reminders_to("ann", since) == [[lights_line]] and reminders_to("bo", since) == []
+  })
+}
+
+type SecondRequest = waiting | confirmed | declined | withdrawn
+
+test "during the next event, a reminder leaves out a cut that a new request has replaced"
+    with scenarios {
+  play(() => {
+    (cast, since, request) = (library_and_gym(), checkpoint(), each(SecondRequest.all))
+    _ = cast.left_off()
+    wait(1h)
+    second = declared(40)
+    second.ask([cast.chiller])
+    match request {
+      :waiting => {}
+      :confirmed => cast.ann.confirms("Chiller")
+      :declined => cast.ann.declines("Chiller", "")
+      :withdrawn => second.withdraw(cast.ann, "Chiller")
+    }
+
+    wait(61m)
+    named: List<Text> = [chiller_line, lights_line]
+    expect reminders_to("ann", since)
+      == [named.filter(it => request is :withdrawn or it != chiller_line)]
+  })
+}
+
+test "a reminder that's held up leaves out what's been restored or handed over" with scenarios {
+  play(() => {
+    cast = library_and_gym()
+    _ = cast.left_off()
+    wait(1m)
+    set_peer("smtp", :down)
+    wait(121m)
+    cast.ann.restores("Lights")
+    hand_over(cast.bo.building_id, [])
+    kill()
+    start([])
+    since = checkpoint()
+    set_peer("smtp", :ok)
+    wait(15m)
+    expect reminders_to("ann", since) == [[chiller_line]] and reminders_to("bo", since) == []
+  })
+}
+
+test "when two operators end an event at once, there's one reminder" with scenarios {
+  play(() => {
+    (cast, since) = (library_and_gym(), checkpoint())
+    (event, _) = cast.all_off(55)
+    replies = simulate(only: [], () => {
+      tasks.map_index(2, _ => event.operator.post_call(Server.events.end(event.id)))
+    })
+
+    expect replies.count(reply => reply.status() == 200) == 1
+    wait(3h)
+    expect reminders_to("bo", since) == [[pump_line]]
+  })
+}
+
 // ## Whatever happens
 
 type Who = ann | bo
@@ -324,12 +477,16 @@ type Action =
   | restore(Who)
   | hand_to(Who, also_owner: Bool)
   | end_or_declare
+  | let_time_pass
 
 data Step { action: Action, is_relay_up: Bool }
 type Steps = List<Step> where it.size <= 12
 
 // Something that a steward has to be told.
 data Task { who: Who, request_id: Text, advice: Advice, item: Text, building: Text }
+
+// A reminder that has yet to go.
+data OwedReminder { who: Who, event_id: Text, due: Moment }
 
 // Each begins as the steward of one building. `untold` has the tasks that no mail has named yet,
 // and `called_off` has each item whose request was ever withdrawn or left to lapse.
@@ -339,6 +496,7 @@ data Campus {
   listed: Int = 0,
   untold: List<Task> = [],
   called_off: List<Text> = [],
+  reminders: List<OwedReminder> = [],
 }
 
 // What their pages tell them to do.
@@ -363,7 +521,7 @@ fn Campus.advice_on(self, request: ShownRequest) -> List<Advice> {
     :switch_off => request.stage is :asked
     :switch_on => is_off and request.release is not none
     :overdue => is_off and request.is_overdue
-    :not_needed => false
+    :reminder | :not_needed => false
   })
 }
 
@@ -425,9 +583,15 @@ fn Campus.act(edit self, action: Action) {
       hand_over(owner.building_id, if also_owner { [heir.id, owner.id] } else { [heir.id] })
     }
     :end_or_declare => match @event.take() {
-      some(event) => event.end()
+      some(event) => {
+        event.end()
+        for who in Who.all {
+          @reminders.push(OwedReminder { who, event_id: event.id, due: Clock.now() + 2h })
+        }
+      }
       none => @event = declared(5)
     }
+    :let_time_pass => wait(96m)
   }
 }
 
@@ -467,10 +631,31 @@ fn Campus.take_step(edit self, step: Step) {
     for (advice, item) in said[Int(who)] {
       if advice is :not_needed {
         expect @called_off.has(item) and not wanted.has(item)
-      } else {
+      } else if advice is not :reminder {
         expect after.any(it => it.who == who and it.advice == advice and it.item == item)
       }
     }
+  }
+
+  @check_reminders(since, step.is_relay_up)
+}
+
+// Each has just what its reader's page lists from that event. One that's empty is dropped for good.
+fn Campus.check_reminders(edit self, since: Checkpoint, is_relay_up: Bool) {
+  var waiting = List<OwedReminder>(), expected = List<(Who, List<Text>)>()
+  for owed in @reminders {
+    cuts = @cuts_of(owed.who).filter(it => it.event_id == owed.event_id)
+    if Clock.now() < owed.due or (not cuts.is_empty() and not is_relay_up) {
+      waiting.push(owed)
+    } else if not cuts.is_empty() {
+      expected.push((owed.who, cuts.map(it => "{it.item} in {it.building}, 5 kW")))
+    }
+  }
+
+  @reminders = waiting
+  for who in Who.all {
+    expect reminders_to(who.name, since).sorted()
+      == expected.filter(it => it.0 == who).map(it => it.1).sorted()
   }
 }
 
@@ -493,5 +678,22 @@ test "a steward is mailed each new task and each one that's called off, and noth
     }
 
     for step in steps { campus.take_step(step) }
+  })
+}
+
+test "a steward is reminded once of just what they left off, whatever happens in between" (
+  steps: Steps,
+) with scenarios {
+  set_time_limit(5m)
+  play(() => {
+    stewards: List<Steward> = [steward_of("Library", "ann"), steward_of("Gym", "bo")]
+    var campus = Campus { stewards, event: declared(5) }
+    cuts = Who.all.flat_map(who => [Action.ask_for_more(who), :confirm_all(who)])
+    for action in cuts + [Action.end_or_declare] {
+      campus.take_step(Step { action, is_relay_up: true })
+    }
+
+    for step in steps { campus.take_step(step) }
+    campus.take_step(Step { action: :let_time_pass, is_relay_up: true })
   })
 }
