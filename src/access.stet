@@ -11,6 +11,9 @@ import ./state { Building, Event, Item, Note, State }
 pub fn is_operator(user: User) -> Bool { user.role >= Role.operator.rank() }
 
 pub fn own_buildings(db: State, user_id: Str) -> List<(Text, Building)> {
+  claim result.all_distinct(row => row.0)
+  claim every id: Text { result.any(row => row.0 == id) == db.is_steward(user_id, id) }
+
   db.buildings.all().to_list().filter(((_, building)) => building.steward_ids.has(user_id))
 }
 
@@ -136,12 +139,52 @@ pub fn running_event(db: State, _viewer: Viewer) -> (Text, Event)? { db.running_
 
 // Each building's are oldest first.
 pub fn own_requests(db: State, user_id: Str) -> List<(Text, Request)> {
-  own_buildings(db, user_id)
-    .flat_map(((id, _)) => db.requests.all_with_key(it => it.building, id).to_list())
+  claim db.are_histories(result)
+  claim every row in result { db.is_steward(user_id, row.1.building_id) }
+  claim every id: Text {
+    if db.requests.row(id) is some(own) and db.is_steward(user_id, own.building_id) {
+      result.has((id, own))
+    }
+  }
+
+  theirs = own_buildings(db, user_id)
+  var found = List<(Text, Request)>()
+  for done, (building_id, _) in theirs {
+    invariant db.are_histories(found)
+    invariant every row in found { theirs[..done].any(it => it.0 == row.1.building_id) }
+    invariant every id: Text {
+      if db.requests.row(id) is some(own) and theirs[..done].any(it => it.0 == own.building_id) {
+        found.has((id, own))
+      }
+    }
+
+    found.append(building_rows(db, building_id))
+  }
+
+  found
+}
+
+fn building_rows(db: State, building_id: Str) -> List<(Text, Request)> {
+  claim every row in result {
+    identical(db.requests.row(row.0), some(row.1)) and row.1.building_id == building_id
+  }
+
+  claim every id: Text {
+    if db.requests.row(id) is some(saved) and saved.building_id == building_id {
+      result.has((id, saved))
+    }
+  }
+
+  claim result.strictly_sorted((a, b) => a.0 < b.0)
+
+  db.requests.all_with_key(it => it.building, building_id).to_list()
 }
 
 // Every building's, oldest first.
 pub fn campus_requests(db: State, viewer: Viewer) -> List<(Text, Request)> {
+  claim succeeds == viewer.is_operator
+  claim if succeeds { identical(result, db.requests.entries()) }
+
   if not viewer.is_operator { fail calls.forbidden("Only an operator can see that.") }
   db.requests.all().to_list()
 }

@@ -204,6 +204,13 @@ pub fn State.is_running(self, event_id: Str) -> Bool {
 
 pub fn State.running_count(self) -> Int { @events.count_by(it => it.phase, running) }
 
+// There's one at most, but a proof about a single State doesn't know that.
+pub fn State.running_ids(self) -> List<Text> {
+  claim every id: Text { result.has(id) == @is_running(id) }
+
+  @events.all_with_key(it => it.phase, running).keys()
+}
+
 pub fn State.running_event(self) -> (Text, Event)? {
   claim (result is none) == every id: Text { not @is_running(id) }
   claim if result is some((id, event)) { @events.row(id) == event and event.ended is none }
@@ -299,6 +306,32 @@ pub fn State.is_replaced(self, id: Str, saved: Request) -> Bool {
       :declined(_) | :confirmed(_) | :restored(_, _) => true
     }
   })
+}
+
+// Whether it's a cut that its steward has yet to restore, from an event that has ended.
+pub spec fn State.is_left_off(self, id: Str) -> Bool {
+  @requests.row(id) is some(cut)
+    and cut.status is :confirmed(_)
+    and not @is_running(cut.event_id)
+    and not @is_replaced(id, cut)
+}
+
+// Whether these rows are the whole history of each building that's among them, each in the order
+// of asking.
+pub spec fn State.are_histories(self, rows: [(Text, Request)]) -> Bool {
+  (every row in rows { identical(@requests.row(row.0), some(row.1)) })
+    and (every row in rows {
+      every id: Text {
+        if @requests.row(id) is some(other) and other.building_id == row.1.building_id {
+          rows.has((id, other))
+        }
+      }
+    })
+    and every j in 0..rows.size {
+      every i in 0..j {
+        if rows[i].1.building_id == rows[j].1.building_id { rows[i].0 < rows[j].0 }
+      }
+    }
 }
 
 // The id of the item's open request in the running event.
