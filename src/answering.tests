@@ -1,6 +1,6 @@
 import calls { Edit, Seen }
 import tasks
-import test_tabs { BrowserTab, css }
+import test_tabs { BoundingBox, BrowserTab, css }
 import server/scenarios { anonymous, becomes_true, checkpoint, kill, move_clock, start, wait }
 import ./account { joined }
 import ./buildings { BuildingDetails }
@@ -302,6 +302,45 @@ test "a steward whose answer is overtaken by a withdrawal is told so" with scena
     event.operator.send(Server.asking.withdraw(request_id))
     expect becomes_true(10s, () => tab.has_text(css("body"), "was withdrawn, so it can stay on."))
     expect tab.texts(css(".duties .badge")) == ["No longer needed"]
+  })
+}
+
+// ## Confirming only what was meant
+
+// The target is 45 kW, and Ann has been asked for the chiller and the lights.
+fn asked_for_two() -> (Cast, Outage) {
+  (cast, event) = (library_and_gym(), declared(45))
+  event.ask([cast.chiller, cast.lights])
+  (cast, event)
+}
+
+fn on_a_phone(steward: Steward) -> BrowserTab {
+  tab = steward.client.open_tab("/")
+  tab.resize(390, 800)
+  tab
+}
+
+// Touches whatever is in the middle of that spot by now.
+fn tap_at(tab: BrowserTab, spot: BoundingBox) {
+  page = tab.bounding_box(css("html"))
+  (x, y) = (spot.x + spot.width / 2.0 - page.x, spot.y + spot.height / 2.0 - page.y)
+  tab.finger_down(css("html"), x, y)
+  tab.finger_up()
+}
+
+fn tap_twice(tab: BrowserTab, target: Str) {
+  spot = tab.bounding_box(target)
+  tap_at(tab, spot)
+  wait(600ms)
+  tap_at(tab, spot)
+  wait(5s)
+}
+
+test "a second tap on the same spot doesn't confirm the next item" with scenarios, test_tabs {
+  play(() => {
+    (Cast { ann, .. }, _) = asked_for_two()
+    tap_twice(on_a_phone(ann), "It's off: Chiller in Library")
+    expect stages(ann)[1] is :asked
   })
 }
 
