@@ -8,7 +8,7 @@ import ./history
 import ./items { ItemDetails }
 import ./main { play }
 import ./plan
-import ./scenes { Cast, Outage, Steward, declared, library_and_gym, steward_of }
+import ./scenes { Cast, Outage, Steward, declared, hand_over, library_and_gym, steward_of }
 import ./shown_request { Stage }
 
 // Ann has been asked to switch off the library's chiller.
@@ -341,6 +341,65 @@ test "a second tap on the same spot doesn't confirm the next item" with scenario
     (Cast { ann, .. }, _) = asked_for_two()
     tap_twice(on_a_phone(ann), "It's off: Chiller in Library")
     expect stages(ann)[1] is :asked
+  })
+}
+
+type Load = chiller | lights | lift
+
+// What the operator or a second steward may do to the list. `ask` withdraws what's waiting first.
+type Change = confirm(Load) | decline(Load) | withdraw(Load) | ask(Load) | next_event
+type Changes = List<Change> where it.size <= 4
+
+fn make(change: Change, bo: Steward, edit events: List<Outage>, item_ids: [Text]) {
+  event = events[events.size - 1]
+  shown = bo.client.send(Server.answering.mine()).filter(it => it.event_id == event.id)
+  stages = Load.all.map(load => shown.first_where(it => it.item == load.name)?.stage)
+  match change {
+    :confirm(load) if stages[Int(load)] == :asked => bo.confirms(load.name)
+    :decline(load) if stages[Int(load)] == :asked => bo.declines(load.name, "")
+    :withdraw(load) if stages[Int(load)] == :asked => event.withdraw(bo, load.name)
+    :ask(load) if stages[Int(load)] != :confirmed => {
+      if stages[Int(load)] == :asked { event.withdraw(bo, load.name) }
+      bo.client.send(Server.answering.set_essential(item_ids[Int(load)], false))
+      event.ask([item_ids[Int(load)]])
+    }
+    :next_event => {
+      event.end()
+      events.push(declared(45))
+    }
+    else => {}
+  }
+}
+
+// The requests that the logs have Ann as having confirmed.
+fn confirmed_by_ann(events: [Outage]) -> List<Text> {
+  events
+    .flat_map(event => event.operator.send(Server.history.log(event.id)))
+    .filter(it => it.stage is :confirmed and it.person == "ann")
+    .map(it => it.id)
+}
+
+test "a page confirms just the request that its question named, however the list changes" (
+  load: Load,
+  changes: Changes,
+) with scenarios, test_tabs {
+  set_time_limit(5m)
+  play(() => {
+    (ann, bo) = (steward_of("Library", "ann"), steward_of("Gym", "bo"))
+    hand_over(ann.building_id, [ann.id, bo.id])
+    var events: List<Outage> = [declared(45)]
+    item_ids = Load.all.map(it => ann.lists(it.name, 5))
+    events[0].ask(item_ids)
+    (tab, named) = (ann.client.open_tab("/"), ann.request_for(load.name))
+    tab.click("It's off: {load.name} in Library")
+    for change in changes { make(change, bo, edit events, item_ids) }
+    wait(5s)
+    expect confirmed_by_ann(events) == []
+
+    waiting = ann.client.send(Server.answering.mine()).filter(it => it.stage is :asked)
+    expect tab.is_visible("Is {load.name} in Library off?")
+    tab.click("Yes, it's off")
+    expect confirmed_by_ann(events) == waiting.map(it => it.id).filter(id => id == named)
   })
 }
 

@@ -2,6 +2,8 @@
 // import that file here.
 import calls { CallError }
 import site
+import widgets/dialog
+import ../../src/answering
 import ./building_screen
 import ./history_screens
 import ./home_screen
@@ -11,6 +13,10 @@ import ./buildings_screen
 import ./people_screen
 import ./reset_screens
 import ./sign_in { SignInForm }
+
+// A steward can't take these back, and their buttons move, so a tap alone is never enough.
+claim before Server.answering.confirm(_) { dialog.confirm returned true }
+claim before Server.answering.restore(_) { dialog.confirm returned true }
 
 // The page's settings, which an ordinary app leaves as they are.
 const config = site.Config {}
