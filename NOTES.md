@@ -35,6 +35,7 @@ Who may see and do what:
 18. No mail tells a steward to switch on an item that's off in the running event, unless that cut is released or due.
 19. Only operators and admins get the list of what's still off, and a reminder names only its reader's own items.
 20. Neither that list nor a reminder changes any request, credit or report.
+21. A steward's page confirms only the request that its question named.
 
 ## Other rules
 - A building may have several stewards, and a person may look after several buildings.
@@ -58,6 +59,7 @@ Who may see and do what:
 - A proposal uses up one building before it goes on to the next, largest item first. Its last item is the smallest in that building that closes the gap. The operator may also ask for any item out of turn, unless it's essential.
 - Proposals of whom to ask cover the target, less the unanswered requests and the cuts that aren't leaving. An unanswered request doesn't reduce the shortfall, but it's counted here even if its building has lost its last steward, which the operator is shown.
 - An item that was withdrawn in the running event rests for an hour. One that was restored in it rests for as long as it was off, and for an hour at least. A resting item isn't proposed, even if the campus is short without it. It can be asked for by hand, which doesn't cut its rest short.
+- "It's off" asks first, naming the item and its building, and nothing is confirmed until the steward accepts. If that request is answered, withdrawn or lapses meanwhile, the question closes and the page says so. Accepting before the page has heard confirms nothing.
 - A steward's page has the waiting requests first, and then any overdue cuts. A released cut is under "You can switch back on" instead, even if it's overdue.
 - An item may have a limit, which is its longest time off, in whole hours from 1 to 72. Its steward can change that at any time, and it then applies to later requests. A cut is due that long after it's confirmed, and is overdue from that moment until it's restored. Time off doesn't carry over between events, so if an item was left off and is confirmed again, its limit and its "off since" run from the latest confirmation.
 - A cut is leaving once it's released, or from 30 minutes before it's due. A released or overdue cut counts and earns credit until its steward restores it, which needs no release. Every steward sees how much is leaving, even though that can give a limit away when few cuts are off.

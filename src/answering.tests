@@ -252,6 +252,7 @@ test "a steward confirms one item, declines another, and restores after the even
     expect tab.texts(css(".duties .item-text p")) == ["Chiller 40 kW", "Lift 9 kW"]
 
     tab.click("It's off: Chiller in Library")
+    tab.click("Yes, it's off")
     tab.click("Can't spare it: Lift in Library")
     tab.type("Tell the operator why (optional)", "Wheelchair access")
     tab.click("Keep it on today")
@@ -276,6 +277,7 @@ test "the requests that are waiting come first, oldest first" with scenarios, te
     tab = ann.client.open_tab("/")
     expect tab.texts(css(".duties strong")) == ["Lift", "Fan", "Chiller", "Sign"]
     tab.click("It's off: Lift in Library")
+    tab.click("Yes, it's off")
     expect tab.texts(css(".duties strong")) == ["Fan", "Chiller", "Lift", "Sign"]
   })
 }
@@ -287,6 +289,7 @@ test "a confirmation gets through once, whatever the network does" with scenario
     tab = ann.client.open_tab("/")
     tab.set_network(each(:lost_request(1), :lost_reply(1), :repeat(5s)))
     tab.click("It's off: Chiller in Library")
+    tab.click("Yes, it's off")
     wait(45s)
     expect stages(ann) == [:confirmed] and tab.texts(css(".duties .badge")) == ["Off"]
     expect not tab.has_text(css("body"), "already been confirmed")
@@ -299,6 +302,7 @@ test "a steward whose answer is overtaken by a withdrawal is told so" with scena
     tab = ann.client.open_tab("/")
     tab.set_network(:late_request(2s))
     tab.click("It's off: Chiller in Library")
+    tab.click("Yes, it's off")
     event.operator.send(Server.asking.withdraw(request_id))
     expect becomes_true(10s, () => tab.has_text(css("body"), "was withdrawn, so it can stay on."))
     expect tab.texts(css(".duties .badge")) == ["No longer needed"]
@@ -322,9 +326,9 @@ fn on_a_phone(steward: Steward) -> BrowserTab {
 
 // Touches whatever is in the middle of that spot by now.
 fn tap_at(tab: BrowserTab, spot: BoundingBox) {
-  page = tab.bounding_box(css("html"))
-  (x, y) = (spot.x + spot.width / 2.0 - page.x, spot.y + spot.height / 2.0 - page.y)
-  tab.finger_down(css("html"), x, y)
+  top = css(if tab.is_visible(css("dialog")) { "dialog" } else { "html" })
+  box = tab.bounding_box(top)
+  tab.finger_down(top, spot.x + spot.width / 2.0 - box.x, spot.y + spot.height / 2.0 - box.y)
   tab.finger_up()
 }
 
@@ -336,11 +340,45 @@ fn tap_twice(tab: BrowserTab, target: Str) {
   wait(5s)
 }
 
+test "nothing is confirmed until the steward accepts the question" with scenarios, test_tabs {
+  play(() => {
+    (Cast { ann, .. }, event) = asked_for_two()
+    tab = on_a_phone(ann)
+    tab.tap("It's off: Chiller in Library")
+    expect tab.is_visible("Is Chiller in Library off?") and event.savings() == 0
+    tab.tap("Cancel")
+    expect stages(ann) == [:asked, :asked]
+    tab.tap("It's off: Chiller in Library")
+    tab.tap("Yes, it's off")
+    expect event.savings() == 40 and stages(ann) == [:confirmed, :asked]
+  })
+}
+
 test "a second tap on the same spot doesn't confirm the next item" with scenarios, test_tabs {
   play(() => {
-    (Cast { ann, .. }, _) = asked_for_two()
-    tap_twice(on_a_phone(ann), "It's off: Chiller in Library")
+    (Cast { ann, .. }, event) = asked_for_two()
+    (tab, is_accepting) = (on_a_phone(ann), each(false, true))
+    if is_accepting { tab.tap("It's off: Chiller in Library") }
+    tap_twice(tab, if is_accepting { "Yes, it's off" } else { "It's off: Chiller in Library" })
     expect stages(ann)[1] is :asked
+    expect event.savings() == if is_accepting { 40 } else { 0 }
+  })
+}
+
+test "a question whose request is overtaken closes, and says so" with scenarios, test_tabs {
+  play(() => {
+    (Cast { ann, bo, .. }, event) = asked_for_two()
+    hand_over(ann.building_id, [ann.id, bo.id])
+    (tab, is_withdrawn) = (on_a_phone(ann), each(false, true))
+    tab.tap("It's off: Chiller in Library")
+    accept = tab.bounding_box("Yes, it's off")
+    if is_withdrawn { event.withdraw(ann, "Chiller") } else { bo.confirms("Chiller") }
+    wait(5s)
+    expect tab.has_text(css("body"), "This page changed before you could answer")
+    tap_at(tab, accept)
+    expect stages(ann)[1] is :asked and event.savings() == if is_withdrawn { 0 } else { 40 }
+    expect event.operator.send(Server.history.log(event.id))[0].person
+      == if is_withdrawn { "Admin" } else { "bo" }
   })
 }
 
@@ -396,10 +434,15 @@ test "a page confirms just the request that its question named, however the list
     wait(5s)
     expect confirmed_by_ann(events) == []
 
-    waiting = ann.client.send(Server.answering.mine()).filter(it => it.stage is :asked)
-    expect tab.is_visible("Is {load.name} in Library off?")
-    tab.click("Yes, it's off")
-    expect confirmed_by_ann(events) == waiting.map(it => it.id).filter(id => id == named)
+    // The question is open for just as long as its request waits.
+    duties = ann.client.send(Server.answering.mine())
+    if duties.any(it => it.id == named and it.stage is :asked) {
+      expect tab.is_visible("Is {load.name} in Library off?")
+      tab.click("Yes, it's off")
+      expect confirmed_by_ann(events) == [named]
+    } else {
+      expect not tab.is_visible(css("dialog"))
+    }
   })
 }
 

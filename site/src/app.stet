@@ -5,6 +5,7 @@ import site
 import widgets/dialog
 import ../../src/answering
 import ./building_screen
+import ./duties
 import ./history_screens
 import ./home_screen
 import ./layout { Layout }
@@ -15,8 +16,12 @@ import ./reset_screens
 import ./sign_in { SignInForm }
 
 // A steward can't take these back, and their buttons move, so a tap alone is never enough.
-claim before Server.answering.confirm(_) { dialog.confirm returned true }
 claim before Server.answering.restore(_) { dialog.confirm returned true }
+claim before Server.answering.confirm(id) {
+  any duties.question_about(request) returned question {
+    request.id == id and any dialog.confirm(shown) returned true { shown == question }
+  }
+}
 
 // The page's settings, which an ordinary app leaves as they are.
 const config = site.Config {}

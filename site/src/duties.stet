@@ -110,7 +110,7 @@ view Answers(request: ShownRequest, label: Str) {
     <button
       class="primary"
       aria-label="It's off: {label}"
-      on.click={await Server.answering.confirm(request.id)}
+      on.click={await confirm_off(request)}
     >
       <Icon name={icons.power}/>"It's off"
     </button>
@@ -127,6 +127,19 @@ view Answers(request: ShownRequest, label: Str) {
       </form>
     </FormDialog>
   }
+}
+
+// This asks first, since a steward can't take it back, and the next item's button takes its place.
+fn confirm_off(request: ShownRequest) {
+  if await dialog.confirm(question_about(request), accept: "Yes, it's off") {
+    await Server.answering.confirm(request.id)
+  }
+}
+
+fn question_about(request: ShownRequest) -> Text {
+  claim result.contains(request.item) and result.contains(request.building)
+
+  "Is {request.item} in {request.building} off?"
 }
 
 // This asks first, since a steward can't take it back, and it appears where they have just pressed.
