@@ -408,6 +408,64 @@ test "a reminder has only its own event's cuts" with scenarios {
   })
 }
 
+test "nobody is reminded during the next event, whose closing mail lists those cuts"
+    with scenarios {
+  play(() => {
+    (cast, since) = (library_and_gym(), checkpoint())
+    _ = cast.left_off()
+    wait(1h)
+    second = declared(5)
+    second.ask([cast.lights])
+    cast.ann.confirms("Lights")
+    wait(2h)
+    expect reminders_to("ann", since) == [] and reminders_to("bo", since) == []
+
+    ending = checkpoint()
+    second.end()
+    expect mailed_items("ann", ending) == ["- {chiller_line}", "- {lights_line}"]
+    expect mailed_items("bo", ending) == ["- {pump_line}"]
+    for delay in [2h, 24h] {
+      wait(delay)
+      expect reminders_to("ann", since) == [[lights_line]] and reminders_to("bo", since) == []
+    }
+  })
+}
+
+test "a reminder that's held up into the next event is dropped" with scenarios {
+  play(() => {
+    cast = library_and_gym()
+    _ = cast.left_off()
+    wait(110m)
+    set_peer("smtp", :down)
+    wait(20m)
+    second = declared(5)
+    wait(20m)
+    since = checkpoint()
+    set_peer("smtp", :ok)
+    wait(90m)
+    second.end()
+    wait(24h)
+    expect advice_to("ann", since) == [[(:switch_on, "Chiller"), (:switch_on, "Lights")]]
+    expect advice_to("bo", since) == [[(:switch_on, "Pump")]]
+  })
+}
+
+test "a reminder still goes if the next event is over by then" with scenarios {
+  play(() => {
+    (cast, since) = (library_and_gym(), checkpoint())
+    _ = cast.left_off()
+    wait(1h)
+    second = declared(5)
+    second.ask([cast.lights])
+    cast.ann.confirms("Lights")
+    wait(30m)
+    second.end()
+    wait(31m)
+    expect reminders_to("ann", since) == [[chiller_line]]
+    expect reminders_to("bo", since) == [[pump_line]]
+  })
+}
+
 type SecondRequest = waiting | confirmed | declined | withdrawn
 
 test "during the next event, a reminder leaves out a cut that a new request has replaced"
