@@ -60,11 +60,9 @@ pub fn left_off_from(db: State, steward_id: Str, event_id: Str) -> List<(Text, R
     }
   }
 
-  // However late it comes, it never has them switch on something that the campus needs off.
-  claim every row in result {
-    every id: Text {
-      not (db.is_running(id) and db.is_asked_or_off(id, row.1.item_id))
-    }
+  // However late it comes, it never adds to the generators' load.
+  claim every id: Text {
+    if db.is_running(id) { result.is_empty() }
   }
 
   left_off(db, access.own_requests(db, steward_id))

@@ -695,7 +695,22 @@ fn Campus.take_step(edit self, step: Step) {
     }
   }
 
+  if @event is not none {
+    for who in Who.all { @check_adds_no_load(who, said[Int(who)]) }
+  }
+
   @check_reminders(since, step.is_relay_up)
+}
+
+// Whichever mail it's in, and however that's worded, an item is only put back on the generators if
+// its cut is released or due, or its request was called off.
+fn Campus.check_adds_no_load(self, who: Who, said: [(Advice, Text)]) {
+  let_go = @cuts_of(who).filter(it => it.release is not none or it.is_overdue).map(it => it.item)
+  for (advice, item) in said {
+    expect advice is :switch_off
+      or let_go.has(item)
+      or (advice is :not_needed and @called_off.has(item))
+  }
 }
 
 // Each has just what its reader's page lists from that event. One that's empty is dropped for good.
@@ -739,10 +754,8 @@ test "a steward is mailed each new task and each one that's called off, and noth
   })
 }
 
-test "a steward is reminded once of just what they left off, whatever happens in between" (
-  steps: Steps,
-) with scenarios {
-  set_time_limit(5m)
+// Each steward leaves a cut off, and the first of those falls due soon after the event ends.
+fn play_after_an_event(steps: [Step]) {
   play(() => {
     stewards: List<Steward> = [steward_of("Library", "ann"), steward_of("Gym", "bo")]
     var campus = Campus { stewards, event: declared(5) }
@@ -754,4 +767,19 @@ test "a steward is reminded once of just what they left off, whatever happens in
     for step in steps { campus.take_step(step) }
     campus.take_step(Step { action: :let_time_pass, is_relay_up: true })
   })
+}
+
+test "a steward is reminded once of just what they left off, whatever happens in between" (
+  steps: Steps,
+) with scenarios {
+  set_time_limit(5m)
+  play_after_an_event(steps)
+}
+
+test "no mail adds load during the next event, whatever was left off" (
+  steps: Steps,
+  is_relay_up: Bool,
+) with scenarios {
+  set_time_limit(5m)
+  play_after_an_event([Step { action: :end_or_declare, is_relay_up }] + steps)
 }
