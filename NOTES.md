@@ -1,9 +1,7 @@
 # Notes
 
 ## Open questions
-Each says what the app does for now.
-
-- **Should a reminder wait if the next event is already running?** It doesn't. It leaves out whatever is asked for or off in the new event, but it tells stewards to switch on the rest, which adds to the generators' load.
+There are none.
 
 ## Rules that must always hold
 Who may see and do what:
@@ -36,6 +34,7 @@ Who may see and do what:
 19. Only operators and admins get the list of what's still off, and a reminder names only its reader's own items.
 20. Neither that list nor a reminder changes any request, credit or report.
 21. A steward's page confirms only the request that its question named.
+22. While an event runs, no mail tells a steward to switch an item on, unless its cut is released or due, or its request was called off.
 
 ## Other rules
 - A building may have several stewards, and a person may look after several buildings.
@@ -68,7 +67,7 @@ Who may see and do what:
 - If the server's clock is set back during a cut, the cut loses that much credit and that much of the report's chart, up to all of it.
 - If the server's clock is set back between two cuts of one item, the report's chart and peak count the second from the end of the first. Each still earns its own credit.
 - Each time a building is asked, its stewards are mailed all that they have yet to answer. When an event ends, every steward is mailed what they still have off, from that event or an earlier one. Someone who is added to a building's stewards is mailed whichever of those lists applies. An empty list isn't sent.
-- Two hours after an event ends, or as soon after that as the server is up, whoever is a steward by then gets one mail, "Reminder: still switched off", with the cuts from that event that their page lists as left off. An empty list isn't sent, and there's no second reminder, even for a cut that was hidden at the time by a new request. If the mail is held up, it has what's listed when it goes. An event that ended before there were reminders brings none.
+- Two hours after an event ends, or as soon after that as the server is up, whoever is a steward by then gets one mail, "Reminder: still switched off", with the cuts from that event that their page lists as left off. An empty list isn't sent, and there's no second reminder. If the mail is held up, it has what's listed when it goes. It's dropped if an event is running at any try to send it, even a try that the relay wouldn't have taken, since that event's closing mail lists those cuts. An event that ended before there were reminders brings none.
 - When a request is withdrawn or lapses, its building's stewards are mailed that the item is no longer needed, and can stay on or be switched back on. The same mail has what they have yet to answer, or at an event's end what they still have off. A mail that was held up never says this of an item that's asked for or off in the running event.
 - A release is mailed once to each of its stewards, naming their own cuts in it. A cut that's still off when it falls due in the running event gets a mail of its own, even if it's been released. Someone who is added to a building's stewards is mailed its released and overdue cuts. If such a mail is held up, it leaves out a cut that has been restored or whose event has ended, and if the clock is set back, it waits until its cuts are due again.
 - The roll call counts each item once, by its latest request that wasn't withdrawn. A report's "Confirmed" has every item that was confirmed at some point. If an item was resized in between, that's its largest cut, and the report's "Promised" counts it at no less.

@@ -41,8 +41,9 @@ pub fn left_off(db: State, requests: [(Text, Request)]) -> List<(Text, Request)>
   standing.filter(row => row.1.status is :confirmed(_) and not running_ids.has(row.1.event_id))
 }
 
-// What the steward has yet to switch back on from one event. The next may be running by now.
-pub fn left_off_from(db: State, steward_id: Str, event_id: Str) -> List<(Text, Request)> {
+// What the steward has yet to switch back on from one event. If another is running by now, that's
+// left to its closing mail.
+pub fn to_remind_of(db: State, steward_id: Str, event_id: Str) -> List<(Text, Request)> {
   claim every row in result {
     db.requests.row(row.0) == row.1
       and db.is_steward(steward_id, row.1.building_id)
@@ -55,7 +56,7 @@ pub fn left_off_from(db: State, steward_id: Str, event_id: Str) -> List<(Text, R
         and db.is_steward(steward_id, cut.building_id)
         and cut.event_id == event_id
         and db.is_left_off(id)
-        and not db.is_in_use(cut.item_id) {
+        and db.running_event() is none {
       result.has((id, cut))
     }
   }
@@ -65,8 +66,8 @@ pub fn left_off_from(db: State, steward_id: Str, event_id: Str) -> List<(Text, R
     if db.is_running(id) { result.is_empty() }
   }
 
-  left_off(db, access.own_requests(db, steward_id))
-    .filter(((_, cut)) => cut.event_id == event_id and not db.is_in_use(cut.item_id))
+  if db.running_event() is not none { return [] }
+  left_off(db, access.own_requests(db, steward_id)).filter(((_, cut)) => cut.event_id == event_id)
 }
 
 // The steward's requests that were called off by one withdrawal, or by the end of one event.

@@ -225,9 +225,8 @@ pub fn send_queued_reminders() {
   })
 }
 
-// It doesn't say that the campus is on the grid, since the next event may have begun.
 fn write_reminder(db: State, reminder: Reminder) -> Letter? {
-  cuts = duties.left_off_from(db, reminder.steward_id, reminder.event_id)
+  cuts = duties.to_remind_of(db, reminder.steward_id, reminder.event_id)
   if cuts.is_empty() { return none }
 
   list = list_of(db, cuts)

@@ -468,7 +468,7 @@ test "a reminder still goes if the next event is over by then" with scenarios {
 
 type SecondRequest = waiting | confirmed | declined | withdrawn
 
-test "during the next event, a reminder leaves out a cut that a new request has replaced"
+test "after the next event, a reminder leaves out a cut that a new request has replaced"
     with scenarios {
   play(() => {
     (cast, since, request) = (library_and_gym(), checkpoint(), each(SecondRequest.all))
@@ -483,10 +483,11 @@ test "during the next event, a reminder leaves out a cut that a new request has 
       :withdrawn => second.withdraw(cast.ann, "Chiller")
     }
 
+    second.end()
     wait(61m)
     named: List<Text> = [chiller_line, lights_line]
     expect reminders_to("ann", since)
-      == [named.filter(it => request is :withdrawn or it != chiller_line)]
+      == [named.filter(it => request is :waiting | :withdrawn or it != chiller_line)]
   })
 }
 
@@ -713,10 +714,12 @@ fn Campus.check_adds_no_load(self, who: Who, said: [(Advice, Text)]) {
   }
 }
 
-// Each has just what its reader's page lists from that event. One that's empty is dropped for good.
+// Each has just what its reader's page lists from that event. One that's empty, or that would go
+// while an event runs, is dropped for good.
 fn Campus.check_reminders(edit self, since: Checkpoint, is_relay_up: Bool) {
   var waiting = List<OwedReminder>(), expected = List<(Who, List<Text>)>()
   for owed in @reminders {
+    if Clock.now() >= owed.due and @event is not none { continue }
     cuts = @cuts_of(owed.who).filter(it => it.event_id == owed.event_id)
     if Clock.now() < owed.due or (not cuts.is_empty() and not is_relay_up) {
       waiting.push(owed)
