@@ -1,6 +1,7 @@
 import tasks
 import test_tabs { BrowserTab, css }
 import server/scenarios { becomes_true, checkpoint, kill, start, wait }
+import ../share/units { Power }
 import ./answering
 import ./main { play }
 import ./people { invited }
@@ -119,6 +120,60 @@ test "a release that races with a restoring is accepted only if it comes first" 
     expect replies[1].status() == 200 and event.savings() == 45
     reason = if replies[0].status() == 200 { "already been released" } else { "below the target" }
     expect event.release([lights]) fails e and e.message.contains(reason)
+  })
+}
+
+// ## Cuts that are leaving
+
+// All three have just been confirmed, and the chiller is due in an hour.
+fn chiller_for_an_hour(target: Power) -> (Outage, Cuts) {
+  cast = library_and_gym()
+  cast.ann.limits(cast.chiller, 1)
+  cast.all_off(target)
+}
+
+test "a release may rest on a cut that isn't leaving yet" with scenarios {
+  play(() => {
+    (event, Cuts { lights, pump, .. }) = chiller_for_an_hour(15)
+    wait(29m)
+    event.release([lights, pump])
+  })
+}
+
+test "a release doesn't rest on a cut that's nearly due or overdue" with scenarios {
+  play(() => {
+    (event, Cuts { chiller, lights, pump }) = chiller_for_an_hour(15)
+    wait(each(31m, 2h))
+    since = checkpoint()
+    expect event.release([lights, pump]) fails e
+      and e.message
+        == "The cuts that aren't leaving would come to 0 kW, which is below the target of 15 kW, so nothing was released."
+    expect event.release([lights]) fails e
+      and e.message.contains("would come to 10 kW, which is below the target of 15 kW")
+    wait(1m)
+    expect since.outgoing_calls("MAIL").is_empty() and proposed(event) == ["Chiller"]
+    event.release([chiller])
+  })
+}
+
+test "a cut that's leaving can go with another, if those that stay meet the target" with scenarios {
+  play(() => {
+    (event, Cuts { chiller, lights, pump }) = chiller_for_an_hour(10)
+    wait(2h)
+    expect event.release([pump]) fails e and e.message.contains("aren't leaving would come to 5 kW")
+    event.release([chiller, lights])
+  })
+}
+
+test "a release of only leaving cuts may rest on another that's leaving" with scenarios {
+  play(() => {
+    cast = library_and_gym()
+    for item in [cast.chiller, cast.lights] { cast.ann.limits(item, 1) }
+    (event, Cuts { chiller, lights, pump }) = cast.all_off(15)
+    wait(2h)
+    expect event.release([lights, pump]) fails e and e.message.contains("aren't leaving")
+    event.release([chiller])
+    expect event.release([lights]) fails e and e.message.contains("The unreleased cuts")
   })
 }
 
