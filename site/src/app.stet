@@ -17,6 +17,7 @@ import ./sign_in { SignInForm }
 
 // A steward can't take these back, and their buttons move, so a tap alone is never enough.
 claim before Server.answering.restore(_) { dialog.confirm returned true }
+
 claim before Server.answering.confirm(id) {
   any duties.question_about(request) returned question {
     request.id == id and any dialog.confirm(shown) returned true { shown == question }

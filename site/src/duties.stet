@@ -107,11 +107,7 @@ view Answers(request: ShownRequest, label: Str) {
   var is_declining = false
 
   <div class="row answers">
-    <button
-      class="primary"
-      aria-label="It's off: {label}"
-      on.click={await confirm_off(request)}
-    >
+    <button class="primary" aria-label="It's off: {label}" on.click={await confirm_off(request)}>
       <Icon name={icons.power}/>"It's off"
     </button>
     <button aria-label="Can't spare it: {label}" on.click={@is_declining = true}>
