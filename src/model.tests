@@ -31,6 +31,7 @@ type Action =
   | restore_old_cut(Load)
   | limit(Load, ShortLimit?)
   | release(Load)
+  | release_both(Load, Load)
   | ask_as_proposed
   | release_as_proposed
   | cut_all
@@ -160,7 +161,9 @@ fn Campus.release(edit self, loads: [Load]) {
   ids = loads.filter_map(load => @switches[Int(load)].cut)
   if ids.size < loads.size { return }
   others = @unreleased().filter(it => not loads.has(it))
-  if loads.all(it => @unreleased().has(it)) and others.sum(it => it.power) >= @target {
+  is_all_leaving = loads.all(it => @is_leaving(it))
+  counted = others.filter(it => is_all_leaving or not @is_leaving(it))
+  if loads.all(it => @unreleased().has(it)) and counted.sum(it => it.power) >= @target {
     @event.release(ids)
     for load in loads { @switches[Int(load)].is_released = true }
   } else {
@@ -196,6 +199,7 @@ fn Campus.act(edit self, action: Action) {
       @switches[Int(load)].listed_limit = hours.map(it => Hours(it))
     }
     :release(load) => @release([load])
+    :release_both(first, second) => @release(Load.all.filter(it => it == first or it == second))
     :ask_as_proposed => @ask(@proposal())
     :release_as_proposed => @release(@proposed_by_server())
     :cut_all => {

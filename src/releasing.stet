@@ -28,7 +28,7 @@ export query next(staff: Staff, db: State, now: Now) -> Releases? {
     db.running_event() is some((event_id, _))
       and are_the_cuts(releases.off, db, event_id)
       and (releases.proposed.is_empty()
-        or may_release(db, event_id, releases.proposed.map(it => it.id)))
+        or may_release(db, event_id, releases.proposed.map(it => it.id), now))
   }
 
   viewer = access.viewer(db, User.of_staff(staff))
@@ -75,7 +75,7 @@ fn unreleased_cuts(db: State, viewer: Viewer, rows: [(Text, Request)], now: Mome
 
 // If one of the cuts can't be released, none is, since the operator chose them together.
 export mutation release(_: Staff, edit db: State, edit tx: Tx, event_id: Text, ids: List<Text>) {
-  claim succeeds == may_release(old db, event_id, ids)
+  claim succeeds == may_release(old db, event_id, ids, old tx.now)
   claim if succeeds {
     are_released(old db, db, ids, Stamp { user_id: tx.user_id, at: tx.now })
   }

@@ -2,12 +2,18 @@
 part of releasing
 
 // Each is named once and is an unreleased cut in the running event, and the others meet its target.
-spec fn may_release(db: State, event_id: Str, ids: [Text]) -> Bool {
+// Unless all of them are leaving, so do just the others that aren't.
+spec fn may_release(db: State, event_id: Str, ids: [Text], now: Moment) -> Bool {
   db.events.row(event_id) is some(event)
     and event.ended is none
     and ids.all_distinct(id => id)
     and ids.all(id => is_releasable(db, event_id, id))
     and unreleased_besides(db, event_id, ids) >= event.target
+    and (are_leaving(db, ids, now) or staying_besides(db, event_id, ids, now) >= event.target)
+}
+
+spec fn are_leaving(db: State, ids: [Text], now: Moment) -> Bool {
+  every id in ids { db.requests.row(id) is some(cut) and cut.is_leaving(now) }
 }
 
 spec fn is_releasable(db: State, event_id: Str, id: Str) -> Bool {
@@ -20,6 +26,16 @@ spec fn is_releasable(db: State, event_id: Str, id: Str) -> Bool {
 spec fn unreleased_besides(db: State, event_id: Str, ids: [Text]) -> Kilowatts {
   db.rows_in(event_id).sum(row => {
     if row.1.status is :confirmed(_) and row.1.released is none and not ids.has(row.0) {
+      row.1.power
+    } else {
+      0
+    }
+  })
+}
+
+spec fn staying_besides(db: State, event_id: Str, ids: [Text], now: Moment) -> Kilowatts {
+  db.rows_in(event_id).sum(row => {
+    if row.1.status is :confirmed(_) and not row.1.is_leaving(now) and not ids.has(row.0) {
       row.1.power
     } else {
       0

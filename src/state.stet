@@ -283,6 +283,21 @@ pub spec fn State.unreleased_in(self, event_id: Str) -> Kilowatts {
     .sum(it => if it.status is :confirmed(_) and it.released is none { it.power } else { 0 })
 }
 
+// How much is off in the event, and isn't leaving.
+pub fn State.staying_power(self, event_id: Str, now: Moment) -> Kilowatts {
+  // The rules and the code both call this, so only this claim would notice a mistake in it.
+  claim result == @staying_in(event_id, now)
+
+  @event_rows(event_id)
+    .filter(row => row.1.status is :confirmed(_) and not row.1.is_leaving(now))
+    .sum(row => row.1.power)
+}
+
+pub spec fn State.staying_in(self, event_id: Str, now: Moment) -> Kilowatts {
+  @requests_in(event_id)
+    .sum(it => if it.status is :confirmed(_) and not it.is_leaving(now) { it.power } else { 0 })
+}
+
 // Whether this is from an earlier event, and a later request for its item has taken its place. One
 // does that while it waits, and for good once it's answered.
 pub fn State.is_replaced(self, id: Str, saved: Request) -> Bool {

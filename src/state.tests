@@ -311,6 +311,21 @@ test "no release leaves the unreleased cuts below the target" {
   expect who_may(short, db => db.requests.put("1", released(off, stamp))).is_empty()
 }
 
+test "a cut that isn't leaving isn't released on the strength of one that is" {
+  (stamp, off) = (stamp_of("olu"), Status.confirmed(stamp_of("ann")))
+  (off_for, is_chiller_leaving) = (each(30m - 1ms, 30m, 2h), each(false, true))
+  limited = Request {
+    ..chiller_request(:confirmed(Stamp { ..stamp_of("ann"), at: noon - off_for })),
+    limit: 1,
+  }
+
+  cut = if is_chiller_leaving { limited } else { chiller_request(off) }
+  var db = with_pump(campus(), limited, 100)
+  db.requests.insert("1", cut)
+  is_allowed = allows(db, "olu", it => it.requests.put("1", Request { ..cut, released: stamp }))
+  expect is_allowed == (off_for < 30m or is_chiller_leaving)
+}
+
 // ## What other rows rely on
 
 test "a building can be removed only while it has no items and no history" {

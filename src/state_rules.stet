@@ -134,6 +134,22 @@ pub State is saved_state.Stored {
     kept_met = tx.keeps_rule("no release leaves the unreleased cuts below the target", still_met)
     proved require kept_met
 
+    // A cut that's leaving still counts, but its steward is about to be told to switch it on.
+    only_leaving = requests.all_changes(before.requests, (_, was, now) => {
+      now?.released == was?.released or (was is some(cut) and cut.is_leaving(tx.now))
+    })
+
+    met_by_staying = only_leaving
+      or events
+        .all_with_key(it => it.phase, running)
+        .to_list()
+        .any(((id, event)) => after.staying_power(id, tx.now) >= event.target)
+    kept_staying = tx.keeps_rule(
+      "a cut that would stay is released only if the others that stay meet the target",
+      met_by_staying,
+    )
+    proved require kept_staying
+
     reminded = requests.all_changes(before.requests, (id, was, now) => {
       now?.due() is none or now?.due() == was?.due() or reminders.get(id) == now?.due()
     })
