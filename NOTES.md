@@ -35,6 +35,7 @@ Who may see and do what:
 20. Neither that list nor a reminder changes any request, credit or report.
 21. A steward's page confirms only the request that its question named.
 22. While an event runs, no mail tells a steward to switch an item on, unless its cut is released or due, or its request was called off.
+23. No release of a cut that isn't leaving takes the cuts that aren't leaving below the target.
 
 ## Other rules
 - A building may have several stewards, and a person may look after several buildings.
@@ -62,7 +63,7 @@ Who may see and do what:
 - A steward's page has the waiting requests first, and then any overdue cuts. A released cut is under "You can switch back on" instead, even if it's overdue.
 - An item may have a limit, which is its longest time off, in whole hours from 1 to 72. Its steward can change that at any time, and it then applies to later requests. A cut is due that long after it's confirmed, and is overdue from that moment until it's restored. Time off doesn't carry over between events, so if an item was left off and is confirmed again, its limit and its "off since" run from the latest confirmation.
 - A cut is leaving once it's released, or from 30 minutes before it's due. A released or overdue cut counts and earns credit until its steward restores it, which needs no release. Every steward sees how much is leaving, even though that can give a limit away when few cuts are off.
-- An operator can release one cut or several, and can't take that back, so the page asks first, unless it's the proposal that's being sent. It's refused whole if any of them is already released, is named twice or isn't off in the running event, or if the unreleased cuts would then be below the target. Unanswered requests don't help, and an overdue cut that isn't released does. The target can still be raised afterward.
+- An operator can release one cut or several, and can't take that back, so the page asks first, unless it's the proposal that's being sent. It's refused whole if any of them is already released, is named twice or isn't off in the running event, or if the unreleased cuts would then be below the target. If any of them isn't leaving, it's also refused whole if the cuts that aren't leaving would then be below the target. Each refusal for falling short gives both figures, and if both apply, it's the first that's given. Unanswered requests never help, and a leaving cut that isn't released helps only a release of other leaving cuts. The target can still be raised afterward.
 - Proposed releases go through the unreleased cuts, taking each that passes, given those already taken. First come those that are leaving, earliest due first, and one passes if the unreleased cuts would still meet the target. Then come the others that have been off for at least an hour, and one passes if the cuts that aren't leaving would still meet it. Among those, the building that has given up the most goes first, counting this event so far, with ties in alphabetical order, and within a building the largest goes first. Any other tie goes to the earlier request.
 - If the server's clock is set back during a cut, the cut loses that much credit and that much of the report's chart, up to all of it.
 - If the server's clock is set back between two cuts of one item, the report's chart and peak count the second from the end of the first. Each still earns its own credit.

@@ -37,7 +37,7 @@ export query next(staff: Staff, db: State, now: Now) -> Releases? {
   cuts = unreleased_cuts(db, viewer, rows, now)
   proof if viewer.is_operator { are_releasable(db, event_id, cuts) }
   proposed = relief.propose(cuts, event.target, now)
-  proof if viewer.is_operator { what_is_left(db, event_id, cuts, proposed) }
+  proof if viewer.is_operator { what_is_left(db, event_id, cuts, proposed, now) }
   shown = proposed.map(it => show_request(db, viewer, it.id, it.request, now))
   prove identical(shown.map(it => it.id), proposed.map(it => it.id))
   Releases { off: cuts_in(db, viewer, event_id, now), proposed: shown }
@@ -90,6 +90,7 @@ export mutation release(_: Staff, edit db: State, edit tx: Tx, event_id: Text, i
 
   event = events.still_running(db, event_id)
   stamp = Stamp { user_id: tx.user_id, at: tx.now }
+  are_all_leaving = ids.all(id => db.requests.get(id) is some(cut) and cut.is_leaving(tx.now))
   for done, id in ids {
     invariant ids[..done].all_distinct(it => it)
       and ids[..done].all(it => is_releasable(old db, event_id, it))
@@ -104,14 +105,20 @@ export mutation release(_: Staff, edit db: State, edit tx: Tx, event_id: Text, i
   }
 
   proof stamping_changes_no_total(old db, db, event_id, ids, stamp)
-  left = db.unreleased_power(event_id)
-  if left < event.target {
-    fail calls.invalid(
-      "The unreleased cuts would come to {kw(left)}, which is below the target of {kw(event.target)}, so nothing was released."
-    )
+  check_enough("The unreleased cuts", db.unreleased_power(event_id), event.target)
+  if not are_all_leaving {
+    check_enough("The cuts that aren't leaving", db.staying_power(event_id, tx.now), event.target)
   }
 
   steward_mail.queue_relief(db, edit tx, ids)
+}
+
+fn check_enough(cuts: Str, left: Kilowatts, target: Kilowatts) {
+  if left < target {
+    fail calls.invalid(
+      "{cuts} would come to {kw(left)}, which is below the target of {kw(target)}, so nothing was released."
+    )
+  }
 }
 
 fn why_not_release(saved: Request, event_id: Str) -> Literal? {

@@ -306,6 +306,14 @@ test "the operator releases cuts by hand, and is told why some can't be" with sc
 
     tab.click("Release Pump in Gym")
     tab.click(css("dialog button", text: "Release"))
+    expect tab.has_text(
+      css("body"),
+      "aren't leaving would come to 5 kW, which is below the target of 45 kW",
+    )
+
+    event.set_target(5)
+    tab.click("Release Pump in Gym")
+    tab.click(css("dialog button", text: "Release"))
     expect tab.texts(css(".off .badge")) == ["Overdue", "Off", "Released"]
     expect figures(tab) == ["55 kW", "0 kW", "0 kW", "50 kW"]
       and tab.is_disabled("Release selected")

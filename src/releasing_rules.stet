@@ -81,6 +81,7 @@ proof fn stamping_changes_no_total(
 ) {
   require are_released(before, after, ids, stamp) and identical(after.events, before.events)
   claim after.unreleased_in(event_id) == unreleased_besides(before, event_id, ids)
+  claim after.staying_in(event_id, stamp.at) == staying_besides(before, event_id, ids, stamp.at)
   claim savings_in(after, event_id) == savings_in(before, event_id)
   claim every building_id: Text {
     turns.given_up(after, building_id) == turns.given_up(before, building_id)
@@ -107,15 +108,27 @@ proof fn are_releasable(db: State, event_id: Str, cuts: [Cut]) {
   prove cuts.map(it => (it.id, it.request)).all_distinct(row => row.0)
 }
 
-proof fn what_is_left(db: State, event_id: Str, cuts: [Cut], taken: [Cut]) {
+proof fn what_is_left(db: State, event_id: Str, cuts: [Cut], taken: [Cut], now: Moment) {
   require are_the_unreleased(cuts, db, event_id)
   require taken.all_distinct(it => it.id) and every cut in taken { cuts.has(cut) }
   claim unreleased_besides(db, event_id, taken.map(it => it.id))
     == relief.power_of(cuts) - relief.power_of(taken)
+  claim staying_besides(db, event_id, taken.map(it => it.id), now)
+    == relief.staying_power(cuts, now) - relief.staying_power(taken, now)
 
   (ids, rows) = (taken.map(it => it.id), cuts.map(it => (it.id, it.request)))
   are_releasable(db, event_id, cuts)
   prove unreleased_besides(db, event_id, ids)
     == rows.sum(row => if ids.has(row.0) { 0 } else { row.1.power })
-  relief.taking_out(cuts, taken)
+  prove every row in db.rows_in(event_id) {
+    row.1.is_unreleased_cut() or row.1.status is not :confirmed(_) or row.1.is_leaving(now)
+  }
+
+  prove staying_besides(db, event_id, ids, now)
+    == db.rows_in(event_id)
+      .filter(row => row.1.is_unreleased_cut())
+      .sum(row => if ids.has(row.0) or row.1.is_leaving(now) { 0 } else { row.1.power })
+  prove staying_besides(db, event_id, ids, now)
+    == rows.sum(row => if ids.has(row.0) or row.1.is_leaving(now) { 0 } else { row.1.power })
+  relief.taking_out(cuts, taken, now)
 }

@@ -92,7 +92,7 @@ pub spec fn is_ready(request: Request, now: Moment) -> Bool {
 
 pub spec fn power_of(cuts: [Cut]) -> Kilowatts { cuts.sum(it => it.request.power) }
 
-spec fn staying_power(cuts: [Cut], now: Moment) -> Kilowatts {
+pub spec fn staying_power(cuts: [Cut], now: Moment) -> Kilowatts {
   cuts.sum(it => if it.request.is_leaving(now) { 0 } else { it.request.power })
 }
 
@@ -108,15 +108,25 @@ proof fn joining(cuts: [Cut], leaving: [Cut], staying: [Cut], now: Moment) {
   }
 }
 
-pub proof fn taking_out(cuts: [Cut], taken: [Cut]) {
+pub proof fn taking_out(cuts: [Cut], taken: [Cut], now: Moment) {
   require cuts.all_distinct(it => it.id) and taken.all_distinct(it => it.id)
   require every cut in taken { cuts.has(cut) }
   claim cuts.sum(it => if taken.map(cut => cut.id).has(it.id) { 0 } else { it.request.power })
     == power_of(cuts) - power_of(taken)
+  claim cuts.sum(it => if taken.map(cut => cut.id).has(it.id) or it.request.is_leaving(now) {
+    0
+  } else {
+    it.request.power
+  }) == staying_power(cuts, now) - staying_power(taken, now)
 
   chosen = cuts.filter(it => taken.map(cut => cut.id).has(it.id))
   prove every cut in chosen { taken.has(cut) }
   prove every cut in taken { chosen.has(cut) }
   prove is_permutation(chosen, taken)
   permutation_sum(chosen, taken, it => it.request.power.units)
+  permutation_sum(chosen, taken, it => if it.request.is_leaving(now) {
+    0
+  } else {
+    it.request.power.units
+  })
 }
