@@ -523,6 +523,130 @@ test "when two operators end an event at once, there's one reminder" with scenar
   })
 }
 
+// ## Cuts that fall due once they're left off
+
+// The event has just ended at 1:00, with all three left off. The chiller is due at 4:30.
+fn chiller_left_off() -> Cast {
+  cast = library_and_gym()
+  cast.ann.limits(cast.chiller, 4)
+  _ = cast.left_off()
+  cast
+}
+
+fn mailed_as_due(name: Str, since: Checkpoint) -> List<Text> {
+  advice_to(name, since).flat_map(it => it).filter(it => it.0 is :overdue).map(it => it.1)
+}
+
+test "a cut that was left off is mailed once when it falls due" with scenarios {
+  play(() => {
+    _ = chiller_left_off()
+    wait(1m)
+    since = checkpoint()
+    wait(208m)
+    reminder: List<(Advice, Text)> = [(:reminder, "Chiller"), (:reminder, "Lights")]
+    expect advice_to("ann", since) == [reminder]
+    for delay in [2m, 24h] {
+      wait(delay)
+      expect advice_to("ann", since) == [reminder, [(:overdue, "Chiller")]]
+      expect advice_to("bo", since) == [[(:reminder, "Pump")]]
+    }
+
+    expect since.outgoing_calls("MAIL ann@example.com")[1].header("subject")
+      == "Please switch back on"
+  })
+}
+
+test "a cut that was left off and falls due while the server is down is mailed once it's back"
+    with scenarios {
+  play(() => {
+    _ = chiller_left_off()
+    wait(200m)
+    since = checkpoint()
+    for _ in 0..2 {
+      kill()
+      wait(40m)
+      start([])
+      wait(1m)
+      expect advice_to("ann", since) == [[(:overdue, "Chiller")]]
+    }
+  })
+}
+
+type InNextEvent = nothing | restored | asked | confirmed | declined | withdrawn
+
+fn happen(meanwhile: InNextEvent, cast: Cast, second: Outage) {
+  if meanwhile is not :nothing | :restored { second.ask([cast.chiller]) }
+  match meanwhile {
+    :nothing | :asked => {}
+    :restored => cast.ann.restores("Chiller")
+    :confirmed => cast.ann.confirms("Chiller")
+    :declined => cast.ann.declines("Chiller", "")
+    :withdrawn => second.withdraw(cast.ann, "Chiller")
+  }
+}
+
+test "during the next event, a cut is mailed as due only if it's listed as left off by then"
+    with scenarios {
+  play(() => {
+    (cast, since, meanwhile) = (chiller_left_off(), checkpoint(), each(InNextEvent.all))
+    wait(150m)
+    second = declared(40)
+    wait(30m)
+    happen(meanwhile, cast, second)
+    wait(31m)
+    due: List<Text> = if meanwhile is :nothing | :withdrawn { ["Chiller"] } else { [] }
+    expect mailed_as_due("ann", since) == due
+    expect second.savings() == if meanwhile is :confirmed { 40 } else { 0 }
+
+    // A cut that was hidden at the time brings none when it's listed again.
+    wait(89m)
+    second.end()
+    wait(1h)
+    expect mailed_as_due("ann", since) == due
+  })
+}
+
+test "a mail that's held up leaves out a cut that's no longer listed as left off" with scenarios {
+  play(() => {
+    (cast, meanwhile) = (chiller_left_off(), each(InNextEvent.all))
+    wait(200m)
+    set_peer("smtp", :down)
+    wait(20m)
+    kill()
+    start([])
+    second = declared(40)
+    happen(meanwhile, cast, second)
+    since = checkpoint()
+    set_peer("smtp", :ok)
+    wait(15m)
+    expect mailed_as_due("ann", since)
+      == if meanwhile is :nothing | :withdrawn { ["Chiller"] } else { [] }
+  })
+}
+
+test "a released cut that's left off is mailed once as due, even if the clock is set back"
+    with scenarios {
+  play(() => {
+    cast = library_and_gym()
+    cast.ann.limits(cast.chiller, 1)
+    (event, cuts) = cast.all_off(10)
+    wait(1m)
+    set_peer("smtp", :down)
+    wait(55m)
+    event.release([cuts.chiller])
+    event.end()
+    wait(5m)
+    move_clock(-30m)
+    since = checkpoint()
+    set_peer("smtp", :ok)
+    wait(28m)
+    expect mailed_as_due("ann", since) == []
+    wait(30m)
+    expect mailed_as_due("ann", since) == ["Chiller"]
+    expect not since.outgoing_calls("MAIL").any(it => it.body.contains("has released"))
+  })
+}
+
 // ## Whatever happens
 
 type Who = ann | bo
