@@ -672,7 +672,8 @@ data Task { who: Who, request_id: Text, advice: Advice, item: Text, building: Te
 data OwedReminder { who: Who, event_id: Text, due: Moment }
 
 // Each begins as the steward of one building. `untold` has the tasks that no mail has named yet,
-// and `called_off` has each item whose request was ever withdrawn or left to lapse.
+// and `called_off` has each item whose request was ever withdrawn or left to lapse. `fell_due` has
+// the requests whose cuts fell due while they were left off, until that mail has gone.
 data Campus {
   stewards: List<Steward>,
   event: Outage?,
@@ -680,6 +681,7 @@ data Campus {
   untold: List<Task> = [],
   called_off: List<Text> = [],
   reminders: List<OwedReminder> = [],
+  fell_due: List<(Who, Text)> = [],
 }
 
 // What their pages tell them to do.
@@ -710,6 +712,10 @@ fn Campus.advice_on(self, request: ShownRequest) -> List<Advice> {
 
 fn Campus.cuts_of(self, who: Who) -> List<ShownRequest> {
   @stewards[Int(who)].client.send(Server.answering.mine()).filter(it => it.stage is :confirmed)
+}
+
+fn Campus.left_off_by(self, who: Who) -> List<ShownRequest> {
+  @cuts_of(who).filter(it => it.event_id != @event?.id)
 }
 
 fn Campus.waiting_on(self, who: Who) -> List<Task> {
@@ -782,7 +788,7 @@ fn Campus.take_step(edit self, step: Step) {
   // The relay only comes up afterward, so each mail is written when things stand as they're
   // checked.
   if not step.is_relay_up { set_peer("smtp", :down, optional: true) }
-  (before, since) = (@tasks(), checkpoint())
+  (before, since, began) = (@tasks(), checkpoint(), Clock.now())
   @act(step.action)
   if step.is_relay_up { set_peer("smtp", :ok, optional: true) }
 
@@ -811,13 +817,18 @@ fn Campus.take_step(edit self, step: Step) {
   if step.is_relay_up { expect @untold == [] }
 
   for who in Who.all {
+    var due = List<Text>()
     for (advice, item) in said[Int(who)] {
       if advice is :not_needed {
         expect @called_off.has(item) and not wanted.has(item)
+      } else if advice is :overdue and not wanted.has(item) {
+        due.push(item)
       } else if advice is not :reminder {
         expect after.any(it => it.who == who and it.advice == advice and it.item == item)
       }
     }
+
+    expect due.sorted() == @take_fallen_due(who, began, step.is_relay_up).sorted()
   }
 
   if @event is not none {
@@ -825,6 +836,19 @@ fn Campus.take_step(edit self, step: Step) {
   }
 
   @check_reminders(since, step.is_relay_up)
+}
+
+// The items that were left off and that they should just have been told are due. Each is owed once,
+// from when it falls due for as long as their page lists it.
+fn Campus.take_fallen_due(edit self, who: Who, began: Moment, is_relay_up: Bool) -> List<Text> {
+  owed = @left_off_by(who).filter(cut => {
+    @fell_due.has((who, cut.id)) or (cut.due is some(due) and began < due <= Clock.now())
+  })
+
+  @fell_due.retain(it => it.0 != who)
+  if is_relay_up { return owed.map(it => it.item) }
+  @fell_due.append(owed.map(it => (who, it.id)))
+  []
 }
 
 // Whichever mail it's in, and however that's worded, an item is only put back on the generators if
@@ -881,12 +905,12 @@ test "a steward is mailed each new task and each one that's called off, and noth
   })
 }
 
-// Each steward leaves a cut off, and the first of those falls due soon after the event ends.
+// Each steward leaves a cut off, and Ann's falls due in the third step after the event ends.
 fn play_after_an_event(steps: [Step]) {
   play(() => {
     stewards: List<Steward> = [steward_of("Library", "ann"), steward_of("Gym", "bo")]
     var campus = Campus { stewards, event: declared(5) }
-    cuts = Who.all.flat_map(who => [Action.ask_for_more(who), :confirm_all(who)])
+    cuts = Who.all.map(who => Action.ask_for_more(who)) + [:confirm_all(:bo), :confirm_all(:ann)]
     for action in cuts + [Action.end_or_declare] {
       campus.take_step(Step { action, is_relay_up: true })
     }
