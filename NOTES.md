@@ -51,7 +51,7 @@ Who may see and do what:
 - Declining a request marks its item essential today, and marking an item essential declines a request that's waiting for it. An item that's off in the running event has to be restored before it can be marked. The steward can always take a mark off, and confirming an item clears an old one, so that setting the clock back can't revive it.
 - If one item in a batch can no longer be asked for, or has had its name, size or limit changed since the operator was shown it, none of the batch is sent. A building with no steward can't be asked.
 - When an event ends, its unanswered requests lapse.
-- During an event, a cut that was left off is on its steward's page under "Still off from an earlier event". It counts for nothing in the running event. Restoring it is logged under its own event, as it is between events, and starts no rest. It can't be released, isn't leaving, and brings no mail when it falls due, but it's flagged once it's overdue.
+- During an event, a cut that was left off is on its steward's page under "Still off from an earlier event". It counts for nothing in the running event. Restoring it is logged under its own event, as it is between events, and starts no rest. It can't be released and isn't leaving, but it's flagged once it's overdue.
 - Such a cut is hidden while a new request for its item waits, and is listed again if that's withdrawn or lapses. Once the new one is confirmed or declined, the old cut is never listed or mailed again, though its event's log still has it as Confirmed, and its credit stands. While it isn't listed, it can't be restored, and isn't flagged as overdue.
 - Between events, an operator's first screen has "Still off", unless nothing is. It has the total, and each cut that a steward's page lists as left off, or would if its building had a steward. Overdue cuts are flagged and come first, earliest due first, and the rest follow, longest off first. Ties go to the earlier request. A cut has the name and size that it was asked for with, and stays listed even if its item is removed.
 - Credit ends when the item is restored or the event ends, whichever is first. The running event doesn't count toward whose turn it is to be asked.
@@ -71,6 +71,7 @@ Who may see and do what:
 - Two hours after an event ends, or as soon after that as the server is up, whoever is a steward by then gets one mail, "Reminder: still switched off", with the cuts from that event that their page lists as left off. An empty list isn't sent, and there's no second reminder. If the mail is held up, it has what's listed when it goes. It's dropped if an event is running at any try to send it, even a try that the relay wouldn't have taken, since that event's closing mail lists those cuts. An event that ended before there were reminders brings none.
 - When a request is withdrawn or lapses, its building's stewards are mailed that the item is no longer needed, and can stay on or be switched back on. The same mail has what they have yet to answer, or at an event's end what they still have off. A mail that was held up never says this of an item that's asked for or off in the running event.
 - A release is mailed once to each of its stewards, naming their own cuts in it. A cut that's still off when it falls due in the running event gets a mail of its own, even if it's been released. Someone who is added to a building's stewards is mailed its released and overdue cuts. If such a mail is held up, it leaves out a cut that has been restored or whose event has ended, and if the clock is set back, it waits until its cuts are due again.
+- A cut that's listed as left off when it falls due brings its stewards that same mail, once, whether or not an event is running, or as soon after that as the server is up. One that's hidden or replaced at the time brings none, even if it's listed again, and a mail that's held up leaves out one that's no longer listed. A cut that fell due under a version without this mail brings none, but one that fell due while the server was stopped for the upgrade does.
 - The roll call counts each item once, by its latest request that wasn't withdrawn. A report's "Confirmed" has every item that was confirmed at some point. If an item was resized in between, that's its largest cut, and the report's "Promised" counts it at no less.
 - Each change of target is kept, with its time. A report and the list of past events say for how long the savings were below the target then in force, or that they never were, and the chart's target line follows the changes. The wait for the first confirmations counts as short. The report's heading and the list's "Target" have the last target. An event that was saved without its changes had its saved target from its start.
 - If the server's clock is set back between two changes of target, a report counts the second from the time of the first.

@@ -118,6 +118,47 @@ pub fn still_off(db: State, steward_id: Str, ids: [Text]) -> List<(Text, Request
   })
 }
 
+// Which of these cuts the steward has left off past their limits. An event may be running.
+pub fn left_overdue(db: State, steward_id: Str, ids: [Text], now: Moment) -> List<(Text, Request)> {
+  claim every row in result {
+    ids.has(row.0)
+      and db.requests.row(row.0) == row.1
+      and is_left_overdue(db, steward_id, row.0, now)
+  }
+
+  claim every id in ids {
+    if is_left_overdue(db, steward_id, id, now) { result.any(row => row.0 == id) }
+  }
+
+  // However late it comes, it never has them switch on something that the campus needs off.
+  claim every row in result {
+    every id: Text {
+      not (db.is_running(id) and db.is_asked_or_off(id, row.1.item_id))
+    }
+  }
+
+  still_left_off(db, steward_id, ids).filter(row => row.1.is_overdue(now))
+}
+
+spec fn is_left_overdue(db: State, steward_id: Str, id: Str, now: Moment) -> Bool {
+  db.is_left_off(id)
+    and db.requests.row(id) is some(cut)
+    and db.is_steward(steward_id, cut.building_id)
+    and not db.is_in_use(cut.item_id)
+    and cut.status is :confirmed(off)
+    and cut.limit is some(hours)
+    and off.at + 1h * hours <= now
+}
+
+// Which of these are the steward's, and are listed as left off.
+pub fn still_left_off(db: State, steward_id: Str, ids: [Text]) -> List<(Text, Request)> {
+  ids.filter_map(id => db.requests.get(id).map(cut => (id, cut))).filter(((id, cut)) => {
+    db.lists_as_left_off(id)
+      and db.is_steward(steward_id, cut.building_id)
+      and not db.is_in_use(cut.item_id)
+  })
+}
+
 fn latest_by_item(oldest_first: [(Text, Request)]) -> List<(Text, Request)> {
   claim every row in result {
     any at in 0..oldest_first.size { oldest_first[at] == row and is_latest(oldest_first, at) }

@@ -331,6 +331,13 @@ pub spec fn State.is_left_off(self, id: Str) -> Bool {
     and not @is_replaced(id, cut)
 }
 
+pub fn State.lists_as_left_off(self, id: Str) -> Bool {
+  claim result == @is_left_off(id)
+
+  cut = @requests.get(id) else return false
+  cut.status is :confirmed(_) and not @is_running(cut.event_id) and not @is_replaced(id, cut)
+}
+
 // Whether these rows are the whole history of each building that's among them, each in the order
 // of asking.
 pub spec fn State.are_histories(self, rows: [(Text, Request)]) -> Bool {

@@ -104,8 +104,9 @@ fn list_of(db: State, requests: [(Text, Request)]) -> Text {
 
 // ## Cuts that are released or due
 
-// It names its cuts, so that it's never taken for news of a later cut of the same item.
-data Relief { steward_id: Text, request_ids: List<Text> }
+// It names its cuts, so that it's never taken for news of a later cut of the same item. Unless they
+// were left off when they fell due, the news is only good until their event ends.
+data Relief { steward_id: Text, request_ids: List<Text>, were_left_off: Bool = false }
 
 Relief is Json { is_saved = true }
 
@@ -117,7 +118,7 @@ ReliefOutbox is jobs.Queue {
 }
 
 // Each steward gets one mail, with those of the cuts that are theirs.
-pub fn queue_relief(db: State, edit tx: Tx, request_ids: [Text]) {
+pub fn queue_relief(db: State, edit tx: Tx, request_ids: [Text], were_left_off: Bool = false) {
   var by_steward = Map<Text, List<Text>>()
   for id in request_ids {
     cut = db.requests.get(id) else panic("a request is never removed")
@@ -127,7 +128,7 @@ pub fn queue_relief(db: State, edit tx: Tx, request_ids: [Text]) {
   }
 
   for steward_id, own in by_steward {
-    ReliefOutbox {}.add(edit tx, steward_id, Relief { steward_id, request_ids: own })
+    ReliefOutbox {}.add(edit tx, steward_id, Relief { steward_id, request_ids: own, were_left_off })
   }
 }
 
@@ -152,7 +153,7 @@ fn remind(edit db: State, edit tx: Tx, request_id: Str) {
   claim identical(db, State { ..old db, reminders: db.reminders })
 
   db.reminders.remove(request_id)
-  queue_relief(db, edit tx, [request_id])
+  queue_relief(db, edit tx, [request_id], were_left_off: db.lists_as_left_off(request_id))
 }
 
 // Runs until the server stops.
@@ -165,12 +166,15 @@ pub fn send_queued_relief() {
 }
 
 fn write_relief(db: State, relief: Relief, now: Moment) -> Letter? {
-  cuts = duties.to_switch_on(db, relief.steward_id, relief.request_ids, now)
+  Relief { steward_id, request_ids: ids, were_left_off } = relief
+  (cuts, off) = if were_left_off {
+    (duties.left_overdue(db, steward_id, ids, now), duties.still_left_off(db, steward_id, ids))
+  } else {
+    (duties.to_switch_on(db, steward_id, ids, now), duties.still_off(db, steward_id, ids))
+  }
 
   // The clock has been set back since one fell due, and it won't be queued again.
-  if cuts.size < duties.still_off(db, relief.steward_id, relief.request_ids).size {
-    fail jobs.again_in(1m)
-  }
+  if cuts.size < off.size { fail jobs.again_in(1m) }
 
   if cuts.is_empty() { return none }
   overdue = cuts.filter(row => row.1.is_overdue(now))

@@ -267,7 +267,7 @@ test "a cut that falls due while the server is down is mailed once, and goes on 
   })
 }
 
-test "a cut isn't mailed as due if it was restored, or its event ended, before then"
+test "a cut isn't mailed as due if it was restored before then, but is if its event ended"
     with scenarios {
   play(() => {
     (Cast { ann, .. }, event) = chiller_for_two_hours()
@@ -277,7 +277,8 @@ test "a cut isn't mailed as due if it was restored, or its event ended, before t
     wait(1m)
     since = checkpoint()
     wait(3h)
-    expect advice_to("ann", since) == if is_restored { [] } else { [[(:reminder, "Chiller")]] }
+    expect advice_to("ann", since)
+      == if is_restored { [] } else { [[(:overdue, "Chiller")], [(:reminder, "Chiller")]] }
   })
 }
 
