@@ -1,5 +1,5 @@
 // The campus that the scenes are played on.
-import calls { Edit }
+import calls { Edit, Seen }
 import server/scenarios { TestClient, wait }
 import ../share/units { Hours, KilowattHours, Kilowatts, Power }
 import ./account { signed_in }
@@ -27,9 +27,17 @@ pub fn Steward.lists(self, name: Str, power: Power, instructions: Str = "") -> T
   @client.send(Server.items.add(@building_id, ItemDetails { name, power, instructions }))
 }
 
-pub fn Steward.limits(self, item_id: Str, limit: Hours?) {
+fn Steward.details_of(self, item_id: Str) -> ItemDetails {
   listed = @client.send(Server.items.list(@building_id))
-  saved = listed.first_where(it => it.id == item_id)?.details else panic("that item isn't listed")
+  listed.first_where(it => it.id == item_id)?.details else panic("that item isn't listed")
+}
+
+pub fn Steward.removes(self, item_id: Str) {
+  @client.send(Server.items.remove(item_id, Seen.of(@details_of(item_id))))
+}
+
+pub fn Steward.limits(self, item_id: Str, limit: Hours?) {
+  saved = @details_of(item_id)
   _ = @client.send(Server.items.change(item_id, Edit.of(saved, ItemDetails { ..saved, limit })))
 }
 

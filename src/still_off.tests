@@ -1,4 +1,4 @@
-import calls { Seen }
+import calls { Edit, Seen }
 import test_tabs { BrowserTab, css }
 import server/scenarios { anonymous, wait }
 import ./account { joined, signed_in }
@@ -46,6 +46,47 @@ test "a cut stays listed when its item is removed, until it's restored" with sce
     expect listed() == [("Pump", "bo"), ("Lights", "ann"), ("Chiller", "ann")]
     cast.bo.restores("Pump")
     expect listed() == [("Lights", "ann"), ("Chiller", "ann")]
+  })
+}
+
+fn total() -> Kilowatts {
+  signed_in("admin").send(Server.still_off.list()).sum(cut => cut.power)
+}
+
+test "an item that's left off is only removed once it's restored" with scenarios, test_tabs {
+  play(() => {
+    cast = library_and_gym()
+    _ = cast.left_off()
+    wait(30m)
+    tab = cast.ann.client.open_tab("/buildings/{cast.ann.building_id}")
+    tab.click("Remove Chiller")
+    tab.click("Remove")
+    expect tab.has_text(
+      css("body"),
+      "Chiller is still off from an earlier event. Restore it first.",
+    )
+    expect tab.is_visible("2 items, 45 kW in all") and total() == 55
+
+    cast.ann.restores("Chiller")
+    tab.click("Remove Chiller")
+    tab.click("Remove")
+    expect tab.is_visible("1 item, 5 kW in all") and total() == 15 and cast.ann.credit() == 24
+
+    _ = declared(40)
+    expect cast.ann.removes(cast.lights) fails e
+      and e.message == "Lights is still off from an earlier event. Restore it first."
+  })
+}
+
+test "an item that's left off can be edited, and its cut is listed as it was asked for"
+    with scenarios {
+  play(() => {
+    cast = library_and_gym()
+    _ = cast.left_off()
+    saved = ItemDetails { name: "Pump", power: 10, instructions: "" }
+    edited = Edit.of(saved, ItemDetails { ..saved, name: "Pool pump", power: 12 })
+    _ = cast.bo.client.send(Server.items.change(cast.pump, edited))
+    expect listed()[0] == ("Pump", "bo") and total() == 55
   })
 }
 
