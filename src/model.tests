@@ -29,6 +29,7 @@ type Action =
   | refuse(Load)
   | withdraw(Load)
   | restore_old_cut(Load)
+  | list_again(Load)
   | limit(Load, ShortLimit?)
   | release(Load)
   | release_both(Load, Load)
@@ -157,6 +158,19 @@ fn Campus.restore_old_cut(edit self, load: Load) {
   }
 }
 
+// Whatever is asked for or off, from any event, stays listed. Another item is only replaced here if
+// this event hasn't asked for it, since the roll call would then have both.
+fn Campus.list_again(edit self, load: Load) {
+  steward = @steward(load)
+  edit switch = @switches[Int(load)]
+  if switch.stage is :asked or switch.cut is not none {
+    expect steward.removes(switch.id) fails e and e.kind is :invalid
+  } else if switch.stage is :idle and switch.rests_until.is_empty() {
+    steward.removes(switch.id)
+    switch = Switch { id: steward.lists(load.name, load.power), old_cuts: switch.old_cuts }
+  }
+}
+
 fn Campus.release(edit self, loads: [Load]) {
   ids = loads.filter_map(load => @switches[Int(load)].cut)
   if ids.size < loads.size { return }
@@ -194,6 +208,7 @@ fn Campus.act(edit self, action: Action) {
     :refuse(load) => @refuse(load)
     :withdraw(load) => @withdraw(load)
     :restore_old_cut(load) => @restore_old_cut(load)
+    :list_again(load) => @list_again(load)
     :limit(load, hours) => {
       @steward(load).limits(@switches[Int(load)].id, hours.map(it => Hours(it)))
       @switches[Int(load)].listed_limit = hours.map(it => Hours(it))
@@ -401,10 +416,20 @@ test "a second request is the latest, even after a crash and with the clock set 
   compare(cut + [:clock_back, :crash] + cut)
 }
 
-test "an old cut is restored only while it's listed" with scenarios {
+test "an old cut is restored only while it's listed, and its item is removed only when it isn't"
+    with scenarios {
   left_off: List<Action> = [:advance(:pump), :advance(:pump), :next_event, :clock_back]
   outcome = each(Action.withdraw(:pump), :refuse(:pump), :advance(:pump), :next_event)
-  compare(left_off + [:advance(:pump), :restore_old_cut(:pump), outcome, :restore_old_cut(:pump)])
+  compare(
+    left_off + [
+      :advance(:pump),
+      :restore_old_cut(:pump),
+      outcome,
+      :list_again(:pump),
+      :restore_old_cut(:pump),
+      :list_again(:pump),
+    ]
+  )
 }
 
 test "a long event's cover and releases agree with the model too" (actions: Actions)

@@ -338,6 +338,20 @@ pub fn State.lists_as_left_off(self, id: Str) -> Bool {
   cut.status is :confirmed(_) and not @is_running(cut.event_id) and not @is_replaced(id, cut)
 }
 
+pub fn State.has_cut_left_off(self, building_id: Str, item_id: Str) -> Bool {
+  claim result == any id: Text {
+    @requests.row(id) is some(cut)
+      and cut.building_id == building_id
+      and cut.item_id == item_id
+      and @is_left_off(id)
+  }
+
+  @requests
+    .all_with_key(it => it.building, building_id)
+    .to_list()
+    .any(((id, cut)) => cut.item_id == item_id and @lists_as_left_off(id))
+}
+
 // Whether these rows are the whole history of each building that's among them, each in the order
 // of asking.
 pub spec fn State.are_histories(self, rows: [(Text, Request)]) -> Bool {

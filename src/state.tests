@@ -363,13 +363,34 @@ test "an item that counts toward the target can lose a mark, but can't be given 
   expect who_may(counted, db => db.items.put("chiller", Item { ..marked, name: "AC" })) == ["ann"]
 }
 
-test "an item is free again once its request or its event is over" {
+test "an item that's left off can be resized, but is only removed once that cut is replaced" {
+  stamp = stamp_of("ann")
+  var db = after_the_storm(campus_with(:confirmed(stamp)))
+  later: Status? = each(
+    none,
+    some(:asked),
+    some(:withdrawn(stamp)),
+    some(:declined(stamp)),
+    some(:restored(stamp, stamp)),
+  )
+  if later is some(status) {
+    db.events.insert("flood", Event { ..storm(), ended: noon })
+    db.requests.insert("2", Request { ..chiller_request(status), event_id: "flood" })
+  }
+
+  expect who_may(db, it => it.items.put("chiller", Item { ..chiller(), power: 9 })) == ["ann"]
+  expect allows(db, "ann", it => it.items.remove("chiller"))
+    == (later is some(:declined(_) | :restored(_, _)))
+}
+
+test "an item is free again once its request is over" {
   stamp = stamp_of("ann")
   freed = each(
     campus_with(:withdrawn(stamp)),
     campus_with(:declined(stamp)),
     campus_with(:restored(stamp, stamp)),
-    after_the_storm(campus_with(:confirmed(stamp))),
+    after_the_storm(campus_with(:asked)),
+    after_the_storm(campus_with(:restored(stamp, stamp))),
   )
   expect who_may(freed, db => db.items.put("chiller", Item { ..chiller(), power: 9 })) == ["ann"]
   expect who_may(freed, db => db.items.remove("chiller")) == ["ann"]

@@ -60,6 +60,15 @@ pub State is saved_state.Stored {
     kept_still = tx.keeps_rule("an item never moves, and one in use keeps its size", held_still)
     proved require kept_still
 
+    // If it were listed again it would be a new item, and could be off twice at once.
+    none_left_behind = items.all_changes(before.items, (id, was, now) => match (was, now) {
+      (some(saved), none) => not after.has_cut_left_off(saved.building_id, id)
+      else => true
+    })
+
+    kept_listed = tx.keeps_rule("an item isn't removed while it's left off", none_left_behind)
+    proved require kept_listed
+
     // An essential item is running, so the generators would carry what the roll call says is saved.
     still_spared = items.all_changes(before.items, (id, was, now) => {
       now?.essential_until is none
