@@ -36,6 +36,7 @@ Who may see and do what:
 21. A steward's page confirms only the request that its question named.
 22. While an event runs, no mail tells a steward to switch an item on, unless its cut is released or due, or its request was called off.
 23. No release of a cut that isn't leaving takes the cuts that aren't leaving below the target.
+24. An item isn't removed while its cut is listed as left off.
 
 ## Other rules
 - A building may have several stewards, and a person may look after several buildings.
@@ -53,7 +54,8 @@ Who may see and do what:
 - When an event ends, its unanswered requests lapse.
 - During an event, a cut that was left off is on its steward's page under "Still off from an earlier event". It counts for nothing in the running event. Restoring it is logged under its own event, as it is between events, and starts no rest. It can't be released and isn't leaving, but it's flagged once it's overdue.
 - Such a cut is hidden while a new request for its item waits, and is listed again if that's withdrawn or lapses. Once the new one is confirmed or declined, the old cut is never listed or mailed again, though its event's log still has it as Confirmed, and its credit stands. While it isn't listed, it can't be restored, and isn't flagged as overdue.
-- Between events, an operator's first screen has "Still off", unless nothing is. It has the total, and each cut that a steward's page lists as left off, or would if its building had a steward. Overdue cuts are flagged and come first, earliest due first, and the rest follow, longest off first. Ties go to the earlier request. A cut has the name and size that it was asked for with, and stays listed even if its item is removed.
+- Between events, an operator's first screen has "Still off", unless nothing is. It has the total, and each cut that a steward's page lists as left off, or would if its building had a steward. Overdue cuts are flagged and come first, earliest due first, and the rest follow, longest off first. Ties go to the earlier request. A cut has the name and size that it was asked for with.
+- A steward who tries to remove an item that's listed as left off is told to restore it first, but may edit it. A cut whose item was removed under an older version stays listed, and can be restored.
 - Credit ends when the item is restored or the event ends, whichever is first. The running event doesn't count toward whose turn it is to be asked.
 - Credit is an item's kilowatts times the whole seconds that it was off. Buildings with exactly the same credit take turns in alphabetical order, whatever their capitals and accents, with Hall 2 before Hall 10, and a new building starts with none.
 - A proposal uses up one building before it goes on to the next, largest item first. Its last item is the smallest in that building that closes the gap. The operator may also ask for any item out of turn, unless it's essential.

@@ -66,6 +66,10 @@ export mutation remove(user: User, edit db: State, id: Text, seen: Seen<ItemDeta
   item = access.own_item(db, user, id)
   seen.check_unchanged(details_of(db, access.viewer(db, user), id, item))
   check_not_in_use(db, id, item)
+  if db.has_cut_left_off(item.building_id, id) {
+    fail calls.invalid("{item.name} is still off from an earlier event. Restore it first.")
+  }
+
   db.items.remove(id)
   db.instructions.remove(id)
 }

@@ -1,11 +1,15 @@
-import calls { Edit, Seen }
+import calls { Edit }
 import test_tabs { BrowserTab, css }
+import server/saved_state
 import server/scenarios { anonymous, wait }
 import ./account { joined, signed_in }
+import ./answering
 import ./items { ItemDetails }
 import ./main { play }
 import ./people { invited }
+import ./request { Stamp }
 import ./scenes { Cast, declared, hand_over, library_and_gym }
+import ./state { Building, Event }
 
 fn listed() -> List<(Text, Text?)> {
   signed_in("admin").send(Server.still_off.list()).map(cut => (cut.item, cut.stewards))
@@ -37,16 +41,37 @@ test "a cut is listed with its building's stewards, whether it has several or no
   })
 }
 
-test "a cut stays listed when its item is removed, until it's restored" with scenarios {
-  play(() => {
-    cast = library_and_gym()
-    _ = cast.left_off()
-    details = ItemDetails { name: "Pump", power: 10, instructions: "" }
-    cast.bo.client.send(Server.items.remove(cast.pump, Seen.of(details)))
-    expect listed() == [("Pump", "bo"), ("Lights", "ann"), ("Chiller", "ann")]
-    cast.bo.restores("Pump")
-    expect listed() == [("Lights", "ann"), ("Chiller", "ann")]
+// No export can leave things like this, but an older version's data may have them so.
+test "a cut whose item was already removed stays listed, until it's restored" {
+  var db = State {}
+  db.buildings.insert("gym", Building { name: "Gym", steward_ids: ["bo"] })
+  db.events.insert("storm", Event {
+    reason: "Storm",
+    target: 10,
+    started: noon - 2h,
+    ended: noon - 1h,
   })
+
+  db.requests.insert("1", Request {
+    event_id: "storm",
+    building_id: "gym",
+    item_id: "pump",
+    item_name: "Pump",
+    power: 10,
+    asked_at: noon - 2h,
+    status: :confirmed(Stamp { user_id: "bo", at: noon - 2h }),
+  })
+
+  bo = backend.fake_user("bo")
+  cuts = duties.left_off(db, db.requests.all().to_list())
+  expect show_cuts(db, access.viewer(db, bo), cuts, noon).map(it => (it.item, it.power))
+    == [("Pump", 10)]
+  expect answering.mine(bo, db, noon).map(it => it.id) == ["1"]
+
+  var tx = saved_state.fake_tx("bo", noon), after = copy db
+  answering.restore(bo, edit after, edit tx, "1")
+  saved_state.run_rules(db, after, edit tx)
+  expect tx.broken_rule is none and duties.left_off(after, after.requests.all().to_list()) == []
 }
 
 fn total() -> Kilowatts {

@@ -56,6 +56,7 @@ test "resizing or removing an item doesn't change what it earned" with scenarios
     })))
 
     expect ann.client.send(Server.buildings.list())[0].credit == 40
+    ann.restores("Chiller")
     ann.client.send(Server.items.remove(chiller, Seen.of(bigger)))
     expect ann.client.send(Server.buildings.list())[0].credit == 40
 
