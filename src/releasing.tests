@@ -177,6 +177,21 @@ test "a release of only leaving cuts may rest on another that's leaving" with sc
   })
 }
 
+test "of two operators whose releases would leave just an overdue cut, one gets through"
+    with scenarios {
+  play(() => {
+    (event, Cuts { lights, pump, .. }) = chiller_for_an_hour(5)
+    wait(2h)
+    (olu, _) = invited("olu", :operator)
+    replies = simulate(only: [], () => tasks.map_index(2, i => match i {
+      0 => event.operator.post_call(Server.releasing.release(event.id, [lights]))
+      else => olu.post_call(Server.releasing.release(event.id, [pump]))
+    }))
+
+    expect replies.map(reply => reply.status()).sorted() == [200, 400]
+  })
+}
+
 // ## Whom to release
 
 fn proposed(event: Outage) -> List<Text> {
