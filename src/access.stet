@@ -150,6 +150,7 @@ pub fn own_requests(db: State, user_id: Str) -> List<(Text, Request)> {
   theirs = own_buildings(db, user_id)
   var found = List<(Text, Request)>()
   for done, (building_id, _) in theirs {
+    // Each building's rows are added whole, and in order.
     invariant db.are_histories(found)
     invariant every row in found { theirs[..done].any(it => it.0 == row.1.building_id) }
     invariant every id: Text {

@@ -73,6 +73,8 @@ fn each_that_fits(line: [Cut], spare: Kilowatts) -> List<Cut> {
   for done, cut in line {
     invariant left == spare - power_of(taken) and (taken.is_empty() or left >= 0)
     invariant power_of(taken) <= power_of(line[..done])
+
+    // What's left only shrinks, so a cut that was passed over still doesn't fit.
     invariant every it in line[..done] { taken.has(it) or it.request.power > left }
 
     if cut.request.power > left { continue }

@@ -61,6 +61,8 @@ fn time_below_zero(drawn: [Step], start: Moment, end: Moment) -> Duration {
     // The height doesn't change from here to `until`, so all of that time counts or none of it
     // does.
     proof a_step_holds_until_the_next(drawn, at)
+
+    // So this stretch adds to the time that's been counted after it.
     proof adding_a_stretch(from, until, end, step.power < 0, time => drawn_at(drawn, time) < 0)
     if step.power < 0 { total += until - from }
     until = from
