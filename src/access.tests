@@ -187,5 +187,5 @@ fn use_requests(steward: Steward, event: Outage, name: Str) {
   steward.restores("{name} pump")
   steward.confirms("{name} fan")
   steward.declines("{name} oven", "{name} is baking")
-  event.operator.send(Server.asking.withdraw(steward.request_for("{name} sign")))
+  event.withdraw(steward, "{name} sign")
 }

@@ -3,11 +3,9 @@ import tasks
 import test_tabs { BoundingBox, BrowserTab, css }
 import server/scenarios { anonymous, becomes_true, checkpoint, kill, move_clock, start, wait }
 import ./account { joined }
-import ./buildings { BuildingDetails }
 import ./history
 import ./items { ItemDetails }
 import ./main { play }
-import ./plan
 import ./scenes { Cast, Outage, Steward, declared, hand_over, library_and_gym, steward_of }
 import ./shown_request { Stage }
 
@@ -22,9 +20,7 @@ fn asked_for_chiller() -> Scene {
   Scene { ann, event, chiller, request_id }
 }
 
-fn stages(steward: Steward) -> List<Stage> {
-  steward.client.send(Server.answering.mine()).map(it => it.stage)
-}
+fn stages(steward: Steward) -> List<Stage> { steward.duties().map(it => it.stage) }
 
 test "nobody but its steward can answer for a building, not even an admin" with scenarios {
   play(() => {
@@ -58,11 +54,9 @@ test "a steward can't ask for their own item, or withdraw a request" with scenar
 
 test "when a building changes hands, its requests go with it" with scenarios {
   play(() => {
-    Scene { ann, event, request_id, .. } = asked_for_chiller()
+    Scene { ann, request_id, .. } = asked_for_chiller()
     bo = steward_of("Gym", "bo")
-    library = BuildingDetails { name: "Library", steward_ids: [ann.id] }
-    handover = Edit.of(library, BuildingDetails { ..library, steward_ids: [bo.id] })
-    _ = event.operator.send(Server.buildings.change(ann.building_id, handover))
+    hand_over(ann.building_id, [bo.id])
     expect ann.client.send(Server.answering.confirm(request_id)) fails e and e.kind is :forbidden
     bo.confirms("Chiller")
   })
@@ -82,7 +76,7 @@ test "declining makes an item essential, and marking it essential declines" with
     expect event.ask([chiller]) fails e
       and e.message == "Chiller is essential today, so nothing was sent."
 
-    ann.client.send(Server.answering.set_essential(chiller, false))
+    ann.sets_essential(chiller, false)
     event.ask([chiller])
     expect stages(ann) == [:asked]
   })
@@ -101,7 +95,7 @@ test "an item that's off isn't marked essential until it's restored" with scenar
     expect not tab.is_checked("Chiller is essential today") and event.savings() == 40
 
     // Taking a mark off is always allowed.
-    ann.client.send(Server.answering.set_essential(chiller, false))
+    ann.sets_essential(chiller, false)
     ann.restores("Chiller")
     tab.click("Chiller is essential today")
     expect tab.is_checked("Chiller is essential today") and event.savings() == 0
@@ -116,14 +110,14 @@ test "a mark that has run out doesn't come back on an item that's off, if the cl
     with scenarios {
   play(() => {
     Cast { ann, chiller, .. } = library_and_gym()
-    ann.client.send(Server.answering.set_essential(chiller, true))
+    ann.sets_essential(chiller, true)
     move_clock(24h + 1m)
     event = declared(100)
     event.ask([chiller])
     ann.confirms("Chiller")
     move_clock(-10m)
     expect event.savings() == 40
-    expect not ann.client.send(Server.items.list(ann.building_id))[0].is_essential
+    expect not ann.items()[0].is_essential
   })
 }
 
@@ -143,11 +137,8 @@ test "an item can't be resized or removed while it's asked for or off" with scen
   play(() => {
     Scene { ann, chiller, .. } = asked_for_chiller()
     if each(true, false) { ann.confirms("Chiller") }
-    saved = ItemDetails { name: "Chiller", power: 40, instructions: "Panel 3" }
-    resizing = Server.items.change(chiller, Edit.of(saved, ItemDetails { ..saved, power: 4 }))
-    expect ann.client.send(resizing) fails e and e.message.contains("Decline or restore it first.")
-    expect ann.client.send(Server.items.remove(chiller, Seen.of(saved))) fails e
-      and e.message.contains("Decline or restore it first.")
+    expect ann.resizes(chiller, 4) fails e and e.message.contains("Decline or restore it first.")
+    expect ann.removes(chiller) fails e and e.message.contains("Decline or restore it first.")
   })
 }
 
@@ -206,7 +197,7 @@ test "an item is either off or essential, when a confirmation and a mark race" w
     is_off = replies[0].status() == 200
     expect replies.count(reply => reply.status() == 200) == 1
     expect event.savings() == if is_off { 40 } else { 0 }
-    expect ann.client.send(Server.items.list(ann.building_id))[0].is_essential != is_off
+    expect ann.items()[0].is_essential != is_off
   })
 }
 
@@ -223,8 +214,7 @@ test "an item is either asked for or removed, when the two race" with scenarios 
 
     expect replies.count(reply => reply.status() == 200) == 1
     left = if replies[0].status() == 200 { 1 } else { 0 }
-    expect stages(ann).size == left
-      and ann.client.send(Server.items.list(ann.building_id)).size == left
+    expect stages(ann).size == left and ann.items().size == left
   })
 }
 
@@ -257,7 +247,7 @@ test "a steward confirms one item, declines another, and restores after the even
     tab.type("Tell the operator why (optional)", "Wheelchair access")
     tab.click("Keep it on today")
     expect tab.texts(css(".duties .badge")) == ["Off", "Declined"]
-    expect ann.client.send(Server.answering.mine())[1].reason == "Wheelchair access"
+    expect ann.duties()[1].reason == "Wheelchair access"
 
     event.end()
     wait(5s)
@@ -298,12 +288,12 @@ test "a confirmation gets through once, whatever the network does" with scenario
 
 test "a steward whose answer is overtaken by a withdrawal is told so" with scenarios, test_tabs {
   play(() => {
-    Scene { ann, event, request_id, .. } = asked_for_chiller()
+    Scene { ann, event, .. } = asked_for_chiller()
     tab = ann.client.open_tab("/")
     tab.set_network(:late_request(2s))
     tab.click("It's off: Chiller in Library")
     tab.click("Yes, it's off")
-    event.operator.send(Server.asking.withdraw(request_id))
+    event.withdraw(ann, "Chiller")
     expect becomes_true(10s, () => tab.has_text(css("body"), "was withdrawn, so it can stay on."))
     expect tab.texts(css(".duties .badge")) == ["No longer needed"]
   })
@@ -390,7 +380,7 @@ type Changes = List<Change> where it.size <= 4
 
 fn make(change: Change, bo: Steward, edit events: List<Outage>, item_ids: [Text]) {
   event = events[events.size - 1]
-  shown = bo.client.send(Server.answering.mine()).filter(it => it.event_id == event.id)
+  shown = bo.duties().filter(it => it.event_id == event.id)
   stages = Load.all.map(load => shown.first_where(it => it.item == load.name)?.stage)
   match change {
     :confirm(load) if stages[Int(load)] == :asked => bo.confirms(load.name)
@@ -435,8 +425,7 @@ test "a page confirms just the request that its question named, however the list
     expect confirmed_by_ann(events) == []
 
     // The question is open for just as long as its request waits.
-    duties = ann.client.send(Server.answering.mine())
-    if duties.any(it => it.id == named and it.stage is :asked) {
+    if ann.duties().any(it => it.id == named and it.stage is :asked) {
       expect tab.is_visible("Is {load.name} in Library off?")
       tab.click("Yes, it's off")
       expect confirmed_by_ann(events) == [named]
@@ -477,8 +466,7 @@ test "a cut that was left off can be restored during the next event, and counts 
     tab.click("Restore Chiller in Library")
     tab.click("It's back on")
     expect not tab.is_visible("Still off from an earlier event") and listed_on(tab) == ([], [])
-    next = second.operator.send(Server.plan.next()) else panic("an event is running")
-    expect next.proposed.flat_map(turn => turn.items.map(it => it.name)) == ["Pump", "Chiller"]
+    expect second.proposed_requests() == ["Pump", "Chiller"]
     expect ann.credit() == 40
   })
 }
@@ -513,7 +501,7 @@ test "a cut that was left off is listed again once the new request lapses" with 
     second.ask([chiller])
     second.end()
     if each(false, true) { _ = declared(40) }
-    expect ann.client.send(Server.answering.mine()).map(it => it.id) == [old_cut]
+    expect ann.duties().map(it => it.id) == [old_cut]
   })
 }
 
@@ -545,7 +533,7 @@ test "a cut is due by the limit that it was asked for with, even after a restart
     ann.limits(chiller, 2)
     event.ask([chiller])
     ann.limits(chiller, 5)
-    expect ann.client.send(Server.answering.mine())[0].due is none
+    expect ann.duties()[0].due is none
     wait(10m)
     ann.confirms("Chiller")
     kill()
@@ -574,11 +562,11 @@ test "a cut that was left off is flagged as overdue while it's listed" with scen
     first.end()
     second = declared(40)
     wait(61m)
-    expect ann.client.send(Server.answering.mine())[0].is_overdue
+    expect ann.duties()[0].is_overdue
     expect first.operator.send(Server.history.log(first.id))[0].is_overdue
     second.ask([chiller])
     ann.confirms("Chiller")
-    expect ann.client.send(Server.answering.mine()).map(it => it.is_overdue) == [false]
+    expect ann.duties().map(it => it.is_overdue) == [false]
     expect not first.operator.send(Server.history.log(first.id))[0].is_overdue
   })
 }

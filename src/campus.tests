@@ -2,8 +2,6 @@ import test_tabs { css }
 import time
 import server/scenarios { wait }
 import ./account { signed_in }
-import ./answering
-import ./items
 import ./main { play }
 import ./scenes { steward_of }
 
@@ -34,11 +32,11 @@ test "an item stays essential until midnight on the campus" with scenarios {
 
     // A scene starts just after 23:00 in this zone.
     signed_in("admin").send(Server.campus.set_time_zone("Pacific/Honolulu"))
-    ann.client.send(Server.answering.set_essential(ann.lists("Chiller", 40), true))
+    ann.sets_essential(ann.lists("Chiller", 40), true)
     wait(55m)
-    expect ann.client.send(Server.items.list(ann.building_id))[0].is_essential
+    expect ann.items()[0].is_essential
     wait(5m)
-    expect not ann.client.send(Server.items.list(ann.building_id))[0].is_essential
+    expect not ann.items()[0].is_essential
   })
 }
 

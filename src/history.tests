@@ -3,9 +3,8 @@ import test_tabs { css }
 import server/scenarios { kill, move_clock, start, wait }
 import ./account { joined, signed_in }
 import ./events { EventDetails }
-import ./items { ItemDetails }
 import ./main { play }
-import ./scenes { Cast, Outage, Steward, declared, library_and_gym, steward_of }
+import ./scenes { Cast, Outage, Steward, declared, figures, library_and_gym, steward_of }
 
 // Over two hours: 40 kW is off from 0:30 to 1:30, and 10 kW from 1:00. 20 kW is declined, and 4 kW
 // is never answered.
@@ -34,7 +33,7 @@ test "a past event's report compares what was promised with what was confirmed"
     tab = ann.client.open_tab("/events")
     expect tab.texts(css("tbody td"))[2..] == ["2h", "80 kW", "2h", "50 kW", "50 kWh"]
     tab.click("Storm")
-    expect tab.texts(css(".stats dt + dd")) == ["74 kW", "50 kW", "50 kW", "50 kWh"]
+    expect figures(tab) == ["74 kW", "50 kW", "50 kW", "50 kWh"]
     expect tab.is_visible("Short of the target for 2h")
     expect tab.texts(css(".roll tbody tr"))
       == ["Gym 30 kW 10 kW – 20 kW 10 kWh", "Library 44 kW 40 kW 4 kW – 40 kWh"]
@@ -99,15 +98,13 @@ test "a cut stays in the report at its own size, though its item is then made sm
     ann.confirms("Chiller")
     wait(1h)
     ann.restores("Chiller")
-    saved = ItemDetails { name: "Chiller", power: 40, instructions: "" }
-    smaller = Edit.of(saved, ItemDetails { ..saved, power: 10 })
-    _ = ann.client.send(Server.items.change(chiller, smaller))
+    ann.resizes(chiller, 10)
     event.ask([chiller])
     if each(true, false) { ann.confirms("Chiller") } else { ann.declines("Chiller", "") }
     event.end()
 
     tab = ann.client.open_tab("/events/{event.id}")
-    expect tab.texts(css(".stats dt + dd")) == ["40 kW", "40 kW", "40 kW", "40 kWh"]
+    expect figures(tab) == ["40 kW", "40 kW", "40 kW", "40 kWh"]
     expect tab.texts(css(".roll tbody td"))[1..3] == ["40 kW", "40 kW"]
   })
 }
@@ -164,7 +161,7 @@ test "a report adds up each spell below the target that was then in force"
 
     tab = ann.client.open_tab("/events/{event.id}")
     expect tab.is_visible("Short of the target for 1h 5m")
-    expect tab.texts(css(".stats dt + dd"))[2..] == ["50 kW", "80 kWh"]
+    expect figures(tab)[2..] == ["50 kW", "80 kWh"]
     tab.visit("/events")
     expect tab.texts(css("tbody td"))[2..] == ["2h", "40 kW", "1h 5m", "50 kW", "80 kWh"]
   })

@@ -54,7 +54,7 @@ test "a limit is a whole number of hours from 1 to 72, or blank" with scenarios,
       tab.click("Save")
       range = if typed == "1.5" { "" } else { " of hours from 1 to 72" }
       expect tab.is_visible("Enter a whole number{range}.")
-      expect ann.client.send(Server.items.list(ann.building_id))[0].details.limit == 72
+      expect ann.items()[0].details.limit == 72
     }
   })
 }
@@ -68,7 +68,7 @@ test "the server refuses a limit that the form would" with scenarios {
       expect ann.client.post("/_calls/items/add", body).status() == status
     }
 
-    expect ann.client.send(Server.items.list(ann.building_id)).size == 2
+    expect ann.items().size == 2
   })
 }
 

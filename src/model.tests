@@ -5,11 +5,9 @@
 import server/scenarios { kill, move_clock, start }
 import ../share/units { Hours, Kilowatts, Power }
 import ./answering
-import ./asking
 import ./buildings
 import ./main { play }
 import ./plan { Turn }
-import ./releasing
 import ./roll_call
 import ./scenes { Outage, Steward, declared, steward_of }
 import ./still_off
@@ -139,7 +137,7 @@ fn Campus.refuse(edit self, load: Load) {
 
 fn Campus.withdraw(edit self, load: Load) {
   if @switches[Int(load)].stage is not :asked { return }
-  @event.operator.send(Server.asking.withdraw(@steward(load).request_for(load.name)))
+  @event.withdraw(@steward(load), load.name)
   edit switch = @switches[Int(load)]
   switch.stage = switch.before
   switch.rests_until.push(@clock + 1h)
@@ -319,7 +317,7 @@ fn Campus.releases(self, first_building: Str) -> List<Load> {
 }
 
 fn Campus.proposed_by_server(self) -> List<Load> {
-  next = @event.operator.send(Server.releasing.next()) else panic("an event is always running")
+  next = @event.releases()
   expect next.off.map(it => it.id).sorted()
     == @switches.filter(it => it.stage is :off).filter_map(it => it.cut).sorted()
   next.proposed.map(it => Load.from_name(it.item) else panic("no such load"))
@@ -346,7 +344,7 @@ fn loads_in(listed: [Turn]) -> List<Load> {
 }
 
 fn Campus.check_plan(self) {
-  next = @event.operator.send(Server.plan.next()) else panic("an event is always running")
+  next = @event.plan()
   proposed = @proposal()
   expect loads_in(next.proposed) == proposed
   expect loads_in(next.later) == @askable(is_resting: false).filter(it => not proposed.has(it))
@@ -369,7 +367,7 @@ fn Campus.check_roll(self) {
 
 // A steward can restore just what's off, as far as anyone has said, unless it's being asked for.
 fn Campus.check_cuts(self) {
-  duties = @ann.client.send(Server.answering.mine()) + @bo.client.send(Server.answering.mine())
+  duties = @ann.duties() + @bo.duties()
   expect duties.filter(it => it.stage is :confirmed).map(it => it.id).sorted()
     == @switches.filter(it => it.stage is not :asked).filter_map(it => it.cut).sorted()
 }

@@ -2,19 +2,13 @@ import calls { Edit }
 import tasks
 import test_tabs { BrowserTab, css }
 import server/scenarios { becomes_true, wait }
-import ./answering
 import ./asking
 import ./items { ItemDetails }
 import ./main { play }
 import ./people
-import ./scenes { Outage, declared, library_and_gym, steward_of }
+import ./scenes { declared, figures, library_and_gym, steward_of }
 
-fn proposed(event: Outage) -> List<Text> {
-  plan = event.operator.send(Server.plan.next()) else panic("the event is running")
-  plan.proposed.flat_map(turn => turn.items.map(item => item.name))
-}
-
-fn shown_proposal(tab: BrowserTab) -> List<Text> { tab.texts(css(".proposed .item-text")) }
+fn requests_proposed_on(tab: BrowserTab) -> List<Text> { tab.texts(css(".proposed .item-text")) }
 
 test "the operator asks whoever's turn it is, and moves on when one declines"
     with scenarios, test_tabs {
@@ -30,13 +24,13 @@ test "the operator asks whoever's turn it is, and moves on when one declines"
 
     tab = declared(25).operator.open_tab("/")
     expect tab.texts(css(".proposed .turn-heading")) == ["Baths 10 kWh given up so far"]
-    expect shown_proposal(tab) == ["Sauna 20 kW", "Pump 10 kW"]
+    expect requests_proposed_on(tab) == ["Sauna 20 kW", "Pump 10 kW"]
     tab.click("Ask for 2 items, 30 kW")
-    expect shown_proposal(tab).is_empty()
+    expect requests_proposed_on(tab).is_empty()
     expect tab.texts(css(".waiting .item-text p")) == ["Sauna 20 kW", "Pump 10 kW"]
 
     bo.declines("Sauna", "Booked")
-    expect becomes_true(5s, () => shown_proposal(tab) == ["Chiller 40 kW"])
+    expect becomes_true(5s, () => requests_proposed_on(tab) == ["Chiller 40 kW"])
     wait(1s)
     tab.click("Withdraw Pump in Baths")
     expect tab.is_visible("Nobody owes an answer.")
@@ -54,7 +48,7 @@ test "the operator can ask out of turn, and is warned if the campus can't cover 
     expect tab.texts(css(".waiting .item-text p")) == ["Pump 10 kW"]
 
     _ = bo.lists("Sauna", 20)
-    ann.client.send(Server.answering.set_essential(chiller, true))
+    ann.sets_essential(chiller, true)
     expect becomes_true(5s, () => tab.has_text(css("main"), "would still be 5 kW short"))
   })
 }
@@ -66,7 +60,7 @@ test "a proposal and its request show the limit that the request is made with"
     chiller = ann.lists("Chiller", 40)
     ann.limits(chiller, 2)
     tab = declared(35).operator.open_tab("/")
-    expect shown_proposal(tab) == ["Chiller 40 kW for up to 2 hours"]
+    expect requests_proposed_on(tab) == ["Chiller 40 kW for up to 2 hours"]
     tab.click("Ask for 1 item, 40 kW")
     ann.limits(chiller, 5)
     wait(5s)
@@ -82,13 +76,13 @@ test "an item that's essential today isn't proposed until tomorrow" with scenari
     (ann, event) = (steward_of("Annex", "ann"), declared(999))
     (freezer, chiller, _) =
       (ann.lists("Freezer", 9), ann.lists("Chiller", 40), ann.lists("Lights", 2))
-    ann.client.send(Server.answering.set_essential(freezer, true))
+    ann.sets_essential(freezer, true)
     event.ask([chiller])
     ann.declines("Chiller", "")
     wait(23h)
-    expect proposed(event) == ["Lights"]
+    expect event.proposed_requests() == ["Lights"]
     wait(1h)
-    expect proposed(event) == ["Chiller", "Freezer", "Lights"]
+    expect event.proposed_requests() == ["Chiller", "Freezer", "Lights"]
   })
 }
 
@@ -102,16 +96,16 @@ test "a withdrawn item rests for an hour, and a restored one for as long as it w
     ann.confirms("Lights")
     wait(10m)
     ann.restores("Lift")
-    event.operator.send(Server.asking.withdraw(ann.request_for("Chiller")))
+    event.withdraw(ann, "Chiller")
     ann.restores("Lights")
     wait(59m)
-    expect proposed(event).is_empty()
+    expect event.proposed_requests().is_empty()
     wait(1m)
-    expect proposed(event) == ["Chiller", "Lights"]
+    expect event.proposed_requests() == ["Chiller", "Lights"]
     wait(59m)
-    expect proposed(event) == ["Chiller", "Lights"]
+    expect event.proposed_requests() == ["Chiller", "Lights"]
     wait(2m)
-    expect proposed(event) == ["Chiller", "Lift", "Lights"]
+    expect event.proposed_requests() == ["Chiller", "Lift", "Lights"]
   })
 }
 
@@ -129,9 +123,9 @@ test "a resting item can be asked for by hand, which doesn't cut its rest short"
     tab.close()
     event.withdraw(ann, "Lift")
     wait(179m)
-    expect proposed(event).is_empty()
+    expect event.proposed_requests().is_empty()
     wait(2m)
-    expect proposed(event) == ["Lift"]
+    expect event.proposed_requests() == ["Lift"]
   })
 }
 
@@ -141,7 +135,7 @@ test "a building with no steward is neither proposed nor asked" with scenarios {
     chiller = ann.lists("Chiller", 40)
     expect ann.client.send(Server.plan.next()) fails e and e.kind is :forbidden
     event.operator.send(Server.people.set_disabled(ann.id, true))
-    expect proposed(event).is_empty()
+    expect event.proposed_requests().is_empty()
     expect event.ask([chiller]) fails e and e.message.contains("has no steward")
   })
 }
@@ -152,7 +146,7 @@ test "of operators who send the same proposal at once, one gets through" with sc
     sending = Server.asking.ask(event.id, event.offers([ann.lists("Chiller", 40)]))
     replies = simulate(only: [], () => tasks.map_index(3, _ => event.operator.post_call(sending)))
     expect replies.count(reply => reply.status() == 200) == 1
-    expect event.operator.send(Server.plan.next())?.unanswered.size == 1
+    expect event.plan().unanswered.size == 1
   })
 }
 
@@ -163,12 +157,12 @@ test "a proposal that's overtaken by an essential mark is refused" with scenario
     tab = declared(10).operator.open_tab("/")
     tab.set_network(:late_request(2s))
     tab.click("Ask for 1 item, 40 kW")
-    ann.client.send(Server.answering.set_essential(chiller, true))
+    ann.sets_essential(chiller, true)
     expect becomes_true(
       10s,
       () => tab.has_text(css("body"), "Chiller is essential today, so nothing was sent."),
     )
-    expect ann.client.send(Server.answering.mine()).is_empty()
+    expect ann.duties().is_empty()
   })
 }
 
@@ -179,15 +173,16 @@ test "a proposal that's overtaken by an edit to its item is refused" with scenar
     tab = declared(10).operator.open_tab("/")
     tab.set_network(:late_request(2s))
     tab.click(each("Ask for 1 item, 40 kW", "Ask Annex for Lights"))
-    saved = ItemDetails { name: "Lights", power: 40, instructions: "" }
-    edited = each(
-      ItemDetails { ..saved, power: 4000 },
-      ItemDetails { ..saved, name: "Freezer" },
-      ItemDetails { ..saved, limit: 1 },
+    ann.edits(
+      lights,
+      saved => each(
+        ItemDetails { ..saved, power: 4000 },
+        ItemDetails { ..saved, name: "Freezer" },
+        ItemDetails { ..saved, limit: 1 },
+      ),
     )
-    _ = ann.client.send(Server.items.change(lights, Edit.of(saved, edited)))
     wait(3s)
-    expect ann.client.send(Server.answering.mine()).is_empty()
+    expect ann.duties().is_empty()
     expect becomes_true(
       10s,
       () => tab.has_text(css("body"), "Lights has just been edited, so nothing was sent."),
@@ -217,13 +212,13 @@ test "an open page looks for cover half an hour before a cut is due" with scenar
     cast.ann.confirms("Chiller")
     wait(89m)
     tab = event.operator.open_tab("/")
-    expect tab.texts(css(".stats dt + dd"))[..4] == ["40 kW", "0 kW", "0 kW", "0 kW"]
+    expect figures(tab)[..4] == ["40 kW", "0 kW", "0 kW", "0 kW"]
     expect tab.is_visible("The target is met, so nobody else needs to be asked.")
-    expect shown_proposal(tab).is_empty()
+    expect requests_proposed_on(tab).is_empty()
 
     wait(2m)
-    expect tab.texts(css(".stats dt + dd"))[..4] == ["40 kW", "0 kW", "0 kW", "40 kW"]
-    expect shown_proposal(tab) == ["Pump 10 kW", "Lights 5 kW", "Kiln 30 kW"]
+    expect figures(tab)[..4] == ["40 kW", "0 kW", "0 kW", "40 kW"]
+    expect requests_proposed_on(tab) == ["Pump 10 kW", "Lights 5 kW", "Kiln 30 kW"]
     expect not tab.has_text(css("main"), "nobody else needs to be asked")
     tab.click("Ask for 3 items, 45 kW")
     expect tab.has_text(css("main"), "requests would cover the cuts that are leaving.")
@@ -242,11 +237,11 @@ test "a released cut needs cover if the target is raised, though there's no shor
     cast.ann.confirms("Chiller")
     cast.bo.confirms("Pump")
     event.release([cast.ann.request_for("Chiller")])
-    expect proposed(event).is_empty()
+    expect event.proposed_requests().is_empty()
     event.set_target(45)
     roll = event.roll()
     expect (roll.tally.confirmed, roll.tally.shortfall, roll.leaving) == (50, 0, 40)
-    expect proposed(event) == ["Lights", "Kiln"]
+    expect event.proposed_requests() == ["Lights", "Kiln"]
 
     // Once its event is over, a cut that was left off isn't leaving.
     event.end()

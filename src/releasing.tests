@@ -5,8 +5,7 @@ import ../share/units { Power }
 import ./answering
 import ./main { play }
 import ./people { invited }
-import ./plan
-import ./scenes { Cuts, Outage, declared, library_and_gym, steward_of }
+import ./scenes { Cuts, Outage, declared, figures, library_and_gym, steward_of }
 
 test "only an operator releases, once, and a promise doesn't make up for it" with scenarios {
   play(() => {
@@ -151,7 +150,7 @@ test "a release doesn't rest on a cut that's nearly due or overdue" with scenari
     expect event.release([lights]) fails e
       and e.message.contains("would come to 10 kW, which is below the target of 15 kW")
     wait(1m)
-    expect since.outgoing_calls("MAIL").is_empty() and proposed(event) == ["Chiller"]
+    expect since.outgoing_calls("MAIL").is_empty() and event.proposed_releases() == ["Chiller"]
     event.release([chiller])
   })
 }
@@ -194,22 +193,17 @@ test "of two operators whose releases would leave just an overdue cut, one gets 
 
 // ## Whom to release
 
-fn proposed(event: Outage) -> List<Text> {
-  releases = event.operator.send(Server.releasing.next()) else panic("the event is running")
-  releases.proposed.map(it => it.item)
-}
-
 test "a cut is proposed once it's been off for an hour, if the rest would meet the target"
     with scenarios {
   play(() => {
     cast = library_and_gym()
     (event, cuts) = cast.all_off(40)
     wait(59m)
-    expect proposed(event).is_empty()
+    expect event.proposed_releases().is_empty()
     wait(2m)
-    expect proposed(event) == ["Lights", "Pump"]
+    expect event.proposed_releases() == ["Lights", "Pump"]
     event.release([cuts.lights])
-    expect proposed(event) == ["Pump"]
+    expect event.proposed_releases() == ["Pump"]
     expect cast.ann.client.send(Server.releasing.next()) fails e and e.kind is :forbidden
   })
 }
@@ -229,16 +223,13 @@ test "what a building has given up counts past events, and this one's restored c
     wait(chiller_time)
     cast.ann.restores("Chiller")
     wait(61m - chiller_time)
-    expect proposed(event) == if chiller_time == 45m { ["Pump"] } else { ["Lights"] }
+    expect event.proposed_releases() == if chiller_time == 45m { ["Pump"] } else { ["Lights"] }
   })
 }
 
 // ## The operator's page
 
-fn shown_proposal(tab: BrowserTab) -> List<Text> { tab.texts(css(".releases strong")) }
-
-// The savings, the unanswered requests, the shortfall, and what's leaving.
-fn figures(tab: BrowserTab) -> List<Text> { tab.texts(css(".stats dt + dd"))[..4] }
+fn releases_proposed_on(tab: BrowserTab) -> List<Text> { tab.texts(css(".releases strong")) }
 
 test "six hours in, the operator lowers the target and releases with one press"
     with scenarios, test_tabs {
@@ -247,13 +238,14 @@ test "six hours in, the operator lowers the target and releases with one press"
     (event, _) = cast.all_off(55)
     wait(6h)
     (tab, since) = (event.operator.open_tab("/"), checkpoint())
-    expect shown_proposal(tab).is_empty()
+    expect releases_proposed_on(tab).is_empty()
     tab.click("Change target")
     tab.type("Kilowatts to cut", "10")
     tab.click("Save")
-    expect shown_proposal(tab) == ["Chiller", "Lights"]
+    expect releases_proposed_on(tab) == ["Chiller", "Lights"]
     tab.click("Release 2 cuts, 45 kW")
-    expect shown_proposal(tab).is_empty() and figures(tab) == ["55 kW", "0 kW", "0 kW", "45 kW"]
+    expect releases_proposed_on(tab).is_empty()
+      and figures(tab)[..4] == ["55 kW", "0 kW", "0 kW", "45 kW"]
     expect tab.texts(css(".off tbody tr")) == [
       "Chiller Library 40 kW Mar 1, 9:00 AM – Released",
       "Lights Library 5 kW Mar 1, 9:00 AM – Released",
@@ -285,11 +277,11 @@ test "a cut that's nearly due is proposed once it's covered, and then rests for 
     wait(4m)
     cast.bo.confirms("Pump")
     cast.ann.confirms("Lights")
-    expect proposed(event).is_empty()
+    expect event.proposed_releases().is_empty()
     wait(5m)
     cy.confirms("Kiln")
     tab = event.operator.open_tab("/")
-    expect shown_proposal(tab) == ["Chiller"]
+    expect releases_proposed_on(tab) == ["Chiller"]
     expect tab.texts(css(".off tbody tr"))[0]
       == "Chiller Library 40 kW for up to 2 hours Mar 1, 9:00 AM Mar 1, 11:00 AM Due soon Release"
     tab.click("Release 1 cut, 40 kW")
@@ -298,9 +290,9 @@ test "a cut that's nearly due is proposed once it's covered, and then rests for 
     wait(10m)
     cast.ann.restores("Chiller")
     wait(109m)
-    expect event.operator.send(Server.plan.next())?.resting.size == 1
+    expect event.plan().resting.size == 1
     wait(2m)
-    expect event.operator.send(Server.plan.next())?.resting.size == 0
+    expect event.plan().resting.size == 0
   })
 }
 
@@ -330,7 +322,7 @@ test "the operator releases cuts by hand, and is told why some can't be" with sc
     tab.click("Release Pump in Gym")
     tab.click(css("dialog button", text: "Release"))
     expect tab.texts(css(".off .badge")) == ["Overdue", "Off", "Released"]
-    expect figures(tab) == ["55 kW", "0 kW", "0 kW", "50 kW"]
+    expect figures(tab)[..4] == ["55 kW", "0 kW", "0 kW", "50 kW"]
       and tab.is_disabled("Release selected")
   })
 }

@@ -2,12 +2,9 @@ import test_tabs { BrowserTab, css }
 import server/scenarios { becomes_true, kill, start, wait }
 import ../share/units { Power }
 import ./account { joined }
-import ./asking
 import ./main { play }
 import ./request { Stamp, Status }
-import ./scenes { declared, steward_of }
-
-fn figures(tab: BrowserTab) -> List<Text> { tab.texts(css(".stats dt + dd")) }
+import ./scenes { declared, figures, steward_of }
 
 test "only what's confirmed and still off counts toward the target" with scenarios, test_tabs {
   play(() => {
@@ -19,7 +16,7 @@ test "only what's confirmed and still off counts toward the target" with scenari
     ann.confirms("Lights")
     ann.declines("Lift", "")
     bo.confirms("Pump")
-    event.operator.send(Server.asking.withdraw(bo.request_for("Rink")))
+    event.withdraw(bo, "Rink")
     wait(24m)
     ann.restores("Lights")
     kill()

@@ -1,5 +1,6 @@
 // The campus that the scenes are played on.
 import calls { Edit, Seen }
+import test_tabs { BrowserTab, css }
 import server/scenarios { TestClient, wait }
 import ../share/units { Hours, KilowattHours, Kilowatts, Power }
 import ./account { signed_in }
@@ -7,11 +8,12 @@ import ./answering
 import ./asking
 import ./buildings { BuildingDetails }
 import ./events { EventDetails }
-import ./items { ItemDetails }
+import ./items { ItemDetails, ListedItem }
 import ./people { invited }
-import ./plan { Offer }
-import ./releasing
+import ./plan { Offer, Plan }
+import ./releasing { Releases }
 import ./roll_call { RollCall }
+import ./shown_request { ShownRequest }
 
 pub data Steward { client: TestClient, id: Text, building_id: Text }
 
@@ -27,18 +29,31 @@ pub fn Steward.lists(self, name: Str, power: Power, instructions: Str = "") -> T
   @client.send(Server.items.add(@building_id, ItemDetails { name, power, instructions }))
 }
 
+pub fn Steward.items(self) -> List<ListedItem> { @client.send(Server.items.list(@building_id)) }
+
 fn Steward.details_of(self, item_id: Str) -> ItemDetails {
-  listed = @client.send(Server.items.list(@building_id))
-  listed.first_where(it => it.id == item_id)?.details else panic("that item isn't listed")
+  @items().first_where(it => it.id == item_id)?.details else panic("that item isn't listed")
 }
 
 pub fn Steward.removes(self, item_id: Str) {
   @client.send(Server.items.remove(item_id, Seen.of(@details_of(item_id))))
 }
 
-pub fn Steward.limits(self, item_id: Str, limit: Hours?) {
+pub fn Steward.edits(self, item_id: Str, edited: fn(ItemDetails) -> ItemDetails) {
   saved = @details_of(item_id)
-  _ = @client.send(Server.items.change(item_id, Edit.of(saved, ItemDetails { ..saved, limit })))
+  _ = @client.send(Server.items.change(item_id, Edit.of(saved, edited(saved))))
+}
+
+pub fn Steward.limits(self, item_id: Str, limit: Hours?) {
+  @edits(item_id, saved => ItemDetails { ..saved, limit })
+}
+
+pub fn Steward.resizes(self, item_id: Str, power: Power) {
+  @edits(item_id, saved => ItemDetails { ..saved, power })
+}
+
+pub fn Steward.sets_essential(self, item_id: Str, is_essential: Bool) {
+  @client.send(Server.answering.set_essential(item_id, is_essential))
 }
 
 pub fn Steward.credit(self) -> KilowattHours {
@@ -77,6 +92,21 @@ pub fn Outage.set_target(self, target: Power) {
   _ = @operator.send(Server.events.change(@id, Edit.of(saved, EventDetails { ..saved, target })))
 }
 
+pub fn Outage.plan(self) -> Plan {
+  @operator.send(Server.plan.next()) else panic("it has ended")
+}
+
+// The names of the items that the plan would ask for.
+pub fn Outage.proposed_requests(self) -> List<Text> {
+  @plan().proposed.flat_map(turn => turn.items.map(item => item.name))
+}
+
+pub fn Outage.releases(self) -> Releases {
+  @operator.send(Server.releasing.next()) else panic("it has ended")
+}
+
+pub fn Outage.proposed_releases(self) -> List<Text> { @releases().proposed.map(cut => cut.item) }
+
 // These items as they're listed now, whether or not the plan offers them.
 pub fn Outage.offers(self, item_ids: [Text]) -> List<Offer> {
   listed = @operator.send(Server.buildings.list())
@@ -91,10 +121,12 @@ pub fn Outage.ask(self, item_ids: List<Text>) {
   @operator.send(Server.asking.ask(@id, @offers(item_ids)))
 }
 
+pub fn Steward.duties(self) -> List<ShownRequest> { @client.send(Server.answering.mine()) }
+
 // The id of the request that their screen shows for this item.
 pub fn Steward.request_for(self, item: Str) -> Text {
-  duties = @client.send(Server.answering.mine())
-  duties.first_where(duty => duty.item == item)?.id else panic("they haven't been asked for that")
+  @duties().first_where(duty => duty.item == item)?.id
+    else panic("they haven't been asked for that")
 }
 
 pub fn Outage.withdraw(self, steward: Steward, item: Str) {
@@ -153,3 +185,7 @@ pub fn hand_over(building_id: Str, steward_ids: List<Text>) {
   handover = Edit.of(saved, BuildingDetails { ..saved, steward_ids })
   _ = operator.send(Server.buildings.change(building_id, handover))
 }
+
+// The large figures at the top of a screen. A roll call's are the savings, the unanswered requests,
+// the shortfall, what's leaving, and the energy saved.
+pub fn figures(tab: BrowserTab) -> List<Text> { tab.texts(css(".stats dt + dd")) }

@@ -210,7 +210,7 @@ test "a mail that's held up leaves out a cut that's restored, or whose event has
       running = if meanwhile is :cut_again { event } else { declared(10) }
       running.ask([cast.chiller])
       cast.ann.confirms("Chiller")
-      expect cast.ann.client.send(Server.answering.mine())[0].release is none
+      expect cast.ann.duties()[0].release is none
     }
 
     kill()
@@ -688,7 +688,7 @@ data Campus {
 // What their pages tell them to do.
 fn Campus.tasks(self) -> List<Task> {
   Who.all.flat_map(who => {
-    @stewards[Int(who)].client.send(Server.answering.mine()).flat_map(it => {
+    @stewards[Int(who)].duties().flat_map(it => {
       @advice_on(it).map(advice => Task {
         who,
         request_id: it.id,
@@ -712,7 +712,7 @@ fn Campus.advice_on(self, request: ShownRequest) -> List<Advice> {
 }
 
 fn Campus.cuts_of(self, who: Who) -> List<ShownRequest> {
-  @stewards[Int(who)].client.send(Server.answering.mine()).filter(it => it.stage is :confirmed)
+  @stewards[Int(who)].duties().filter(it => it.stage is :confirmed)
 }
 
 fn Campus.left_off_by(self, who: Who) -> List<ShownRequest> {

@@ -108,9 +108,7 @@ test "an item that's left off can be edited, and its cut is listed as it was ask
   play(() => {
     cast = library_and_gym()
     _ = cast.left_off()
-    saved = ItemDetails { name: "Pump", power: 10, instructions: "" }
-    edited = Edit.of(saved, ItemDetails { ..saved, name: "Pool pump", power: 12 })
-    _ = cast.bo.client.send(Server.items.change(cast.pump, edited))
+    cast.bo.edits(cast.pump, saved => ItemDetails { ..saved, name: "Pool pump", power: 12 })
     expect listed()[0] == ("Pump", "bo") and total() == 55
   })
 }

@@ -3,10 +3,8 @@ import test_tabs { css }
 import server/scenarios { wait }
 import ./account { signed_in }
 import ./buildings { BuildingDetails }
-import ./items { ItemDetails }
 import ./main { play }
-import ./plan
-import ./scenes { Steward, declared, steward_of }
+import ./scenes { Steward, declared, figures, steward_of }
 
 test "buildings line up by the energy that they gave up in past events" with scenarios, test_tabs {
   play(() => {
@@ -49,16 +47,11 @@ test "resizing or removing an item doesn't change what it earned" with scenarios
     wait(1h)
     event.end()
 
-    saved = ItemDetails { name: "Chiller", power: 40, instructions: "" }
-    bigger = ann.client.send(Server.items.change(chiller, Edit.of(saved, ItemDetails {
-      ..saved,
-      power: 400,
-    })))
-
-    expect ann.client.send(Server.buildings.list())[0].credit == 40
+    ann.resizes(chiller, 400)
+    expect ann.credit() == 40
     ann.restores("Chiller")
-    ann.client.send(Server.items.remove(chiller, Seen.of(bigger)))
-    expect ann.client.send(Server.buildings.list())[0].credit == 40
+    ann.removes(chiller)
+    expect ann.credit() == 40
 
     seen = Seen.of(ann.client.send(Server.buildings.one(ann.building_id)).details)
     expect event.operator.send(Server.buildings.remove(ann.building_id, seen)) fails e
@@ -77,7 +70,7 @@ test "between events, the first screen says who would be asked first" with scena
 
     // The chapel is ahead of the gym, but has listed nothing.
     tab = ann.client.open_tab("/")
-    expect tab.texts(css(".stats dt + dd")) == ["47.5 kW", "2 of 3", "Gym"]
+    expect figures(tab) == ["47.5 kW", "2 of 3", "Gym"]
     expect tab.is_visible("Annex is number 3 of 3 in line, having given up 20 kWh.")
   })
 }
@@ -97,7 +90,6 @@ test "buildings that are tied go in alphabetical order, in the list and in the p
     }
 
     expect operator.send(Server.buildings.list()).map(it => it.name) == names
-    next = declared(999).operator.send(Server.plan.next()) else panic("the event is running")
-    expect next.proposed.map(turn => turn.building) == names
+    expect declared(999).plan().proposed.map(turn => turn.building) == names
   })
 }
