@@ -8,6 +8,7 @@ import ./items { ItemDetails }
 import ./main { play }
 import ./scenes { Cast, Outage, Steward, declared, hand_over, library_and_gym, steward_of }
 import ./shown_request { Stage }
+import ./steward_mail { mail_to }
 
 // Ann has been asked to switch off the library's chiller.
 data Scene { ann: Steward, event: Outage, chiller: Text, request_id: Text }
@@ -487,8 +488,7 @@ test "a cut that was left off gives way to a new request, and is gone once that'
     second.end()
     expect listed_on(tab) == ([], [])
     wait(1m)
-    mails = since.outgoing_calls("MAIL ann@example.com")
-    expect not mails.any(it => it.body.contains("You can switch on"))
+    expect mail_to("ann", since).items(:switch_on).is_empty()
     expect ann.client.send(Server.history.log(first.id)).map(it => it.stage) == [:confirmed]
     expect ann.credit() == 40
   })

@@ -6,6 +6,7 @@ import ./answering
 import ./main { play }
 import ./people { invited }
 import ./scenes { Cuts, Outage, declared, figures, library_and_gym, steward_of }
+import ./steward_mail { chiller_line, lights_line, mail_to }
 
 test "only an operator releases, once, and a promise doesn't make up for it" with scenarios {
   play(() => {
@@ -254,9 +255,8 @@ test "six hours in, the operator lowers the target and releases with one press"
     tab.close()
 
     wait(30m)
-    [letter] = since.outgoing_calls("MAIL ann@example.com") else panic("Ann gets one mail")
-    expect letter.body.contains("Chiller in Library") and letter.body.contains("Lights in Library")
-    expect since.outgoing_calls("MAIL bo@example.com").is_empty()
+    expect mail_to("ann", since).lines() == [[chiller_line, lights_line]]
+    expect mail_to("bo", since).is_empty()
     cast.ann.restores("Chiller")
     cast.ann.restores("Lights")
     wait(30m)

@@ -178,6 +178,28 @@ pub fn Cast.left_off(self) -> Outage {
   event
 }
 
+// The event has just ended at 1:00, with all three left off. The chiller is due at 4:30.
+pub fn chiller_left_off() -> Cast {
+  cast = library_and_gym()
+  cast.ann.limits(cast.chiller, 4)
+  _ = cast.left_off()
+  cast
+}
+
+// What may happen to the chiller in the event after the one that left it off.
+pub type InNextEvent = nothing | restored | asked | confirmed | declined | withdrawn
+
+pub fn Cast.goes_through(self, meanwhile: InNextEvent, second: Outage) {
+  if meanwhile is not :nothing | :restored { second.ask([@chiller]) }
+  match meanwhile {
+    :nothing | :asked => {}
+    :restored => @ann.restores("Chiller")
+    :confirmed => @ann.confirms("Chiller")
+    :declined => @ann.declines("Chiller", "")
+    :withdrawn => second.withdraw(@ann, "Chiller")
+  }
+}
+
 // Makes these people the only stewards of a building.
 pub fn hand_over(building_id: Str, steward_ids: List<Text>) {
   operator = signed_in("admin")

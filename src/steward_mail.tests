@@ -8,41 +8,91 @@ import ./events
 import ./history
 import ./items
 import ./main { play }
-import ./scenes { Cast, Cuts, Outage, Steward, declared, hand_over, library_and_gym, steward_of }
+import ./scenes {
+  Cast, Cuts, InNextEvent, Outage, Steward, chiller_left_off, declared, hand_over, library_and_gym,
+  steward_of,
+}
 import ./shown_request { ShownRequest }
 
-// The items in the one mail that they've had since then, if they've had any.
-fn mailed_items(name: Str, since: Checkpoint) -> List<Text> {
-  wait(1m)
-  mails = since.outgoing_calls("MAIL {name}@example.com")
-  if mails.is_empty() { return [] }
-  expect mails.size == 1
-  letter = last_as_reply(mails)
-  letter.body.lines().filter(line => line.starts_with("- ")).map(line => Text(line))
+pub table Advice | words: Str {
+  switch_off     | "Please switch off"
+  switch_on      | "You can switch on"
+  overdue        | "These have reached their longest time off. Please switch on"
+  reminder       | "These are still off from an event that has ended. Please switch on"
+  not_needed     | "No longer needed, and can stay on or be switched back on"
 }
+
+// One line of a mail's list. Its advice comes from the words above that list.
+pub data Line { advice: Advice, item: Text, text: Text }
+pub data Mail { subject: Text, body: Text, lines: List<Line> }
+pub data Inbox { mails: List<Mail> }
+
+// Reads each mail that they've had since then, oldest first.
+pub fn mail_to(name: Str, since: Checkpoint) -> Inbox {
+  mails = since.outgoing_calls("MAIL {name}@example.com").map(sent => {
+    var lines = List<Line>(), heading: Advice? = none
+    for line in sent.body.lines() {
+      if line.strip_prefix("- ") is some(text) {
+        advice = heading else panic("a list has no heading")
+        lines.push(Line { advice, item: text.cut_text(" in ").0, text })
+      } else if not line.is_blank() {
+        heading = Advice.all.first_where(it => line.contains(it.words))
+      }
+    }
+
+    Mail { subject: sent.header("subject"), body: sent.body, lines }
+  })
+
+  Inbox { mails }
+}
+
+pub fn Inbox.is_empty(self) -> Bool { @mails.is_empty() }
+
+pub fn Inbox.reminders(self) -> Inbox {
+  Inbox { mails: @mails.filter(it => it.subject == "Reminder: still switched off") }
+}
+
+pub fn Inbox.subjects(self) -> List<Text> { @mails.map(it => it.subject) }
+
+pub fn Inbox.lines(self) -> List<List<Text>> { @mails.map(it => it.lines.map(line => line.text)) }
+
+pub fn Inbox.advice(self) -> List<List<(Advice, Text)>> {
+  @mails.map(it => it.lines.map(line => (line.advice, line.item)))
+}
+
+// The items that any of the mails gave this advice on.
+pub fn Inbox.items(self, advice: Advice) -> List<Text> {
+  @mails.flat_map(it => it.lines).filter(line => line.advice == advice).map(line => line.item)
+}
+
+pub const chiller_line = "Chiller in Library, 40 kW"
+pub const lights_line = "Lights in Library, 5 kW"
+pub const pump_line = "Pump in Gym, 10 kW"
 
 test "a steward is mailed their own requests, and later what they left off" with scenarios {
   play(() => {
     (ann, bo, event) = (steward_of("Library", "ann"), steward_of("Gym", "bo"), declared(80))
     asking = checkpoint()
     event.ask([ann.lists("Chiller", 40), ann.lists("Lights", 2.5), bo.lists("Pump", 10)])
-    expect mailed_items("ann", asking)
-      == ["- Chiller in Library, 40 kW", "- Lights in Library, 2.5 kW"]
-    expect mailed_items("bo", asking) == ["- Pump in Gym, 10 kW"]
+    wait(1m)
+    expect mail_to("ann", asking).lines() == [[chiller_line, "Lights in Library, 2.5 kW"]]
+    expect mail_to("bo", asking).lines() == [[pump_line]]
 
     ann.confirms("Chiller")
     asking_more = checkpoint()
     event.ask([ann.lists("Lift", 9)])
-    expect mailed_items("ann", asking_more)
-      == ["- Lights in Library, 2.5 kW", "- Lift in Library, 9 kW"]
-    expect mailed_items("bo", asking_more).is_empty()
+    wait(1m)
+    expect mail_to("ann", asking_more).lines()
+      == [["Lights in Library, 2.5 kW", "Lift in Library, 9 kW"]]
+    expect mail_to("bo", asking_more).is_empty()
 
     ending = checkpoint()
     event.end()
-    expect mailed_items("ann", ending)
-      == ["- Lights in Library, 2.5 kW", "- Lift in Library, 9 kW", "- Chiller in Library, 40 kW"]
-    expect last_as_reply(ending.outgoing_calls("MAIL ann@example.com")).contains("back on the grid")
-    expect advice_to("bo", ending) == [[(:not_needed, "Pump")]]
+    wait(1m)
+    expect mail_to("ann", ending).lines()
+      == [["Lights in Library, 2.5 kW", "Lift in Library, 9 kW", chiller_line]]
+    expect mail_to("ann", ending).mails[0].body.contains("back on the grid")
+    expect mail_to("bo", ending).advice() == [[(:not_needed, "Pump")]]
   })
 }
 
@@ -53,8 +103,9 @@ test "someone who takes over a building is mailed what it has yet to answer" wit
     wait(1m)
     joining = checkpoint()
     hand_over(ann.building_id, [ann.id, bo.id])
-    expect mailed_items("bo", joining) == ["- Chiller in Library, 40 kW"]
-    expect mailed_items("ann", joining).is_empty()
+    wait(1m)
+    expect mail_to("bo", joining).lines() == [[chiller_line]]
+    expect mail_to("ann", joining).is_empty()
   })
 }
 
@@ -73,35 +124,12 @@ test "a steward is told to switch back on, even if that mail was held up into th
     set_peer("smtp", :ok)
     wait(1h)
     second.end()
-    expect mailed_items("ann", since) == ["- Chiller in Library, 40 kW"]
+    wait(1m)
+    expect mail_to("ann", since).lines() == [[chiller_line]]
   })
 }
 
 // ## Requests that are called off
-
-table Advice | words: Str {
-  switch_off | "Please switch off"
-  switch_on  | "You can switch on"
-  overdue    | "These have reached their longest time off. Please switch on"
-  reminder   | "These are still off from an event that has ended. Please switch on"
-  not_needed | "No longer needed, and can stay on or be switched back on"
-}
-
-// What each mail since then has said of each item, going by the words above its list.
-fn advice_to(name: Str, since: Checkpoint) -> List<List<(Advice, Text)>> {
-  since.outgoing_calls("MAIL {name}@example.com").map(letter => {
-    var said = List<(Advice, Text)>(), heading: Advice? = none
-    for line in letter.body.lines() {
-      if line.strip_prefix("- ") is some(listed) {
-        said.push((heading else panic("a list has no heading"), Text(listed.cut_text(" in ").0)))
-      } else if not line.is_blank() {
-        heading = Advice.all.first_where(it => line.contains(it.words))
-      }
-    }
-
-    said
-  })
-}
 
 test "a steward is mailed when a request is withdrawn or lapses" with scenarios {
   play(() => {
@@ -111,16 +139,17 @@ test "a steward is mailed when a request is withdrawn or lapses" with scenarios 
     wait(5m)
     withdrawing = checkpoint()
     event.withdraw(bo, "Pump")
-    expect mailed_items("bo", withdrawing) == ["- Pump in Gym, 10 kW"]
-    expect advice_to("bo", withdrawing) == [[(:not_needed, "Pump")]]
-    expect advice_to("ann", withdrawing).is_empty()
+    wait(1m)
+    expect mail_to("bo", withdrawing).lines() == [[pump_line]]
+    expect mail_to("bo", withdrawing).advice() == [[(:not_needed, "Pump")]]
+    expect mail_to("ann", withdrawing).is_empty()
 
     ann.confirms("Chiller")
     ending = checkpoint()
     event.end()
     wait(1m)
-    expect advice_to("ann", ending) == [[(:not_needed, "Lights"), (:switch_on, "Chiller")]]
-    expect advice_to("bo", ending).is_empty()
+    expect mail_to("ann", ending).advice() == [[(:not_needed, "Lights"), (:switch_on, "Chiller")]]
+    expect mail_to("bo", ending).is_empty()
   })
 }
 
@@ -130,7 +159,7 @@ test "a mail that was held up doesn't call off an item that's wanted again" with
     (event, asking) = (declared(100), checkpoint())
     event.ask([chiller])
     wait(1m)
-    expect advice_to("ann", asking) == [[(:switch_off, "Chiller")]]
+    expect mail_to("ann", asking).advice() == [[(:switch_off, "Chiller")]]
 
     set_peer("smtp", :down)
     event.withdraw(ann, "Chiller")
@@ -141,7 +170,7 @@ test "a mail that was held up doesn't call off an item that's wanted again" with
     since = checkpoint()
     set_peer("smtp", :ok)
     wait(15m)
-    said = advice_to("ann", since).flat_map(it => it)
+    said = mail_to("ann", since).advice().flat_map(it => it)
     expect said.all(it => it == (:switch_off, "Chiller")) and said.is_empty() == is_off
   })
 }
@@ -161,7 +190,7 @@ test "the news of a lapse outlasts a restart and the next event's start" with sc
     since = checkpoint()
     set_peer("smtp", :ok)
     wait(15m)
-    expect Set.of(advice_to("ann", since).flat_map(it => it))
+    expect Set.of(mail_to("ann", since).advice().flat_map(it => it))
       == Set.of([(Advice.not_needed, Text("Lights")), (:switch_off, "Chiller")])
   })
 }
@@ -177,14 +206,15 @@ test "a release is mailed once to each of its stewards, and one that's refused i
     wait(1m)
     since = checkpoint()
     expect event.release([lights, pump]) fails e and e.message.contains("below the target")
-    for name in ["ann", "bo", "cy"] { expect mailed_items(name, since).is_empty() }
+    wait(3m)
+    for name in ["ann", "bo", "cy"] { expect mail_to(name, since).is_empty() }
 
     event.set_target(10)
     event.release([chiller, lights])
-    expect mailed_items("ann", since)
-      == ["- Chiller in Library, 40 kW", "- Lights in Library, 5 kW"]
-    expect advice_to("cy", since) == [[(:switch_on, "Chiller"), (:switch_on, "Lights")]]
-    expect advice_to("bo", since).is_empty()
+    wait(1m)
+    expect mail_to("ann", since).lines() == [[chiller_line, lights_line]]
+    expect mail_to("cy", since).advice() == [[(:switch_on, "Chiller"), (:switch_on, "Lights")]]
+    expect mail_to("bo", since).is_empty()
   })
 }
 
@@ -221,12 +251,13 @@ test "a mail that's held up leaves out a cut that's restored, or whose event has
     wait(15m)
 
     // An event's end has a mail of its own.
-    expect advice_to("ann", since).flat_map(it => it).sorted_by(it => it.1) == match meanwhile {
-      :nothing => [(advice, "Chiller"), (advice, "Lights")]
-      :ended => [(:switch_on, "Chiller"), (:switch_on, "Lights")]
-      :restored | :cut_again => [(advice, "Lights")]
-      :cut_in_the_next_event | :handed_over => []
-    }
+    expect mail_to("ann", since).advice().flat_map(it => it).sorted_by(it => it.1)
+      == match meanwhile {
+        :nothing => [(advice, "Chiller"), (advice, "Lights")]
+        :ended => [(:switch_on, "Chiller"), (:switch_on, "Lights")]
+        :restored | :cut_again => [(advice, "Lights")]
+        :cut_in_the_next_event | :handed_over => []
+      }
   })
 }
 
@@ -248,9 +279,10 @@ test "a cut that falls due while the server is down is mailed once, and goes on 
     wait(114m)
     kill()
     wait(10m)
-    expect advice_to("ann", since).is_empty()
+    expect mail_to("ann", since).is_empty()
     start([])
-    expect mailed_items("ann", since) == ["- Chiller in Library, 40 kW"]
+    wait(1m)
+    expect mail_to("ann", since).lines() == [[chiller_line]]
     kill()
     start([])
     expect event.savings() == 40
@@ -263,7 +295,7 @@ test "a cut that falls due while the server is down is mailed once, and goes on 
     wait(30m)
     event.end()
     wait(1m)
-    expect ann.credit() == 100 and advice_to("ann", since) == [[(:overdue, "Chiller")]]
+    expect ann.credit() == 100 and mail_to("ann", since).advice() == [[(:overdue, "Chiller")]]
   })
 }
 
@@ -277,7 +309,7 @@ test "a cut isn't mailed as due if it was restored before then, but is if its ev
     wait(1m)
     since = checkpoint()
     wait(3h)
-    expect advice_to("ann", since)
+    expect mail_to("ann", since).advice()
       == if is_restored { [] } else { [[(:overdue, "Chiller")], [(:reminder, "Chiller")]] }
   })
 }
@@ -293,9 +325,9 @@ test "a mail about a cut's being due waits for that again, if the clock is set b
     since = checkpoint()
     set_peer("smtp", :ok)
     wait(58m)
-    expect advice_to("ann", since).is_empty()
+    expect mail_to("ann", since).is_empty()
     wait(15m)
-    expect advice_to("ann", since) == [[(:overdue, "Chiller")]]
+    expect mail_to("ann", since).advice() == [[(:overdue, "Chiller")]]
   })
 }
 
@@ -312,22 +344,11 @@ test "someone who takes over a building is mailed its released and overdue cuts"
     since = checkpoint()
     hand_over(cast.ann.building_id, [cast.bo.id])
     wait(1m)
-    expect advice_to("bo", since) == [[(:overdue, "Lights"), (:switch_on, "Chiller")]]
+    expect mail_to("bo", since).advice() == [[(:overdue, "Lights"), (:switch_on, "Chiller")]]
   })
 }
 
 // ## Cuts that were left off
-
-// The lines of each reminder that they've had since then.
-fn reminders_to(name: Str, since: Checkpoint) -> List<List<Text>> {
-  since.outgoing_calls("MAIL {name}@example.com")
-    .filter(letter => letter.header("subject") == "Reminder: still switched off")
-    .map(letter => letter.body.lines().filter(it => it.starts_with("- ")).map(it => Text(it[2..])))
-}
-
-const chiller_line = "Chiller in Library, 40 kW"
-const lights_line = "Lights in Library, 5 kW"
-const pump_line = "Pump in Gym, 10 kW"
 
 test "nobody is reminded if everything was restored in time" with scenarios {
   play(() => {
@@ -337,7 +358,8 @@ test "nobody is reminded if everything was restored in time" with scenarios {
     for item in ["Lights", "Chiller"] { cast.ann.restores(item) }
     cast.bo.restores("Pump")
     wait(2h)
-    expect reminders_to("ann", since) == [] and reminders_to("bo", since) == []
+    expect mail_to("ann", since).reminders().is_empty()
+    expect mail_to("bo", since).reminders().is_empty()
   })
 }
 
@@ -351,13 +373,14 @@ test "a steward is reminded once, two hours after the end, and that changes no r
     wait(88m)
     bo.restores("Pump")
     wait(1m)
-    expect reminders_to("ann", since) == [] and ann.credit() == 24 and bo.credit() == 10
+    expect mail_to("ann", since).reminders().is_empty() and ann.credit() == 24 and bo.credit() == 10
     (report, log) = (Server.history.report(event.id), Server.history.log(event.id))
     record = (event.operator.send(report), event.operator.send(log))
 
     for delay in [2m, 24h] {
       wait(delay)
-      expect reminders_to("ann", since) == [[chiller_line]] and reminders_to("bo", since) == []
+      expect mail_to("ann", since).reminders().lines() == [[chiller_line]]
+      expect mail_to("bo", since).reminders().is_empty()
       expect ann.credit() == 24 and bo.credit() == 10
       expect (event.operator.send(report), event.operator.send(log)) == record
     }
@@ -374,8 +397,8 @@ test "a reminder that falls due while the server is down goes once it's back" wi
       wait(70m)
       start([])
       wait(1m)
-      expect reminders_to("ann", since) == [[chiller_line, lights_line]]
-      expect reminders_to("bo", since) == [[pump_line]]
+      expect mail_to("ann", since).reminders().lines() == [[chiller_line, lights_line]]
+      expect mail_to("bo", since).reminders().lines() == [[pump_line]]
     }
   })
 }
@@ -388,8 +411,9 @@ test "a reminder goes to whoever is the steward by then, as one mail" with scena
     hand_over(cast.bo.building_id, if has_heir { [cast.ann.id] } else { [] })
     wait(61m)
     named: List<Text> = [chiller_line, lights_line, pump_line]
-    expect reminders_to("ann", since) == [named.filter(it => has_heir or it != pump_line)]
-    expect reminders_to("bo", since) == []
+    expect mail_to("ann", since).reminders().lines()
+      == [named.filter(it => has_heir or it != pump_line)]
+    expect mail_to("bo", since).reminders().is_empty()
   })
 }
 
@@ -405,7 +429,8 @@ test "a reminder has only its own event's cuts" with scenarios {
     wait(30m)
     second.end()
     wait(121m)
-    expect reminders_to("ann", since) == [[lights_line]] and reminders_to("bo", since) == []
+    expect mail_to("ann", since).reminders().lines() == [[lights_line]]
+    expect mail_to("bo", since).reminders().is_empty()
   })
 }
 
@@ -419,15 +444,18 @@ test "nobody is reminded during the next event, whose closing mail lists those c
     second.ask([cast.lights])
     cast.ann.confirms("Lights")
     wait(2h)
-    expect reminders_to("ann", since) == [] and reminders_to("bo", since) == []
+    expect mail_to("ann", since).reminders().is_empty()
+    expect mail_to("bo", since).reminders().is_empty()
 
     ending = checkpoint()
     second.end()
-    expect mailed_items("ann", ending) == ["- {chiller_line}", "- {lights_line}"]
-    expect mailed_items("bo", ending) == ["- {pump_line}"]
+    wait(1m)
+    expect mail_to("ann", ending).lines() == [[chiller_line, lights_line]]
+    expect mail_to("bo", ending).lines() == [[pump_line]]
     for delay in [2h, 24h] {
       wait(delay)
-      expect reminders_to("ann", since) == [[lights_line]] and reminders_to("bo", since) == []
+      expect mail_to("ann", since).reminders().lines() == [[lights_line]]
+      expect mail_to("bo", since).reminders().is_empty()
     }
   })
 }
@@ -446,8 +474,8 @@ test "a reminder that's held up into the next event is dropped" with scenarios {
     wait(90m)
     second.end()
     wait(24h)
-    expect advice_to("ann", since) == [[(:switch_on, "Chiller"), (:switch_on, "Lights")]]
-    expect advice_to("bo", since) == [[(:switch_on, "Pump")]]
+    expect mail_to("ann", since).advice() == [[(:switch_on, "Chiller"), (:switch_on, "Lights")]]
+    expect mail_to("bo", since).advice() == [[(:switch_on, "Pump")]]
   })
 }
 
@@ -462,33 +490,24 @@ test "a reminder still goes if the next event is over by then" with scenarios {
     wait(30m)
     second.end()
     wait(31m)
-    expect reminders_to("ann", since) == [[chiller_line]]
-    expect reminders_to("bo", since) == [[pump_line]]
+    expect mail_to("ann", since).reminders().lines() == [[chiller_line]]
+    expect mail_to("bo", since).reminders().lines() == [[pump_line]]
   })
 }
-
-type SecondRequest = waiting | confirmed | declined | withdrawn
 
 test "after the next event, a reminder leaves out a cut that a new request has replaced"
     with scenarios {
   play(() => {
-    (cast, since, request) = (library_and_gym(), checkpoint(), each(SecondRequest.all))
+    (cast, since, meanwhile) = (library_and_gym(), checkpoint(), each(InNextEvent.all))
     _ = cast.left_off()
     wait(1h)
     second = declared(40)
-    second.ask([cast.chiller])
-    match request {
-      :waiting => {}
-      :confirmed => cast.ann.confirms("Chiller")
-      :declined => cast.ann.declines("Chiller", "")
-      :withdrawn => second.withdraw(cast.ann, "Chiller")
-    }
-
+    cast.goes_through(meanwhile, second)
     second.end()
     wait(61m)
     named: List<Text> = [chiller_line, lights_line]
-    expect reminders_to("ann", since)
-      == [named.filter(it => request is :waiting | :withdrawn or it != chiller_line)]
+    expect mail_to("ann", since).reminders().lines()
+      == [named.filter(it => meanwhile is :nothing | :asked | :withdrawn or it != chiller_line)]
   })
 }
 
@@ -506,7 +525,8 @@ test "a reminder that's held up leaves out what's been restored or handed over" 
     since = checkpoint()
     set_peer("smtp", :ok)
     wait(15m)
-    expect reminders_to("ann", since) == [[chiller_line]] and reminders_to("bo", since) == []
+    expect mail_to("ann", since).reminders().lines() == [[chiller_line]]
+    expect mail_to("bo", since).reminders().is_empty()
   })
 }
 
@@ -520,23 +540,11 @@ test "when two operators end an event at once, there's one reminder" with scenar
 
     expect replies.count(reply => reply.status() == 200) == 1
     wait(3h)
-    expect reminders_to("bo", since) == [[pump_line]]
+    expect mail_to("bo", since).reminders().lines() == [[pump_line]]
   })
 }
 
 // ## Cuts that fall due once they're left off
-
-// The event has just ended at 1:00, with all three left off. The chiller is due at 4:30.
-fn chiller_left_off() -> Cast {
-  cast = library_and_gym()
-  cast.ann.limits(cast.chiller, 4)
-  _ = cast.left_off()
-  cast
-}
-
-fn mailed_as_due(name: Str, since: Checkpoint) -> List<Text> {
-  advice_to(name, since).flat_map(it => it).filter(it => it.0 is :overdue).map(it => it.1)
-}
 
 test "a cut that was left off is mailed once when it falls due" with scenarios {
   play(() => {
@@ -545,15 +553,14 @@ test "a cut that was left off is mailed once when it falls due" with scenarios {
     since = checkpoint()
     wait(208m)
     reminder: List<(Advice, Text)> = [(:reminder, "Chiller"), (:reminder, "Lights")]
-    expect advice_to("ann", since) == [reminder]
+    expect mail_to("ann", since).advice() == [reminder]
     for delay in [2m, 24h] {
       wait(delay)
-      expect advice_to("ann", since) == [reminder, [(:overdue, "Chiller")]]
-      expect advice_to("bo", since) == [[(:reminder, "Pump")]]
+      expect mail_to("ann", since).advice() == [reminder, [(:overdue, "Chiller")]]
+      expect mail_to("bo", since).advice() == [[(:reminder, "Pump")]]
     }
 
-    expect since.outgoing_calls("MAIL ann@example.com")[1].header("subject")
-      == "Please switch back on"
+    expect mail_to("ann", since).subjects()[1] == "Please switch back on"
   })
 }
 
@@ -568,22 +575,9 @@ test "a cut that was left off and falls due while the server is down is mailed o
       wait(40m)
       start([])
       wait(1m)
-      expect advice_to("ann", since) == [[(:overdue, "Chiller")]]
+      expect mail_to("ann", since).advice() == [[(:overdue, "Chiller")]]
     }
   })
-}
-
-type InNextEvent = nothing | restored | asked | confirmed | declined | withdrawn
-
-fn happen(meanwhile: InNextEvent, cast: Cast, second: Outage) {
-  if meanwhile is not :nothing | :restored { second.ask([cast.chiller]) }
-  match meanwhile {
-    :nothing | :asked => {}
-    :restored => cast.ann.restores("Chiller")
-    :confirmed => cast.ann.confirms("Chiller")
-    :declined => cast.ann.declines("Chiller", "")
-    :withdrawn => second.withdraw(cast.ann, "Chiller")
-  }
 }
 
 test "during the next event, a cut is mailed as due only if it's listed as left off by then"
@@ -593,17 +587,17 @@ test "during the next event, a cut is mailed as due only if it's listed as left 
     wait(150m)
     second = declared(40)
     wait(30m)
-    happen(meanwhile, cast, second)
+    cast.goes_through(meanwhile, second)
     wait(31m)
     due: List<Text> = if meanwhile is :nothing | :withdrawn { ["Chiller"] } else { [] }
-    expect mailed_as_due("ann", since) == due
+    expect mail_to("ann", since).items(:overdue) == due
     expect second.savings() == if meanwhile is :confirmed { 40 } else { 0 }
 
     // A cut that was hidden at the time brings none when it's listed again.
     wait(89m)
     second.end()
     wait(1h)
-    expect mailed_as_due("ann", since) == due
+    expect mail_to("ann", since).items(:overdue) == due
   })
 }
 
@@ -616,11 +610,11 @@ test "a mail that's held up leaves out a cut that's no longer listed as left off
     kill()
     start([])
     second = declared(40)
-    happen(meanwhile, cast, second)
+    cast.goes_through(meanwhile, second)
     since = checkpoint()
     set_peer("smtp", :ok)
     wait(15m)
-    expect mailed_as_due("ann", since)
+    expect mail_to("ann", since).items(:overdue)
       == if meanwhile is :nothing | :withdrawn { ["Chiller"] } else { [] }
   })
 }
@@ -641,9 +635,9 @@ test "a released cut that's left off is mailed once as due, even if the clock is
     since = checkpoint()
     set_peer("smtp", :ok)
     wait(28m)
-    expect mailed_as_due("ann", since) == []
+    expect mail_to("ann", since).items(:overdue) == []
     wait(30m)
-    expect mailed_as_due("ann", since) == ["Chiller"]
+    expect mail_to("ann", since).items(:overdue) == ["Chiller"]
     expect not since.outgoing_calls("MAIL").any(it => it.body.contains("has released"))
   })
 }
@@ -806,7 +800,7 @@ fn Campus.take_step(edit self, step: Step) {
     not wanted.has(task.item) and @buildings_of(task.who).any(it => it.name == task.building)
   })
 
-  said = Who.all.map(who => advice_to(who.name, since).flat_map(it => it))
+  said = Who.all.map(who => mail_to(who.name, since).advice().flat_map(it => it))
   owed = news + after.filter(it => @untold.has(it) or not before.has(it))
 
   // A released cut that's also overdue is listed once, as overdue.
@@ -879,7 +873,7 @@ fn Campus.check_reminders(edit self, since: Checkpoint, is_relay_up: Bool) {
 
   @reminders = waiting
   for who in Who.all {
-    expect reminders_to(who.name, since).sorted()
+    expect mail_to(who.name, since).reminders().lines().sorted()
       == expected.filter(it => it.0 == who).map(it => it.1).sorted()
   }
 }
