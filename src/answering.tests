@@ -1,4 +1,4 @@
-import calls { Edit, Seen }
+import calls { Seen }
 import tasks
 import test_tabs { BoundingBox, BrowserTab, css }
 import server/scenarios { anonymous, becomes_true, checkpoint, kill, move_clock, start, wait }

@@ -1,4 +1,3 @@
-import calls { Edit }
 import test_tabs { BrowserTab, css }
 import server/saved_state
 import server/scenarios { anonymous, wait }
@@ -8,7 +7,7 @@ import ./items { ItemDetails }
 import ./main { play }
 import ./people { invited }
 import ./request { Stamp }
-import ./scenes { Cast, declared, hand_over, library_and_gym }
+import ./scenes { declared, hand_over, library_and_gym }
 import ./state { Building, Event }
 
 fn listed() -> List<(Text, Text?)> {
