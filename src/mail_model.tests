@@ -1,6 +1,6 @@
 // Plays generated events, with a relay that comes and goes, and compares the stewards' mail with
 // what their pages tell them to do.
-import server/scenarios { Checkpoint, checkpoint, set_peer, wait }
+import server/scenarios { checkpoint, set_peer, wait }
 import ./account { OwnBuilding }
 import ./answering
 import ./history
@@ -8,7 +8,7 @@ import ./items
 import ./main { play }
 import ./scenes { Outage, Steward, declared, hand_over, steward_of }
 import ./shown_request { ShownRequest }
-import ./steward_mail { Advice, mail_to }
+import ./steward_mail { Advice, Inbox, mail_to }
 
 type Who = ann | bo
 
@@ -145,6 +145,10 @@ fn Campus.act(edit self, action: Action) {
   }
 }
 
+// How things stand when a step is over.
+data Outcome { began: Moment, is_relay_up: Bool, tasks: List<Task>, wanted: List<Text> }
+
+// A new kind of mail gets a check of its own, which is called from the loop here.
 fn Campus.take_step(edit self, step: Step) {
   // The relay only comes up afterward, so each mail is written when things stand as they're
   // checked.
@@ -156,93 +160,104 @@ fn Campus.take_step(edit self, step: Step) {
   // The longest wait between tries is ten minutes, and no cut falls due just as a step ends.
   wait(16m)
 
-  (after, wanted) = (@tasks(), @wanted())
-  called_off = before
-    .filter(it => it.advice is :switch_off and step.action is :withdraw(_) | :end_or_declare)
-    .filter(it => not after.has(it))
-    .map(it => Task { ..it, advice: :not_needed })
-  @called_off.append(called_off.map(it => it.item))
-  news = (@untold.filter(it => it.advice is :not_needed) + called_off).filter(task => {
-    not wanted.has(task.item) and @buildings_of(task.who).any(it => it.name == task.building)
-  })
-
-  said = Who.all.map(who => mail_to(who.name, since).advice().flat_map(it => it))
-  owed = news + after.filter(it => @untold.has(it) or not before.has(it))
-
-  // A released cut that's also overdue is listed once, as overdue.
-  @untold = owed.filter(it => {
-    not said[Int(it.who)].has((it.advice, it.item))
-      and not (it.advice is :switch_on and said[Int(it.who)].has((:overdue, it.item)))
-  })
-
-  if step.is_relay_up { expect @untold == [] }
-
+  outcome = Outcome { began, is_relay_up: step.is_relay_up, tasks: @tasks(), wanted: @wanted() }
+  @update_untold(before, step.action, outcome)
   for who in Who.all {
-    var due = List<Text>()
-    for (advice, item) in said[Int(who)] {
-      if advice is :not_needed {
-        expect @called_off.has(item) and not wanted.has(item)
-      } else if advice is :overdue and not wanted.has(item) {
-        due.push(item)
-      } else if advice is not :reminder {
-        expect after.any(it => it.who == who and it.advice == advice and it.item == item)
-      }
-    }
-
-    expect due.sorted() == @take_fallen_due(who, began, step.is_relay_up).sorted()
+    inbox = mail_to(who.name, since)
+    @check_tasks_told(who, inbox, outcome)
+    @check_nothing_untrue(who, inbox, outcome)
+    @check_adds_no_load(who, inbox)
+    @check_left_off_due(who, inbox, outcome)
+    @check_reminders(who, inbox, outcome)
   }
-
-  if @event is not none {
-    for who in Who.all { @check_adds_no_load(who, said[Int(who)]) }
-  }
-
-  @check_reminders(since, step.is_relay_up)
 }
 
-// The items that were left off and that they should just have been told are due. Each is owed once,
-// from when it falls due for as long as their page lists it.
-fn Campus.take_fallen_due(edit self, who: Who, began: Moment, is_relay_up: Bool) -> List<Text> {
-  owed = @left_off_by(who).filter(cut => {
-    @fell_due.has((who, cut.id)) or (cut.due is some(due) and began < due <= Clock.now())
+// Adds the tasks that the action brought or called off, and drops those that no longer apply.
+fn Campus.update_untold(edit self, before: [Task], action: Action, outcome: Outcome) {
+  called_off = before
+    .filter(it => it.advice is :switch_off and action is :withdraw(_) | :end_or_declare)
+    .filter(it => not outcome.tasks.has(it))
+    .map(it => Task { ..it, advice: :not_needed })
+  @called_off.append(called_off.map(it => it.item))
+  not_needed = (@untold.filter(it => it.advice is :not_needed) + called_off).filter(task => {
+    not outcome.wanted.has(task.item)
+      and @buildings_of(task.who).any(it => it.name == task.building)
   })
 
-  @fell_due.retain(it => it.0 != who)
-  if is_relay_up { return owed.map(it => it.item) }
-  @fell_due.append(owed.map(it => (who, it.id)))
-  []
+  @untold = not_needed + outcome.tasks.filter(it => @untold.has(it) or not before.has(it))
+}
+
+// ## The checks
+
+// A task can stay untold only while the relay is down.
+fn Campus.check_tasks_told(edit self, who: Who, inbox: Inbox, outcome: Outcome) {
+  @untold.retain(task => task.who != who or not tells_of(inbox, task))
+  if outcome.is_relay_up { expect @untold.filter(task => task.who == who) == [] }
+}
+
+// A released cut that's also overdue is listed once, as overdue.
+fn tells_of(inbox: Inbox, task: Task) -> Bool {
+  inbox.items(task.advice).has(task.item)
+    or (task.advice is :switch_on and inbox.items(:overdue).has(task.item))
+}
+
+// This leaves what's said of left-off cuts to `check_left_off_due` and `check_reminders`.
+fn Campus.check_nothing_untrue(self, who: Who, inbox: Inbox, outcome: Outcome) {
+  for item in inbox.items(:not_needed) {
+    expect @called_off.has(item) and not outcome.wanted.has(item)
+  }
+
+  for advice in [Advice.switch_off, :switch_on, :overdue] {
+    for item in inbox.items(advice).filter(it => advice is not :overdue or outcome.wanted.has(it)) {
+      expect outcome.tasks.any(it => it.who == who and it.advice == advice and it.item == item)
+    }
+  }
 }
 
 // Whichever mail it's in, and however that's worded, an item is only put back on the generators if
 // its cut is released or due, or its request was called off.
-fn Campus.check_adds_no_load(self, who: Who, said: [(Advice, Text)]) {
+fn Campus.check_adds_no_load(self, who: Who, inbox: Inbox) {
+  if @event is none { return }
   let_go = @cuts_of(who).filter(it => it.release is not none or it.is_overdue).map(it => it.item)
-  for (advice, item) in said {
+  for (advice, item) in inbox.advice().flat_map(it => it) {
     expect advice is :switch_off
       or let_go.has(item)
       or (advice is :not_needed and @called_off.has(item))
   }
 }
 
+// A cut that was left off is owed one mail, from when it falls due for as long as their page lists
+// it.
+fn Campus.check_left_off_due(edit self, who: Who, inbox: Inbox, outcome: Outcome) {
+  owed = @left_off_by(who).filter(cut => {
+    @fell_due.has((who, cut.id)) or (cut.due is some(due) and outcome.began < due <= Clock.now())
+  })
+
+  told = inbox.items(:overdue).filter(item => not outcome.wanted.has(item))
+  expect told.sorted() == if outcome.is_relay_up { owed.map(it => it.item).sorted() } else { [] }
+  @fell_due.retain(it => it.0 != who)
+  if not outcome.is_relay_up { @fell_due.append(owed.map(it => (who, it.id))) }
+}
+
 // Each has just what its reader's page lists from that event. One that's empty, or that would go
 // while an event runs, is dropped for good.
-fn Campus.check_reminders(edit self, since: Checkpoint, is_relay_up: Bool) {
-  var waiting = List<OwedReminder>(), expected = List<(Who, List<Text>)>()
-  for owed in @reminders {
+fn Campus.check_reminders(edit self, who: Who, inbox: Inbox, outcome: Outcome) {
+  var waiting = @reminders.filter(it => it.who != who), expected = List<List<Text>>()
+  for owed in @reminders.filter(it => it.who == who) {
     if Clock.now() >= owed.due and @event is not none { continue }
-    cuts = @cuts_of(owed.who).filter(it => it.event_id == owed.event_id)
-    if Clock.now() < owed.due or (not cuts.is_empty() and not is_relay_up) {
+    cuts = @cuts_of(who).filter(it => it.event_id == owed.event_id)
+    if Clock.now() < owed.due or (not cuts.is_empty() and not outcome.is_relay_up) {
       waiting.push(owed)
     } else if not cuts.is_empty() {
-      expected.push((owed.who, cuts.map(it => "{it.item} in {it.building}, 5 kW")))
+      expected.push(cuts.map(it => "{it.item} in {it.building}, 5 kW"))
     }
   }
 
   @reminders = waiting
-  for who in Who.all {
-    expect mail_to(who.name, since).reminders().lines().sorted()
-      == expected.filter(it => it.0 == who).map(it => it.1).sorted()
-  }
+  expect inbox.reminders().lines().sorted() == expected.sorted()
 }
+
+// ## The scenes
 
 test "a steward is mailed each new task and each one that's called off, and nothing untrue" (
   steps: Steps,
