@@ -1,14 +1,13 @@
 import calls { Seen }
 import tasks
 import test_tabs { BoundingBox, BrowserTab, css }
-import server/scenarios { anonymous, becomes_true, checkpoint, kill, move_clock, start, wait }
+import server/scenarios { anonymous, becomes_true, kill, move_clock, start, wait }
 import ./account { joined }
 import ./history
 import ./items { ItemDetails }
 import ./main { play }
 import ./scenes { Cast, Outage, Steward, declared, hand_over, library_and_gym, steward_of }
 import ./shown_request { Stage }
-import ./steward_mail { mail_to }
 
 // Ann has been asked to switch off the library's chiller.
 data Scene { ann: Steward, event: Outage, chiller: Text, request_id: Text }
@@ -153,21 +152,6 @@ test "after the event, a request lapses and a cut waits to be restored" with sce
       and e.message == "That event has ended."
     expect stages(ann) == [:confirmed]
     ann.restores("Lights")
-    expect stages(ann).is_empty()
-  })
-}
-
-test "an item that was left off is asked for afresh, and restored once" with scenarios {
-  play(() => {
-    Scene { ann, event, chiller, .. } = asked_for_chiller()
-    ann.confirms("Chiller")
-    event.end()
-    next = declared(100)
-    expect stages(ann) == [:confirmed]
-    next.ask([chiller])
-    ann.confirms("Chiller")
-    next.end()
-    ann.restores("Chiller")
     expect stages(ann).is_empty()
   })
 }
@@ -436,94 +420,6 @@ test "a page confirms just the request that its question named, however the list
   })
 }
 
-// ## Cuts that were left off
-
-// The chiller is off for the whole of a one-hour event, and a second event has just begun.
-fn left_off_into_the_next_event() -> (Cast, Outage, Outage) {
-  (cast, first) = (library_and_gym(), declared(100))
-  first.ask([cast.chiller])
-  cast.ann.confirms("Chiller")
-  wait(1h)
-  first.end()
-  wait(1m)
-  (cast, first, declared(40))
-}
-
-// The items and badges that the page has for this event, and the items that it has from earlier.
-fn listed_on(tab: BrowserTab) -> (List<Text>, List<Text>) {
-  wait(5s)
-  (tab.texts(css(".duties :is(strong, .badge)")), tab.texts(css(".left-off strong")))
-}
-
-test "a cut that was left off can be restored during the next event, and counts for nothing there"
-    with scenarios, test_tabs {
-  play(() => {
-    (Cast { ann, .. }, _, second) = left_off_into_the_next_event()
-    tab = ann.client.open_tab("/")
-    expect tab.is_visible("Still off from an earlier event") and listed_on(tab) == ([], ["Chiller"])
-    expect tab.has_text(css("main"), "You haven't been asked for anything.")
-    expect second.savings() == 0
-
-    tab.click("Restore Chiller in Library")
-    tab.click("It's back on")
-    expect not tab.is_visible("Still off from an earlier event") and listed_on(tab) == ([], [])
-    expect second.proposed_requests() == ["Pump", "Chiller"]
-    expect ann.credit() == 40
-  })
-}
-
-test "a cut that was left off gives way to a new request, and is gone once that's declined"
-    with scenarios, test_tabs {
-  play(() => {
-    (Cast { ann, chiller, .. }, first, second) = left_off_into_the_next_event()
-    (tab, since) = (ann.client.open_tab("/"), checkpoint())
-    second.ask([chiller])
-    expect listed_on(tab) == (["Chiller"], []) and tab.is_visible("Please switch off 1 item")
-    second.withdraw(ann, "Chiller")
-    expect listed_on(tab) == (["Chiller", "No longer needed"], ["Chiller"])
-    second.ask([chiller])
-    ann.declines("Chiller", "It's running again")
-    expect listed_on(tab) == (["Chiller", "Declined"], [])
-
-    second.end()
-    expect listed_on(tab) == ([], [])
-    wait(1m)
-    expect mail_to("ann", since).items(:switch_on).is_empty()
-    expect ann.client.send(Server.history.log(first.id)).map(it => it.stage) == [:confirmed]
-    expect ann.credit() == 40
-  })
-}
-
-test "a cut that was left off is listed again once the new request lapses" with scenarios {
-  play(() => {
-    (Cast { ann, chiller, .. }, _, second) = left_off_into_the_next_event()
-    old_cut = ann.request_for("Chiller")
-    second.ask([chiller])
-    second.end()
-    if each(false, true) { _ = declared(40) }
-    expect ann.duties().map(it => it.id) == [old_cut]
-  })
-}
-
-test "an old cut that's no longer listed isn't restored from a page that's out of date"
-    with scenarios, test_tabs {
-  play(() => {
-    (Cast { ann, bo, chiller, pump, .. }, first, second) = left_off_into_the_next_event()
-    second.set_target(10)
-    second.ask([pump])
-    bo.confirms("Pump")
-    tab = ann.client.open_tab("/")
-    tab.click("Restore Chiller in Library")
-    tab.set_network(:late_request(2s))
-    tab.click("It's back on")
-    second.ask([chiller])
-    ann.confirms("Chiller")
-    expect becomes_true(10s, () => tab.has_text(css("body"), "Chiller has been asked for again"))
-    expect second.savings() == 50
-    expect ann.client.send(Server.history.log(first.id)).map(it => it.stage) == [:confirmed]
-  })
-}
-
 // ## Time limits
 
 test "a cut is due by the limit that it was asked for with, even after a restart"
@@ -550,23 +446,5 @@ test "a cut is due by the limit that it was asked for with, even after a restart
     expect tabs[0].is_visible("Please switch 1 overdue item back on")
     ann.restores("Chiller")
     for tab in tabs { expect becomes_true(5s, () => tab.count(css(".due")) == 0) }
-  })
-}
-
-test "a cut that was left off is flagged as overdue while it's listed" with scenarios {
-  play(() => {
-    (Cast { ann, chiller, .. }, first) = (library_and_gym(), declared(40))
-    ann.limits(chiller, 1)
-    first.ask([chiller])
-    ann.confirms("Chiller")
-    first.end()
-    second = declared(40)
-    wait(61m)
-    expect ann.duties()[0].is_overdue
-    expect first.operator.send(Server.history.log(first.id))[0].is_overdue
-    second.ask([chiller])
-    ann.confirms("Chiller")
-    expect ann.duties().map(it => it.is_overdue) == [false]
-    expect not first.operator.send(Server.history.log(first.id))[0].is_overdue
   })
 }

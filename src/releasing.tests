@@ -79,20 +79,6 @@ test "a steward restores what's released, and the log keeps who released it"
   })
 }
 
-test "a cut that was left off can't be released" with scenarios {
-  play(() => {
-    (cast, first) = (library_and_gym(), declared(10))
-    first.ask([cast.chiller])
-    cast.ann.confirms("Chiller")
-    first.end()
-    (old_cut, second) = (cast.ann.request_for("Chiller"), declared(10))
-    second.ask([cast.pump])
-    cast.bo.confirms("Pump")
-    expect second.release([old_cut]) fails e and e.message.contains("isn't off in this event")
-    expect first.release([old_cut]) fails e and e.message == "That event has ended."
-  })
-}
-
 test "of two operators whose releases would fall short together, just one gets through"
     with scenarios {
   play(() => {

@@ -14,6 +14,7 @@ import ./plan { Offer, Plan }
 import ./releasing { Releases }
 import ./roll_call { RollCall }
 import ./shown_request { ShownRequest }
+import ./still_off { LeftCut }
 
 pub data Steward { client: TestClient, id: Text, building_id: Text }
 
@@ -199,6 +200,8 @@ pub fn Cast.goes_through(self, meanwhile: InNextEvent, second: Outage) {
     :withdrawn => second.withdraw(@ann, "Chiller")
   }
 }
+
+pub fn still_off_list() -> List<LeftCut> { signed_in("admin").send(Server.still_off.list()) }
 
 // Makes these people the only stewards of a building.
 pub fn hand_over(building_id: Str, steward_ids: List<Text>) {

@@ -1,18 +1,15 @@
+// Who gets the operator's list, how it's shown, and its order. What's left off is tested in
+// left_off.tests.
 import test_tabs { BrowserTab, css }
 import server/saved_state
 import server/scenarios { anonymous, wait }
 import ./account { joined, signed_in }
 import ./answering
-import ./items { ItemDetails }
 import ./main { play }
 import ./people { invited }
 import ./request { Stamp }
-import ./scenes { declared, hand_over, library_and_gym }
+import ./scenes { declared, hand_over, library_and_gym, still_off_list }
 import ./state { Building, Event }
-
-fn listed() -> List<(Text, Text?)> {
-  signed_in("admin").send(Server.still_off.list()).map(cut => (cut.item, cut.stewards))
-}
 
 test "only operators and admins get the list" with scenarios {
   play(() => {
@@ -36,7 +33,8 @@ test "a cut is listed with its building's stewards, whether it has several or no
     _ = cast.left_off()
     hand_over(cast.ann.building_id, [cast.ann.id, cast.bo.id])
     hand_over(cast.bo.building_id, [])
-    expect listed() == [("Pump", none), ("Lights", "ann, bo"), ("Chiller", "ann, bo")]
+    expect still_off_list().map(cut => (cut.item, cut.stewards))
+      == [("Pump", none), ("Lights", "ann, bo"), ("Chiller", "ann, bo")]
   })
 }
 
@@ -71,45 +69,6 @@ test "a cut whose item was already removed stays listed, until it's restored" {
   answering.restore(bo, edit after, edit tx, "1")
   saved_state.run_rules(db, after, edit tx)
   expect tx.broken_rule is none and duties.left_off(after, after.requests.all().to_list()) == []
-}
-
-fn total() -> Kilowatts {
-  signed_in("admin").send(Server.still_off.list()).sum(cut => cut.power)
-}
-
-test "an item that's left off is only removed once it's restored" with scenarios, test_tabs {
-  play(() => {
-    cast = library_and_gym()
-    _ = cast.left_off()
-    wait(30m)
-    tab = cast.ann.client.open_tab("/buildings/{cast.ann.building_id}")
-    tab.click("Remove Chiller")
-    tab.click("Remove")
-    expect tab.has_text(
-      css("body"),
-      "Chiller is still off from an earlier event. Restore it first.",
-    )
-    expect tab.is_visible("2 items, 45 kW in all") and total() == 55
-
-    cast.ann.restores("Chiller")
-    tab.click("Remove Chiller")
-    tab.click("Remove")
-    expect tab.is_visible("1 item, 5 kW in all") and total() == 15 and cast.ann.credit() == 24
-
-    _ = declared(40)
-    expect cast.ann.removes(cast.lights) fails e
-      and e.message == "Lights is still off from an earlier event. Restore it first."
-  })
-}
-
-test "an item that's left off can be edited, and its cut is listed as it was asked for"
-    with scenarios {
-  play(() => {
-    cast = library_and_gym()
-    _ = cast.left_off()
-    cast.bo.edits(cast.pump, saved => ItemDetails { ..saved, name: "Pool pump", power: 12 })
-    expect listed()[0] == ("Pump", "bo") and total() == 55
-  })
 }
 
 // ## Through the page
