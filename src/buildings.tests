@@ -6,7 +6,7 @@ import ./events { EventDetails }
 import ./main { play }
 import ./people { id_of, invited }
 import ./roll_call
-import ./scenes { Cast, Steward, declared, library_and_gym, steward_of }
+import ./scenes { Cast, Steward, declared, hand_over, library_and_gym, steward_of }
 
 fn unstewarded(name: Str) -> BuildingDetails { BuildingDetails { name, steward_ids: [] } }
 
@@ -73,6 +73,36 @@ test "a steward whose account is disabled is taken off their building" with scen
     expect operator.send(Server.buildings.list()).map(it => it.stewards) == [none, some("bo")]
     expect operator.open_tab("/buildings").texts(css("tbody tr"))
       == ["Gym 1 No steward 0 kW 0 kWh", "Lab 2 bo 0 kW 0 kWh"]
+  })
+}
+
+test "enabling a steward's account again doesn't put them back" with scenarios {
+  play(() => {
+    (cast, event) = (library_and_gym(), declared(20))
+    for is_disabled in [true, false] {
+      event.operator.send(Server.people.set_disabled(cast.ann.id, is_disabled))
+    }
+
+    ann = signed_in("ann")
+    expect ann.send(Server.roll_call.current()) is :not_taking_part
+    expect ann.send(Server.buildings.list()) fails e and e.kind is :forbidden
+    expect event.operator.send(Server.buildings.one(cast.ann.building_id)).stewards is none
+    expect event.proposed_requests() == ["Pump"] and event.plan().lacking == 10
+  })
+}
+
+test "deleting a steward's invitation takes them off their building, whose request still waits"
+    with scenarios {
+  play(() => {
+    (Cast { bo, pump, .. }, event) = (library_and_gym(), declared(10))
+    event.operator.send(Server.people.invite("dee", "dee@example.com", :member))
+    dee_id = id_of(event.operator, "dee")
+    hand_over(bo.building_id, [dee_id])
+    event.ask([pump])
+    event.operator.send(Server.people.withdraw(dee_id))
+    expect event.operator.send(Server.buildings.one(bo.building_id)).stewards is none
+    expect event.plan().unanswered.map(it => (it.request.item, it.stewards)) == [("Pump", none)]
+    expect event.proposed_requests().is_empty()
   })
 }
 

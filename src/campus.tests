@@ -3,7 +3,7 @@ import time
 import server/scenarios { wait }
 import ./account { signed_in }
 import ./main { play }
-import ./scenes { steward_of }
+import ./scenes { Cast, library_and_gym, steward_of }
 
 fn at(text: Str) -> Moment { time.parse(text) else panic("that's a time") }
 
@@ -37,6 +37,24 @@ test "an item stays essential until midnight on the campus" with scenarios {
     expect ann.items()[0].is_essential
     wait(5m)
     expect not ann.items()[0].is_essential
+  })
+}
+
+test "changing the time zone doesn't move a mark that has been made" with scenarios {
+  play(() => {
+    Cast { ann, chiller, lights, .. } = library_and_gym()
+    for (zone, item) in [("UTC", chiller), ("Pacific/Honolulu", lights)] {
+      signed_in("admin").send(Server.campus.set_time_zone(zone))
+      ann.sets_essential(item, true)
+    }
+
+    // These end at 9:59, 10:01, 23:59 and 0:01 in UTC.
+    essential = [59m, 2m, 13h + 58m, 2m].map(delay => {
+      wait(delay)
+      ann.items().filter(it => it.is_essential).map(it => it.details.name)
+    })
+
+    expect essential == [["Chiller", "Lights"], ["Chiller"], ["Chiller"], []]
   })
 }
 

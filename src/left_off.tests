@@ -1,11 +1,10 @@
 // What becomes of a cut that's still off when its event ends.
 import test_tabs { BrowserTab, css }
 import server/scenarios { becomes_true, checkpoint, wait }
-import ../share/units { Kilowatts }
 import ./history
 import ./items { ItemDetails }
 import ./main { play }
-import ./scenes { Cast, Outage, declared, library_and_gym, still_off_list }
+import ./scenes { Cast, Outage, declared, library_and_gym, still_off_list, still_off_total }
 import ./steward_mail { mail_to }
 
 // The chiller is off for the whole of a one-hour event, and a second event has just begun.
@@ -144,8 +143,6 @@ test "a cut that was left off can't be released" with scenarios {
 
 // ## Its item
 
-fn total() -> Kilowatts { still_off_list().sum(cut => cut.power) }
-
 test "an item that's left off is only removed once it's restored" with scenarios, test_tabs {
   play(() => {
     cast = library_and_gym()
@@ -158,12 +155,14 @@ test "an item that's left off is only removed once it's restored" with scenarios
       css("body"),
       "Chiller is still off from an earlier event. Restore it first.",
     )
-    expect tab.is_visible("2 items, 45 kW in all") and total() == 55
+    expect tab.is_visible("2 items, 45 kW in all") and still_off_total() == 55
 
     cast.ann.restores("Chiller")
     tab.click("Remove Chiller")
     tab.click("Remove")
-    expect tab.is_visible("1 item, 5 kW in all") and total() == 15 and cast.ann.credit() == 24
+    expect tab.is_visible("1 item, 5 kW in all")
+      and still_off_total() == 15
+      and cast.ann.credit() == 24
 
     _ = declared(40)
     expect cast.ann.removes(cast.lights) fails e
@@ -178,6 +177,28 @@ test "an item that's left off can be edited, and its cut is listed as it was ask
     _ = cast.left_off()
     cast.bo.edits(cast.pump, saved => ItemDetails { ..saved, name: "Pool pump", power: 12 })
     expect still_off_list().map(cut => (cut.item, cut.stewards))[0] == ("Pump", "bo")
-      and total() == 55
+      and still_off_total() == 55
+  })
+}
+
+test "an item that's left off and asked for again is only removed once that's declined"
+    with scenarios {
+  play(() => {
+    cast = library_and_gym()
+    _ = cast.left_off()
+    wait(30m)
+    (Cast { ann, chiller, .. }, second) = (cast, declared(40))
+    second.ask([chiller])
+    expect ann.removes(chiller) fails e
+      and e.message == "Chiller is part of the running event. Decline or restore it first."
+    second.withdraw(ann, "Chiller")
+    expect ann.removes(chiller) fails e
+      and e.message == "Chiller is still off from an earlier event. Restore it first."
+
+    second.ask([chiller])
+    ann.declines("Chiller", "")
+    ann.removes(chiller)
+    second.end()
+    expect still_off_total() == 15 and ann.credit() == 24
   })
 }

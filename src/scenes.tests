@@ -164,9 +164,9 @@ pub fn Cast.all_off(self, target: Power) -> (Outage, Cuts) {
   (event, Cuts { chiller, lights, pump: @bo.request_for("Pump") })
 }
 
-// Plays an event of one hour, and leaves all three off. The pump is confirmed at once, the lights
-// after 12 minutes and the chiller after 30.
-pub fn Cast.left_off(self) -> Outage {
+// Plays an event's first hour. The pump is confirmed at once, the lights after 12 minutes and the
+// chiller after 30.
+pub fn Cast.an_hour_in(self) -> Outage {
   event = declared(55)
   event.ask([@chiller, @lights, @pump])
   @bo.confirms("Pump")
@@ -175,6 +175,12 @@ pub fn Cast.left_off(self) -> Outage {
   wait(18m)
   @ann.confirms("Chiller")
   wait(30m)
+  event
+}
+
+// Plays that hour and ends the event, which leaves all three off.
+pub fn Cast.left_off(self) -> Outage {
+  event = @an_hour_in()
   event.end()
   event
 }
@@ -202,6 +208,8 @@ pub fn Cast.goes_through(self, meanwhile: InNextEvent, second: Outage) {
 }
 
 pub fn still_off_list() -> List<LeftCut> { signed_in("admin").send(Server.still_off.list()) }
+
+pub fn still_off_total() -> Kilowatts { still_off_list().sum(cut => cut.power) }
 
 // Makes these people the only stewards of a building.
 pub fn hand_over(building_id: Str, steward_ids: List<Text>) {
