@@ -25,7 +25,7 @@ export mutation confirm(user: User, edit db: State, edit tx: Tx, id: Text) {
   check_unanswered(db, saved)
   cut = Request { ..saved, status: :confirmed(stamp(tx)) }
   db.requests.put(id, cut)
-  if cut.due() is some(due) { db.reminders.put(id, due) }
+  if cut.due() is some(due) { db.due_timers.put(id, due) }
 
   // A mark that has run out would come back if the clock were set back.
   if db.items.get(saved.item_id) is some(item) and item.building_id == saved.building_id {

@@ -123,7 +123,7 @@ fn checked_building(db: State, tx: Tx, id: Str, details: BuildingDetails) -> Bui
 }
 
 // Someone who can't sign in can't answer, so their buildings shouldn't look as if they're covered.
-pub fn relieve_steward(edit db: State, user_id: Str) {
+pub fn remove_steward(edit db: State, user_id: Str) {
   for id in db.buildings.all().keys() {
     if not db.is_steward(user_id, id) { continue }
     _ = db.buildings.update(id, building => building.steward_ids.retain(it => it != user_id))

@@ -46,7 +46,7 @@ const reminder_delay = 2h
 export mutation end(_: Staff, edit db: State, edit tx: Tx, id: Text) {
   event = still_running(db, id)
   db.events.put(id, Event { ..event, ended: tx.now })
-  db.end_reminders.put(id, tx.now + reminder_delay)
+  db.reminder_timers.put(id, tx.now + reminder_delay)
 
   // A building that wasn't asked this time may still have something off from an earlier event.
   steward_mail.queue_for(db, edit tx, db.buildings.all().keys(), cause_id: id)

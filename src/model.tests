@@ -323,8 +323,8 @@ fn Campus.proposed_by_server(self) -> List<Load> {
   next.proposed.map(it => Load.from_name(it.item) else panic("no such load"))
 }
 
-// The model doesn't count the seconds that its calls take, which decide a tie. relief.tests has
-// those.
+// The model doesn't count the seconds that its calls take, which decide a tie. Ties are tested in
+// release_proposal.tests.
 fn Campus.check_releases(self) {
   [annex, baths] = ["Annex", "Baths"].map(name => {
     (@given_up.get(name) else 0)

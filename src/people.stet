@@ -73,7 +73,7 @@ Invitation is backend.Change {
 export mutation withdraw(staff: Staff, edit db: State, edit tx: Tx, id: Text) {
   members.withdraw_invitation(edit tx, id, members.as_staff(staff), database)
   db.names.remove(id)
-  buildings.relieve_steward(edit db, id)
+  buildings.remove_steward(edit db, id)
 }
 
 export mutation set_role(staff: Staff, edit _db: State, edit tx: Tx, id: Text, role: Role) {
@@ -91,7 +91,7 @@ export mutation set_disabled(
 ) {
   if is_disabled {
     members.disable(edit tx, id, members.as_staff(staff), database)
-    buildings.relieve_steward(edit db, id)
+    buildings.remove_steward(edit db, id)
   } else {
     members.enable(edit tx, id, members.as_staff(staff), database)
   }

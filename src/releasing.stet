@@ -7,7 +7,7 @@ import ../share/units { Kilowatts, kw }
 import ./access { Viewer }
 import ./credit { Energy, earned }
 import ./events
-import ./relief { Cut }
+import ./release_proposal { Cut }
 import ./request { Request, Stamp }
 import ./roles { Role }
 import ./shown_request { ShownRequest, show_request }
@@ -36,7 +36,7 @@ export query next(staff: Staff, db: State, now: Now) -> Releases? {
   rows = access.event_requests(db, viewer, event_id)
   cuts = unreleased_cuts(db, viewer, rows, now)
   proof if viewer.is_operator { are_releasable(db, event_id, cuts) }
-  proposed = relief.propose(cuts, event.target, now)
+  proposed = release_proposal.propose(cuts, event.target, now)
   proof if viewer.is_operator { what_is_left(db, event_id, cuts, proposed, now) }
   shown = proposed.map(it => show_request(db, viewer, it.id, it.request, now))
   prove identical(shown.map(it => it.id), proposed.map(it => it.id))

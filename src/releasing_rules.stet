@@ -112,9 +112,9 @@ proof fn what_is_left(db: State, event_id: Str, cuts: [Cut], taken: [Cut], now: 
   require are_the_unreleased(cuts, db, event_id)
   require taken.all_distinct(it => it.id) and every cut in taken { cuts.has(cut) }
   claim unreleased_besides(db, event_id, taken.map(it => it.id))
-    == relief.power_of(cuts) - relief.power_of(taken)
+    == release_proposal.power_of(cuts) - release_proposal.power_of(taken)
   claim staying_besides(db, event_id, taken.map(it => it.id), now)
-    == relief.staying_power(cuts, now) - relief.staying_power(taken, now)
+    == release_proposal.staying_power(cuts, now) - release_proposal.staying_power(taken, now)
 
   (ids, rows) = (taken.map(it => it.id), cuts.map(it => (it.id, it.request)))
   are_releasable(db, event_id, cuts)
@@ -130,5 +130,5 @@ proof fn what_is_left(db: State, event_id: Str, cuts: [Cut], taken: [Cut], now: 
       .sum(row => if ids.has(row.0) or row.1.is_leaving(now) { 0 } else { row.1.power })
   prove staying_besides(db, event_id, ids, now)
     == rows.sum(row => if ids.has(row.0) or row.1.is_leaving(now) { 0 } else { row.1.power })
-  relief.taking_out(cuts, taken, now)
+  release_proposal.taking_out(cuts, taken, now)
 }

@@ -93,15 +93,20 @@ pub RequestIndexes is store.Indexes<Text, Request> {
   }
 }
 
-pub data ReminderIndexes { due: store.Due }
+// A timer is a row that holds when it goes off, and is removed then. Each kind has indexes of its
+// own, so that `stet check` can tell that both are run.
+pub type DueTimers = store.Table<Text, Moment, store.InMemory, DueTimerIndexes>
+pub type ReminderTimers = store.Table<Text, Moment, store.InMemory, ReminderTimerIndexes>
 
-pub ReminderIndexes is store.Indexes<Text, Moment> {
+pub data DueTimerIndexes { due: store.Due }
+
+pub DueTimerIndexes is store.Indexes<Text, Moment> {
   fn add_keys(edit self, _request_id: Text, due: Moment) { @due.add(due) }
 }
 
-pub data EndReminderIndexes { due: store.Due }
+pub data ReminderTimerIndexes { due: store.Due }
 
-pub EndReminderIndexes is store.Indexes<Text, Moment> {
+pub ReminderTimerIndexes is store.Indexes<Text, Moment> {
   fn add_keys(edit self, _event_id: Text, due: Moment) { @due.add(due) }
 }
 
@@ -117,12 +122,12 @@ pub type State {
   pub events: store.Table<Text, Event, store.InMemory, EventIndexes> = store.Table(),
   pub requests: store.Table<Text, Request, store.InMemory, RequestIndexes> = store.Table(),
 
-  // When each cut falls due, by request id, until that time has come. It's apart from the request,
-  // so that falling due doesn't touch the record.
-  pub reminders: store.Table<Text, Moment, store.InMemory, ReminderIndexes> = store.Table(),
+  // When each cut falls due, by request id. It's apart from the request, so that falling due
+  // doesn't touch the record.
+  pub due_timers: DueTimers = store.Table(),
 
-  // When stewards are to be reminded of what they left off, by event id, until that time has come.
-  pub end_reminders: store.Table<Text, Moment, store.InMemory, EndReminderIndexes> = store.Table(),
+  // When stewards are to be reminded of what they left off, by event id.
+  pub reminder_timers: ReminderTimers = store.Table(),
 
   // These can say where a building's switchgear is and what it can't do without, so each is
   // private to its building. Instructions are by item id, and reasons for declining by request id.
@@ -130,7 +135,11 @@ pub type State {
   pub reasons: Notes = store.Table(),
 }
 
-pub State is store.Tables
+// The timers stay under the names that they were first saved with, so that older data opens.
+pub State is store.Tables {
+  due_timers as "reminders"
+  reminder_timers as "end_reminders"
+}
 
 pub fn State.is_steward(self, user_id: Str, building_id: Str) -> Bool {
   // The rules and the code both call this, so only this claim would notice a mistake in it.

@@ -74,7 +74,7 @@ fn after_the_storm(take db: State) -> State {
 
 fn end_storm(edit db: State, ended: Moment, reminder: Moment? = noon + 2h) {
   db.events.put("storm", Event { ..storm(), ended })
-  if reminder is some(time) { db.end_reminders.put("storm", time) }
+  if reminder is some(time) { db.reminder_timers.put("storm", time) }
 }
 
 test "only an operator runs events, and only one at a time" {
@@ -134,7 +134,7 @@ test "an event doesn't end without a reminder for two hours later" {
 
 test "an event's reminder isn't set before it ends, or afterward" {
   before = each(campus(), after_the_storm(campus()))
-  expect who_may(before, db => db.end_reminders.put("storm", noon + 2h)).is_empty()
+  expect who_may(before, db => db.reminder_timers.put("storm", noon + 2h)).is_empty()
 }
 
 // ## Requests
@@ -226,17 +226,17 @@ test "a request keeps its limit, though its item's can change" {
   expect who_may(db, after => after.items.put("chiller", Item { ..chiller(), limit: 2 })) == ["ann"]
 }
 
-test "a cut with a limit isn't confirmed without a reminder for when it's due" {
+test "a cut with a limit isn't confirmed without a timer for when it's due" {
   var db = campus()
   db.requests.insert("1", Request { ..chiller_request(:asked), limit: 2 })
   cut = Request { ..chiller_request(:confirmed(stamp_of("ann"))), limit: 2 }
-  reminder: Moment? = each(none, some(noon + 2h), some(noon + 2h + 1ms))
+  timer: Moment? = each(none, some(noon + 2h), some(noon + 2h + 1ms))
   is_allowed = allows(db, "ann", after => {
     after.requests.put("1", cut)
-    if reminder is some(time) { after.reminders.put("1", time) }
+    if timer is some(time) { after.due_timers.put("1", time) }
   })
 
-  expect is_allowed == (reminder == noon + 2h)
+  expect is_allowed == (timer == noon + 2h)
 }
 
 test "after an event, items can only be restored" {

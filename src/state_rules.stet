@@ -16,8 +16,8 @@ pub State is saved_state.Stored {
       items,
       events,
       requests,
-      reminders,
-      end_reminders,
+      due_timers,
+      reminder_timers,
       instructions,
       reasons,
     } = after
@@ -160,21 +160,21 @@ pub State is saved_state.Stored {
     proved require kept_staying
 
     reminded = requests.all_changes(before.requests, (id, was, now) => {
-      now?.due() is none or now?.due() == was?.due() or reminders.get(id) == now?.due()
+      now?.due() is none or now?.due() == was?.due() or due_timers.get(id) == now?.due()
     })
 
-    kept_reminded = tx.keeps_rule("a cut with a limit has a reminder for when it's due", reminded)
+    kept_reminded = tx.keeps_rule("a cut with a limit has a timer for when it's due", reminded)
     proved require kept_reminded
 
     followed_up = events.all_changes(before.events, (id, _, now) => {
-      now?.ended is none or end_reminders.get(id) == tx.now + 2h
+      now?.ended is none or reminder_timers.get(id) == tx.now + 2h
     })
 
     kept_followed = tx.keeps_rule("an event ends with a reminder for two hours later", followed_up)
     proved require kept_followed
 
     // So there's no second reminder, and none for an event that ended before there were any.
-    set_once = end_reminders.all_changes(before.end_reminders, (id, _, now) => {
+    set_once = reminder_timers.all_changes(before.reminder_timers, (id, _, now) => {
       now is none or (before.is_running(id) and not after.is_running(id))
     })
 

@@ -145,14 +145,14 @@ pub fn queue_missed_relief(db: State, edit tx: Tx, steward_id: Str, building_id:
 
 // Runs until the server stops.
 pub fn remind_when_due() {
-  jobs.when_due(database, db => db.reminders.times(it => it.due), remind)
+  jobs.when_due(database, db => db.due_timers.times(it => it.due), remind)
 }
 
 fn remind(edit db: State, edit tx: Tx, request_id: Str) {
   // The savings and everyone's credit come from the other tables.
-  claim identical(db, State { ..old db, reminders: db.reminders })
+  claim identical(db, State { ..old db, due_timers: db.due_timers })
 
-  db.reminders.remove(request_id)
+  db.due_timers.remove(request_id)
   queue_relief(db, edit tx, [request_id], were_left_off: db.lists_as_left_off(request_id))
 }
 
@@ -207,15 +207,15 @@ ReminderOutbox is jobs.Queue {
 
 // Runs until the server stops.
 pub fn remind_after_events() {
-  jobs.when_due(database, db => db.end_reminders.times(it => it.due), queue_reminders)
+  jobs.when_due(database, db => db.reminder_timers.times(it => it.due), queue_reminders)
 }
 
 // Anyone who turns out to have nothing off isn't mailed.
 fn queue_reminders(edit db: State, edit tx: Tx, event_id: Str) {
   // Requests, credit and reports come from the other tables.
-  claim identical(db, State { ..old db, end_reminders: db.end_reminders })
+  claim identical(db, State { ..old db, reminder_timers: db.reminder_timers })
 
-  db.end_reminders.remove(event_id)
+  db.reminder_timers.remove(event_id)
   for steward_id in Set.of(db.buildings.all().values().flat_map(it => it.steward_ids)) {
     ReminderOutbox {}.add(edit tx, steward_id, Reminder { steward_id, event_id })
   }
