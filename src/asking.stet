@@ -1,11 +1,11 @@
 // The operator's side of a request.
 import calls
 import server/backend { Staff, Tx }
+import ./duty_mail
 import ./events
 import ./plan { Offer }
 import ./request { Request, Stamp }
 import ./state { Item, State }
-import ./steward_mail
 
 // The page sends the items that the operator saw. If one of them has changed, or can no longer be
 // asked for, none is, since the operator chose them together.
@@ -61,7 +61,11 @@ export mutation ask(_: Staff, edit db: State, edit tx: Tx, event_id: Text, offer
     })
   }
 
-  steward_mail.queue_for(db, edit tx, offers.filter_map(it => db.items.get(it.id)?.building_id))
+  duty_mail.queue_for_buildings(
+    db,
+    edit tx,
+    offers.filter_map(it => db.items.get(it.id)?.building_id),
+  )
 }
 
 spec fn still_stands(offer: Offer, db: State, event_id: Str, now: Moment) -> Bool {
@@ -100,7 +104,7 @@ export mutation withdraw(_: Staff, edit db: State, edit tx: Tx, id: Text) {
   check_unanswered(db, saved)
   stamp = Stamp { user_id: tx.user_id, at: tx.now }
   db.requests.put(id, Request { ..saved, status: :withdrawn(stamp) })
-  steward_mail.queue_for(db, edit tx, [saved.building_id], cause_id: id)
+  duty_mail.queue_for_buildings(db, edit tx, [saved.building_id], cause_id: id)
 }
 
 pub fn check_unanswered(db: State, saved: Request) {

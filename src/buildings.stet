@@ -7,8 +7,9 @@ import ../share/units { KilowattHours, Kilowatts }
 import ./access
 import ./account
 import ./credit
+import ./duty_mail
 import ./state { Building, Name, State }
-import ./steward_mail
+import ./switch_on_mail
 import ./turns
 
 pub data BuildingDetails { name: Name, steward_ids: List<Text> }
@@ -82,9 +83,9 @@ export mutation change(
 
   // A new steward has missed the mail about whatever the building has yet to do.
   added_ids = building.steward_ids.filter(it => not saved.steward_ids.has(it))
-  steward_mail.queue(edit tx, added_ids)
+  duty_mail.queue_for_stewards(edit tx, added_ids)
   for steward_id in added_ids {
-    steward_mail.queue_missed_relief(db, edit tx, steward_id, id)
+    switch_on_mail.queue_for_new_steward(db, edit tx, steward_id, id)
   }
 
   details_of(building)

@@ -41,124 +41,6 @@ pub fn left_off(db: State, requests: [(Text, Request)]) -> List<(Text, Request)>
   standing.filter(row => row.1.status is :confirmed(_) and not running_ids.has(row.1.event_id))
 }
 
-// What the steward has yet to switch back on from one event. If another is running by now, that's
-// left to its closing mail.
-pub fn to_remind_of(db: State, steward_id: Str, event_id: Str) -> List<(Text, Request)> {
-  claim every row in result {
-    db.requests.row(row.0) == row.1
-      and db.is_steward(steward_id, row.1.building_id)
-      and row.1.event_id == event_id
-      and db.is_left_off(row.0)
-  }
-
-  claim every id: Text {
-    if db.requests.row(id) is some(cut)
-        and db.is_steward(steward_id, cut.building_id)
-        and cut.event_id == event_id
-        and db.is_left_off(id)
-        and db.running_event() is none {
-      result.has((id, cut))
-    }
-  }
-
-  // However late it comes, it never adds to the generators' load.
-  claim every id: Text {
-    if db.is_running(id) { result.is_empty() }
-  }
-
-  if db.running_event() is not none { return [] }
-  left_off(db, access.own_requests(db, steward_id)).filter(((_, cut)) => cut.event_id == event_id)
-}
-
-// The steward's requests that were called off by one withdrawal, or by the end of one event.
-// `cause_id` is that request's id, or that event's.
-pub fn called_off(db: State, steward_id: Str, cause_id: Str) -> List<(Text, Request)> {
-  // However late the news comes, it never has them switch on something that the campus needs off.
-  claim every row in result {
-    every id: Text {
-      not (db.is_running(id) and db.is_asked_or_off(id, row.1.item_id))
-    }
-  }
-
-  access.own_requests(db, steward_id).filter(((id, request)) => {
-    (id == cause_id or (request.event_id == cause_id and request.status is :asked))
-      and not db.is_in_use(request.item_id)
-  })
-}
-
-// Which of these cuts the steward may be told to switch back on, while the event is still running.
-pub fn to_switch_on(db: State, steward_id: Str, ids: [Text], now: Moment) -> List<(Text, Request)> {
-  // However late the news comes, it's of their own cut, which is still off and is released or due.
-  claim every row in result {
-    ids.has(row.0) and db.requests.row(row.0) == row.1 and may_switch_on(db, steward_id, row.1, now)
-  }
-
-  claim every id in ids {
-    if db.requests.row(id) is some(cut) and may_switch_on(db, steward_id, cut, now) {
-      result.any(row => row.0 == id)
-    }
-  }
-
-  still_off(db, steward_id, ids).filter(row => row.1.is_released_or_due(now))
-}
-
-spec fn may_switch_on(db: State, steward_id: Str, cut: Request, now: Moment) -> Bool {
-  db.is_steward(steward_id, cut.building_id)
-    and db.is_running(cut.event_id)
-    and cut.status is :confirmed(off)
-    and (cut.released is not none or (cut.limit is some(hours) and off.at + 1h * hours <= now))
-}
-
-// Which of these are the steward's, and are off in the running event.
-pub fn still_off(db: State, steward_id: Str, ids: [Text]) -> List<(Text, Request)> {
-  ids.filter_map(id => db.requests.get(id).map(cut => (id, cut))).filter(((_, cut)) => {
-    cut.status is :confirmed(_)
-      and db.is_running(cut.event_id)
-      and db.is_steward(steward_id, cut.building_id)
-  })
-}
-
-// Which of these cuts the steward has left off past their limits. An event may be running.
-pub fn left_overdue(db: State, steward_id: Str, ids: [Text], now: Moment) -> List<(Text, Request)> {
-  claim every row in result {
-    ids.has(row.0)
-      and db.requests.row(row.0) == row.1
-      and is_left_overdue(db, steward_id, row.0, now)
-  }
-
-  claim every id in ids {
-    if is_left_overdue(db, steward_id, id, now) { result.any(row => row.0 == id) }
-  }
-
-  // However late it comes, it never has them switch on something that the campus needs off.
-  claim every row in result {
-    every id: Text {
-      not (db.is_running(id) and db.is_asked_or_off(id, row.1.item_id))
-    }
-  }
-
-  still_left_off(db, steward_id, ids).filter(row => row.1.is_overdue(now))
-}
-
-spec fn is_left_overdue(db: State, steward_id: Str, id: Str, now: Moment) -> Bool {
-  db.is_left_off(id)
-    and db.requests.row(id) is some(cut)
-    and db.is_steward(steward_id, cut.building_id)
-    and not db.is_in_use(cut.item_id)
-    and cut.status is :confirmed(off)
-    and cut.limit is some(hours)
-    and off.at + 1h * hours <= now
-}
-
-// Which of these are the steward's, and are listed as left off.
-pub fn still_left_off(db: State, steward_id: Str, ids: [Text]) -> List<(Text, Request)> {
-  ids.filter_map(id => db.requests.get(id).map(cut => (id, cut))).filter(((id, cut)) => {
-    db.lists_as_left_off(id)
-      and db.is_steward(steward_id, cut.building_id)
-      and not db.is_in_use(cut.item_id)
-  })
-}
-
 fn latest_by_item(oldest_first: [(Text, Request)]) -> List<(Text, Request)> {
   claim every row in result {
     any at in 0..oldest_first.size { oldest_first[at] == row and is_latest(oldest_first, at) }

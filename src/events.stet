@@ -2,8 +2,8 @@
 import calls { Edit }
 import server/backend { Staff, Tx }
 import ../share/units { Power }
+import ./duty_mail
 import ./state { EarlierTarget, Event, Name, State }
-import ./steward_mail
 
 pub data EventDetails { reason: Name, target: Power }
 pub data ShownEvent { id: Text, details: EventDetails, started: Moment, ended: Moment? }
@@ -49,7 +49,7 @@ export mutation end(_: Staff, edit db: State, edit tx: Tx, id: Text) {
   db.reminder_timers.put(id, tx.now + reminder_delay)
 
   // A building that wasn't asked this time may still have something off from an earlier event.
-  steward_mail.queue_for(db, edit tx, db.buildings.all().keys(), cause_id: id)
+  duty_mail.queue_for_buildings(db, edit tx, db.buildings.all().keys(), cause_id: id)
 }
 
 // Calls name their event, so that one from an old screen can't land on the next event.

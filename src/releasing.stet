@@ -12,7 +12,7 @@ import ./request { Request, Stamp }
 import ./roles { Role }
 import ./shown_request { ShownRequest, show_request }
 import ./state { State }
-import ./steward_mail
+import ./switch_on_mail
 import ./turns
 
 // Everything that's off in the running event, and which of it to release.
@@ -110,7 +110,7 @@ export mutation release(_: Staff, edit db: State, edit tx: Tx, event_id: Text, i
     check_enough("The cuts that aren't leaving", db.staying_power(event_id, tx.now), event.target)
   }
 
-  steward_mail.queue_relief(db, edit tx, ids)
+  switch_on_mail.queue_for_cuts(db, edit tx, ids)
 }
 
 fn check_enough(cuts: Str, left: Kilowatts, target: Kilowatts) {

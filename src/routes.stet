@@ -7,17 +7,19 @@ import ./answering
 import ./asking
 import ./buildings
 import ./campus
+import ./duty_mail
 import ./events
 import ./history
 import ./items
 import ./people
 import ./plan
 import ./releasing
+import ./reminder_mail
 import ./reset
 import ./roll_call
 import ./state { database }
-import ./steward_mail
 import ./still_off
+import ./switch_on_mail
 
 // To keep one user from filling the server, add `calls_per_tenant` (`stet doc OVERLOAD`).
 pub fn config() -> http.Config {
@@ -45,11 +47,11 @@ pub fn add(edit router: backend.Router) {
   backend.add_sign_out(edit router, database)
   router.background(() => account_mail.send_codes(database))
   router.background(() => account_mail.send_links(database))
-  router.background(() => steward_mail.send_queued())
-  router.background(() => steward_mail.send_queued_relief())
-  router.background(() => steward_mail.remind_when_due())
-  router.background(() => steward_mail.send_queued_reminders())
-  router.background(() => steward_mail.remind_after_events())
+  router.background(() => duty_mail.send_queued())
+  router.background(() => switch_on_mail.send_queued())
+  router.background(() => switch_on_mail.run_due_timers())
+  router.background(() => reminder_mail.send_queued())
+  router.background(() => reminder_mail.run_reminder_timers())
 }
 
 // Says who sent each request.
