@@ -61,11 +61,8 @@ export mutation ask(_: Staff, edit db: State, edit tx: Tx, event_id: Text, offer
     })
   }
 
-  duty_mail.queue_for_buildings(
-    db,
-    edit tx,
-    offers.filter_map(it => db.items.get(it.id)?.building_id),
-  )
+  building_ids = offers.filter_map(it => db.items.get(it.id)?.building_id)
+  duty_mail.queue_for_requests(db, edit tx, building_ids)
 }
 
 spec fn still_stands(offer: Offer, db: State, event_id: Str, now: Moment) -> Bool {
@@ -104,7 +101,7 @@ export mutation withdraw(_: Staff, edit db: State, edit tx: Tx, id: Text) {
   check_unanswered(db, saved)
   stamp = Stamp { user_id: tx.user_id, at: tx.now }
   db.requests.put(id, Request { ..saved, status: :withdrawn(stamp) })
-  duty_mail.queue_for_buildings(db, edit tx, [saved.building_id], cause_id: id)
+  duty_mail.queue_for_withdrawal(db, edit tx, saved.building_id, id)
 }
 
 pub fn check_unanswered(db: State, saved: Request) {

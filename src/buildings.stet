@@ -82,9 +82,8 @@ export mutation change(
   db.buildings.put(id, building)
 
   // A new steward has missed the mail about whatever the building has yet to do.
-  added_ids = building.steward_ids.filter(it => not saved.steward_ids.has(it))
-  duty_mail.queue_for_stewards(edit tx, added_ids)
-  for steward_id in added_ids {
+  for steward_id in building.steward_ids.filter(it => not saved.steward_ids.has(it)) {
+    duty_mail.queue_for_new_steward(edit tx, steward_id)
     switch_on_mail.queue_for_new_steward(db, edit tx, steward_id, id)
   }
 

@@ -1,3 +1,4 @@
+import server/saved_state
 import server/scenarios { checkpoint, kill, set_peer, start, wait }
 import ./main { play }
 import ./scenes { Cast, declared, hand_over, library_and_gym, steward_of }
@@ -127,4 +128,20 @@ test "the news of a lapse outlasts a restart and the next event's start" with sc
     expect Set.of(mail_to("ann", since).advice().flat_map(it => it))
       == Set.of([(Advice.not_needed, Text("Lights")), (:switch_off, "Chiller")])
   })
+}
+
+// ## Older data
+
+// The queue as older versions had it.
+data OldOutbox {}
+
+OldOutbox is jobs.Queue { name = "steward_mail" }
+
+test "a job that an older version saved as text is still read" {
+  var tx = saved_state.fake_tx("", Moment.epoch())
+  OldOutbox {}.add(edit tx, "ann", "ann")
+  OldOutbox {}.add(edit tx, "bo", "bo 7")
+  expect Outbox {}.first_for(tx, "ann")?.value == DutyMail { steward_id: "ann" }
+  expect Outbox {}.first_for(tx, "bo")?.value
+    == DutyMail { steward_id: "bo", withdrawn_id: "7", ended_event_id: "7" }
 }

@@ -47,9 +47,7 @@ export mutation end(_: Staff, edit db: State, edit tx: Tx, id: Text) {
   event = still_running(db, id)
   db.events.put(id, Event { ..event, ended: tx.now })
   db.reminder_timers.put(id, tx.now + reminder_delay)
-
-  // A building that wasn't asked this time may still have something off from an earlier event.
-  duty_mail.queue_for_buildings(db, edit tx, db.buildings.all().keys(), cause_id: id)
+  duty_mail.queue_for_end(db, edit tx, id)
 }
 
 // Calls name their event, so that one from an old screen can't land on the next event.
