@@ -110,7 +110,7 @@ export mutation release(_: Staff, edit db: State, edit tx: Tx, event_id: Text, i
     check_enough("The cuts that aren't leaving", db.staying_power(event_id, tx.now), event.target)
   }
 
-  switch_on_mail.queue_for_cuts(db, edit tx, ids)
+  switch_on_mail.queue_for_release(db, edit tx, ids)
 }
 
 fn check_enough(cuts: Str, left: Kilowatts, target: Kilowatts) {

@@ -7,11 +7,27 @@ import ./request { Request }
 import ./state { database, State }
 import ./steward_mail { Letter, list_of, send, switch_back_on }
 
-// It names its cuts, so that it's never taken for news of a later cut of the same item. Unless they
-// were left off when they fell due, the news is only good until their event ends.
-data SwitchOnMail { steward_id: Text, request_ids: List<Text>, were_left_off: Bool = false }
+// Where a mail's cuts stood when it was queued. It's news only of those that still stand there, so
+// a release that's held up past its event's end is dropped.
+type Scope = running_event | left_off
 
-SwitchOnMail is Json { is_saved = true }
+// It names its cuts, so that it's never taken for news of a later cut of the same item.
+data SwitchOnMail { steward_id: Text, request_ids: List<Text>, scope: Scope }
+
+SwitchOnMail is Json {
+  is_saved = true
+  version = 2
+
+  fn upgrade(take old: SwitchOnMailV1) -> SwitchOnMail {
+    scope: Scope = if old.were_left_off { :left_off } else { :running_event }
+    SwitchOnMail { steward_id: old.steward_id, request_ids: old.request_ids, scope }
+  }
+}
+
+// The job as older versions saved it.
+data SwitchOnMailV1 { steward_id: Text, request_ids: List<Text>, were_left_off: Bool = false }
+
+SwitchOnMailV1 is Json
 
 data Outbox {}
 
@@ -20,8 +36,12 @@ Outbox is jobs.Queue {
   Value = SwitchOnMail
 }
 
+pub fn queue_for_release(db: State, edit tx: Tx, request_ids: [Text]) {
+  queue_for_cuts(db, edit tx, request_ids, :running_event)
+}
+
 // Each steward gets one mail, with those of the cuts that are theirs.
-pub fn queue_for_cuts(db: State, edit tx: Tx, request_ids: [Text], were_left_off: Bool = false) {
+fn queue_for_cuts(db: State, edit tx: Tx, request_ids: [Text], scope: Scope) {
   var by_steward = Map<Text, List<Text>>()
   for id in request_ids {
     cut = db.requests.get(id) else panic("a request is never removed")
@@ -31,7 +51,7 @@ pub fn queue_for_cuts(db: State, edit tx: Tx, request_ids: [Text], were_left_off
   }
 
   for steward_id, own in by_steward {
-    Outbox {}.add(edit tx, steward_id, SwitchOnMail { steward_id, request_ids: own, were_left_off })
+    Outbox {}.add(edit tx, steward_id, SwitchOnMail { steward_id, request_ids: own, scope })
   }
 }
 
@@ -43,7 +63,11 @@ pub fn queue_for_new_steward(db: State, edit tx: Tx, steward_id: Str, building_i
     .filter(((_, cut)) => cut.status is :confirmed(_) and cut.is_released_or_due(tx.now))
     .map(row => row.0)
   if request_ids.is_empty() { return }
-  Outbox {}.add(edit tx, steward_id, SwitchOnMail { steward_id, request_ids })
+  Outbox {}.add(edit tx, steward_id, SwitchOnMail {
+    steward_id,
+    request_ids,
+    scope: :running_event,
+  })
 }
 
 // Runs until the server stops.
@@ -56,7 +80,8 @@ fn queue_for_due_cut(edit db: State, edit tx: Tx, request_id: Str) {
   claim identical(db, State { ..old db, due_timers: db.due_timers })
 
   db.due_timers.remove(request_id)
-  queue_for_cuts(db, edit tx, [request_id], were_left_off: db.lists_as_left_off(request_id))
+  scope: Scope = if db.lists_as_left_off(request_id) { :left_off } else { :running_event }
+  queue_for_cuts(db, edit tx, [request_id], scope)
 }
 
 // Runs until the server stops.
@@ -69,17 +94,10 @@ pub fn send_queued() {
 }
 
 fn write_letter(db: State, mail: SwitchOnMail, now: Moment) -> Letter? {
-  SwitchOnMail { steward_id, request_ids: ids, were_left_off } = mail
-  (cuts, off) = if were_left_off {
-    (left_overdue(db, steward_id, ids, now), still_left_off(db, steward_id, ids))
-  } else {
-    (to_switch_on(db, steward_id, ids, now), still_off(db, steward_id, ids))
-  }
-
-  // The clock has been set back since one fell due, and it won't be queued again.
-  if cuts.size < off.size { fail jobs.again_in(1m) }
-
+  // A cut's timer goes off only once, so a mail that's too early has to wait.
+  cuts = to_switch_on(db, mail, now) else fail jobs.again_in(1m)
   if cuts.is_empty() { return none }
+
   overdue = cuts.filter(row => row.1.is_overdue(now))
   lists = [
     ("These have reached their longest time off. Please switch on", overdue),
@@ -95,75 +113,76 @@ fn write_letter(db: State, mail: SwitchOnMail, now: Moment) -> Letter? {
   }
 }
 
-// Which of these cuts the steward may be told to switch back on, while the event is still running.
-fn to_switch_on(db: State, steward_id: Str, ids: [Text], now: Moment) -> List<(Text, Request)> {
+// The cuts that the mail names. It's none if it's too early for one of them, which means that the
+// clock has been set back since that fell due.
+fn to_switch_on(db: State, mail: SwitchOnMail, now: Moment) -> List<(Text, Request)>? {
+  claim (result is none) == any id in mail.request_ids {
+    is_still_news(db, mail, id) and not may_switch_on(db, mail.scope, id, now)
+  }
+
   // However late the news comes, it's of their own cut, which is still off and is released or due.
-  claim every row in result {
-    ids.has(row.0) and db.requests.row(row.0) == row.1 and may_switch_on(db, steward_id, row.1, now)
-  }
-
-  claim every id in ids {
-    if db.requests.row(id) is some(cut) and may_switch_on(db, steward_id, cut, now) {
-      result.any(row => row.0 == id)
+  claim if result is some(named) {
+    every row in named {
+      mail.request_ids.has(row.0)
+        and db.requests.row(row.0) == row.1
+        and is_still_news(db, mail, row.0)
+        and may_switch_on(db, mail.scope, row.0, now)
     }
   }
 
-  still_off(db, steward_id, ids).filter(row => row.1.is_released_or_due(now))
-}
-
-spec fn may_switch_on(db: State, steward_id: Str, cut: Request, now: Moment) -> Bool {
-  db.is_steward(steward_id, cut.building_id)
-    and db.is_running(cut.event_id)
-    and cut.status is :confirmed(off)
-    and (cut.released is not none or (cut.limit is some(hours) and off.at + 1h * hours <= now))
-}
-
-// Which of these are the steward's, and are off in the running event.
-fn still_off(db: State, steward_id: Str, ids: [Text]) -> List<(Text, Request)> {
-  ids.filter_map(id => db.requests.get(id).map(cut => (id, cut))).filter(((_, cut)) => {
-    cut.status is :confirmed(_)
-      and db.is_running(cut.event_id)
-      and db.is_steward(steward_id, cut.building_id)
-  })
-}
-
-// Which of these cuts the steward has left off past their limits. An event may be running.
-fn left_overdue(db: State, steward_id: Str, ids: [Text], now: Moment) -> List<(Text, Request)> {
-  claim every row in result {
-    ids.has(row.0)
-      and db.requests.row(row.0) == row.1
-      and is_left_overdue(db, steward_id, row.0, now)
-  }
-
-  claim every id in ids {
-    if is_left_overdue(db, steward_id, id, now) { result.any(row => row.0 == id) }
-  }
-
-  // However late it comes, it never has them switch on something that the campus needs off.
-  claim every row in result {
-    every id: Text {
-      not (db.is_running(id) and db.is_asked_or_off(id, row.1.item_id))
+  claim if result is some(named) {
+    every id in mail.request_ids {
+      if is_still_news(db, mail, id) { named.any(row => row.0 == id) }
     }
   }
 
-  still_left_off(db, steward_id, ids).filter(row => row.1.is_overdue(now))
+  // News of an old cut never has them switch on something that the campus needs off.
+  claim if mail.scope is :left_off and result is some(named) {
+    every row in named {
+      every id: Text {
+        not (db.is_running(id) and db.is_asked_or_off(id, row.1.item_id))
+      }
+    }
+  }
+
+  cuts = mail.request_ids
+    .filter_map(id => db.requests.get(id).map(cut => (id, cut)))
+    .filter(((id, cut)) => {
+      mail.scope.covers(db, id, cut) and db.is_steward(mail.steward_id, cut.building_id)
+    })
+
+  if cuts.any(row => mail.scope.is_too_early(row.1, now)) { return none }
+  cuts
 }
 
-spec fn is_left_overdue(db: State, steward_id: Str, id: Str, now: Moment) -> Bool {
-  db.is_left_off(id)
-    and db.requests.row(id) is some(cut)
-    and db.is_steward(steward_id, cut.building_id)
-    and not db.is_in_use(cut.item_id)
+fn Scope.covers(self, db: State, id: Str, cut: Request) -> Bool {
+  match self {
+    :running_event => cut.status is :confirmed(_) and db.is_running(cut.event_id)
+    :left_off => db.lists_as_left_off(id) and not db.is_in_use(cut.item_id)
+  }
+}
+
+// A release means nothing once its event has ended.
+fn Scope.is_too_early(self, cut: Request, now: Moment) -> Bool {
+  match self {
+    :running_event => not cut.is_released_or_due(now)
+    :left_off => not cut.is_overdue(now)
+  }
+}
+
+spec fn is_still_news(db: State, mail: SwitchOnMail, id: Str) -> Bool {
+  db.requests.row(id) is some(cut)
+    and db.is_steward(mail.steward_id, cut.building_id)
+    and cut.status is :confirmed(_)
+    and match mail.scope {
+      :running_event => db.is_running(cut.event_id)
+      :left_off => db.is_left_off(id) and not db.is_in_use(cut.item_id)
+    }
+}
+
+spec fn may_switch_on(db: State, scope: Scope, id: Str, now: Moment) -> Bool {
+  db.requests.row(id) is some(cut)
     and cut.status is :confirmed(off)
-    and cut.limit is some(hours)
-    and off.at + 1h * hours <= now
-}
-
-// Which of these are the steward's, and are listed as left off.
-fn still_left_off(db: State, steward_id: Str, ids: [Text]) -> List<(Text, Request)> {
-  ids.filter_map(id => db.requests.get(id).map(cut => (id, cut))).filter(((id, cut)) => {
-    db.lists_as_left_off(id)
-      and db.is_steward(steward_id, cut.building_id)
-      and not db.is_in_use(cut.item_id)
-  })
+    and ((scope is :running_event and cut.released is not none)
+      or (cut.limit is some(hours) and off.at + 1h * hours <= now))
 }

@@ -254,3 +254,15 @@ test "a released cut that's left off is mailed once as due, even if the clock is
     expect not since.outgoing_calls("MAIL").any(it => it.body.contains("has released"))
   })
 }
+
+// ## Older data
+
+test "a job that an older version saved keeps its scope" {
+  (ending, scope) = each(
+    ("}", Scope.running_event),
+    (`,"were_left_off":false}`, Scope.running_event),
+    (`,"were_left_off":true}`, Scope.left_off),
+  )
+  expect json.decode_saved<SwitchOnMail>(`{"steward_id":"ann","request_ids":["7"]` + ending)
+    == SwitchOnMail { steward_id: "ann", request_ids: ["7"], scope }
+}
