@@ -3,7 +3,6 @@ import json { Json }
 import server/backend { Tx }
 import server/jobs
 import ./access
-import ./duties
 import ./request { Request }
 import ./state { database, State }
 import ./steward_mail { Letter, list_of, send }
@@ -80,6 +79,6 @@ fn to_remind_of(db: State, steward_id: Str, event_id: Str) -> List<(Text, Reques
   }
 
   if db.running_event() is not none { return [] }
-  duties.left_off(db, access.own_requests(db, steward_id))
+  db.left_off_among(access.own_requests(db, steward_id))
     .filter(((_, cut)) => cut.event_id == event_id)
 }

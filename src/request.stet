@@ -77,3 +77,36 @@ pub fn who_may_step(from: Status, to: Status, stamp: Stamp) -> Party? {
     else => none
   }
 }
+
+pub fn latest_by_item(oldest_first: [(Text, Request)]) -> List<(Text, Request)> {
+  claim every row in result {
+    any at in 0..oldest_first.size { oldest_first[at] == row and is_latest(oldest_first, at) }
+  }
+
+  claim every at in 0..oldest_first.size {
+    if is_latest(oldest_first, at) { result.has(oldest_first[at]) }
+  }
+
+  claim result.all_distinct(row => item_of(row.1))
+
+  var latest = Map<(Str, Str), Int>()
+  for at, row in oldest_first {
+    invariant every item, found in latest {
+      0 <= found < at and item_of(oldest_first[found].1) == item
+    }
+
+    invariant every seen in 0..at {
+      latest.get(item_of(oldest_first[seen].1)) is some(found) and seen <= found
+    }
+
+    latest[item_of(row.1)] = at
+  }
+
+  latest.values().map(at => oldest_first[at])
+}
+
+fn item_of(request: Request) -> (Str, Str) { (request.building_id, request.item_id) }
+
+spec fn is_latest(rows: [(Text, Request)], at: Int) -> Bool {
+  every later in at + 1..rows.size { item_of(rows[later].1) != item_of(rows[at].1) }
+}

@@ -1,5 +1,6 @@
 // What the server saves. Rows are held in memory, and each change is synced to a log on disk before
 // the reply is sent. state_rules.stet has the rules that it has to follow.
+part state_left_off
 part state_rules
 
 import unicode
@@ -8,7 +9,7 @@ import server/private_rows { Private }
 import server/saved_state { Tx }
 import server/store
 import ../share/units { Hours, Kilowatts, Power }
-import ./request { Request, Stamp, who_may_step }
+import ./request { Request, Stamp, latest_by_item, who_may_step }
 import ./roles { Role }
 
 // A form shows the message that follows each `where`.
@@ -305,78 +306,6 @@ pub fn State.staying_power(self, event_id: Str, now: Moment) -> Kilowatts {
 pub spec fn State.staying_in(self, event_id: Str, now: Moment) -> Kilowatts {
   @requests_in(event_id)
     .sum(it => if it.status is :confirmed(_) and not it.is_leaving(now) { it.power } else { 0 })
-}
-
-// Whether this is from an earlier event, and a later request for its item has taken its place. One
-// does that while it waits, and for good once it's answered.
-pub fn State.is_replaced(self, id: Str, saved: Request) -> Bool {
-  claim result
-    == (not @is_running(saved.event_id) and any later_id: Text {
-      id < later_id
-        and @requests.row(later_id) is some(later)
-        and later.building_id == saved.building_id
-        and later.item_id == saved.item_id
-        and later.status is not :withdrawn(_)
-        and (later.status is not :asked or @is_running(later.event_id))
-    })
-
-  if @is_running(saved.event_id) { return false }
-  @requests.all_with_key(it => it.building, saved.building_id).keys().any(later_id => {
-    if later_id <= id { return false }
-    later = @requests.get(later_id) else panic("an index has only rows that are there")
-    later.item_id == saved.item_id and match later.status {
-      :asked => @is_running(later.event_id)
-      :withdrawn(_) => false
-      :declined(_) | :confirmed(_) | :restored(_, _) => true
-    }
-  })
-}
-
-// Whether it's a cut that its steward has yet to restore, from an event that has ended.
-pub spec fn State.is_left_off(self, id: Str) -> Bool {
-  @requests.row(id) is some(cut)
-    and cut.status is :confirmed(_)
-    and not @is_running(cut.event_id)
-    and not @is_replaced(id, cut)
-}
-
-pub fn State.lists_as_left_off(self, id: Str) -> Bool {
-  claim result == @is_left_off(id)
-
-  cut = @requests.get(id) else return false
-  cut.status is :confirmed(_) and not @is_running(cut.event_id) and not @is_replaced(id, cut)
-}
-
-pub fn State.has_cut_left_off(self, building_id: Str, item_id: Str) -> Bool {
-  claim result == any id: Text {
-    @requests.row(id) is some(cut)
-      and cut.building_id == building_id
-      and cut.item_id == item_id
-      and @is_left_off(id)
-  }
-
-  @requests
-    .all_with_key(it => it.building, building_id)
-    .to_list()
-    .any(((id, cut)) => cut.item_id == item_id and @lists_as_left_off(id))
-}
-
-// Whether these rows are the whole history of each building that's among them, each in the order
-// of asking.
-pub spec fn State.are_histories(self, rows: [(Text, Request)]) -> Bool {
-  (every row in rows { identical(@requests.row(row.0), some(row.1)) })
-    and (every row in rows {
-      every id: Text {
-        if @requests.row(id) is some(other) and other.building_id == row.1.building_id {
-          rows.has((id, other))
-        }
-      }
-    })
-    and every j in 0..rows.size {
-      every i in 0..j {
-        if rows[i].1.building_id == rows[j].1.building_id { rows[i].0 < rows[j].0 }
-      }
-    }
 }
 
 // The id of the item's open request in the running event.

@@ -1,10 +1,10 @@
-// The operator's list of the cuts that were left off when their events ended.
+// "Still off" is the operator's list of the cuts that were left off. state_left_off.stet says which
+// those are.
 import fields
 import server/backend { Now, Staff, User }
 import ../share/units { Kilowatts }
 import ./access { Viewer }
 import ./buildings
-import ./duties
 import ./request { Request }
 import ./roles { Role }
 import ./state { State }
@@ -38,7 +38,7 @@ export query list(staff: Staff, db: State, now: Now) -> List<LeftCut> {
   claim if succeeds { is_in_order(result) }
 
   viewer = access.viewer(db, User.of_staff(staff))
-  cuts = duties.left_off(db, access.campus_requests(db, viewer))
+  cuts = db.left_off_among(access.campus_requests(db, viewer))
   shown = show_cuts(db, viewer, cuts, now)
   prove shown.all_distinct(cut => cut.id)
   prove every cut in shown { db.is_left_off(cut.id) }

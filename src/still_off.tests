@@ -60,7 +60,7 @@ test "a cut whose item was already removed stays listed, until it's restored" {
   })
 
   bo = backend.fake_user("bo")
-  cuts = duties.left_off(db, db.requests.all().to_list())
+  cuts = db.left_off_among(db.requests.all().to_list())
   expect show_cuts(db, access.viewer(db, bo), cuts, noon).map(it => (it.item, it.power))
     == [("Pump", 10)]
   expect answering.mine(bo, db, noon).map(it => it.id) == ["1"]
@@ -68,7 +68,7 @@ test "a cut whose item was already removed stays listed, until it's restored" {
   var tx = saved_state.fake_tx("bo", noon), after = copy db
   answering.restore(bo, edit after, edit tx, "1")
   saved_state.run_rules(db, after, edit tx)
-  expect tx.broken_rule is none and duties.left_off(after, after.requests.all().to_list()) == []
+  expect tx.broken_rule is none and after.left_off_among(after.requests.all().to_list()) == []
 }
 
 // ## Through the page
