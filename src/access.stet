@@ -159,26 +159,10 @@ pub fn own_requests(db: State, user_id: Str) -> List<(Text, Request)> {
       }
     }
 
-    found.append(building_rows(db, building_id))
+    found.append(db.building_rows(building_id))
   }
 
   found
-}
-
-fn building_rows(db: State, building_id: Str) -> List<(Text, Request)> {
-  claim every row in result {
-    identical(db.requests.row(row.0), some(row.1)) and row.1.building_id == building_id
-  }
-
-  claim every id: Text {
-    if db.requests.row(id) is some(saved) and saved.building_id == building_id {
-      result.has((id, saved))
-    }
-  }
-
-  claim result.strictly_sorted((a, b) => a.0 < b.0)
-
-  db.requests.all_with_key(it => it.building, building_id).to_list()
 }
 
 // Every building's, oldest first.
@@ -190,66 +174,22 @@ pub fn campus_requests(db: State, viewer: Viewer) -> List<(Text, Request)> {
   db.requests.all().to_list()
 }
 
-// Any viewer may be told what these add up to, but not what they're for.
-pub fn building_history(db: State, _viewer: Viewer, building_id: Str) -> List<Request> {
+// This leaves nothing out. Any viewer may be told what these add up to, but not what they're for.
+pub fn building_requests_for_totals(db: State, _viewer: Viewer, building_id: Str) -> List<Request> {
   claim identical(result, db.all_requests().filter(it => it.building_id == building_id))
 
-  requests_under(db, :building, building_id)
+  db.building_requests(building_id)
 }
 
 // The same goes for these, which are oldest first.
-pub fn event_history(db: State, _viewer: Viewer, event_id: Str) -> List<Request> {
+pub fn event_requests_for_totals(db: State, _viewer: Viewer, event_id: Str) -> List<Request> {
   claim identical(result, db.requests_in(event_id))
 
-  requests_under(db, :event, event_id)
-}
-
-type Heading = building | event
-
-spec fn is_under(request: Request, heading: Heading, key: Str) -> Bool {
-  key == if heading is :building { request.building_id } else { request.event_id }
-}
-
-// This is the walk's `values`, but a proof needs their ids to know that no row comes twice.
-fn requests_under(db: State, heading: Heading, key: Str) -> List<Request> {
-  claim identical(result, db.all_requests().filter(it => is_under(it, heading, key)))
-
-  walk = match heading {
-    :building => db.requests.all_with_key(it => it.building, key)
-    :event => db.requests.all_with_key(it => it.event, key)
-  }
-
-  var found = List<Request>()
-  spec var rows: [(Text, Request)] = []
-  for row in walk {
-    invariant identical(found, rows.map(it => it.1))
-    invariant every it in rows {
-      identical(db.requests.row(it.0), some(it.1)) and is_under(it.1, heading, key)
-    }
-
-    invariant every id: Text {
-      (db.requests.row(id) is some(saved) and is_under(saved, heading, key))
-        == (_rest.rows_left().has(id) or rows.map(it => it.0).has(id))
-    }
-
-    invariant every it in rows {
-      every id: Text {
-        if _rest.rows_left().has(id) { it.0 < id }
-      }
-    }
-
-    invariant rows.strictly_sorted((a, b) => a.0 < b.0)
-
-    spec rows = rows + [(row.key(), row.value())]
-    found.push(row.value())
-  }
-
-  proof state.walk_is_a_filter(db, rows, it => is_under(it, heading, key))
-  found
+  db.event_requests(event_id)
 }
 
 // The requests in an event that the viewer may see in full.
-pub fn event_requests(db: State, viewer: Viewer, event_id: Str) -> List<(Text, Request)> {
+pub fn visible_event_rows(db: State, viewer: Viewer, event_id: Str) -> List<(Text, Request)> {
   claim every row in result {
     db.requests.row(row.0) == row.1
       and row.1.event_id == event_id

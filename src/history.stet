@@ -41,7 +41,9 @@ export query past_events(user: User, db: State) -> List<Summary> {
 
   viewer = access.viewer(db, user)
   access.events(db, viewer).filter_map(((id, event)) => {
-    event.ended.map(end => summarize(id, event, access.event_history(db, viewer, id), end))
+    event.ended.map(
+      end => summarize(id, event, access.event_requests_for_totals(db, viewer, id), end)
+    )
   })
 }
 
@@ -65,7 +67,7 @@ export query report(user: User, db: State, now: Now, id: Text) -> Report {
 
   viewer = access.viewer(db, user)
   event = access.event(db, viewer, id)
-  (requests, end) = (access.event_history(db, viewer, id), event.ended else now)
+  (requests, end) = (access.event_requests_for_totals(db, viewer, id), event.ended else now)
   (summary, roll) = (summarize(id, event, requests, end), take_roll(db, viewer, id, event, now))
   proof roll_call.promises_cover_cuts(roll.buildings, db, requests, end)
   proof if db.has_each_requests_building() {
@@ -93,7 +95,7 @@ export query log(user: User, db: State, now: Now, event_id: Text) -> List<ShownR
   }
 
   viewer = access.viewer(db, user)
-  access.event_requests(db, viewer, event_id)
+  access.visible_event_rows(db, viewer, event_id)
     .map(((id, saved)) => show_request(db, viewer, id, saved, now))
 }
 

@@ -58,7 +58,7 @@ fn plan_for(db: State, viewer: Viewer, event_id: Str, event: Event, now: Moment)
   claim if succeeds { covers_the_gap(result, gap_in(db, event_id, event, now)) }
   claim if viewer.is_operator and succeeds { are_the_unanswered(result.unanswered, db, event_id) }
 
-  requests = access.event_history(db, viewer, event_id)
+  requests = access.event_requests_for_totals(db, viewer, event_id)
   resting_ids = Set.of(requests.filter(it => is_resting(it, now)).map(it => it.item_id))
   askable = askable_among(db, event_id, listed_items(db, viewer), now)
 
@@ -180,7 +180,7 @@ fn unanswered(db: State, viewer: Viewer, event_id: Str, now: Moment) -> List<Una
   claim if viewer.is_operator and db.has_each_requests_building() { succeeds }
   claim if viewer.is_operator and succeeds { are_the_unanswered(result, db, event_id) }
 
-  waiting = access.event_requests(db, viewer, event_id).filter(row => row.1.status is :asked)
+  waiting = access.visible_event_rows(db, viewer, event_id).filter(row => row.1.status is :asked)
   waiting.map(((id, saved)) => Unanswered {
     request: show_request(db, viewer, id, saved, now),
     stewards: buildings.steward_names(db, access.building(db, viewer, saved.building_id)),

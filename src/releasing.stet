@@ -33,7 +33,7 @@ export query next(staff: Staff, db: State, now: Now) -> Releases? {
 
   viewer = access.viewer(db, User.of_staff(staff))
   (event_id, event) = try access.running_event(db, viewer)
-  rows = access.event_requests(db, viewer, event_id)
+  rows = access.visible_event_rows(db, viewer, event_id)
   cuts = unreleased_cuts(db, viewer, rows, now)
   proof if viewer.is_operator { are_releasable(db, event_id, cuts) }
   proposed = release_proposal.propose(cuts, event.target, now)
@@ -47,7 +47,7 @@ fn cuts_in(db: State, viewer: Viewer, event_id: Str, now: Moment) -> List<ShownR
   claim if viewer.is_operator and db.has_each_requests_building() { succeeds }
   claim if viewer.is_operator and succeeds { are_the_cuts(result, db, event_id) }
 
-  off = access.event_requests(db, viewer, event_id).filter(row => row.1.status is :confirmed(_))
+  off = access.visible_event_rows(db, viewer, event_id).filter(row => row.1.status is :confirmed(_))
   off.map(((id, saved)) => show_request(db, viewer, id, saved, now))
 }
 

@@ -62,7 +62,7 @@ export query current(user: User, db: State, now: Now) -> Situation {
 pub fn take_roll(db: State, viewer: Viewer, id: Str, event: Event, now: Moment) -> RollCall {
   claim is_roll_of(result, db, id, event, now)
 
-  requests = access.event_history(db, viewer, id)
+  requests = access.event_requests_for_totals(db, viewer, id)
   end = event.ended else now
   rows = access.buildings(db, viewer).map(((building_id, building)) => {
     building_row(

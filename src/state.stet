@@ -1,6 +1,7 @@
 // What the server saves. Rows are held in memory, and each change is synced to a log on disk before
 // the reply is sent. state_rules.stet has the rules that it has to follow.
 part state_left_off
+part state_requests
 part state_rules
 
 import unicode
@@ -149,45 +150,6 @@ pub fn State.is_steward(self, user_id: Str, building_id: Str) -> Bool {
 
   building = @buildings.get(building_id) else return false
   building.steward_ids.has(user_id)
-}
-
-// Oldest first, since a later id sorts after an earlier one.
-pub spec fn State.all_requests(self) -> [Request] { @requests.entries().map(row => row.1) }
-
-pub spec fn State.requests_in(self, event_id: Str) -> [Request] {
-  @all_requests().filter(it => it.event_id == event_id)
-}
-
-pub spec fn State.rows_in(self, event_id: Str) -> [(Text, Request)] {
-  @requests.entries().filter(row => row.1.event_id == event_id)
-}
-
-pub fn State.event_rows(self, event_id: Str) -> List<(Text, Request)> {
-  claim identical(result, @rows_in(event_id))
-  claim identical(result.map(row => row.1), @requests_in(event_id))
-
-  rows = @requests.all_with_key(it => it.event, event_id).to_list()
-  proof walk_is_a_filter(self, rows, it => it.event_id == event_id)
-  rows
-}
-
-pub proof fn walk_is_a_filter(db: State, rows: [(Text, Request)], is_wanted: fn(Request) -> Bool) {
-  require rows.strictly_sorted((a, b) => a.0 < b.0)
-  require every row in rows {
-    identical(db.requests.row(row.0), some(row.1)) and is_wanted(row.1)
-  }
-
-  require every id: Text {
-    if db.requests.row(id) is some(saved) and is_wanted(saved) { rows.map(row => row.0).has(id) }
-  }
-
-  claim identical(rows, db.requests.entries().filter(row => is_wanted(row.1)))
-  claim identical(rows.map(row => row.1), db.all_requests().filter(is_wanted))
-
-  wanted = db.requests.entries().filter(row => is_wanted(row.1))
-  prove every row in rows { wanted.has(row) }
-  prove every row in wanted { rows.has(row) }
-  same_members_sorted(rows, wanted, (a, b) => a.0 < b.0)
 }
 
 // `State.invariants` proves that this is true of whatever is saved.

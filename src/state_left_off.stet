@@ -24,10 +24,7 @@ pub fn State.has_cut_left_off(self, building_id: Str, item_id: Str) -> Bool {
       and @is_left_off(id)
   }
 
-  @requests
-    .all_with_key(it => it.building, building_id)
-    .to_list()
-    .any(((id, cut)) => cut.item_id == item_id and @lists_as_left_off(id))
+  @building_rows(building_id).any(((id, cut)) => cut.item_id == item_id and @lists_as_left_off(id))
 }
 
 // A request takes the place of its item's earlier cuts while it waits, and for good once it's

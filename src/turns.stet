@@ -58,7 +58,8 @@ pub fn credit_of(db: State, viewer: Viewer, building_id: Str) -> Energy {
     }
   }
 
-  access.building_history(db, viewer, building_id).sum(request => past_credit(db, request))
+  access.building_requests_for_totals(db, viewer, building_id)
+    .sum(request => past_credit(db, request))
 }
 
 fn past_credit(db: State, request: Request) -> Energy {
