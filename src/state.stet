@@ -224,7 +224,7 @@ pub spec fn State.can_ask_for(self, event_id: Str, item_id: Str, now: Moment) ->
 pub fn State.is_in_use(self, item_id: Str) -> Bool {
   claim result == any id: Text { @is_running(id) and @is_asked_or_off(id, item_id) }
 
-  @events.all_with_key(it => it.phase, running).keys().any(id => @has_open_request(id, item_id))
+  @running_ids().any(id => @has_open_request(id, item_id))
 }
 
 // Whether the item is off in the running event, and so counts toward its target.
@@ -236,7 +236,7 @@ pub fn State.is_counted(self, item_id: Str) -> Bool {
       and @is_running(request.event_id)
   }
 
-  @events.all_with_key(it => it.phase, running).keys().any(event_id => {
+  @running_ids().any(event_id => {
     @requests.find(it => it.open, (event_id, item_id)) is some((_, open))
       and open.status is :confirmed(_)
   })
