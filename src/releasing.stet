@@ -11,7 +11,7 @@ import ./release_proposal { Cut }
 import ./request { Request, Stamp }
 import ./roles { Role }
 import ./shown_request { ShownRequest, show_request }
-import ./state { State }
+import ./state { Event, State }
 import ./switch_on_mail
 import ./turns
 
@@ -33,14 +33,29 @@ export query next(staff: Staff, db: State, now: Now) -> Releases? {
 
   viewer = access.viewer(db, User.of_staff(staff))
   (event_id, event) = try access.running_event(db, viewer)
+  proposed = proposed_in(db, viewer, event_id, event, now)
+  shown = proposed.map(it => show_request(db, viewer, it.id, it.request, now))
+  prove identical(shown.map(it => it.id), proposed.map(it => it.id))
+  Releases { off: cuts_in(db, viewer, event_id, now), proposed: shown }
+}
+
+fn proposed_in(db: State, viewer: Viewer, event_id: Str, event: Event, now: Moment) -> List<Cut> {
+  proved require db.events.row(event_id) == event and event.ended is none
+  claim if viewer.is_operator and db.has_each_requests_building() { succeeds }
+  claim if succeeds {
+    every cut in result { db.buildings.has(cut.request.building_id) }
+  }
+
+  claim if viewer.is_operator and succeeds and not result.is_empty() {
+    may_release(db, event_id, result.map(it => it.id), now)
+  }
+
   rows = access.visible_event_rows(db, viewer, event_id)
   cuts = unreleased_cuts(db, viewer, rows, now)
   proof if viewer.is_operator { are_releasable(db, event_id, cuts) }
   proposed = release_proposal.propose(cuts, event.target, now)
   proof if viewer.is_operator { what_is_left(db, event_id, cuts, proposed, now) }
-  shown = proposed.map(it => show_request(db, viewer, it.id, it.request, now))
-  prove identical(shown.map(it => it.id), proposed.map(it => it.id))
-  Releases { off: cuts_in(db, viewer, event_id, now), proposed: shown }
+  proposed
 }
 
 fn cuts_in(db: State, viewer: Viewer, event_id: Str, now: Moment) -> List<ShownRequest> {
@@ -56,6 +71,10 @@ fn unreleased_cuts(db: State, viewer: Viewer, rows: [(Text, Request)], now: Mome
   claim if viewer.is_operator and rows.all(row => db.buildings.has(row.1.building_id)) { succeeds }
   claim if succeeds {
     identical(result.map(it => (it.id, it.request)), rows.filter(row => row.1.is_unreleased_cut()))
+  }
+
+  claim if succeeds {
+    every cut in result { db.buildings.has(cut.request.building_id) }
   }
 
   var given_up = Map<Text, Energy>()
