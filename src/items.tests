@@ -6,7 +6,7 @@ import ./buildings
 import ./main { play }
 import ./scenes { steward_of }
 
-fn add_by_form(tab: BrowserTab, name: Str, power: Str) {
+pub fn add_by_form(tab: BrowserTab, name: Str, power: Str) {
   tab.click("Add an item")
   tab.type("What can be switched off", name)
   tab.type("Kilowatts saved", power)
